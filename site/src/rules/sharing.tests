@@ -1,0 +1,19 @@
+const thirsty = Supplies { water: 999, nitrogen: 9999, phosphorus: 1999 }
+
+fn finder(supply: Supply) -> Tip { Tip { found: Supplies.only(supply, 1000) } }
+
+expect Supply.all.map(supply => need(thirsty, supply)) == [101, 2, 26]
+expect divide(500, thirsty, []) == []
+
+test "a thirsty plant backs the tip that found water" {
+  tips = [finder(:nitrogen), finder(:water), Tip {}, finder(:phosphorus)]
+  expect divide(1450, thirsty, tips) == [60, 1050, 40, 300]
+}
+
+test "equal tips get equal shares, and the crumbs are kept" {
+  expect divide(11, Supplies {}, [Tip {}, Tip {}, Tip {}]) == [3, 3, 3]
+}
+
+test "a tip with twice the vigor gets twice the sugar" {
+  expect divide(90, thirsty, [Tip { vigor: 2 }, Tip { vigor: 1 }]) == [60, 30]
+}

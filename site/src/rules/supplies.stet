@@ -1,0 +1,70 @@
+// The three things that a plant needs from the soil.
+
+pub type Supply = water | nitrogen | phosphorus
+
+pub const full = 1_000_000
+pub type Amount = Int where 0 <= it <= full
+
+// What a cell of soil holds, what a plant has in hand, or what a tip has lately found.
+pub data Supplies { water: Amount = 0, nitrogen: Amount = 0, phosphorus: Amount = 0 }
+
+pub fn Supplies.of_each(amount: Amount) -> Supplies {
+  Supplies { water: amount, nitrogen: amount, phosphorus: amount }
+}
+
+pub fn Supplies.only(supply: Supply, amount: Amount) -> Supplies {
+  claim every other: Supply {
+    result.amount(other) == if other == supply { amount } else { 0 }
+  }
+
+  match supply {
+    :water => Supplies { water: amount }
+    :nitrogen => Supplies { nitrogen: amount }
+    :phosphorus => Supplies { phosphorus: amount }
+  }
+}
+
+pub fn Supplies.amount(self, supply: Supply) -> Amount {
+  match supply {
+    :water => @water
+    :nitrogen => @nitrogen
+    :phosphorus => @phosphorus
+  }
+}
+
+pub fn Supplies.scarcest(self) -> Supply {
+  claim every other: Supply { @amount(result) <= @amount(other) }
+
+  if @water <= min(@nitrogen, @phosphorus) { return :water }
+  if @nitrogen <= @phosphorus { :nitrogen } else { :phosphorus }
+}
+
+// Whatever doesn't fit is lost.
+pub fn Supplies.add(edit self, more: Supplies) {
+  @water = min(@water + more.water, full)
+  @nitrogen = min(@nitrogen + more.nitrogen, full)
+  @phosphorus = min(@phosphorus + more.phosphorus, full)
+}
+
+// Takes out one part in `parts` of each supply.
+pub fn Supplies.take_part(edit self, parts: Int) -> ignorable Supplies {
+  require parts > 0
+  claim every supply: Supply {
+    result.amount(supply) == (old self).amount(supply) / parts
+      and @amount(supply) + result.amount(supply) == (old self).amount(supply)
+  }
+
+  part = Supplies {
+    water: @water / parts,
+    nitrogen: @nitrogen / parts,
+    phosphorus: @phosphorus / parts,
+  }
+
+  @water -= part.water
+  @nitrogen -= part.nitrogen
+  @phosphorus -= part.phosphorus
+  part
+}
+
+expect Supplies { water: 5, nitrogen: 9, phosphorus: 2 }.scarcest() == :phosphorus
+expect Supplies {}.scarcest() == :water
