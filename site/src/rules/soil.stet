@@ -1,0 +1,82 @@
+// The soil, as a grid of cells that hold water and minerals.
+import shading { Vec2, noise, smoothstep, vec2 }
+import ./supplies { Supplies, Supply }
+
+pub const cell_mm = 10
+pub const rows = 70
+pub const depth: F32 = F32(rows * cell_mm)
+
+// Soil holds this much water against gravity, and any more sinks.
+pub const damp = 260_000
+
+pub type Columns = Int where 1 <= it <= 400
+
+// The cells come in rows from the top. `crowding` counts the root segments that end in each.
+pub type Soil {
+  pub readonly columns: Columns,
+  pub readonly cells: List<Supplies>,
+  crowding: List<Int>,
+} where cells.size == columns * rows and crowding.size == cells.size
+
+pub fn Soil.new(columns: Columns, everywhere: Supplies) -> Soil {
+  size = columns * rows
+  Soil { columns, cells: List.filled(size, everywhere), crowding: List.filled(size, 0) }
+}
+
+pub fn Soil.width(self) -> F32 { F32(@columns * cell_mm) }
+
+pub fn Soil.contains(self, at: Vec2) -> Bool { 0 < at.x < @width() and 0 < at.y < depth }
+
+// A place outside the bed belongs to the nearest cell inside it.
+fn Soil.index_at(self, at: Vec2) -> Int {
+  column = (at.x / cell_mm).to_int_clamped(0, @columns - 1)
+  row = (at.y / cell_mm).to_int_clamped(0, rows - 1)
+  row * @columns + column
+}
+
+fn Soil.center_of(self, index: Int) -> Vec2 {
+  (vec2(F32(index % @columns), F32(index / @columns)) + 0.5) * cell_mm
+}
+
+pub fn Soil.at(self, at: Vec2) -> Supplies { @cells[@index_at(at)] }
+
+pub fn Soil.crowding_at(self, at: Vec2) -> Int { @crowding[@index_at(at)] }
+
+pub fn Soil.crowd(edit self, at: Vec2, change: Int) { @crowding[@index_at(at)] += change }
+
+// Takes what one tip drinks in one turn.
+pub fn Soil.sip(edit self, at: Vec2) -> Supplies { @cells[@index_at(at)].take_part(2000) }
+
+// Adds a ragged patch, which has `amount` in each cell at its heart and thins out to its edge.
+pub fn Soil.bury(edit self, supply: Supply, center: Vec2, radius: F32, amount: supplies.Amount) {
+  for index in @index_at(center - radius)..=@index_at(center + radius) {
+    at = @center_of(index)
+    distance = (at - center).length() * (1 + noise(at / 38) * 0.45)
+    added = F32(amount) * smoothstep(radius, radius * 0.3, distance)
+    @cells[index].add(Supplies.only(supply, added.to_int_clamped(0, amount)))
+  }
+}
+
+pub fn Soil.rain(edit self, amount: supplies.Amount) {
+  for column in 0..@columns { @cells[column].add(Supplies { water: amount }) }
+}
+
+// Water spreads and sinks, nitrogen creeps, and phosphorus stays where it's put.
+pub fn Soil.seep(edit self) {
+  for index in reverse 0..@cells.size {
+    if (index + 1) % @columns != 0 { @even_out(index, index + 1, 0) }
+    if index + @columns < @cells.size {
+      @even_out(index, index + @columns, max(@cells[index].water - damp, 0) / 40)
+    }
+  }
+}
+
+fn Soil.even_out(edit self, from: Int, to: Int, sinking: Int) {
+  room = supplies.full - @cells[to].water
+  water = min((@cells[from].water - @cells[to].water) / 120 + sinking, room)
+  nitrogen = (@cells[from].nitrogen - @cells[to].nitrogen) / 600
+  @cells[from].water -= water
+  @cells[to].water += water
+  @cells[from].nitrogen -= nitrogen
+  @cells[to].nitrogen += nitrogen
+}
