@@ -1,11 +1,17 @@
 // The growing end of a root.
 import ./supplies { Supplies }
 
-// A main root grows from the seed, and each of the others branches from the one before it.
-pub type Rank = main | side | fine | hair
-
-pub const max_vigor = 10_000
+pub const max_vigor = 100_000
 pub type Vigor = Int where 1 <= it <= max_vigor
+
+// A main root grows from the seed, and each of the others branches from the one before it. A root
+// grows `step` millimeters at a time, and each step uses up one part in `stamina` of its vigor.
+pub table Rank | step: F32 | vigor: Vigor | stamina: Int | branch: Rank? {
+  main         | 3.4       | 100_000      | 80           | :side
+  side         | 3.2       | 9000         | 17           | :fine
+  fine         | 2.6       | 1100         | 6            | :hair
+  hair         | 2.0       | 400          | 3            | none
+}
 
 pub data Tip {
   segment: Size? = none,  // The segment at whose end it sits, or none while it's in the seed.
@@ -13,4 +19,13 @@ pub data Tip {
   heading: F32 = 0.0,  // In radians, clockwise from the right.
   vigor: Vigor = 1,  // How strongly it draws on the plant's sugar, whatever it has found.
   found: Supplies = Supplies {},  // What it has drunk lately.
+  purse: Size = 0,  // The sugar that it has saved toward its next step.
+  steps: Size = 0,
+  moved_at: Int = 0,  // The plant's age when the tip budded or last grew.
+}
+
+pub fn Tip.advance(edit self, segment: Size, heading: F32, age: Int) {
+  (@segment, @heading, @moved_at) = (segment, heading, age)
+  @steps += 1
+  @vigor -= @vigor / @rank.stamina
 }

@@ -1,0 +1,155 @@
+// A plant, and its accounts. Other modules can only change a Plant through these methods, so the
+// sugar adds up wherever they steer its roots.
+import math { pi }
+import shading { Vec2, direction }
+import ./point { Point }
+import ./roots { Roots }
+import ./sharing
+import ./soil { Soil }
+import ./species { Species }
+import ./stone { Stone }
+import ./supplies { Supplies, Supply }
+import ./tip { Rank, Tip }
+
+pub const segment_cost = 1000
+
+// Each turn, a plant uses up one part in this many of its pantry, and a tip forgets as much of what
+// it has found.
+const memory = 16
+
+// A seed feeds its plant for this many turns.
+const seed_turns = 150
+const seed_ration = Supplies.of_each(3000)
+
+// Where a tip was when the plant gave up on it, and the plant's age then.
+pub data DeadEnd { segment: Size, age: Int }
+
+// `pantry` is what the tips have brought in, and `store` is the sugar that no tip has been given.
+pub type Plant {
+  pub readonly species: Species,
+  pub readonly roots: Roots,
+  pub readonly tips: List<Tip>,
+  pub readonly dead_ends: List<DeadEnd> = [],
+  pub readonly pantry: Supplies = Supplies {},
+  pub readonly earned: Int = 0,
+  store: Size = 0,
+  pub readonly age: Int = 0,
+}
+  // Sugar earned always equals sugar stored plus the cost of the roots laid.
+  claim @earned == @store + @tips.sum(tip => tip.purse) + segment_cost * @roots.segments.size
+
+pub fn Plant.new(species: Species, seed: Point) -> Plant {
+  claim result.earned == 0 and result.roots == Roots(seed)
+
+  count = species.main_roots
+  tips = List.filled_by(count, k => Tip {
+    heading: pi / 2 + species.fan * ((F32(k) + 0.5) / F32(count) - 0.5),
+    vigor: Rank.main.vigor / count,
+  })
+
+  Plant { species, roots: Roots(seed), tips }
+}
+
+pub fn Plant.stored(self) -> Int {
+  claim result + @spent() == @earned
+
+  @store + @tips.sum(tip => tip.purse)
+}
+
+pub fn Plant.spent(self) -> Int { segment_cost * @roots.segments.size }
+
+pub fn Plant.is_alive(self) -> Bool { not @tips.is_empty() }
+
+pub fn Plant.lives_on_its_seed(self) -> Bool { @age < seed_turns }
+
+pub fn Plant.place_of(self, tip: Tip) -> Vec2 { @roots.end_of(tip.segment).mm() }
+
+pub fn Plant.drink(edit self, edit soil: Soil) {
+  claim identical(@roots, old @roots) and @earned == old @earned
+
+  if @lives_on_its_seed() { @pantry.add(seed_ration) }
+  for edit tip in @tips {
+    sip = soil.sip(@roots.end_of(tip.segment).mm())
+    tip.found.take_part(memory)
+    tip.found.add(sip)
+    @pantry.add(sip)
+  }
+}
+
+// Makes one turn's sugar. That takes equal amounts of all three supplies, and a surplus is wasted.
+pub fn Plant.earn(edit self) {
+  claim every supply: Supply {
+    @earned - old @earned <= (old @pantry).amount(supply) / memory
+  }
+
+  claim any supply: Supply {
+    @earned - old @earned == (old @pantry).amount(supply) / memory
+  }
+
+  claim identical(@roots, old @roots)
+
+  used = @pantry.take_part(memory)
+  sugar = used.amount(used.scarcest())
+  @earned += sugar
+  @store += sugar
+  @age += 1
+}
+
+// Hands out a quarter of the store.
+pub fn Plant.feed_tips(edit self) {
+  // A dry tip never gets more than a wet one that's otherwise its equal.
+  claim @tips.size == old @tips.size
+  claim every i, dry in old @tips {
+    every j, wet in old @tips {
+      if sharing.is_drier_twin(dry, wet) {
+        @tips[i].purse - dry.purse <= @tips[j].purse - wet.purse
+      }
+    }
+  }
+
+  claim identical(@roots, old @roots) and @earned == old @earned
+
+  shares = sharing.divide(@store / 4, @pantry, @tips)
+  for index, share in shares { @tips[index].purse += share }
+  @store -= shares.sum()
+}
+
+// Moves a tip one step, if it can pay and no stone is in the way.
+pub fn Plant.extend(edit self, index: Size, heading: F32, stones: [Stone]) -> Bool {
+  claim every stone in stones {
+    if (old @roots).are_clear_of(stone) { @roots.are_clear_of(stone) }
+  }
+
+  edit tip = @tips[index]
+  if tip.purse < segment_cost { return false }
+  to = @roots.end_of(tip.segment).mm() + direction(heading) * tip.rank.step
+  segment = @roots.extend(tip.segment, Point.near(to), stones) else return false
+  tip.purse -= segment_cost
+  tip.advance(segment, heading, @age)
+  true
+}
+
+// Takes back whatever a tip has beyond the price of its next step, so that others can use it.
+pub fn Plant.reclaim_surplus(edit self, index: Size) {
+  claim identical(@roots, old @roots)
+
+  surplus = max(@tips[index].purse - segment_cost, 0)
+  @tips[index].purse -= surplus
+  @store += surplus
+}
+
+// A new tip has no sugar until it's fed.
+pub fn Plant.add_tip(edit self, bud: Tip) {
+  claim identical(@roots, old @roots)
+
+  @tips.push(Tip { ..bud, purse: 0, moved_at: @age })
+}
+
+// The tip's root stays where it is, and its savings go back to the store.
+pub fn Plant.abandon(edit self, index: Size) {
+  claim identical(@roots, old @roots)
+
+  tip = @tips.swap_remove(index)
+  @store += tip.purse
+  if tip.segment is some(segment) { @dead_ends.push(DeadEnd { segment, age: @age }) }
+}

@@ -1,0 +1,54 @@
+import shading { vec2 }
+
+fn seedling() -> Plant { Plant(:poppy, Point.near(vec2(50, 10))) }
+
+// Its one tip has 4000 of the 16,000 that it has earned.
+fn fed_seedling() -> Plant {
+  var plant = Plant { ..seedling(), pantry: Supplies.of_each(256_000) }
+  plant.earn()
+  plant.feed_tips()
+  plant
+}
+
+test "a plant earns from its scarcest supply" {
+  var plant = Plant {
+    ..seedling(),
+    pantry: Supplies { water: 3200, nitrogen: 160, phosphorus: 800 },
+  }
+
+  plant.earn()
+  expect plant.earned == 10 and plant.stored() == 10
+}
+
+test "a tip remembers what it drank, and passes it to the plant" {
+  var plant = Plant { ..seedling(), age: seed_turns }
+  var soil = Soil(10, Supplies { water: 200_000 })
+  plant.drink(edit soil)
+  expect plant.tips[0].found == Supplies { water: 100 } and plant.pantry == Supplies { water: 100 }
+}
+
+test "a step is paid for by the tip that takes it" {
+  var plant = fed_seedling()
+  expect plant.extend(0, pi / 2, [])
+  expect (plant.earned, plant.stored(), plant.spent()) == (16_000, 15_000, 1000)
+  expect plant.tips[0].purse == 3000 and plant.place_of(plant.tips[0]) == vec2(50, 13.375)
+}
+
+test "a tip with no sugar can't move" {
+  var plant = seedling()
+  expect not plant.extend(0, pi / 2, [])
+}
+
+test "a step into a stone is refused, and costs nothing" {
+  var plant = fed_seedling()
+  expect not plant.extend(0, pi / 2, [Stone.new(vec2(50, 13), 2, 0)])
+  expect plant.stored() == 16_000
+}
+
+test "an abandoned tip leaves its root, and gives back its savings" {
+  var plant = fed_seedling()
+  expect plant.extend(0, pi / 2, [])
+  plant.abandon(0)
+  expect not plant.is_alive() and plant.store == 15_000
+  expect plant.roots.segments.size == 1 and plant.dead_ends == [DeadEnd { segment: 0, age: 1 }]
+}
