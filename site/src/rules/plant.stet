@@ -68,8 +68,11 @@ pub fn Plant.drink(edit self, edit soil: Soil) {
   claim identical(@roots, old @roots) and @earned == old @earned
 
   if @lives_on_its_seed() { @pantry.add(seed_ration) }
+
+  // The tips share one stem's suction, so the more there are, the less each one draws.
+  parts = 1500 + 3 * @tips.size
   for edit tip in @tips {
-    sip = soil.sip(@roots.end_of(tip.segment).mm())
+    sip = soil.sip(@roots.end_of(tip.segment).mm(), parts)
     tip.found.take_part(memory)
     tip.found.add(sip)
     @pantry.add(sip)

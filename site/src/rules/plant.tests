@@ -22,7 +22,7 @@ test "a plant earns from its scarcest supply" {
 
 test "a tip remembers what it drank, and passes it to the plant" {
   var plant = Plant { ..seedling(), age: seed_turns }
-  var soil = Soil(10, Supplies { water: 200_000 })
+  var soil = Soil(10, Supplies { water: 150_300 })
   plant.drink(edit soil)
   expect plant.tips[0].found == Supplies { water: 100 } and plant.pantry == Supplies { water: 100 }
 }

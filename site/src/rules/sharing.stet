@@ -6,7 +6,7 @@ import ./tip { Tip }
 const greatest_need = 101
 
 // Even a tip that has found nothing gets a little, or the plant would never look anywhere new.
-const curiosity = 4000
+const curiosity = 1000
 
 // The scarcest supply is needed most, and one that's twice as plentiful about a quarter as much.
 pub fn need(pantry: Supplies, supply: Supply) -> Int {

@@ -7,7 +7,7 @@ expect divide(500, thirsty, []) == []
 
 test "a thirsty plant backs the tip that found water" {
   tips = [finder(:nitrogen), finder(:water), Tip {}, finder(:phosphorus)]
-  expect divide(1450, thirsty, tips) == [60, 1050, 40, 300]
+  expect divide(1330, thirsty, tips) == [30, 1020, 10, 270]
 }
 
 test "equal tips get equal shares, and the crumbs are kept" {

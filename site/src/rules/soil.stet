@@ -6,6 +6,9 @@ pub const cell_mm = 10
 pub const rows = 70
 pub const depth: F32 = F32(rows * cell_mm)
 
+// A cell holds at most this much of each supply.
+pub const saturated = 1_000_000
+
 // Soil holds this much water against gravity, and any more sinks.
 pub const damp = 260_000
 
@@ -44,8 +47,10 @@ pub fn Soil.crowding_at(self, at: Vec2) -> Int { @crowding[@index_at(at)] }
 
 pub fn Soil.crowd(edit self, at: Vec2, change: Int) { @crowding[@index_at(at)] += change }
 
-// Takes what one tip drinks in one turn.
-pub fn Soil.sip(edit self, at: Vec2) -> Supplies { @cells[@index_at(at)].take_part(2000) }
+// Takes one part in `parts` of what's in a cell.
+pub fn Soil.sip(edit self, at: Vec2, parts: Int) -> Supplies {
+  @cells[@index_at(at)].take_part(parts)
+}
 
 // Adds a ragged patch, which has `amount` in each cell at its heart and thins out to its edge.
 pub fn Soil.bury(edit self, supply: Supply, center: Vec2, radius: F32, amount: supplies.Amount) {
@@ -53,12 +58,14 @@ pub fn Soil.bury(edit self, supply: Supply, center: Vec2, radius: F32, amount: s
     at = @center_of(index)
     distance = (at - center).length() * (1 + noise(at / 38) * 0.45)
     added = F32(amount) * smoothstep(radius, radius * 0.3, distance)
-    @cells[index].add(Supplies.only(supply, added.to_int_clamped(0, amount)))
+    @cells[index].add(Supplies.only(supply, added.to_int_clamped(0, amount)), limit: saturated)
   }
 }
 
 pub fn Soil.rain(edit self, amount: supplies.Amount) {
-  for column in 0..@columns { @cells[column].add(Supplies { water: amount }) }
+  for column in 0..@columns {
+    @cells[column].add(Supplies { water: amount }, limit: saturated)
+  }
 }
 
 // Water spreads and sinks, nitrogen creeps, and phosphorus stays where it's put.
@@ -72,7 +79,7 @@ pub fn Soil.seep(edit self) {
 }
 
 fn Soil.even_out(edit self, from: Int, to: Int, sinking: Int) {
-  room = supplies.full - @cells[to].water
+  room = saturated - @cells[to].water
   water = min((@cells[from].water - @cells[to].water) / 120 + sinking, room)
   nitrogen = (@cells[from].nitrogen - @cells[to].nitrogen) / 600
   @cells[from].water -= water

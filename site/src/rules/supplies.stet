@@ -2,8 +2,9 @@
 
 pub type Supply = water | nitrogen | phosphorus
 
-pub const full = 1_000_000
-pub type Amount = Int where 0 <= it <= full
+// This is more than a plant can ever gather. A pantry that filled up would hide what it lacks.
+const most = 10_000_000
+pub type Amount = Int where 0 <= it <= most
 
 // What a cell of soil holds, what a plant has in hand, or what a tip has lately found.
 pub data Supplies { water: Amount = 0, nitrogen: Amount = 0, phosphorus: Amount = 0 }
@@ -39,11 +40,11 @@ pub fn Supplies.scarcest(self) -> Supply {
   if @nitrogen <= @phosphorus { :nitrogen } else { :phosphorus }
 }
 
-// Whatever doesn't fit is lost.
-pub fn Supplies.add(edit self, more: Supplies) {
-  @water = min(@water + more.water, full)
-  @nitrogen = min(@nitrogen + more.nitrogen, full)
-  @phosphorus = min(@phosphorus + more.phosphorus, full)
+// Whatever goes over the limit is lost.
+pub fn Supplies.add(edit self, more: Supplies, limit: Amount = most) {
+  @water = min(@water + more.water, limit)
+  @nitrogen = min(@nitrogen + more.nitrogen, limit)
+  @phosphorus = min(@phosphorus + more.phosphorus, limit)
 }
 
 // Takes out one part in `parts` of each supply.

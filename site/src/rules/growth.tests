@@ -1,0 +1,46 @@
+import shading { vec2 }
+import ./point { Point }
+import ./species { Species }
+import ./supplies { Supplies, Supply }
+
+fn grown(species: Species, take soil: Soil, turns: Int, stones: [Stone] = []) -> Plant {
+  var plant = Plant(species, Point.near(vec2(300, 14))), rng = random.new(1)
+  for _ in 0..turns { take_turn(edit plant, edit soil, stones, edit rng) }
+  plant
+}
+
+// Soil that's poor in one supply, and has plenty of the others.
+fn soil_short_of(supply: Supply) -> Soil {
+  var everywhere = Supplies.of_each(15_000)
+  for other in Supply.all {
+    if other != supply { everywhere.add(Supplies.only(other, 600_000)) }
+  }
+
+  Soil(60, everywhere)
+}
+
+test "a plant spends its sugar on the side that has what it lacks" {
+  lacking = each(Supply.water, Supply.phosphorus)
+  var soil = soil_short_of(lacking)
+  soil.bury(:water, vec2(200, 110), 130, 300_000)
+  soil.bury(:phosphorus, vec2(400, 110), 130, 300_000)
+  segments = grown(each(Species.all), soil, 500).roots.segments
+  on_wet_side = segments.count(segment => segment.to.mm().x < 300)
+  on_needed_side = if lacking == :water { on_wet_side } else { segments.size - on_wet_side }
+  expect on_needed_side > segments.size * 3 / 4
+}
+
+test "a plant in good soil comes to have thousands of tips" {
+  expect grown(each(Species.all), Soil(60, Supplies.of_each(120_000)), 700).tips.size > 2000
+}
+
+test "without phosphorus, a plant gets no further than its seed takes it, and dies" {
+  plant = grown(:poppy, Soil(60, Supplies { water: 500_000, nitrogen: 500_000 }), 700)
+  expect 400 < plant.roots.segments.size <= 450 and not plant.is_alive()
+}
+
+test "a taproot finds its way round a stone" {
+  stone = Stone.new(vec2(300, 110), 60, each(1, 2, 3))
+  plant = grown(:poppy, Soil(60, Supplies.of_each(80_000)), 200, stones: [stone])
+  expect plant.tips.any(tip => tip.rank == :main and plant.place_of(tip).y > 200)
+}
