@@ -1,0 +1,83 @@
+// The bed: its soil, its stones and the plants that compete in it.
+import random { Rng }
+import shading { Vec2, vec2 }
+import ./growth
+import ./plant { Plant }
+import ./point { Point }
+import ./soil { Soil }
+import ./species { Species }
+import ./stone { Stone }
+
+pub const turns_a_second = 6
+pub const sowing_depth: F32 = 14
+const seed_spacing: F32 = 24
+
+// These keep the work of a turn within what a browser can do.
+pub const max_living_plants = 10
+pub const max_stones = 200
+
+pub type Refusal =
+  | too_many_plants
+  | plant_in_the_way
+  | stone_in_the_way
+  | too_many_stones
+  | roots_in_the_way
+
+// `plants` has the dead as well as the living, from the oldest to the youngest.
+pub type Bed {
+  pub soil: Soil,
+  pub readonly stones: List<Stone> = [],
+  pub readonly plants: List<Plant> = [],
+}
+  // No root, living or dead, passes through a stone.
+  claim every plant in @plants {
+    every stone in @stones { plant.roots.are_clear_of(stone) }
+  }
+
+pub fn Bed.new(take soil: Soil) -> Bed { Bed { soil } }
+
+pub fn Bed.sow(edit self, species: Species, x: F32) {
+  claim if fails { identical(self, old self) } else { @plants.size == old @plants.size + 1 }
+
+  at = vec2(x.clamp(seed_spacing, @soil.width() - seed_spacing), sowing_depth)
+  seed = Point.near(at)
+  if @plants.count(plant => plant.is_alive()) >= max_living_plants { fail Refusal.too_many_plants }
+  if @plants.any(
+    plant => plant.is_alive() and (plant.roots.seed.mm() - at).length() < seed_spacing
+  ) {
+    fail Refusal.plant_in_the_way
+  }
+
+  if @stones.any(stone => stone.covers(seed)) { fail Refusal.stone_in_the_way }
+
+  @plants.push(Plant(species, seed))
+}
+
+// Takes a plant out, with all of its roots.
+pub fn Bed.uproot(edit self, index: Size) {
+  for segment in @plants.remove(index).roots.segments { @soil.crowd(segment.to.mm(), -1) }
+}
+
+// A stone never cuts a root, so it can only go where there are none.
+pub fn Bed.bury_stone(edit self, stone: Stone) {
+  claim succeeds
+    == (old @stones.size < max_stones
+      and every plant in old @plants { plant.roots.are_clear_of(stone) })
+  claim @stones == if fails { old @stones } else { old @stones + [stone] }
+
+  if @stones.size >= max_stones { fail Refusal.too_many_stones }
+  if not @plants.all(plant => plant.roots.are_clear_of(stone)) { fail Refusal.roots_in_the_way }
+  @stones.push(stone)
+}
+
+// Takes out the topmost stone at this place, and returns whether there was one.
+pub fn Bed.lift_stone(edit self, at: Vec2) -> Bool {
+  index = @stones.find_last_where(stone => stone.covers(Point.near(at))) else return false
+  _ = @stones.remove(index)
+  true
+}
+
+// Gives one plant its turn.
+pub fn Bed.grow(edit self, index: Size, edit rng: Rng) {
+  growth.take_turn(edit @plants[index], edit @soil, @stones, edit rng)
+}
