@@ -4,7 +4,7 @@ import shading { Vec2, direction, random, vec2 }
 import ./point { Point, Ticks }
 
 pub const face_count = 12
-pub const normal_length = 1000
+const normal_length = 1000
 
 // The directions that a stone's faces look in, which are the hours of a clock.
 const normals: [(Ticks, Ticks); face_count] = [
@@ -31,6 +31,9 @@ pub fn Stone.new(center: Vec2, radius: F32, shape: u16) -> Stone {
 
   Stone { center: Point.near(center), reaches }
 }
+
+// How far its farthest face is from its center, in millimeters.
+pub fn Stone.radius(self) -> F32 { point.to_mm(@reaches.max() else 0) }
 
 // How far a point is in front of a face. It's negative behind it.
 fn Stone.clearance(self, face: Face, at: Point) -> Int {
