@@ -2,11 +2,10 @@
 import browser
 import gpu
 import graphics
-import random
 import shading { vec2 }
-import ./layout
+import ./garden { Garden, steps_a_second }
 import ./scene/camera
-import ./scene/scene
+import ./scene/scene { Scene }
 
 var screen: HTMLCanvasElement? = none
 var has_gpu: Bool? = none
@@ -28,17 +27,28 @@ task play {
   run while @has_gpu == true and @screen is some(canvas)
 
   graphics.resize_to_display(canvas)
-  var rng = random.new(1)
-  bed = layout.wild_bed(camera.columns_for(vec2(F32(canvas.width), F32(canvas.height))), edit rng)
+  var garden = Garden.wild(camera.columns_for(size_of(canvas)), Random.below(1_000_000))
+  var scene = Scene(garden)
+  var last_frame = await Window.next_frame(), steps_due = 0.25
   loop {
-    _ = await Window.next_frame()
+    now = await Window.next_frame()
+
+    // A hidden tab gets no frames, so the gap is limited.
+    steps_due += min(now - last_frame, 100.0) / 1000.0 * steps_a_second
+    last_frame = now
+    while steps_due >= 1.0 {
+      garden.step()
+      steps_due -= 1.0
+    }
+
     graphics.resize_to_display(canvas)
-    scene.draw(
-      canvas,
-      bed,
-      camera.whole_bed(bed.soil.width(), vec2(F32(canvas.width), F32(canvas.height))),
-    )
+    scene.update(garden)
+    scene.draw(canvas, garden, camera.whole_bed(garden.bed.soil.width(), size_of(canvas)))
   }
+}
+
+fn size_of(canvas: HTMLCanvasElement) -> shading.Vec2 {
+  vec2(F32(canvas.width), F32(canvas.height))
 }
 
 view Page() {

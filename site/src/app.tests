@@ -13,5 +13,5 @@ test "there's a bright sky over dark soil" {
   tab.visit("/")
   wait(50ms)
   expect tab.color_at(css("canvas"), 200.0, 10.0).b > 150
-  expect tab.color_at(css("canvas"), 200.0, 100.0).b < 100
+  expect tab.color_at(css("canvas"), 8.0, 100.0).b < 100
 }

@@ -16,12 +16,12 @@ pub fn wild_bed(columns: Columns, edit rng: Rng) -> Bed {
   patches = 3 + columns / 18
   for k in 0..patches {
     at = scattered(k, patches, wild.soil, edit rng)
-    wild.soil.bury(Supply.all[k % 3], at, between(95, 150, edit rng), 750_000)
+    bury_seam(edit wild.soil, Supply.all[k % 3], at, edit rng)
   }
 
   for _ in 0..columns / 6 {
     at = vec2(between(0, wild.soil.width(), edit rng), between(110, soil.depth, edit rng))
-    radius = 11 + between(0, 1, edit rng).powi(3) * 62
+    radius = 11 + between(0, 1, edit rng).powi(2) * 58
     stone = Stone.new(at, radius, u16.wrap(rng.next()))
     if wild.stones.any(other => (other.center.mm() - at).length() < other.radius() + radius) {
       continue
@@ -31,6 +31,17 @@ pub fn wild_bed(columns: Columns, edit rng: Rng) -> Bed {
   }
 
   wild
+}
+
+// A patch that's drawn out sideways, and tapers at both ends.
+fn bury_seam(edit ground: Soil, supply: Supply, middle: Vec2, edit rng: Rng) {
+  (length, slope, bend) =
+    (between(70, 150, edit rng), between(-0.45, 0.45, edit rng), between(-0.35, 0.35, edit rng))
+  for k in -5..=5 {
+    along = F32(k) / 5
+    at = middle + vec2(along, (slope + bend * along) * along) * length
+    ground.bury(supply, at, 100 - along.abs() * 50, 190_000)
+  }
 }
 
 // The place of one among `count` things that are spread across the bed. Stepping by the golden

@@ -8,7 +8,6 @@ import ./soil { Soil }
 import ./species { Species }
 import ./stone { Stone }
 
-pub const turns_a_second = 6
 pub const sowing_depth: F32 = 14
 const seed_spacing: F32 = 24
 
@@ -28,6 +27,7 @@ pub type Bed {
   pub soil: Soil,
   pub readonly stones: List<Stone> = [],
   pub readonly plants: List<Plant> = [],
+  sown: Size = 0,
 }
   // No root, living or dead, passes through a stone.
   claim every plant in @plants {
@@ -50,7 +50,8 @@ pub fn Bed.sow(edit self, species: Species, x: F32) {
 
   if @stones.any(stone => stone.covers(seed)) { fail Refusal.stone_in_the_way }
 
-  @plants.push(Plant(species, seed))
+  @sown += 1
+  @plants.push(Plant(@sown, species, seed))
 }
 
 // Takes a plant out, with all of its roots.

@@ -4,7 +4,7 @@ import ./species { Species }
 import ./supplies { Supplies, Supply }
 
 fn grown(species: Species, take soil: Soil, turns: Int, stones: [Stone] = []) -> Plant {
-  var plant = Plant(species, Point.near(vec2(300, 14))), rng = random.new(1)
+  var plant = Plant(1, species, Point.near(vec2(300, 14))), rng = random.new(1)
   for _ in 0..turns { take_turn(edit plant, edit soil, stones, edit rng) }
   plant
 }

@@ -26,6 +26,7 @@ pub data DeadEnd { segment: Size, age: Int }
 
 // `pantry` is what the tips have brought in, and `store` is the sugar that no tip has been given.
 pub type Plant {
+  pub readonly id: Size,
   pub readonly species: Species,
   pub readonly roots: Roots,
   pub readonly tips: List<Tip>,
@@ -38,7 +39,7 @@ pub type Plant {
   // Sugar earned always equals sugar stored plus the cost of the roots laid.
   claim @earned == @store + @tips.sum(tip => tip.purse) + segment_cost * @roots.segments.size
 
-pub fn Plant.new(species: Species, seed: Point) -> Plant {
+pub fn Plant.new(id: Size, species: Species, seed: Point) -> Plant {
   claim result.earned == 0 and result.roots == Roots(seed)
 
   count = species.main_roots
@@ -47,7 +48,7 @@ pub fn Plant.new(species: Species, seed: Point) -> Plant {
     vigor: Rank.main.vigor / count,
   })
 
-  Plant { species, roots: Roots(seed), tips }
+  Plant { id, species, roots: Roots(seed), tips }
 }
 
 pub fn Plant.stored(self) -> Int {

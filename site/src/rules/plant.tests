@@ -1,6 +1,6 @@
 import shading { vec2 }
 
-fn seedling() -> Plant { Plant(:poppy, Point.near(vec2(50, 10))) }
+fn seedling() -> Plant { Plant(1, :poppy, Point.near(vec2(50, 10))) }
 
 // Its one tip has 4000 of the 16,000 that it has earned.
 fn fed_seedling() -> Plant {

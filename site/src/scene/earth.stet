@@ -7,8 +7,8 @@ import ./paint { coverage, dice, rough_noise }
 
 const topsoil = srgb(0x2c1e17)
 const loam = srgb(0x35241a)
-const clay = srgb(0x271b19)
-const wet_earth = srgb(0x0d3350)
+const clay = srgb(0x281c16)
+const wet_earth = srgb(0x10293c)
 const grit = srgb(0x74604c)
 
 // Red is water, green is nitrogen and blue is phosphorus. They're square roots, so that poor soil
@@ -37,14 +37,16 @@ pub fn color_at(at: Vec2, supplies: Texture, bed_width: F32, pixel_size: F32) ->
   (nitrogen, phosphorus) = (smoothstep(0.17, 0.9, held.g), smoothstep(0.17, 0.9, held.b))
 
   var color = strata(at).mix(wet_earth, wetness * (0.5 + wetness * 0.5))
-  color += paint.nitrogen_gold * (nitrogen * 0.04) + paint.phosphorus_pink * (phosphorus * 0.055)
+  color += paint.nitrogen_gold * (nitrogen * 0.022) + paint.phosphorus_pink * (phosphorus * 0.028)
   color = color * crumbs(at)
   color = color.mix(grit, grain(at + 500, 5, 0.22, pixel_size) * 0.3)
-  color =
-    color.mix(paint.nitrogen_gold, grain(at, 6, nitrogen, pixel_size) * (0.25 + nitrogen * 0.5))
+  color = color.mix(
+    paint.nitrogen_gold,
+    grain(at, 6, nitrogen * 0.8, pixel_size) * (0.25 + nitrogen * 0.5),
+  )
   color = color.mix(
     paint.phosphorus_pink,
-    grain(at + 200, 6.5, phosphorus, pixel_size) * (0.25 + phosphorus * 0.5),
+    grain(at + 200, 6.5, phosphorus * 0.8, pixel_size) * (0.25 + phosphorus * 0.5),
   )
   color + paint.water_blue * bead(at, wetness * wetness * 0.7, pixel_size)
 }

@@ -1,34 +1,75 @@
 // Draws the garden, from the back to the front.
 import browser
 import gpu
-import graphics { Frame }
+import graphics { Frame, RenderPass, Texture }
 import shading { Camera2d, black, srgb }
-import ../rules/bed { Bed }
+import ../garden { Garden }
 import ./earth
 import ./paint { coverage }
 import ./pebbles { Pebble }
+import ./root_picture { RootPicture }
+import ./strand { Style }
 
 const sky_blue = srgb(0xbcdcec)
 
-pub fn draw(canvas: HTMLCanvasElement, bed: Bed, camera: Camera2d) {
+// All that's kept on the GPU between frames. It can be made again from the garden at any time.
+// `roots` has a picture for each plant's id.
+pub type Scene { supplies: Texture, mapped_at: Int, roots: Map<Int, RootPicture> = Map() }
+
+pub fn Scene.new(garden: Garden) -> Scene {
+  Scene { supplies: earth.supply_map(garden.bed.soil), mapped_at: garden.turns() }
+}
+
+pub fn Scene.update(edit self, garden: Garden) {
+  if @mapped_at != garden.turns() {
+    (@supplies, @mapped_at) = (earth.supply_map(garden.bed.soil), garden.turns())
+  }
+
+  @roots.retain((id, _) => garden.bed.plants.any(plant => plant.id == id))
+  for plant in garden.bed.plants {
+    if edit @roots.get(plant.id) is some(picture) {
+      picture.update(plant)
+    } else {
+      @roots[plant.id] = RootPicture(plant)
+    }
+  }
+}
+
+pub fn Scene.draw(self, canvas: HTMLCanvasElement, garden: Garden, camera: Camera2d) {
   frame = Frame.new(canvas)
   pixel_size = camera.size.y / F32(frame.height)
-  (supplies, width) = (earth.supply_map(bed.soil), bed.soil.width())
   frame.render_to_screen(black, (edit pass) => {
     pass.camera = camera
-    pass.fill(pixel => {
-      at = pixel.position_2d()
-      sky_blue.mix(
-        earth.color_at(at, supplies, width, pixel_size),
-        coverage(earth.surface_at(at.x) - at.y, pixel_size),
-      )
-    })
+    @draw_backdrop(edit pass, garden, pixel_size)
+    @draw_roots(edit pass, garden, pixel_size)
+    draw_stones(edit pass, garden, pixel_size)
+  })
+}
 
-    pass.draw_quads(
-      gpu.Buffer.of(bed.stones.map(Pebble.of)),
-      :premultiplied,
-      pebble => pebble.quad(),
-      (pixel, pebble) => pebble.color_at(pixel.position_2d(), pixel_size),
+fn Scene.draw_backdrop(self, edit pass: RenderPass, garden: Garden, pixel_size: F32) {
+  (supplies, width) = (@supplies, garden.bed.soil.width())
+  pass.fill(pixel => {
+    at = pixel.position_2d()
+    sky_blue.mix(
+      earth.color_at(at, supplies, width, pixel_size),
+      coverage(earth.surface_at(at.x) - at.y, pixel_size),
     )
   })
+}
+
+fn Scene.draw_roots(self, edit pass: RenderPass, garden: Garden, pixel_size: F32) {
+  for plant in garden.bed.plants {
+    picture = @roots.get(plant.id) else continue
+    age = F32(plant.age) + garden.progress_of(plant)
+    picture.draw(edit pass, Style { age, seed: plant.roots.seed.mm(), opacity: 1, pixel_size })
+  }
+}
+
+fn draw_stones(edit pass: RenderPass, garden: Garden, pixel_size: F32) {
+  pass.draw_quads(
+    gpu.Buffer.of(garden.bed.stones.map(Pebble.of)),
+    :premultiplied,
+    pebble => pebble.quad(),
+    (pixel, pebble) => pebble.color_at(pixel.position_2d(), pixel_size),
+  )
 }

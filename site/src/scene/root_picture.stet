@@ -1,0 +1,52 @@
+// One plant's roots, kept on the GPU from frame to frame.
+import gpu
+import graphics { RenderPass }
+import ../rules/plant { Plant }
+import ./strand { Strand, Style }
+import ./survey
+
+// Old roots change slowly, so they're only surveyed this often.
+const turns_between_surveys = 6
+
+// `settled` has every segment as of the last whole survey, and `fresh` has those laid since.
+pub type RootPicture {
+  settled: gpu.Buffer<Strand>,
+  settled_at: Int,
+  fresh: gpu.Buffer<Strand>,
+  fresh_at: Int,
+}
+
+pub fn RootPicture.new(plant: Plant) -> RootPicture {
+  // Living roots go over dead ones, and old thick ones over young ones.
+  all = survey.strands(plant)
+  layered =
+    all.filter(strand => not strand.is_alive()) + all.filter(strand => strand.is_alive()).reversed()
+  RootPicture {
+    settled: gpu.Buffer.of(layered),
+    settled_at: plant.age,
+    fresh: gpu.Buffer.of(List<Strand>()),
+    fresh_at: plant.age,
+  }
+}
+
+pub fn RootPicture.update(edit self, plant: Plant) {
+  if plant.age >= @settled_at + turns_between_surveys {
+    self = RootPicture(plant)
+  } else if plant.age != @fresh_at {
+    (@fresh, @fresh_at) = (gpu.Buffer.of(survey.strands(plant, first: @settled.size)), plant.age)
+  }
+}
+
+pub fn RootPicture.draw(self, edit pass: RenderPass, style: Style) {
+  draw_strands(edit pass, @settled, style)
+  draw_strands(edit pass, @fresh, style)
+}
+
+fn draw_strands(edit pass: RenderPass, strands: gpu.Buffer<Strand>, style: Style) {
+  pass.draw_quads(
+    strands,
+    :alpha,
+    strand => strand.quad(style),
+    (pixel, strand) => strand.color_at(pixel.position_2d(), style),
+  )
+}
