@@ -67,7 +67,7 @@ test "whatever the gardener does, the sugar adds up and the roots stay out of th
   }
 
   for plant in bed.plants {
-    expect plant.earned == plant.stored() + 1000 * plant.roots.segments.size
+    expect plant.earned == plant.stored() + 2000 * plant.roots.segments.size
     for segment in plant.roots.segments {
       expect not bed.stones.any(stone => stone.covers(segment.to))
     }

@@ -1,17 +1,16 @@
 // One turn in a plant's life.
+import math { tau }
 import random { Rng }
 import ./plant { Plant, segment_cost }
+import ./sharing
 import ./soil { Soil }
 import ./steering
 import ./stone { Stone }
 import ./tip { Rank, Tip, max_vigor }
 
-// A plant gives up on a tip that hasn't moved for this many turns.
-const patience = 220
-
 // At either of these limits a plant goes to seed. It drinks no more, so its tips soon starve.
-pub const lifespan = 1900
-pub const full_size = 30_000
+pub const lifespan = 1500
+pub const full_size = 36_000
 
 // A bud forms this many segments behind the tip, which leaves the end of each root bare.
 table bare_length(rank: Rank) -> Int {
@@ -24,7 +23,7 @@ pub fn has_gone_to_seed(plant: Plant) -> Bool {
   plant.age >= lifespan or plant.roots.segments.size >= full_size
 }
 
-pub fn is_starving(plant: Plant) -> Bool { plant.pantry.amount(plant.pantry.scarcest()) < 2000 }
+pub fn is_starving(plant: Plant) -> Bool { plant.pantry.amount(plant.pantry.scarcest()) < 8000 }
 
 pub fn take_turn(edit plant: Plant, edit soil: Soil, stones: [Stone], edit rng: Rng) {
   claim every stone in stones {
@@ -33,6 +32,7 @@ pub fn take_turn(edit plant: Plant, edit soil: Soil, stones: [Stone], edit rng: 
 
   if not has_gone_to_seed(plant) { plant.drink(edit soil) }
   plant.earn()
+  if scout(plant, soil, edit rng) is some(bud) { plant.add_tip(bud) }
   plant.feed_tips()
   is_dying = is_starving(plant)
 
@@ -42,8 +42,9 @@ pub fn take_turn(edit plant: Plant, edit soil: Soil, stones: [Stone], edit rng: 
       grow_tip(edit plant, index, edit soil, stones, edit rng)
     }
 
-    is_idle = plant.age - plant.tips[index].moved_at > patience
-    if is_idle or (is_dying and rng.chance(0.03)) { plant.abandon(index) }
+    if has_lost_patience(plant, plant.tips[index]) or (is_dying and rng.chance(0.03)) {
+      plant.abandon(index)
+    }
   }
 }
 
@@ -57,13 +58,21 @@ fn grow_tip(edit plant: Plant, index: Size, edit soil: Soil, stones: [Stone], ed
   plant.reclaim_surplus(index)
 }
 
-// A tip that brings in more than its share of what the plant lacks branches more, so that roots
-// thicken into a tuft wherever they strike lucky.
-fn budding_chance(plant: Plant, tip: Tip) -> F64 {
-  lacking = plant.pantry.scarcest()
-  average = F64(plant.pantry.amount(lacking) + 1) / F64(plant.tips.size)
-  min(0.24 + 0.15 * F64(tip.found.amount(lacking)) / average, 0.8)
+// How useful a tip has lately been, where 1.0 is the average of the plant's tips.
+fn usefulness(plant: Plant, tip: Tip) -> F64 {
+  if plant.lives_on_its_seed() { return 1.0 }
+  average = F64(sharing.worth(plant.pantry, plant.pantry) + 1) / F64(plant.tips.size)
+  F64(sharing.worth(plant.pantry, tip.found)) / average
 }
+
+// A plant gives up on a tip that has stopped moving, and gives up sooner on a useless one.
+fn has_lost_patience(plant: Plant, tip: Tip) -> Bool {
+  idle_turns = F64(plant.age - tip.moved_at)
+  idle_turns > 16.0 and idle_turns > min(150.0 * usefulness(plant, tip).powi(3), 400.0)
+}
+
+// A useful tip branches more, so that roots thicken into a tuft wherever they strike lucky.
+fn budding_chance(plant: Plant, tip: Tip) -> F64 { min(0.24 + 0.17 * usefulness(plant, tip), 0.75) }
 
 // Now and then a tip leaves a bud behind it, which starts out knowing what its parent has found.
 fn bud_behind(plant: Plant, tip: Tip, edit rng: Rng) -> Tip? {
@@ -72,17 +81,37 @@ fn bud_behind(plant: Plant, tip: Tip, edit rng: Rng) -> Tip? {
     return none
   }
 
-  var segment = try tip.segment
-  for _ in 0..bare_length(tip.rank) { segment = try plant.roots.segments[segment].parent }
+  segment = try plant.roots.ancestor(tip.segment, bare_length(tip.rank))
 
-  // A few buds are far stronger than the rest, so that the branches aren't all one length.
+  // A few buds are far stronger than the rest, so that the branches aren't all one length. A tired
+  // root has weaker buds.
+  freshness = (F64(tip.vigor) / F64(tip.rank.vigor)).pow(0.25)
   luck = 0.3 + rng.float().powi(4) * 4.0
   angle = F32((0.85 + rng.float() * 0.55) * (if rng.chance(0.5) { 1.0 } else { -1.0 }))
   Tip {
     segment,
     rank,
     heading: tip.heading + angle,
-    vigor: (F64(rank.vigor) * luck).to_int_clamped(1, max_vigor),
+    vigor: (F64(rank.vigor) * luck * freshness).to_int_clamped(1, max_vigor),
+    found: tip.found,
+  }
+}
+
+// An old root that's still alive can bud again if the soil around it has become rich, as it does
+// when a gardener buries something there.
+fn scout(plant: Plant, soil: Soil, edit rng: Rng) -> Tip? {
+  if has_gone_to_seed(plant) or is_starving(plant) { return none }
+  tip = try rng.choice(plant.tips)
+  segment = try plant.roots.ancestor(tip.segment, rng.below(200))
+
+  lacking = plant.pantry.scarcest()
+  here = soil.at(plant.roots.end_of(segment).mm()).amount(lacking)
+  if here < 3 * soil.at(plant.place_of(tip)).amount(lacking) + 50_000 { return none }
+  Tip {
+    segment,
+    rank: :side,
+    heading: F32(rng.float()) * tau,
+    vigor: Rank.side.vigor / 4,
     found: tip.found,
   }
 }

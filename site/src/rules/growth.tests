@@ -19,12 +19,14 @@ fn soil_short_of(supply: Supply) -> Soil {
   Soil(60, everywhere)
 }
 
+// Both patches reach under the seed, since a plant can only back what it has found. The test stops
+// before they're packed with roots and used up, when the plant rightly moves on.
 test "a plant spends its sugar on the side that has what it lacks" {
   lacking = each(Supply.water, Supply.phosphorus)
   var soil = soil_short_of(lacking)
-  soil.bury(:water, vec2(200, 110), 130, 300_000)
-  soil.bury(:phosphorus, vec2(400, 110), 130, 300_000)
-  segments = grown(each(Species.all), soil, 500).roots.segments
+  soil.bury(:water, vec2(215, 130), 150, 300_000)
+  soil.bury(:phosphorus, vec2(385, 130), 150, 300_000)
+  segments = grown(each(Species.all), soil, 200).roots.segments
   on_wet_side = segments.count(segment => segment.to.mm().x < 300)
   on_needed_side = if lacking == :water { on_wet_side } else { segments.size - on_wet_side }
   expect on_needed_side > segments.size * 3 / 4
@@ -36,11 +38,22 @@ test "a plant in good soil comes to have thousands of tips" {
 
 test "without phosphorus, a plant gets no further than its seed takes it, and dies" {
   plant = grown(:poppy, Soil(60, Supplies { water: 500_000, nitrogen: 500_000 }), 700)
-  expect 400 < plant.roots.segments.size <= 450 and not plant.is_alive()
+  expect 600 < plant.roots.segments.size <= 750 and not plant.is_alive()
 }
 
 test "a taproot finds its way round a stone" {
   stone = Stone.new(vec2(300, 110), 60, each(1, 2, 3))
   plant = grown(:poppy, Soil(60, Supplies.of_each(80_000)), 200, stones: [stone])
   expect plant.tips.any(tip => tip.rank == :main and plant.place_of(tip).y > 200)
+}
+
+test "water that's buried beside an old root brings new tips there" {
+  var soil = soil_short_of(:water), rng = random.new(1)
+  soil.bury(:water, vec2(300, 450), 200, 100_000)
+  var plant = grown(:poppy, soil, 500)
+  expect not plant.tips.any(tip => plant.place_of(tip).y < 120)
+
+  soil.bury(:water, vec2(300, 60), 100, 900_000)
+  for _ in 0..200 { take_turn(edit plant, edit soil, [], edit rng) }
+  expect plant.tips.count(tip => plant.place_of(tip).y < 120) > 200
 }

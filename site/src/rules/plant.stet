@@ -11,7 +11,7 @@ import ./stone { Stone }
 import ./supplies { Supplies, Supply }
 import ./tip { Rank, Tip }
 
-pub const segment_cost = 1000
+pub const segment_cost = 2000
 
 // Each turn, a plant uses up one part in this many of its pantry, and a tip forgets as much of what
 // it has found.
@@ -19,7 +19,7 @@ const memory = 16
 
 // A seed feeds its plant for this many turns.
 const seed_turns = 150
-const seed_ration = Supplies.of_each(3000)
+const seed_ration = Supplies.of_each(10_000)
 
 // Where a tip was when the plant gave up on it, and the plant's age then.
 pub data DeadEnd { segment: Size, age: Int }
@@ -45,7 +45,7 @@ pub fn Plant.new(id: Size, species: Species, seed: Point) -> Plant {
   count = species.main_roots
   tips = List.filled_by(count, k => Tip {
     heading: pi / 2 + species.fan * ((F32(k) + 0.5) / F32(count) - 0.5),
-    vigor: Rank.main.vigor / count,
+    vigor: Rank.main.vigor * 2 / (count + 1),
   })
 
   Plant { id, species, roots: Roots(seed), tips }
@@ -71,7 +71,7 @@ pub fn Plant.drink(edit self, edit soil: Soil) {
   if @lives_on_its_seed() { @pantry.add(seed_ration) }
 
   // The tips share one stem's suction, so the more there are, the less each one draws.
-  parts = 1500 + 3 * @tips.size
+  parts = 300 + @tips.size * 3 / 5
   for edit tip in @tips {
     sip = soil.sip(@roots.end_of(tip.segment).mm(), parts)
     tip.found.take_part(memory)

@@ -22,7 +22,7 @@ test "a plant earns from its scarcest supply" {
 
 test "a tip remembers what it drank, and passes it to the plant" {
   var plant = Plant { ..seedling(), age: seed_turns }
-  var soil = Soil(10, Supplies { water: 150_300 })
+  var soil = Soil(10, Supplies { water: 30_000 })
   plant.drink(edit soil)
   expect plant.tips[0].found == Supplies { water: 100 } and plant.pantry == Supplies { water: 100 }
 }
@@ -30,8 +30,8 @@ test "a tip remembers what it drank, and passes it to the plant" {
 test "a step is paid for by the tip that takes it" {
   var plant = fed_seedling()
   expect plant.extend(0, pi / 2, [])
-  expect (plant.earned, plant.stored(), plant.spent()) == (16_000, 15_000, 1000)
-  expect plant.tips[0].purse == 3000 and plant.place_of(plant.tips[0]) == vec2(50, 13.375)
+  expect (plant.earned, plant.stored(), plant.spent()) == (16_000, 14_000, 2000)
+  expect plant.tips[0].purse == 2000 and plant.place_of(plant.tips[0]) == vec2(50, 13.1875)
 }
 
 test "a tip with no sugar can't move" {
@@ -49,6 +49,6 @@ test "an abandoned tip leaves its root, and gives back its savings" {
   var plant = fed_seedling()
   expect plant.extend(0, pi / 2, [])
   plant.abandon(0)
-  expect not plant.is_alive() and plant.store == 15_000
+  expect not plant.is_alive() and plant.store == 14_000
   expect plant.roots.segments.size == 1 and plant.dead_ends == [DeadEnd { segment: 0, age: 1 }]
 }

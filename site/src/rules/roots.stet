@@ -20,6 +20,13 @@ pub fn Roots.new(seed: Point) -> Roots { Roots { seed, segments: [] } }
 // Where a segment ends. With no segment, that's the seed.
 pub fn Roots.end_of(self, segment: Size?) -> Point { @segments[segment else return @seed].to }
 
+// The segment that's this many steps nearer the seed, or none if the seed is reached first.
+pub fn Roots.ancestor(self, segment: Size?, steps: Int) -> Size? {
+  var reached = try segment
+  for _ in 0..steps { reached = try @segments[reached].parent }
+  reached
+}
+
 pub fn Roots.are_clear_of(self, stone: Stone) -> Bool {
   not stone.covers(@seed) and @segments.all(segment => stone.is_clear_of(segment.from, segment.to))
 }

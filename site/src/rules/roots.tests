@@ -8,6 +8,7 @@ test "a branch starts where its parent ends" {
   expect roots.extend(0, at(50, 30), []) == 1
   expect roots.extend(0, at(60, 25), []) == 2
   expect roots.segments.map(segment => segment.from) == [at(50, 10), at(50, 20), at(50, 20)]
+  expect roots.ancestor(2, 1) == 0 and roots.ancestor(2, 2) is none
 }
 
 test "a root can go past a stone, but not into it or over it" {

@@ -17,14 +17,18 @@ pub fn need(pantry: Supplies, supply: Supply) -> Int {
   1 + percent * percent / 100
 }
 
+// What a find is worth to a plant with this pantry.
+pub fn worth(pantry: Supplies, found: Supplies) -> Int {
+  need(pantry, :water) * found.water
+    + need(pantry, :nitrogen) * found.nitrogen
+    + need(pantry, :phosphorus) * found.phosphorus
+}
+
 // How strong a claim a tip has on the sugar of a plant with this pantry.
 pub fn favor(pantry: Supplies, tip: Tip) -> Int {
   claim result > 0
 
-  worth = need(pantry, :water) * tip.found.water
-    + need(pantry, :nitrogen) * tip.found.nitrogen
-    + need(pantry, :phosphorus) * tip.found.phosphorus
-  tip.vigor * (curiosity + worth)
+  tip.vigor * (curiosity + worth(pantry, tip.found))
 }
 
 // Each tip's share of the sugar. Shares are rounded down and the plant keeps the crumbs, since

@@ -10,7 +10,7 @@ pub const depth: F32 = F32(rows * cell_mm)
 pub const saturated = 1_000_000
 
 // Soil holds this much water against gravity, and any more sinks.
-pub const damp = 260_000
+pub const damp = 380_000
 
 pub type Columns = Int where 1 <= it <= 400
 
@@ -80,8 +80,8 @@ pub fn Soil.seep(edit self) {
 
 fn Soil.even_out(edit self, from: Int, to: Int, sinking: Int) {
   room = saturated - @cells[to].water
-  water = min((@cells[from].water - @cells[to].water) / 120 + sinking, room)
-  nitrogen = (@cells[from].nitrogen - @cells[to].nitrogen) / 600
+  water = min((@cells[from].water - @cells[to].water) / 200 + sinking, room)
+  nitrogen = (@cells[from].nitrogen - @cells[to].nitrogen) / 1500
   @cells[from].water -= water
   @cells[to].water += water
   @cells[from].nitrogen -= nitrogen

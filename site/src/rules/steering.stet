@@ -13,15 +13,15 @@ const swerves: [F32; _] = [0, 0.3, -0.3, 0.6, -0.6, 0.9, -0.9, 1.25, -1.25, 1.6,
 
 table pull_of_gravity(rank: Rank) -> F32 {
   :main => 0.1
-  :side => 0.035
+  :side => 0.022
   :fine => 0.02
   :hair => 0.0
 }
 
 // How many segments a cell can hold before a root of this rank can't squeeze in.
 table room_for(rank: Rank) -> Int {
-  :main => 60
-  :side => 34
+  :main => 90
+  :side => 36
   :fine => 24
   :hair => 18
 }

@@ -7,10 +7,10 @@ pub type Vigor = Int where 1 <= it <= max_vigor
 // A main root grows from the seed, and each of the others branches from the one before it. A root
 // grows `step` millimeters at a time, and each step uses up one part in `stamina` of its vigor.
 pub table Rank | step: F32 | vigor: Vigor | stamina: Int | branch: Rank? {
-  main         | 3.4       | 100_000      | 80           | :side
-  side         | 3.2       | 9000         | 17           | :fine
-  fine         | 2.6       | 1100         | 6            | :hair
-  hair         | 2.0       | 400          | 3            | none
+  main         | 3.2       | 100_000      | 60           | :side
+  side         | 3.2       | 9000         | 21           | :fine
+  fine         | 2.5       | 1300         | 7            | :hair
+  hair         | 1.8       | 600          | 3            | none
 }
 
 pub data Tip {

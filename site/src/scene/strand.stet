@@ -4,8 +4,8 @@ import shading { Quad, Rgb, Rgba, Vec2, Vec3, fract, mix, saturate, smoothstep, 
 import ./paint { coverage }
 
 const ivory = srgb(0xfff1d4)
-const rust = srgb(0xb0703c)
-const umber = srgb(0x7d4a2b)
+const rust = srgb(0xb97a45)
+const umber = srgb(0x8a5634)
 
 // An age that no plant reaches.
 pub const still_alive: F32 = 1e9
@@ -24,7 +24,7 @@ pub data Style { age: F32, seed: Vec2, opacity: F32, pixel_size: F32 }
 
 pub fn Strand.is_alive(self) -> Bool { @left_at == still_alive }
 
-fn Strand.radius(self) -> F32 { 0.13 + 0.085 * @load.pow(0.35) }
+fn Strand.radius(self) -> F32 { 0.05 + 0.062 * @load.pow(0.39) }
 
 // A new segment slides out over one turn, so that tips move smoothly.
 fn Strand.end(self, style: Style) -> Vec2 { @from.mix(@to, (style.age - @laid_at).clamp(0.05, 1)) }
@@ -47,8 +47,10 @@ pub fn Strand.color_at(self, at: Vec2, style: Style) -> Rgba {
 
   // A thread is drawn at least a pixel wide, and fainter to make up for it.
   drawn_radius = max(radius, style.pixel_size * 0.5)
-  alpha = coverage(offset.length() - drawn_radius, style.pixel_size) * radius / drawn_radius
-  slope = offset / (radius + style.pixel_size)
+  alpha =
+    coverage(offset.length() - drawn_radius, style.pixel_size) * (radius / drawn_radius).pow(1.25)
+  sideways = span.normalize_or_zero().perpendicular()
+  slope = sideways * (offset.dot(sideways) / (radius + style.pixel_size))
   light = sqrt(saturate(1 - slope.length_squared())) * (0.85 + slope.dot(vec2(-0.4, -0.35)))
 
   neglect = style.age - @left_at
