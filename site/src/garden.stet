@@ -5,9 +5,13 @@ import ./rules/bed { Bed }
 import ./rules/plant { Plant }
 import ./rules/soil { Columns }
 import ./rules/species { Species }
+import ./weather { Weather }
 
 pub const steps_a_second = 60
 const steps_a_turn = 10
+
+// The most water that falls on a cell in one turn.
+const heaviest_rain = 11_000
 
 pub type Garden { pub bed: Bed, rng: Rng, pub readonly steps: Size = 0 }
 
@@ -32,11 +36,18 @@ pub fn Garden.run(edit self, seconds: Int) {
 
 pub fn Garden.step(edit self) {
   @steps += 1
-  if @steps % steps_a_turn == 0 { @bed.soil.seep() }
+  if @steps % steps_a_turn == 0 {
+    @bed.soil.rain((@weather().rain * heaviest_rain).to_int_clamped(0, heaviest_rain))
+    @bed.soil.seep()
+    @bed.soil.dry()
+  }
+
   for index in 0..@bed.plants.size {
     if @steps_since_turn(@bed.plants[index]) == 0 { @bed.grow(index, edit @rng) }
   }
 }
+
+pub fn Garden.weather(self) -> Weather { Weather.at(F64(@steps) / steps_a_second) }
 
 pub fn Garden.turns(self) -> Int { @steps / steps_a_turn }
 

@@ -68,6 +68,15 @@ pub fn Soil.rain(edit self, amount: supplies.Amount) {
   }
 }
 
+// The top of the bed dries in the sun, and the bottom drains, so that rain can't waterlog it.
+pub fn Soil.dry(edit self) {
+  for column in 0..@columns {
+    @cells[column].water -= @cells[column].water / 250
+    edit lowest = @cells[@cells.size - 1 - column]
+    lowest.water -= max(lowest.water - damp, 0) / 40
+  }
+}
+
 // Water spreads and sinks, nitrogen creeps, and phosphorus stays where it's put.
 pub fn Soil.seep(edit self) {
   for index in reverse 0..@cells.size {

@@ -2,15 +2,15 @@
 import browser
 import gpu
 import graphics { Frame, RenderPass, Texture }
-import shading { Camera2d, black, srgb }
+import shading { Camera2d, black }
 import ../garden { Garden }
 import ./earth
+import ./glass
 import ./paint { coverage }
 import ./pebbles { Pebble }
 import ./root_picture { RootPicture }
+import ./sky { Sky }
 import ./strand { Style }
-
-const sky_blue = srgb(0xbcdcec)
 
 // All that's kept on the GPU between frames. It can be made again from the garden at any time.
 // `roots` has a picture for each plant's id.
@@ -38,22 +38,28 @@ pub fn Scene.update(edit self, garden: Garden) {
 pub fn Scene.draw(self, canvas: HTMLCanvasElement, garden: Garden, camera: Camera2d) {
   frame = Frame.new(canvas)
   pixel_size = camera.size.y / F32(frame.height)
+  sky = Sky(garden.weather(), garden.bed.soil.width())
   frame.render_to_screen(black, (edit pass) => {
     pass.camera = camera
-    @draw_backdrop(edit pass, garden, pixel_size)
+    @draw_backdrop(edit pass, garden, sky, pixel_size)
     @draw_roots(edit pass, garden, pixel_size)
     draw_stones(edit pass, garden, pixel_size)
+    draw_glass(edit pass, garden.bed.soil.width(), pixel_size)
   })
 }
 
-fn Scene.draw_backdrop(self, edit pass: RenderPass, garden: Garden, pixel_size: F32) {
+fn Scene.draw_backdrop(self, edit pass: RenderPass, garden: Garden, sky: Sky, pixel_size: F32) {
   (supplies, width) = (@supplies, garden.bed.soil.width())
   pass.fill(pixel => {
     at = pixel.position_2d()
-    sky_blue.mix(
-      earth.color_at(at, supplies, width, pixel_size),
-      coverage(earth.surface_at(at.x) - at.y, pixel_size),
-    )
+    on_soil = coverage(earth.surface_at(at.x) - at.y, pixel_size)
+    var color = black
+    if on_soil < 1 { color += sky.color_at(at, pixel_size) * (1 - on_soil) }
+    if on_soil > 0 {
+      color += earth.color_at(at, supplies, width, pixel_size) * on_soil
+    }
+
+    color
   })
 }
 
@@ -71,5 +77,12 @@ fn draw_stones(edit pass: RenderPass, garden: Garden, pixel_size: F32) {
     :premultiplied,
     pebble => pebble.quad(),
     (pixel, pebble) => pebble.color_at(pixel.position_2d(), pixel_size),
+  )
+}
+
+fn draw_glass(edit pass: RenderPass, bed_width: F32, pixel_size: F32) {
+  pass.fill_with_alpha(
+    :premultiplied,
+    pixel => glass.color_at(pixel.position_2d(), bed_width, pixel_size),
   )
 }
