@@ -1,6 +1,7 @@
 // One turn in a plant's life.
 import math { tau }
 import random { Rng }
+import shading { smoothstep }
 import ./plant { Plant, segment_cost }
 import ./sharing
 import ./soil { Soil }
@@ -23,7 +24,10 @@ pub fn has_gone_to_seed(plant: Plant) -> Bool {
   plant.age >= lifespan or plant.roots.segments.size >= full_size
 }
 
-pub fn is_starving(plant: Plant) -> Bool { plant.pantry.amount(plant.pantry.scarcest()) < 8000 }
+// How far a dead plant has rotted, from 0.0 to 1.0, when nothing is left.
+pub fn rot(plant: Plant) -> F32 {
+  if plant.is_alive() { 0 } else { smoothstep(400, 800, F32(plant.hunger)) }
+}
 
 pub fn take_turn(edit plant: Plant, edit soil: Soil, stones: [Stone], edit rng: Rng) {
   claim every stone in stones {
@@ -34,7 +38,7 @@ pub fn take_turn(edit plant: Plant, edit soil: Soil, stones: [Stone], edit rng: 
   plant.earn()
   if scout(plant, soil, edit rng) is some(bud) { plant.add_tip(bud) }
   plant.feed_tips()
-  is_dying = is_starving(plant)
+  is_dying = plant.is_starving()
 
   // Going backward leaves the tips that are still to come in place, as others are added or removed.
   for index in reverse 0..plant.tips.size {
@@ -100,7 +104,7 @@ fn bud_behind(plant: Plant, tip: Tip, edit rng: Rng) -> Tip? {
 // An old root that's still alive can bud again if the soil around it has become rich, as it does
 // when a gardener buries something there.
 fn scout(plant: Plant, soil: Soil, edit rng: Rng) -> Tip? {
-  if has_gone_to_seed(plant) or is_starving(plant) { return none }
+  if has_gone_to_seed(plant) or plant.is_starving() { return none }
   tip = try rng.choice(plant.tips)
   segment = try plant.roots.ancestor(tip.segment, rng.below(200))
 

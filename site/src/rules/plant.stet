@@ -25,6 +25,7 @@ const seed_ration = Supplies.of_each(10_000)
 pub data DeadEnd { segment: Size, age: Int }
 
 // `pantry` is what the tips have brought in, and `store` is the sugar that no tip has been given.
+// `age` counts turns, and `hunger` rises on each one that it starves and falls on the others.
 pub type Plant {
   pub readonly id: Size,
   pub readonly species: Species,
@@ -35,6 +36,7 @@ pub type Plant {
   pub readonly earned: Int = 0,
   store: Size = 0,
   pub readonly age: Int = 0,
+  pub readonly hunger: Int = 0,
 }
   // Sugar earned always equals sugar stored plus the cost of the roots laid.
   claim @earned == @store + @tips.sum(tip => tip.purse) + segment_cost * @roots.segments.size
@@ -60,6 +62,8 @@ pub fn Plant.stored(self) -> Int {
 pub fn Plant.spent(self) -> Int { segment_cost * @roots.segments.size }
 
 pub fn Plant.is_alive(self) -> Bool { not @tips.is_empty() }
+
+pub fn Plant.is_starving(self) -> Bool { @pantry.amount(@pantry.scarcest()) < 4 * segment_cost }
 
 pub fn Plant.lives_on_its_seed(self) -> Bool { @age < seed_turns }
 
@@ -97,6 +101,7 @@ pub fn Plant.earn(edit self) {
   @earned += sugar
   @store += sugar
   @age += 1
+  @hunger = if @is_starving() { @hunger + 1 } else { max(@hunger - 1, 0) }
 }
 
 // Hands out a quarter of the store.

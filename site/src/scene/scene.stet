@@ -9,6 +9,7 @@ import ./glass
 import ./paint { coverage }
 import ./pebbles { Pebble }
 import ./root_picture { RootPicture }
+import ./shoot
 import ./sky { Sky }
 import ./strand { Style }
 
@@ -44,6 +45,7 @@ pub fn Scene.draw(self, canvas: HTMLCanvasElement, garden: Garden, camera: Camer
     @draw_backdrop(edit pass, garden, sky, pixel_size)
     @draw_roots(edit pass, garden, pixel_size)
     draw_stones(edit pass, garden, pixel_size)
+    draw_shoots(edit pass, garden, sky, pixel_size)
     draw_glass(edit pass, garden.bed.soil.width(), pixel_size)
   })
 }
@@ -77,6 +79,16 @@ fn draw_stones(edit pass: RenderPass, garden: Garden, pixel_size: F32) {
     :premultiplied,
     pebble => pebble.quad(),
     (pixel, pebble) => pebble.color_at(pixel.position_2d(), pixel_size),
+  )
+}
+
+fn draw_shoots(edit pass: RenderPass, garden: Garden, sky: Sky, pixel_size: F32) {
+  light = sky.light()
+  pass.draw_quads(
+    gpu.Buffer.of(garden.bed.plants.flat_map(plant => shoot.parts(plant, garden.weather()))),
+    :alpha,
+    part => part.quad(pixel_size),
+    (pixel, part) => part.color_at(pixel.position_2d(), light, pixel_size),
   )
 }
 

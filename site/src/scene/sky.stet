@@ -15,7 +15,7 @@ const midnight = Palette {
   light: rgb(0.3, 0.4, 0.62),
 }
 
-const meadow = srgb(0x6f9478)
+const meadow = srgb(0x7aa46c)
 
 fn Palette.mix(self, other: Palette, t: F32) -> Palette {
   Palette {
@@ -56,7 +56,7 @@ pub fn Sky.color_at(self, at: Vec2, pixel_size: F32) -> Rgb {
     near = F32(k)
     hedge = smoothstep(0.5, 0.7, noise(vec2(at.x / 70, near * 5))) * (2 + noise(at / 5) * 3) * near
     ridge = near * 24 - 60 - noise(vec2(at.x / 330, near * 9)) * (60 - near * 16) - hedge
-    haze = 0.72 - near * 0.17 + smoothstep(0, 70, at.y - ridge) * 0.14
+    haze = 0.66 - near * 0.2 + smoothstep(0, 70, at.y - ridge) * 0.12
     hill = (meadow * @palette.light * (1 - @night * 0.8)).mix(
       @palette.horizon.mix(@palette.zenith, 0.3),
       haze,
