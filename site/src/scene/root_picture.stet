@@ -2,6 +2,7 @@
 import gpu
 import graphics { RenderPass }
 import ../rules/plant { Plant }
+import ./spark { Spark, sparks_of }
 import ./strand { Strand, Style }
 import ./survey
 
@@ -13,6 +14,7 @@ pub type RootPicture {
   settled: gpu.Buffer<Strand>,
   settled_at: Int,
   fresh: gpu.Buffer<Strand>,
+  sparks: gpu.Buffer<Spark>,
   fresh_at: Int,
 }
 
@@ -25,6 +27,7 @@ pub fn RootPicture.new(plant: Plant) -> RootPicture {
     settled: gpu.Buffer.of(layered),
     settled_at: plant.age,
     fresh: gpu.Buffer.of(List<Strand>()),
+    sparks: gpu.Buffer.of(sparks_of(plant)),
     fresh_at: plant.age,
   }
 }
@@ -33,13 +36,21 @@ pub fn RootPicture.update(edit self, plant: Plant) {
   if plant.age >= @settled_at + turns_between_surveys {
     self = RootPicture(plant)
   } else if plant.age != @fresh_at {
-    (@fresh, @fresh_at) = (gpu.Buffer.of(survey.strands(plant, first: @settled.size)), plant.age)
+    @fresh = gpu.Buffer.of(survey.strands(plant, first: @settled.size))
+    @sparks = gpu.Buffer.of(sparks_of(plant))
+    @fresh_at = plant.age
   }
 }
 
 pub fn RootPicture.draw(self, edit pass: RenderPass, style: Style) {
   draw_strands(edit pass, @settled, style)
   draw_strands(edit pass, @fresh, style)
+  pass.draw_quads(
+    @sparks,
+    :add,
+    spark => spark.quad(style),
+    (pixel, spark) => spark.color_at(pixel.uv, style),
+  )
 }
 
 fn draw_strands(edit pass: RenderPass, strands: gpu.Buffer<Strand>, style: Style) {
