@@ -1,11 +1,12 @@
 // The bed as time passes.
 import random { Rng }
-import ./layout { between }
+import ./layout
 import ./rules/bed { Bed }
+import ./rules/growth
 import ./rules/plant { Plant }
 import ./rules/soil { Columns }
-import ./rules/species { Species }
 import ./weather { Weather }
+import ./wilderness { Wilderness }
 
 pub const steps_a_second = 60
 const steps_a_turn = 10
@@ -13,20 +14,23 @@ const steps_a_turn = 10
 // The most water that falls on a cell in one turn.
 const heaviest_rain = 11_000
 
-pub type Garden { pub bed: Bed, rng: Rng, pub readonly steps: Size = 0 }
+pub type Garden { pub bed: Bed, wilderness: Wilderness?, rng: Rng, steps: Size = 0 }
 
-// A wild bed, whose seedlings have had a head start so that there's something to see at once.
+// A bed of poor soil, where nothing grows but what's sown.
+pub fn Garden.empty(columns: Columns, seed: Int) -> Garden {
+  Garden { bed: layout.empty_bed(columns), wilderness: none, rng: random.new(seed) }
+}
+
+// A bed that sows itself. It has had a head start, so that there's something to see at once.
 pub fn Garden.wild(columns: Columns, seed: Int) -> Garden {
   var rng = random.new(seed)
-  var garden = Garden { bed: layout.wild_bed(columns, edit rng), rng }
-  count = max(columns / 36, 2)
-  for k in 0..count {
-    across = (F32(k) + between(0.35, 0.65, edit garden.rng)) / F32(count)
-    garden.bed.sow(Species.all[k % 3], across * garden.bed.soil.width()) catch _ { continue }
-    garden.run(12 / count)
+  var garden = Garden {
+    bed: layout.wild_bed(columns, edit rng),
+    wilderness: Wilderness(edit rng),
+    rng,
   }
 
-  garden.run(26)
+  garden.run(55)
   garden
 }
 
@@ -36,15 +40,20 @@ pub fn Garden.run(edit self, seconds: Int) {
 
 pub fn Garden.step(edit self) {
   @steps += 1
-  if @steps % steps_a_turn == 0 {
-    @bed.soil.rain((@weather().rain * heaviest_rain).to_int_clamped(0, heaviest_rain))
-    @bed.soil.seep()
-    @bed.soil.dry()
-  }
-
+  if @steps % steps_a_turn == 0 { @take_turn() }
   for index in 0..@bed.plants.size {
     if @steps_since_turn(@bed.plants[index]) == 0 { @bed.grow(index, edit @rng) }
   }
+}
+
+fn Garden.take_turn(edit self) {
+  @bed.soil.rain((@weather().rain * heaviest_rain).to_int_clamped(0, heaviest_rain))
+  @bed.soil.seep()
+  @bed.soil.dry()
+  @bed.soil.recover(layout.poor_soil)
+  if @bed.plants.find_where(plant => growth.rot(plant) == 1) is some(index) { @bed.uproot(index) }
+  turn = @turns()
+  if edit @wilderness is some(wild) { wild.tend(edit @bed, turn, edit @rng) }
 }
 
 pub fn Garden.weather(self) -> Weather { Weather.at(F64(@steps) / steps_a_second) }

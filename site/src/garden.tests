@@ -13,7 +13,7 @@ test "every plant gets six turns a second" {
 }
 
 test "a shower wets the top of the bed, which then dries" {
-  var garden = Garden { bed: layout.empty_bed(44), rng: random.new(1) }
+  var garden = Garden.empty(44, 1)
   top = shading.vec2(5, 5)
   garden.run(95)
   expect garden.bed.soil.at(top).water < 60_000
@@ -21,4 +21,22 @@ test "a shower wets the top of the bed, which then dries" {
   expect garden.bed.soil.at(top).water > 500_000
   garden.run(110)
   expect garden.bed.soil.at(top).water < 200_000
+}
+
+test "left alone, a wild garden goes on for generations, and its dead rot away" {
+  set_time_limit(120s)
+  var garden = Garden.wild(60, 1)
+  for _ in 0..15 {
+    garden.run(60)
+    expect garden.bed.plants.any(plant => plant.is_alive()) and garden.bed.plants.size <= 6
+  }
+
+  expect garden.bed.plants[0].id > 4
+  expect garden.bed.plants.any(plant => plant.roots.segments.size > 10_000)
+}
+
+test "nothing comes up in an empty bed" {
+  var garden = Garden.empty(44, 1)
+  garden.run(60)
+  expect garden.bed.plants.is_empty()
 }

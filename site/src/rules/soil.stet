@@ -56,6 +56,7 @@ pub fn Soil.sip(edit self, at: Vec2, parts: Int) -> Supplies {
 pub fn Soil.bury(edit self, supply: Supply, center: Vec2, radius: F32, amount: supplies.Amount) {
   for index in @index_at(center - radius)..=@index_at(center + radius) {
     at = @center_of(index)
+    if (at - center).length() >= radius { continue }
     distance = (at - center).length() * (1 + noise(at / 38) * 0.45)
     added = F32(amount) * smoothstep(radius, radius * 0.3, distance)
     @cells[index].add(Supplies.only(supply, added.to_int_clamped(0, amount)), limit: saturated)
@@ -74,6 +75,16 @@ pub fn Soil.dry(edit self) {
     @cells[column].water -= @cells[column].water / 250
     edit lowest = @cells[@cells.size - 1 - column]
     lowest.water -= max(lowest.water - damp, 0) / 40
+  }
+}
+
+// Exhausted soil slowly comes back up to a floor, as its grit weathers and damp rises into it.
+pub fn Soil.recover(edit self, floor: Supplies) {
+  gain = 30
+  for edit cell in @cells {
+    if cell.water + gain <= floor.water { cell.water += gain }
+    if cell.nitrogen + gain <= floor.nitrogen { cell.nitrogen += gain }
+    if cell.phosphorus + gain <= floor.phosphorus { cell.phosphorus += gain }
   }
 }
 

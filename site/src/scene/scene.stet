@@ -4,6 +4,7 @@ import gpu
 import graphics { Frame, RenderPass, Texture }
 import shading { Camera2d, black }
 import ../garden { Garden }
+import ../rules/growth
 import ./earth
 import ./glass
 import ./paint { coverage }
@@ -69,7 +70,8 @@ fn Scene.draw_roots(self, edit pass: RenderPass, garden: Garden, pixel_size: F32
   for plant in garden.bed.plants {
     picture = @roots.get(plant.id) else continue
     age = F32(plant.age) + garden.progress_of(plant)
-    picture.draw(edit pass, Style { age, seed: plant.roots.seed.mm(), opacity: 1, pixel_size })
+    opacity = 1 - growth.rot(plant)
+    picture.draw(edit pass, Style { age, seed: plant.roots.seed.mm(), opacity, pixel_size })
   }
 }
 

@@ -64,7 +64,7 @@ fn Shoot.add_stem(self, edit all: List<Part>, base: Vec2, stem: Int, luck: Int) 
   side: F32 = if stem % 2 == 0 { -1 } else { 1 }
   lean = side * lateness * 0.62 + (random(luck) - 0.5) * 0.14
   curl = @wind + sin(random(luck + 1) * 9) * 0.2 - lean * 0.55 + side * @wither * 0.7
-  step = (14 + size * (238 - lateness * 85)) / joints
+  step = (14 + size * (218 - lateness * 75)) / joints
   var at = base, angle: F32 = 0
   for joint in 0..joints {
     height = F32(joint) / joints
