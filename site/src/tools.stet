@@ -1,0 +1,99 @@
+// What a gardener can do to the bed with the pointer.
+import shading { Vec2, random, vec2 }
+import ./rules/bed { Bed }
+import ./rules/plant { Plant }
+import ./rules/point { Point }
+import ./rules/soil
+import ./rules/species { Species }
+import ./rules/stone { Stone }
+import ./rules/supplies { Supply }
+
+pub type Tool = sow(Species) | bury(Supply) | stone | pull | look
+
+const patch_radius: F32 = 85
+
+// A drag leaves a patch or a stone each time that it has gone this far.
+const dab_spacing: F32 = 34
+
+// One use of a tool, from the press to the release. `last` is where it last left something.
+pub type Stroke { tool: Tool, last: Vec2 }
+
+// Fails with the bed's refusal if there's no room for the seed or the stone.
+pub fn Stroke.begin(edit bed: Bed, tool: Tool, at: Vec2) -> Stroke {
+  place = underground(bed, at)
+  match tool {
+    :sow(species) => bed.sow(species, at.x)
+    :bury(supply) => bed.soil.bury(supply, place, patch_radius, 600_000)
+    :stone => fit_stone(edit bed, place)
+    :pull => pull_up(edit bed, at)
+    :look => {}
+  }
+
+  Stroke { tool, last: place }
+}
+
+pub fn Stroke.drag(edit self, edit bed: Bed, to: Vec2) {
+  goal = underground(bed, to)
+  while (goal - @last).length() >= dab_spacing {
+    @last += (goal - @last).normalize_or_zero() * dab_spacing
+    if @tool is :bury(supply) { bed.soil.bury(supply, @last, patch_radius * 0.8, 380_000) }
+
+    // A wall just has a gap wherever roots cross it.
+    if @tool is :stone {
+      fit_stone(edit bed, @last) catch _ { continue }
+    }
+  }
+}
+
+// A patch goes on filling for as long as the pointer is held on it.
+pub fn Stroke.hold(self, edit bed: Bed, seconds: F64) {
+  :bury(supply) = @tool else return
+  bed.soil.bury(
+    supply,
+    @last,
+    patch_radius * 1.3,
+    (seconds * 500_000.0).to_int_clamped(0, soil.saturated),
+  )
+}
+
+// The nearest place that's in the soil.
+fn underground(bed: Bed, at: Vec2) -> Vec2 {
+  vec2(at.x.clamp(0, bed.soil.width()), at.y.clamp(20, soil.depth))
+}
+
+// Buries a large stone, or a smaller one if that's all that fits between the roots.
+fn fit_stone(edit bed: Bed, at: Vec2) {
+  shape = u16.wrap(Point.near(at).x * 31 + Point.near(at).y)
+  var radius = 38 + random(shape) * 16
+  loop {
+    bed.bury_stone(Stone.new(at, radius, shape)) catch refusal {
+      if radius < 12 { fail refusal }
+      radius *= 0.75
+      continue
+    }
+
+    return
+  }
+}
+
+fn pull_up(edit bed: Bed, at: Vec2) {
+  if bed.lift_stone(at) { return }
+  if plant_near(bed, at) is some(index) { bed.uproot(index) }
+}
+
+// The index of the plant whose shoot or roots are nearest, unless none is close.
+pub fn plant_near(bed: Bed, at: Vec2) -> Size? {
+  distances = bed.plants.map(plant => distance_to(plant, at))
+  nearest = try distances.min()
+  if nearest < 30 { distances.find(nearest) } else { none }
+}
+
+fn distance_to(plant: Plant, at: Vec2) -> F32 {
+  seed = plant.roots.seed.mm()
+
+  // Leaves spread out, so a shoot is a wider target than a root.
+  if at.y < seed.y { return (at.x - seed.x).abs() / 3 }
+  var nearest = (at - seed).length()
+  for segment in plant.roots.segments { nearest = min(nearest, (at - segment.to.mm()).length()) }
+  nearest
+}
