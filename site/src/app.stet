@@ -1,63 +1,37 @@
-// The page.
+// The page: the bed, and the sill below it that holds the tools.
 import browser
-import gpu
-import graphics
-import shading { vec2 }
-import ./garden { Garden, steps_a_second }
-import ./scene/camera
-import ./scene/scene { Scene }
+import widgets/shortcuts
+import widgets/toasts
+import widgets/tooltips
+import ./page/controls
+import ./page/play
+import ./page/pointer
+import ./page/toolbar { Toolbar }
 
-var screen: HTMLCanvasElement? = none
-var has_gpu: Bool? = none
-
-// A browser may take its GPU away, as after a long sleep, and then have none for a while.
-task find_gpu {
-  loop {
-    @has_gpu = await gpu.start()
-    if @has_gpu == true {
-      await gpu.lost()
-      @has_gpu = none
-    }
-
-    await sleep(2s)
-  }
-}
-
-task play {
-  run while @has_gpu == true and @screen is some(canvas)
-
-  graphics.resize_to_display(canvas)
-  var garden = Garden.wild(camera.columns_for(size_of(canvas)), Random.below(1_000_000))
-  var scene = Scene(garden)
-  var last_frame = await Window.next_frame(), steps_due = 0.25
-  loop {
-    now = await Window.next_frame()
-
-    // A hidden tab gets no frames, so the gap is limited.
-    steps_due += min(now - last_frame, 100.0) / 1000.0 * steps_a_second
-    last_frame = now
-    while steps_due >= 1.0 {
-      garden.step()
-      steps_due -= 1.0
-    }
-
-    graphics.resize_to_display(canvas)
-    scene.update(garden)
-    scene.draw(canvas, garden, camera.whole_bed(garden.bed.soil.width(), size_of(canvas)))
-  }
-}
-
-fn size_of(canvas: HTMLCanvasElement) -> shading.Vec2 {
-  vec2(F32(canvas.width), F32(canvas.height))
-}
+var keys = shortcuts.Listener()
 
 view Page() {
-  <main>
-    <canvas
-      role="img"
-      aria-label="A slice of soil behind glass."
-      on.mount={@screen = element}
-    ></canvas>
-    if @has_gpu == false { <p>"This page needs WebGPU."</p> }
+  <main
+    class="dark"
+    on.keydown={if @keys.press(event, toolbar.commands) is some(command) { controls.run(command) }}
+  >
+    <div class="bed">
+      <canvas
+        role="img"
+        aria-label="A slice of soil behind glass, where roots search for water and minerals."
+        on.mount={play.draw_on(element)}
+        on.pointerdown={pointer.press(event)}
+        on.pointermove={pointer.move(event)}
+        on.pointerup={pointer.lift(event)}
+        on.pointercancel={pointer.lift(event)}
+      ></canvas>
+      if play.has_gpu == false { <p class="notice">"This page needs WebGPU."</p> }
+    </div>
+    <div class="sill">
+      <hgroup><h1>"Roots Behind Glass"</h1><p>{toolbar.hint(controls.tool)}</p></hgroup>
+      <Toolbar/>
+    </div>
+    <toasts.ToastList/>
+    <tooltips.Tooltips/>
   </main>
 }

@@ -1,4 +1,8 @@
-import test_tabs { css, open_blank_tab, open_tab, wait }
+import test_tabs { TestColor, css, open_tab, role, wait }
+import ./tabs {
+  color, colors, colors_near, is_soil, is_stone, let_grow, on_canvas, open_empty_bed, open_garden,
+  redraw, use_tool,
+}
 
 with test_tabs
 
@@ -6,12 +10,59 @@ test "a browser with no GPU is told so" {
   expect open_tab("/").is_visible("This page needs WebGPU.")
 }
 
-test "there's a bright sky over dark soil" {
-  tab = open_blank_tab()
-  tab.add_gpu()
-  tab.resize(400, 300)
-  tab.visit("/")
-  wait(50ms)
-  expect tab.color_at(css("canvas"), 200.0, 10.0).b > 150
-  expect tab.color_at(css("canvas"), 8.0, 100.0).b < 100
+test "a tool is chosen by its button or its key, and says what it does" {
+  tab = open_tab("/")
+  expect tab.is_visible("Press or drag to bury water. It spreads and sinks.")
+  tab.click("Barley")
+  expect tab.is_visible("Press to sow barley, which lets down a fan of roots.")
+  tab.press("7")
+  expect tab.attribute(role(:button, "Stone"), "aria-pressed") == "true"
+  expect tab.attribute(role(:button, "Barley"), "aria-pressed") == "false"
+}
+
+test "what's buried shows where it was put, in its own color" {
+  set_time_limit(120s)
+  tab = open_empty_bed()
+  use_tool(tab, "Water", -200, 200)
+  use_tool(tab, "Nitrogen", 200, 200)
+  use_tool(tab, "Phosphorus", -200, 500)
+  use_tool(tab, "Stone", 200, 500)
+  redraw(tab)
+  expect colors(tab, -220, -180, 200).all(seen => seen.b > seen.r + 15)
+  expect colors_near(tab, 200, 200).any(seen => seen.g > 110 and seen.g > seen.b + 60)
+  expect colors_near(tab, -200, 500).any(seen => seen.r > 130 and seen.b > seen.g + 20)
+  expect is_stone(color(tab, 200, 500)) and is_soil(color(tab, 275, 500))
+  expect is_soil(color(tab, 0, 350)) and is_soil(color(tab, 0, 15))
+  expect color(tab, 0, -250).b > 150
+
+  use_tool(tab, "Pull up", 200, 500)
+  expect is_soil(color(tab, 200, 500))
+}
+
+test "a drag lays a wall, which is still there after the GPU has been lost" {
+  set_time_limit(120s)
+  tab = open_empty_bed()
+  tab.click("Stone")
+  (start, end) = (on_canvas(tab, -200, 300), on_canvas(tab, 100, 300))
+  tab.point_at(css("canvas"), start.0, start.1)
+  tab.pointer_down()
+  tab.point_at(css("canvas"), end.0, end.1)
+  tab.pointer_up()
+  tab.point_at(css("canvas"), 390.0, end.1)
+  wait(200ms)
+  tab.lose_gpu(missing_for: 1s)
+  wait(5s)
+  redraw(tab)
+  expect is_stone(color(tab, 72, 300)) and is_soil(color(tab, 250, 300))
+}
+
+test "the gardener is told why a stone or a seed won't go in" {
+  set_time_limit(120s)
+  tab = open_empty_bed()
+  use_tool(tab, "Poppy", 0, 100)
+  use_tool(tab, "Barley", 10, 100)
+  expect tab.is_visible("That's too close to another plant.")
+  wait(2s)
+  use_tool(tab, "Stone", 0, 22)
+  expect tab.is_visible("Roots are in the way. Try bare soil.")
 }

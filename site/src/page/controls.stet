@@ -1,0 +1,39 @@
+// What the gardener has chosen, and what they've asked for since the last frame.
+import shading { Vec2 }
+import ../tools { Tool }
+
+pub type Command = choose(Tool) | pause | hurry | wild_bed | empty_bed
+
+// Places run from (0, 0) to (1, 1) across the canvas.
+pub type Order = press(Tool, Vec2) | drag(Vec2) | release | wild_bed | empty_bed
+
+pub var tool = Tool.bury(:water)
+pub var is_paused = false
+pub var is_hurrying = false
+var orders: List<Order> = []
+
+pub live speed = if @is_paused { 0.0 } else if @is_hurrying { 4.0 } else { 1.0 }
+
+pub fn run(command: Command) {
+  match command {
+    :choose(chosen) => @tool = chosen
+    :pause => @is_paused = not @is_paused
+    :hurry => (@is_hurrying, @is_paused) = (not @is_hurrying, false)
+    :wild_bed => give(:wild_bed)
+    :empty_bed => give(:empty_bed)
+  }
+}
+
+// Whether a command's button is down, or none if it isn't the kind that stays down.
+pub fn is_on(command: Command) -> Bool? {
+  match command {
+    :choose(chosen) => @tool == chosen
+    :pause => @is_paused
+    :hurry => @is_hurrying
+    :wild_bed | :empty_bed => none
+  }
+}
+
+pub fn give(order: Order) { @orders.push(order) }
+
+pub fn take_orders() -> List<Order> { replace(edit @orders, []) }

@@ -1,0 +1,67 @@
+// The loop that moves the garden on and draws it.
+import browser
+import gpu
+import graphics
+import shading { Vec2, vec2 }
+import widgets/toasts
+import ../scene/scene { Scene }
+import ./controls
+import ./session { Session, explain }
+
+var screen: HTMLCanvasElement? = none
+pub var has_gpu: Bool? = none
+
+pub fn draw_on(canvas: HTMLCanvasElement) { @screen = canvas }
+
+// A browser may take its GPU away, as after a long sleep, and then have none for a while. That can
+// all happen between two frames of a hidden tab, so the losses are counted.
+var gpus_lost = 0
+
+task find_gpu {
+  loop {
+    @has_gpu = await gpu.start()
+    if @has_gpu == true {
+      await gpu.lost()
+      @has_gpu = none
+      @gpus_lost += 1
+    }
+
+    await sleep(2s)
+  }
+}
+
+// The garden outlives a lost GPU, and only its scene is made again.
+task play {
+  run while (@has_gpu == true or @gpus_lost > 0) and @screen is some(canvas)
+
+  var session = Session(fit_to_display(canvas))
+  var scene: Scene? = none, losses_seen = @gpus_lost
+  var last_frame = await Window.next_frame()
+  loop {
+    now = await Window.next_frame()
+
+    // A hidden tab gets no frames, so the gap is limited.
+    seconds = min(now - last_frame, 100.0) / 1000.0
+    last_frame = now
+    if losses_seen != @gpus_lost { (scene, losses_seen) = (none, @gpus_lost) }
+    if @has_gpu != true { continue }
+
+    seen = session.camera(fit_to_display(canvas))
+    for order in controls.take_orders() {
+      session.obey(order, seen) catch refusal { toasts.show(explain(refusal), duration: 3s) }
+    }
+
+    session.advance(seconds, controls.speed)
+    if scene is none { scene = Scene(session.garden) }
+    if edit scene is some(current) {
+      current.update(session.garden)
+      current.draw(canvas, session.garden, seen)
+    }
+  }
+}
+
+// Returns the canvas's new size.
+fn fit_to_display(canvas: HTMLCanvasElement) -> Vec2 {
+  graphics.resize_to_display(canvas)
+  vec2(F32(max(canvas.width, 1)), F32(max(canvas.height, 1)))
+}

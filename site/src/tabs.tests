@@ -1,0 +1,69 @@
+// Helpers for the tests that open the page.
+import test_tabs { BrowserTab, TestColor, css, open_blank_tab, role, wait }
+
+// The window is small and the frames are few, since a test's GPU is slow. Nothing is drawn until
+// `redraw` asks for it.
+pub fn open_garden() -> BrowserTab {
+  tab = open_blank_tab()
+  tab.add_gpu()
+  tab.resize(400, 720)
+  tab.set_frame_rate(10)
+  tab.set_gpu_drawing(false)
+  tab.visit("/")
+  wait(300ms)
+  tab
+}
+
+pub fn open_empty_bed() -> BrowserTab {
+  tab = open_garden()
+  tab.click("New empty bed")
+  wait(100ms)
+  tab
+}
+
+pub fn redraw(tab: BrowserTab) {
+  tab.set_gpu_drawing(true)
+  wait(200ms)
+}
+
+pub fn let_grow(tab: BrowserTab, time: Duration) {
+  tab.set_gpu_drawing(false)
+  wait(time)
+}
+
+// Where a place in the bed is on the canvas. It's given in millimeters from the middle of the surface.
+// This is worked out apart from the page's camera, so that it checks that too.
+pub fn on_canvas(tab: BrowserTab, x: Int, y: Int) -> (F64, F64) {
+  box = tab.bounding_box(css("canvas"))
+  scale = box.height / 1000.0
+  (box.width / 2.0 + F64(x) * scale, F64(y + 300) * scale)
+}
+
+pub fn use_tool(tab: BrowserTab, tool: Str, x: Int, y: Int) {
+  tab.click(role(:button, tool))
+  (across, down) = on_canvas(tab, x, y)
+  tab.point_at(css("canvas"), across, down)
+  tab.pointer_down()
+  tab.pointer_up()
+  wait(100ms)
+}
+
+pub fn color(tab: BrowserTab, x: Int, y: Int) -> TestColor {
+  (across, down) = on_canvas(tab, x, y)
+  tab.color_at(css("canvas"), across, down)
+}
+
+// Every pixel along a level line.
+pub fn colors(tab: BrowserTab, left: Int, right: Int, y: Int) -> List<TestColor> {
+  (start, down) = on_canvas(tab, left, y)
+  count = (on_canvas(tab, right, y).0 - start).to_int_clamped(1, 400)
+  List.filled_by(count, k => tab.color_at(css("canvas"), start + F64(k), down))
+}
+
+// A few lines across the square round a place, for finding small things.
+pub fn colors_near(tab: BrowserTab, x: Int, y: Int, reach: Int = 24) -> List<TestColor> {
+  [-3, -2, -1, 0, 1, 2, 3].flat_map(k => colors(tab, x - reach, x + reach, y + k * reach / 3))
+}
+
+pub fn is_soil(seen: TestColor) -> Bool { seen.b < seen.g < seen.r < 95 }
+pub fn is_stone(seen: TestColor) -> Bool { seen.b > 60 and (seen.r - seen.b).abs() < 40 }
