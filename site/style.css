@@ -33,6 +33,31 @@ canvas { position: absolute; inset: 0; width: 100%; height: 100%; touch-action: 
 .sill h1 { margin: 0; font: italic 20px/24px Georgia, serif; }
 .sill p { margin: 0; overflow: hidden; font-size: 13px; line-height: 18px; color: #c4ae90; text-overflow: ellipsis; }
 
+.tag {
+  position: absolute;
+  translate: -50% -100%;
+  gap: 4px;
+  height: 21px;
+  min-height: 0;
+  margin-top: -9px;
+  padding: 0 8px 0 6px;
+  border: 1px solid color-mix(in srgb, var(--tint) 55%, transparent);
+  border-radius: 11px;
+  background: #1b130ed9;
+  color: var(--tint);
+  font-size: 12px;
+  white-space: nowrap;
+}
+.tag[aria-pressed=true] { outline: 2px solid var(--tint); }
+.tag svg, .gauge svg { width: 12px; height: 12px; }
+
+.readout { display: flex; gap: 16px; align-items: center; justify-content: center; height: 42px; text-align: right; font-variant-numeric: tabular-nums; }
+.readout h2 { margin: 0; font-size: 15px; line-height: 24px; }
+.readout small { margin-left: 6px; font-size: 13px; font-weight: normal; color: #c4ae90; }
+.gauge { display: flex; gap: 5px; align-items: center; height: 14px; }
+.gauge > div { width: clamp(28px, 7vw, 110px); border-radius: 3px; background: #0008; }
+.gauge > div > div { height: 6px; border-radius: 3px; background: var(--tint); }
+
 .toolbar { grid-column: 1 / -1; display: flex; flex-wrap: wrap; gap: 6px 14px; }
 .toolbar > div { display: flex; gap: 2px; padding: 2px; border-radius: 10px; background: #0005; }
 .toolbar > :last-child { margin-left: auto; }
@@ -47,6 +72,10 @@ canvas { position: absolute; inset: 0; width: 100%; height: 100%; touch-action: 
 
 @media (max-width: 720px) {
   .sill { grid-template-columns: minmax(0, 1fr); padding-inline: 10px; text-align: center; }
+  .tag { padding: 0 4px; }
+  .tag span { display: none; }
+  .readout { gap: 8px; }
+  .sill p { font-size: 11.5px; }
   .toolbar { justify-content: center; }
   .toolbar > :last-child { margin-left: 0; }
 }

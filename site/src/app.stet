@@ -6,6 +6,7 @@ import widgets/tooltips
 import ./page/controls
 import ./page/play
 import ./page/pointer
+import ./page/readout { Readout, Tags }
 import ./page/toolbar { Toolbar }
 
 var keys = shortcuts.Listener()
@@ -25,10 +26,12 @@ view Page() {
         on.pointerup={pointer.lift(event)}
         on.pointercancel={pointer.lift(event)}
       ></canvas>
+      <Tags/>
       if play.has_gpu == false { <p class="notice">"This page needs WebGPU."</p> }
     </div>
     <div class="sill">
       <hgroup><h1>"Roots Behind Glass"</h1><p>{toolbar.hint(controls.tool)}</p></hgroup>
+      <Readout/>
       <Toolbar/>
     </div>
     <toasts.ToastList/>

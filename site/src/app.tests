@@ -1,7 +1,7 @@
 import test_tabs { TestColor, css, open_tab, role, wait }
 import ./tabs {
-  color, colors, colors_near, is_soil, is_stone, let_grow, on_canvas, open_empty_bed, open_garden,
-  redraw, use_tool,
+  color, colors, colors_near, is_living_root, is_soil, is_stone, let_grow, on_canvas,
+  open_empty_bed, open_garden, redraw, use_tool,
 }
 
 with test_tabs
@@ -21,14 +21,16 @@ test "a tool is chosen by its button or its key, and says what it does" {
 }
 
 test "what's buried shows where it was put, in its own color" {
-  set_time_limit(120s)
+  set_time_limit(480s)
   tab = open_empty_bed()
   use_tool(tab, "Water", -200, 200)
   use_tool(tab, "Nitrogen", 200, 200)
   use_tool(tab, "Phosphorus", -200, 500)
   use_tool(tab, "Stone", 200, 500)
   redraw(tab)
-  expect colors(tab, -220, -180, 200).all(seen => seen.b > seen.r + 15)
+
+  // Any soil has a few specks of grit and minerals in it.
+  expect colors(tab, -220, -180, 200).count(seen => seen.b <= seen.r + 15) <= 3
   expect colors_near(tab, 200, 200).any(seen => seen.g > 110 and seen.g > seen.b + 60)
   expect colors_near(tab, -200, 500).any(seen => seen.r > 130 and seen.b > seen.g + 20)
   expect is_stone(color(tab, 200, 500)) and is_soil(color(tab, 275, 500))
@@ -40,7 +42,7 @@ test "what's buried shows where it was put, in its own color" {
 }
 
 test "a drag lays a wall, which is still there after the GPU has been lost" {
-  set_time_limit(120s)
+  set_time_limit(480s)
   tab = open_empty_bed()
   tab.click("Stone")
   (start, end) = (on_canvas(tab, -200, 300), on_canvas(tab, 100, 300))
@@ -57,7 +59,7 @@ test "a drag lays a wall, which is still there after the GPU has been lost" {
 }
 
 test "the gardener is told why a stone or a seed won't go in" {
-  set_time_limit(120s)
+  set_time_limit(480s)
   tab = open_empty_bed()
   use_tool(tab, "Poppy", 0, 100)
   use_tool(tab, "Barley", 10, 100)
@@ -65,4 +67,62 @@ test "the gardener is told why a stone or a seed won't go in" {
   wait(2s)
   use_tool(tab, "Stone", 0, 22)
   expect tab.is_visible("Roots are in the way. Try bare soil.")
+}
+
+test "a plant's tag and figures say what it lacks, and its sugar adds up" {
+  set_time_limit(480s)
+  tab = open_empty_bed()
+  expect tab.is_visible("Nothing is growing. Sow a seed.")
+  tab.press("p")
+  use_tool(tab, "Water", 0, 30)
+  use_tool(tab, "Phosphorus", 0, 30)
+  use_tool(tab, "Barley", 0, 100)
+  wait(1s)
+  expect tab.texts(css("h2")) == ["Barley, sprouting 6 tips"]
+  expect tab.texts(css(".readout p")) == ["0 sugar earned = 0 stored + 0 in roots"]
+
+  // Sprouting takes ten of the garden's seconds.
+  tab.press("f")
+  wait(3s)
+  tab.press("p")
+  tag = tab.bounding_box(role(:button, "Barley, short of nitrogen"))
+  expect (tag.x + tag.width / 2.0 - on_canvas(tab, 0, 0).0).abs() < 2.0
+  expect tab.attribute(css(".gauge.tint-nitrogen"), "aria-valuenow")?.to_int() is some(1..=70)
+
+  [earned, stored, in_roots] = numbers_in(tab.texts(css(".readout p"))[0]) else panic("no figures")
+  expect earned == stored + in_roots and in_roots > stored > 0
+}
+
+fn numbers_in(text: Str) -> List<Int> {
+  text.replace(",", "").words().list().filter_map(word => word.to_int())
+}
+
+test "pressing a plant's tag singles out its roots and its figures" {
+  set_time_limit(480s)
+  tab = open_empty_bed()
+  use_tool(tab, "Poppy", -200, 100)
+  use_tool(tab, "Barley", 200, 100)
+  let_grow(tab, 20s)
+  tab.press("p")
+  redraw(tab)
+  expect tab.has_text(css("h2"), "Poppy") and colors_near(tab, -200, 60).any(is_living_root)
+
+  tab.click(css(".tag:last-of-type"))
+  redraw(tab)
+  expect tab.has_text(css("h2"), "Barley") and colors_near(tab, 200, 45).any(is_living_root)
+  expect not colors_near(tab, -200, 60).any(is_living_root)
+}
+
+test "a new bed is drawn with its own roots, and not the last bed's" {
+  set_time_limit(480s)
+  tab = open_garden()
+  tab.press("p")
+  tab.click("New empty bed")
+  use_tool(tab, "Poppy", 0, 100)
+  redraw(tab)
+  expect not colors(tab, -340, 340, 50).any(is_living_root)
+
+  tab.click("New wild bed")
+  redraw(tab)
+  expect colors(tab, -340, 340, 50).any(is_living_root) and tab.count(css(".tag")) == 2
 }

@@ -66,4 +66,5 @@ pub fn colors_near(tab: BrowserTab, x: Int, y: Int, reach: Int = 24) -> List<Tes
 }
 
 pub fn is_soil(seen: TestColor) -> Bool { seen.b < seen.g < seen.r < 95 }
+pub fn is_living_root(seen: TestColor) -> Bool { seen.r > 130 and seen.g > 115 and seen.b > 90 }
 pub fn is_stone(seen: TestColor) -> Bool { seen.b > 60 and (seen.r - seen.b).abs() < 40 }

@@ -2,14 +2,20 @@
 import browser
 import gpu
 import graphics
-import shading { Vec2, vec2 }
+import shading { Camera2d, Vec2, vec2 }
 import widgets/toasts
 import ../scene/scene { Scene }
 import ./controls
+import ./report { Report }
 import ./session { Session, explain }
 
 var screen: HTMLCanvasElement? = none
 pub var has_gpu: Bool? = none
+
+// These are brought up to date on each frame, for the views.
+pub var reports: List<Report> = []
+pub var followed: Int? = none
+pub var seen = Camera2d { top_left: vec2(0, 0), size: vec2(1, 1) }
 
 pub fn draw_on(canvas: HTMLCanvasElement) { @screen = canvas }
 
@@ -34,7 +40,7 @@ task find_gpu {
 task play {
   run while (@has_gpu == true or @gpus_lost > 0) and @screen is some(canvas)
 
-  var session = Session(fit_to_display(canvas))
+  var session = Session.wild(fit_to_display(canvas))
   var scene: Scene? = none, losses_seen = @gpus_lost
   var last_frame = await Window.next_frame()
   loop {
@@ -46,16 +52,19 @@ task play {
     if losses_seen != @gpus_lost { (scene, losses_seen) = (none, @gpus_lost) }
     if @has_gpu != true { continue }
 
-    seen = session.camera(fit_to_display(canvas))
+    session.resize(fit_to_display(canvas))
     for order in controls.take_orders() {
-      session.obey(order, seen) catch refusal { toasts.show(explain(refusal), duration: 3s) }
+      if order is :wild_bed | :empty_bed { scene = none }
+      session.obey(order) catch refusal { toasts.show(explain(refusal), duration: 3s) }
     }
 
     session.advance(seconds, controls.speed)
+    @reports = session.garden.bed.plants.map(Report.of)
+    (@followed, @seen) = (session.followed, session.camera())
     if scene is none { scene = Scene(session.garden) }
     if edit scene is some(current) {
       current.update(session.garden)
-      current.draw(canvas, session.garden, seen)
+      current.draw(canvas, session.garden, @seen, @followed)
     }
   }
 }

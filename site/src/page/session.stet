@@ -3,31 +3,51 @@ import shading { Camera2d, Vec2 }
 import ../garden { Garden, steps_a_second }
 import ../rules/bed { Refusal }
 import ../scene/camera
-import ../tools { Stroke }
+import ../tools { Stroke, Tool }
 import ./controls { Order }
 
-// `steps_due` starts between whole numbers, so that jitter in the frames' times doesn't make a frame
-// skip a step.
-pub type Session { pub readonly garden: Garden, stroke: Stroke? = none, steps_due: F64 = 0.25 }
+pub type Session {
+  pub readonly garden: Garden,
+  pub readonly followed: Int? = none,  // The id of the plant that's been singled out.
+  canvas_size: Vec2,
+  stroke: Stroke? = none,
+  // This starts between whole numbers, so that jitter in the frames' times doesn't skip steps.
+  steps_due: F64 = 0.25,
+}
 
-pub fn Session.new(canvas_size: Vec2) -> Session {
-  Session { garden: Garden.wild(camera.columns_for(canvas_size), new_seed()) }
+pub fn Session.wild(canvas_size: Vec2) -> Session {
+  Session { garden: Garden.wild(camera.columns_for(canvas_size), new_seed()), canvas_size }
+}
+
+fn Session.empty(canvas_size: Vec2) -> Session {
+  Session { garden: Garden.empty(camera.columns_for(canvas_size), new_seed()), canvas_size }
 }
 
 fn new_seed() -> Int { Random.below(1_000_000_000) }
 
-pub fn Session.camera(self, canvas_size: Vec2) -> Camera2d {
-  camera.whole_bed(@garden.bed.soil.width(), canvas_size)
+pub fn Session.resize(edit self, canvas_size: Vec2) { @canvas_size = canvas_size }
+
+pub fn Session.camera(self) -> Camera2d {
+  camera.whole_bed(@garden.bed.soil.width(), @canvas_size)
 }
 
-pub fn Session.obey(edit self, order: Order, seen: Camera2d) {
+fn Session.place_at(self, uv: Vec2) -> Vec2 { @camera().top_left + uv * @camera().size }
+
+pub fn Session.obey(edit self, order: Order) {
   match order {
-    :press(tool, uv) => @stroke = Stroke.begin(edit @garden.bed, tool, seen.top_left + uv * seen.size)
-    :drag(uv) => if edit @stroke is some(stroke) { stroke.drag(edit @garden.bed, seen.top_left + uv * seen.size) }
+    :press(tool, uv) => @press(tool, @place_at(uv))
+    :drag(uv) => @drag(@place_at(uv))
     :release => @stroke = none
-    :wild_bed => self = Session(seen.size)
-    :empty_bed => self = Session { garden: Garden.empty(camera.columns_for(seen.size), new_seed()) }
+    :follow(id) => @followed = if @followed == id { none } else { id }
+    :wild_bed => self = Session.wild(@canvas_size)
+    :empty_bed => self = Session.empty(@canvas_size)
   }
+}
+
+fn Session.press(edit self, tool: Tool, at: Vec2) { @stroke = Stroke.begin(edit @garden.bed, tool, at) }
+
+fn Session.drag(edit self, to: Vec2) {
+  if edit @stroke is some(stroke) { stroke.drag(edit @garden.bed, to) }
 }
 
 // The gardener's hand works in real time, whatever the garden's speed.
@@ -38,6 +58,8 @@ pub fn Session.advance(edit self, seconds: F64, speed: F64) {
     @garden.step()
     @steps_due -= 1.0
   }
+
+  if not @garden.bed.plants.any(plant => @followed == plant.id) { @followed = none }
 }
 
 pub table explain(refusal: Refusal) -> Str {

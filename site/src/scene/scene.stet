@@ -37,14 +37,15 @@ pub fn Scene.update(edit self, garden: Garden) {
   }
 }
 
-pub fn Scene.draw(self, canvas: HTMLCanvasElement, garden: Garden, camera: Camera2d) {
+// If a plant is `followed`, the others' roots are faint.
+pub fn Scene.draw(self, canvas: HTMLCanvasElement, garden: Garden, camera: Camera2d, followed: Int?) {
   frame = Frame.new(canvas)
   pixel_size = camera.size.y / F32(frame.height)
   sky = Sky(garden.weather(), garden.bed.soil.width())
   frame.render_to_screen(black, (edit pass) => {
     pass.camera = camera
     @draw_backdrop(edit pass, garden, sky, pixel_size)
-    @draw_roots(edit pass, garden, pixel_size)
+    @draw_roots(edit pass, garden, followed, pixel_size)
     draw_stones(edit pass, garden, pixel_size)
     draw_shoots(edit pass, garden, sky, pixel_size)
     draw_glass(edit pass, garden.bed.soil.width(), pixel_size)
@@ -66,11 +67,12 @@ fn Scene.draw_backdrop(self, edit pass: RenderPass, garden: Garden, sky: Sky, pi
   })
 }
 
-fn Scene.draw_roots(self, edit pass: RenderPass, garden: Garden, pixel_size: F32) {
+fn Scene.draw_roots(self, edit pass: RenderPass, garden: Garden, followed: Int?, pixel_size: F32) {
   for plant in garden.bed.plants {
     picture = @roots.get(plant.id) else continue
     age = F32(plant.age) + garden.progress_of(plant)
-    opacity = 1 - growth.rot(plant)
+    emphasis: F32 = if followed is none or followed == plant.id { 1 } else { 0.09 }
+    opacity = emphasis * (1 - growth.rot(plant))
     picture.draw(edit pass, Style { age, seed: plant.roots.seed.mm(), opacity, pixel_size })
   }
 }

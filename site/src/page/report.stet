@@ -1,0 +1,66 @@
+// What the page says about a plant.
+import shading { Vec2 }
+import ../rules/growth
+import ../rules/plant { Plant, segment_cost }
+import ../rules/species { Species }
+import ../rules/supplies { Supplies, Supply }
+
+pub type Stage = sprouting | short_of(Supply) | gone_to_seed | dead
+
+// Sugar is shown in drops, and one drop pays for one segment of root.
+pub data Accounts { earned: Int, stored: Int, in_roots: Int }
+
+pub data Report {
+  key id: Int,
+  species: Species,
+  seed: Vec2,
+  stage: Stage,
+  pantry: Supplies,
+  tips: Int,
+  sugar: Accounts,
+}
+
+pub fn Report.of(plant: Plant) -> Report {
+  // Rounding to drops never makes the figures disagree.
+  claim result.sugar.earned == result.sugar.stored + result.sugar.in_roots
+
+  Report {
+    id: plant.id,
+    species: plant.species,
+    seed: plant.roots.seed.mm(),
+    stage: stage_of(plant),
+    pantry: plant.pantry,
+    tips: plant.tips.size,
+    sugar: Accounts {
+      earned: plant.earned / segment_cost,
+      stored: plant.stored() / segment_cost,
+      in_roots: plant.roots.segments.size,
+    },
+  }
+}
+
+fn stage_of(plant: Plant) -> Stage {
+  if not plant.is_alive() { return :dead }
+  if growth.has_gone_to_seed(plant) { return :gone_to_seed }
+  if plant.age < 60 { :sprouting } else { :short_of(plant.pantry.scarcest()) }
+}
+
+pub fn Report.is_growing(self) -> Bool { @stage is :sprouting | :short_of(_) }
+
+pub fn Report.summary(self) -> Text {
+  match @stage {
+    :sprouting => "{@species.title}, sprouting"
+    :short_of(supply) => "{@species.title}, short of {supply.name}"
+    :gone_to_seed => "{@species.title}, gone to seed"
+    :dead => "{@species.title}, dead"
+  }
+}
+
+// How much there is of a supply, beside the most plentiful one.
+pub fn percent_of(pantry: Supplies, supply: Supply) -> Int {
+  most = max(max(pantry.water, pantry.nitrogen), pantry.phosphorus)
+  pantry.amount(supply) * 100 / max(most, segment_cost)
+}
+
+expect percent_of(Supplies { water: 5000, nitrogen: 20_000 }, :water) == 25
+expect percent_of(Supplies.of_each(15), :water) == 0
