@@ -14,6 +14,7 @@ svg { color: var(--tint, inherit); }
 
 .bed { position: relative; overflow: clip; }
 canvas { position: absolute; inset: 0; width: 100%; height: 100%; touch-action: none; cursor: crosshair; }
+canvas.looking { cursor: grab; }
 .notice { position: absolute; inset: 45% 0 auto; text-align: center; }
 .toasts { --toasts-inset: 1rem 1rem auto auto; }
 

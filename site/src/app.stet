@@ -18,13 +18,15 @@ view Page() {
   >
     <div class="bed">
       <canvas
+        class.looking={controls.tool == :look}
         role="img"
         aria-label="A slice of soil behind glass, where roots search for water and minerals."
         on.mount={play.draw_on(element)}
         on.pointerdown={pointer.press(event)}
         on.pointermove={pointer.move(event)}
         on.pointerup={pointer.lift(event)}
-        on.pointercancel={pointer.lift(event)}
+        on.pointercancel={pointer.cancel(event)}
+        on.wheel.prevent={pointer.turn_wheel(event)}
       ></canvas>
       <Tags/>
       if play.has_gpu == false { <p class="notice">"This page needs WebGPU."</p> }

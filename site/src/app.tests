@@ -97,7 +97,7 @@ fn numbers_in(text: Str) -> List<Int> {
   text.replace(",", "").words().list().filter_map(word => word.to_int())
 }
 
-test "pressing a plant's tag singles out its roots and its figures" {
+test "pressing a plant's tag or root singles out its roots and its figures" {
   set_time_limit(480s)
   tab = open_empty_bed()
   use_tool(tab, "Poppy", -200, 100)
@@ -111,6 +111,9 @@ test "pressing a plant's tag singles out its roots and its figures" {
   redraw(tab)
   expect tab.has_text(css("h2"), "Barley") and colors_near(tab, 200, 45).any(is_living_root)
   expect not colors_near(tab, -200, 60).any(is_living_root)
+
+  use_tool(tab, "Look", -200, 40)
+  expect tab.has_text(css("h2"), "Poppy") and not colors_near(tab, 200, 60).any(is_living_root)
 }
 
 test "a new bed is drawn with its own roots, and not the last bed's" {
@@ -125,4 +128,19 @@ test "a new bed is drawn with its own roots, and not the last bed's" {
   tab.click("New wild bed")
   redraw(tab)
   expect colors(tab, -340, 340, 50).any(is_living_root) and tab.count(css(".tag")) == 2
+}
+
+test "the wheel zooms in, and tools still work where they're pointed" {
+  set_time_limit(480s)
+  tab = open_empty_bed()
+  use_tool(tab, "Stone", 0, 200)
+  redraw(tab)
+  expect is_soil(color(tab, 70, 200))
+
+  for _ in 0..20 { tab.scroll_by(css("canvas"), 0.0, -100.0) }
+  redraw(tab)
+  expect is_stone(color(tab, 70, 200))
+
+  use_tool(tab, "Pull up", 70, 200)
+  expect is_soil(color(tab, 70, 200))
 }

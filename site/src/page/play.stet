@@ -6,6 +6,7 @@ import shading { Camera2d, Vec2, vec2 }
 import widgets/toasts
 import ../scene/scene { Scene }
 import ./controls
+import ./pointer
 import ./report { Report }
 import ./session { Session, explain }
 
@@ -52,9 +53,13 @@ task play {
     if losses_seen != @gpus_lost { (scene, losses_seen) = (none, @gpus_lost) }
     if @has_gpu != true { continue }
 
-    session.resize(fit_to_display(canvas))
+    session.aim(fit_to_display(canvas), pointer.magnifier)
     for order in controls.take_orders() {
-      if order is :wild_bed | :empty_bed { scene = none }
+      if order is :wild_bed | :empty_bed {
+        scene = none
+        pointer.zoom_out()
+      }
+
       session.obey(order) catch refusal { toasts.show(explain(refusal), duration: 3s) }
     }
 

@@ -1,4 +1,5 @@
 // A garden that's being watched and worked in.
+import extra/zoomable/zoom { Zoom }
 import shading { Camera2d, Vec2 }
 import ../garden { Garden, steps_a_second }
 import ../rules/bed { Refusal }
@@ -10,6 +11,7 @@ pub type Session {
   pub readonly garden: Garden,
   pub readonly followed: Int? = none,  // The id of the plant that's been singled out.
   canvas_size: Vec2,
+  magnifier: Zoom = Zoom(),
   stroke: Stroke? = none,
   // This starts between whole numbers, so that jitter in the frames' times doesn't skip steps.
   steps_due: F64 = 0.25,
@@ -25,10 +27,12 @@ fn Session.empty(canvas_size: Vec2) -> Session {
 
 fn new_seed() -> Int { Random.below(1_000_000_000) }
 
-pub fn Session.resize(edit self, canvas_size: Vec2) { @canvas_size = canvas_size }
+pub fn Session.aim(edit self, canvas_size: Vec2, magnifier: Zoom) {
+  (@canvas_size, @magnifier) = (canvas_size, magnifier)
+}
 
 pub fn Session.camera(self) -> Camera2d {
-  camera.whole_bed(@garden.bed.soil.width(), @canvas_size)
+  camera.magnified(camera.whole_bed(@garden.bed.soil.width(), @canvas_size), @magnifier)
 }
 
 fn Session.place_at(self, uv: Vec2) -> Vec2 { @camera().top_left + uv * @camera().size }
@@ -38,6 +42,7 @@ pub fn Session.obey(edit self, order: Order) {
     :press(tool, uv) => @press(tool, @place_at(uv))
     :drag(uv) => @drag(@place_at(uv))
     :release => @stroke = none
+    :inspect(uv) => @inspect(@place_at(uv))
     :follow(id) => @followed = if @followed == id { none } else { id }
     :wild_bed => self = Session.wild(@canvas_size)
     :empty_bed => self = Session.empty(@canvas_size)
@@ -45,6 +50,10 @@ pub fn Session.obey(edit self, order: Order) {
 }
 
 fn Session.press(edit self, tool: Tool, at: Vec2) { @stroke = Stroke.begin(edit @garden.bed, tool, at) }
+
+fn Session.inspect(edit self, at: Vec2) {
+  @followed = tools.plant_near(@garden.bed, at).map(index => @garden.bed.plants[index].id)
+}
 
 fn Session.drag(edit self, to: Vec2) {
   if edit @stroke is some(stroke) { stroke.drag(edit @garden.bed, to) }

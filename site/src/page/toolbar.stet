@@ -13,6 +13,7 @@ table Button | label: Str | keys: Str | icon: icons.Drawing | command: Command {
   phosphorus | "Phosphorus" | "6" | icons.gem | :choose(:bury(:phosphorus))
   stone | "Stone" | "7" | icons.stone | :choose(:stone)
   pull | "Pull up" | "8" | icons.shovel | :choose(:pull)
+  look | "Look" | "9" | icons.search | :choose(:look)
   pause | "Pause" | "p" | icons.pause | :pause
   hurry | "Fast forward" | "f" | icons.fast_forward | :hurry
   wild | "New wild bed" | "" | icons.dices | :wild_bed
@@ -30,14 +31,14 @@ pub table hint(tool: Tool) -> Str {
   :bury(:phosphorus) => "Press or drag to bury phosphorus. It stays put."
   :stone => "Press on bare soil for a stone, or drag for a wall."
   :pull => "Press on a plant or a stone to take it out."
-  :look => "Scroll or pinch to zoom, and drag to look around."
+  :look => "Scroll or pinch to zoom. Press a root to see whose it is."
 }
 
 pub view Toolbar() {
   <div class="toolbar">
     <Group label="Sow" buttons={[:poppy, :barley, :cornflower]}/>
     <Group label="Bury" buttons={[:water, :nitrogen, :phosphorus, :stone]}/>
-    <Group label="Tend" buttons={[:pull]}/>
+    <Group label="Tend" buttons={[:pull, :look]}/>
     <Group label="Garden" buttons={[:pause, :hurry, :wild, :bare]}/>
   </div>
 }

@@ -1,5 +1,6 @@
 // Which part of the garden the canvas shows.
 import shading { Camera2d, Vec2, vec2 }
+import extra/zoomable/zoom { Zoom }
 import ../rules/soil { Columns }
 
 pub const sky_height: F32 = 300
@@ -17,9 +18,17 @@ pub fn whole_bed(bed_width: F32, canvas: Vec2) -> Camera2d {
   Camera2d { top_left: vec2((bed_width - size.x) / 2, soil.depth - size.y), size }
 }
 
+pub fn magnified(whole: Camera2d, by: Zoom) -> Camera2d {
+  size = whole.size / F32(by.scale)
+  Camera2d { top_left: whole.top_left + whole.size * vec2(F32(by.x), F32(by.y)) - size / 2, size }
+}
+
 expect columns_for(vec2(800, 500)) == 157
 
 expect whole_bed(976, vec2(500, 500))
   == Camera2d { top_left: vec2(-12, -300), size: vec2(1000, 1000) }
 
 expect whole_bed(976, vec2(250, 500)).top_left == vec2(-12, -1300)
+
+expect magnified(whole_bed(976, vec2(500, 500)), Zoom(scale: 2.0, x: 0.75, y: 0.5))
+  == Camera2d { top_left: vec2(488, -50), size: vec2(500, 500) }
