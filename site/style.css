@@ -67,6 +67,8 @@ canvas.looking { cursor: grab; }
 .toolbar button[aria-pressed=true] { background: #ffffff1c; box-shadow: inset 0 0 0 1.5px var(--tint, #f4e8d2); }
 .toolbar svg { width: 18px; height: 18px; }
 
+.help b { color: var(--tint); }
+
 @media (max-width: 1220px) {
   .toolbar span { display: none; }
 }

@@ -4,6 +4,7 @@ import widgets/shortcuts
 import widgets/toasts
 import widgets/tooltips
 import ./page/controls
+import ./page/help { Help }
 import ./page/play
 import ./page/pointer
 import ./page/readout { Readout, Tags }
@@ -36,6 +37,7 @@ view Page() {
       <Readout/>
       <Toolbar/>
     </div>
+    if controls.shows_help { <Help on.close={controls.run(:help)}/> }
     <toasts.ToastList/>
     <tooltips.Tooltips/>
   </main>

@@ -144,3 +144,12 @@ test "the wheel zooms in, and tools still work where they're pointed" {
   use_tool(tab, "Pull up", 70, 200)
   expect is_soil(color(tab, 70, 200))
 }
+
+test "the help explains the colors, and lists the keys" {
+  tab = open_tab("/")
+  tab.click("Help")
+  expect tab.has_text(role(:dialog), "A plant needs water, nitrogen and phosphorus, and earns")
+  expect tab.has_text(role(:dialog), "Fast forward")
+  tab.click("Close")
+  expect tab.count(role(:dialog)) == 0
+}

@@ -2,14 +2,15 @@
 import shading { Vec2 }
 import ../tools { Tool }
 
-pub type Command = choose(Tool) | pause | hurry | wild_bed | empty_bed
+pub type Command = choose(Tool) | pause | hurry | wild_bed | empty_bed | help
 
 // Places run from (0, 0) to (1, 1) across the canvas.
 pub type Order = press(Tool, Vec2) | drag(Vec2) | release | inspect(Vec2) | follow(Int) | wild_bed | empty_bed
 
 pub var tool = Tool.bury(:water)
-pub var is_paused = false
-pub var is_hurrying = false
+var is_paused = false
+var is_hurrying = false
+pub var shows_help = false
 var orders: List<Order> = []
 
 pub live speed = if @is_paused { 0.0 } else if @is_hurrying { 4.0 } else { 1.0 }
@@ -21,6 +22,7 @@ pub fn run(command: Command) {
     :hurry => (@is_hurrying, @is_paused) = (not @is_hurrying, false)
     :wild_bed => give(:wild_bed)
     :empty_bed => give(:empty_bed)
+    :help => @shows_help = not @shows_help
   }
 }
 
@@ -30,7 +32,7 @@ pub fn is_on(command: Command) -> Bool? {
     :choose(chosen) => @tool == chosen
     :pause => @is_paused
     :hurry => @is_hurrying
-    :wild_bed | :empty_bed => none
+    :wild_bed | :empty_bed | :help => none
   }
 }
 

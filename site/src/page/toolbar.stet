@@ -18,6 +18,7 @@ table Button | label: Str | keys: Str | icon: icons.Drawing | command: Command {
   hurry | "Fast forward" | "f" | icons.fast_forward | :hurry
   wild | "New wild bed" | "" | icons.dices | :wild_bed
   bare | "New empty bed" | "" | icons.eraser | :empty_bed
+  help | "Help" | "?" | icons.info | :help
 }
 
 pub live commands = Button.all.filter(button => button.keys != "").map(button => shortcuts.Command { id: button.command, label: button.label, keys: button.keys })
@@ -39,7 +40,7 @@ pub view Toolbar() {
     <Group label="Sow" buttons={[:poppy, :barley, :cornflower]}/>
     <Group label="Bury" buttons={[:water, :nitrogen, :phosphorus, :stone]}/>
     <Group label="Tend" buttons={[:pull, :look]}/>
-    <Group label="Garden" buttons={[:pause, :hurry, :wild, :bare]}/>
+    <Group label="Garden" buttons={[:pause, :hurry, :wild, :bare, :help]}/>
   </div>
 }
 

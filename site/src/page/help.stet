@@ -1,0 +1,22 @@
+// How to read the bed.
+import widgets/dialog
+import widgets/shortcuts
+import ./toolbar
+
+pub view Help(on.close) {
+  <dialog.Dialog class="help" aria-label="How to read the bed" on.close={on.close()}>
+    <h2>"How to read the bed"</h2>
+    <p>
+      "A plant needs " <b class="tint-water">"water"</b> ", " <b class="tint-nitrogen">"nitrogen"</b>
+      " and " <b class="tint-phosphorus">"phosphorus"</b>
+      ", and earns sugar from whichever is scarcest. Bury what its tag asks for near its roots, "
+      "and watch it change its mind."
+    </p>
+    <p>
+      "Tips that have lately found what it lacks get the most sugar, and they spark as they spend "
+      "it. A living root takes the color of what it carries. An abandoned one darkens in place."
+    </p>
+    <shortcuts.Sheet commands={toolbar.commands}/>
+    <footer><button class="primary" on.click={on.close()}>"Close"</button></footer>
+  </dialog.Dialog>
+}
