@@ -36,11 +36,11 @@ canvas.looking { cursor: grab; }
 
 .tag {
   position: absolute;
-  translate: -50% -100%;
+  translate: 16px -100%;
   gap: 4px;
   height: 21px;
   min-height: 0;
-  margin-top: -9px;
+  margin-top: -6px;
   padding: 0 8px 0 6px;
   border: 1px solid color-mix(in srgb, var(--tint) 55%, transparent);
   border-radius: 11px;
@@ -67,6 +67,7 @@ canvas.looking { cursor: grab; }
 .toolbar button[aria-pressed=true] { background: #ffffff1c; box-shadow: inset 0 0 0 1.5px var(--tint, #f4e8d2); }
 .toolbar svg { width: 18px; height: 18px; }
 
+.help p { color: inherit; }
 .help b { color: var(--tint); }
 
 @media (max-width: 1220px) {

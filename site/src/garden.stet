@@ -30,7 +30,7 @@ pub fn Garden.wild(columns: Columns, seed: Int) -> Garden {
     rng,
   }
 
-  garden.run(55)
+  garden.run(70)
   garden
 }
 

@@ -15,7 +15,7 @@ test "every plant gets six turns a second" {
 test "a shower wets the top of the bed, which then dries" {
   var garden = Garden.empty(44, 1)
   top = shading.vec2(5, 5)
-  garden.run(95)
+  garden.run(125)
   expect garden.bed.soil.at(top).water < 60_000
   garden.run(20)
   expect garden.bed.soil.at(top).water > 500_000

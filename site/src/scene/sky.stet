@@ -37,7 +37,7 @@ pub fn Sky.new(weather: Weather, bed_width: F32) -> Sky {
   height = sin(weather.sun) + 0.45
   night = smoothstep(-0.05, -0.45, height)
   clear = dusk.mix(noon, smoothstep(0.2, 1.1, height)).mix(midnight, night)
-  sun_at = vec2((0.5 - cos(weather.sun) * 0.4) * bed_width, height * -215)
+  sun_at = vec2((0.5 - cos(weather.sun) * 0.4) * bed_width, height * -180)
   Sky { weather, palette: clear.mix(clear.overcast(), weather.cloud), sun_at, night }
 }
 
