@@ -10,8 +10,11 @@ import ./stone { Stone }
 import ./tip { Rank, Tip, max_vigor }
 
 // At either of these limits a plant goes to seed. It drinks no more, so its tips soon starve.
-pub const lifespan = 1500
+const lifespan = 1500
 pub const full_size = 36_000
+
+// A rich plant could go on growing for a long time on its store, so it's stopped here.
+const greatest_size = 42_000
 
 // A bud forms this many segments behind the tip, which leaves the end of each root bare.
 table bare_length(rank: Rank) -> Int {
@@ -53,6 +56,7 @@ pub fn take_turn(edit plant: Plant, edit soil: Soil, stones: [Stone], edit rng: 
 }
 
 fn grow_tip(edit plant: Plant, index: Size, edit soil: Soil, stones: [Stone], edit rng: Rng) {
+  if plant.roots.segments.size >= greatest_size { return }
   heading = steering.choose_heading(plant, plant.tips[index], soil, stones, edit rng)
   if heading is some(angle) and plant.extend(index, angle, stones) {
     soil.crowd(plant.place_of(plant.tips[index]), 1)

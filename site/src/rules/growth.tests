@@ -57,3 +57,28 @@ test "water that's buried beside an old root brings new tips there" {
   for _ in 0..200 { take_turn(edit plant, edit soil, [], edit rng) }
   expect plant.tips.count(tip => plant.place_of(tip).y < 120) > 200
 }
+
+// A gardener can do this by holding each supply on a seed, and its store then grows very large.
+test "a plant in saturated soil stays within bounds" {
+  var plant = Plant(1, each(Species.all), Point.near(vec2(300, 14))), rng = random.new(1)
+  var ground = Soil(160, Supplies.of_each(1_000_000))
+  for _ in 0..700 { take_turn(edit plant, edit ground, [], edit rng) }
+  expect full_size <= plant.roots.segments.size <= 42_000
+}
+
+test "a thirsty plant is no more patient with a dry tip, and no readier to branch it" (
+  water: u8,
+  more: u8,
+  idle: u8,
+) {
+  var plant = Plant(1, :barley, Point.near(vec2(5, 14))), ground = soil_short_of(:water)
+  for _ in 0..260 {
+    plant.drink(edit ground)
+    plant.earn()
+  }
+
+  dry = Tip { found: Supplies { water }, moved_at: plant.age - idle }
+  wet = Tip { ..dry, found: Supplies { water: Int(water) + more } }
+  expect has_lost_patience(plant, dry) or not has_lost_patience(plant, wet)
+  expect budding_chance(plant, dry) <= budding_chance(plant, wet)
+}

@@ -51,7 +51,7 @@ pub fn divide(sugar: Size, pantry: Supplies, tips: [Tip]) -> List<Size> {
 
   favors = tips.map(tip => favor(pantry, tip))
   total = favors.sum()
-  favors.map(part => sugar * part / total)
+  favors.map(part => Int(i128(sugar) * part / total))
 }
 
 // Whether two tips have the same vigor and have found the same minerals, but the first has found

@@ -17,3 +17,8 @@ test "equal tips get equal shares, and the crumbs are kept" {
 test "a tip with twice the vigor gets twice the sugar" {
   expect divide(90, thirsty, [Tip { vigor: 2 }, Tip { vigor: 1 }]) == [60, 30]
 }
+
+test "a large store can be divided among strong tips in saturated soil" {
+  tip = Tip { vigor: 100_000, found: Supplies.of_each(53_000) }
+  expect divide(20_000_000, Supplies {}, [tip, tip]) == [10_000_000, 10_000_000]
+}
