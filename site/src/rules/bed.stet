@@ -82,3 +82,28 @@ pub fn Bed.lift_stone(edit self, at: Vec2) -> Bool {
 pub fn Bed.grow(edit self, index: Size, edit rng: Rng) {
   growth.take_turn(edit @plants[index], edit @soil, @stones, edit rng)
 }
+
+// This says what the bed's claim comes to, without the helpers that the code shares with it: no
+// point along any root is in any stone.
+pub proof fn no_root_passes_through_a_stone(
+  bed: Bed,
+  plant: Size,
+  segment: Size,
+  rock: Size,
+  done: Size,
+  left: Size,
+) {
+  require plant < bed.plants.size and segment < bed.plants[plant].roots.segments.size
+  require rock < bed.stones.size and done + left > 0
+
+  spec from = bed.plants[plant].roots.segments[segment].from
+  spec to = bed.plants[plant].roots.segments[segment].to
+  claim not stone.is_inside(
+    bed.stones[rock],
+    from.x * left + to.x * done,
+    from.y * left + to.y * done,
+    done + left,
+  )
+
+  stone.clear_lines_stay_outside(bed.stones[rock], from, to, done, left)
+}

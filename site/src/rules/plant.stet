@@ -106,8 +106,11 @@ pub fn Plant.earn(edit self) {
 
 // Hands out a quarter of the store.
 pub fn Plant.feed_tips(edit self) {
-  // A dry tip never gets more than a wet one that's otherwise its equal.
+  spec due = sharing.divide(old @store / 4, old @pantry, old @tips)
   claim @tips.size == old @tips.size
+  claim every i, tip in old @tips { @tips[i].purse == tip.purse + due[i] }
+
+  // A dry tip never gets more than a wet one that's otherwise its equal.
   claim every i, dry in old @tips {
     every j, wet in old @tips {
       if sharing.is_drier_twin(dry, wet) {

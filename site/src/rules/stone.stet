@@ -56,7 +56,7 @@ pub fn Stone.is_clear_of(self, from: Point, to: Point) -> Bool {
 pub fn Stone.covers(self, at: Point) -> Bool { not @is_clear_of(at, at) }
 
 // Whether the place (x / scale, y / scale) is in the stone or on its edge.
-spec fn is_inside(stone: Stone, x: Int, y: Int, scale: Int) -> Bool {
+pub spec fn is_inside(stone: Stone, x: Int, y: Int, scale: Int) -> Bool {
   every face in 0..face_count {
     normals[face].0 * (x - stone.center.x * scale) + normals[face].1 * (y - stone.center.y * scale)
       <= stone.reaches[face] * normal_length * scale
