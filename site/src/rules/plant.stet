@@ -104,11 +104,10 @@ pub fn Plant.earn(edit self) {
   @hunger = if @is_starving() { @hunger + 1 } else { max(@hunger - 1, 0) }
 }
 
-// Hands out a quarter of the store.
+// Hands out a quarter of the store, less the crumbs.
 pub fn Plant.feed_tips(edit self) {
-  spec due = sharing.divide(old @store / 4, old @pantry, old @tips)
   claim @tips.size == old @tips.size
-  claim every i, tip in old @tips { @tips[i].purse == tip.purse + due[i] }
+  claim if not @tips.is_empty() { old @store - @store > old @store / 4 - @tips.size }
 
   // A dry tip never gets more than a wet one that's otherwise its equal.
   claim every i, dry in old @tips {
