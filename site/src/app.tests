@@ -20,9 +20,10 @@ test "a tool is chosen by its button or its key, and says what it does" {
   expect tab.attribute(role(:button, "Barley"), "aria-pressed") == "false"
 }
 
-test "what's buried shows where it was put, in its own color" {
+test "what's buried shows where it was put, in its own color, even while paused" {
   set_time_limit(480s)
   tab = open_empty_bed()
+  tab.press("p")
   use_tool(tab, "Water", -200, 200)
   use_tool(tab, "Nitrogen", 200, 200)
   use_tool(tab, "Phosphorus", -200, 500)

@@ -58,7 +58,10 @@ fn Garden.take_turn(edit self) {
 
 pub fn Garden.weather(self) -> Weather { Weather.at(F64(@steps) / steps_a_second) }
 
-pub fn Garden.turns(self) -> Int { @steps / steps_a_turn }
+// This rises whenever the soil needs to be drawn again, even while the garden is paused.
+pub fn Garden.soil_changes(self) -> Int { @turns() + @bed.soil.burials }
+
+fn Garden.turns(self) -> Int { @steps / steps_a_turn }
 
 // Plants take their turns on different steps, which spreads the work over the frames.
 fn Garden.steps_since_turn(self, plant: Plant) -> Int { (@steps + plant.id) % steps_a_turn }

@@ -15,10 +15,12 @@ pub const damp = 380_000
 pub type Columns = Int where 1 <= it <= 400
 
 // The cells come in rows from the top. `crowding` counts the root segments that end in each.
+// `burials` counts the patches that have been added, so that a picture can tell when it's stale.
 pub type Soil {
   pub readonly columns: Columns,
   pub readonly cells: List<Supplies>,
   crowding: List<Int>,
+  pub readonly burials: Int = 0,
 } where cells.size == columns * rows and crowding.size == cells.size
 
 pub fn Soil.new(columns: Columns, everywhere: Supplies) -> Soil {
@@ -54,6 +56,7 @@ pub fn Soil.sip(edit self, at: Vec2, parts: Int) -> Supplies {
 
 // Adds a ragged patch, which has `amount` in each cell at its heart and thins out to its edge.
 pub fn Soil.bury(edit self, supply: Supply, center: Vec2, radius: F32, amount: supplies.Amount) {
+  @burials += 1
   for index in @index_at(center - radius)..=@index_at(center + radius) {
     at = @center_of(index)
     if (at - center).length() >= radius { continue }

@@ -19,12 +19,12 @@ import ./strand { Style }
 pub type Scene { supplies: Texture, mapped_at: Int, roots: Map<Int, RootPicture> = Map() }
 
 pub fn Scene.new(garden: Garden) -> Scene {
-  Scene { supplies: earth.supply_map(garden.bed.soil), mapped_at: garden.turns() }
+  Scene { supplies: earth.supply_map(garden.bed.soil), mapped_at: garden.soil_changes() }
 }
 
 pub fn Scene.update(edit self, garden: Garden) {
-  if @mapped_at != garden.turns() {
-    (@supplies, @mapped_at) = (earth.supply_map(garden.bed.soil), garden.turns())
+  if @mapped_at != garden.soil_changes() {
+    (@supplies, @mapped_at) = (earth.supply_map(garden.bed.soil), garden.soil_changes())
   }
 
   @roots.retain((id, _) => garden.bed.plants.any(plant => plant.id == id))
