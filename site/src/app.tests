@@ -1,7 +1,7 @@
 import test_tabs { TestColor, css, open_tab, role, wait }
 import ./tabs {
-  color, colors, colors_near, is_living_root, is_soil, is_stone, let_grow, on_canvas,
-  open_empty_bed, open_garden, redraw, use_tool,
+  color, colors, colors_in, colors_near, is_leaf, is_living_root, is_soil, is_stone, let_grow,
+  on_canvas, open_empty_bed, open_garden, redraw, use_tool,
 }
 
 with test_tabs
@@ -37,6 +37,8 @@ test "what's buried shows where it was put, in its own color, even while paused"
   expect is_stone(color(tab, 200, 500)) and is_soil(color(tab, 275, 500))
   expect is_soil(color(tab, 0, 350)) and is_soil(color(tab, 0, 15))
   expect color(tab, 0, -250).b > 150
+  post = tab.color_at(css("canvas"), 2.0, 300.0)
+  expect post.r > 100 and post.r > post.b + 40
 
   use_tool(tab, "Pull up", 200, 500)
   expect is_soil(color(tab, 200, 500))
@@ -153,4 +155,73 @@ test "the help explains the colors, and lists the keys" {
   expect tab.has_text(role(:dialog), "Fast forward")
   tab.click("Close")
   expect tab.count(role(:dialog)) == 0
+}
+
+test "a seed shows where it's sown, and then has a green shoot and a spark at its tip" {
+  set_time_limit(480s)
+  tab = open_empty_bed()
+  use_tool(tab, "Poppy", 100, 400)
+  let_grow(tab, 3s)
+  tab.press("p")
+  redraw(tab)
+  expect color(tab, 100, 14).r > 150 and is_soil(color(tab, -100, 14))
+  expect colors_in(tab, 80, 120, -34, -24).any(is_leaf)
+  expect not colors_in(tab, -120, -80, -34, -24).any(is_leaf)
+
+  // The root itself is still too thin to be this bright.
+  expect colors_in(tab, 70, 130, 40, 80).any(seen => seen.r > 190)
+}
+
+test "well-fed plants flower in their own colors, and a root that carries water is blue" {
+  set_time_limit(480s)
+  tab = open_empty_bed()
+  for (species, x) in [("Poppy", -250), ("Barley", 0), ("Cornflower", 250)] {
+    for tool in ["Water", "Nitrogen", "Phosphorus", species] { use_tool(tab, tool, x, 60) }
+  }
+
+  let_grow(tab, 35s)
+  for y in [60, 130, 200, 270] { use_tool(tab, "Water", -250, y) }
+  let_grow(tab, 6s)
+  tab.press("p")
+  redraw(tab)
+  expect colors_in(tab, -310, -190, -240, -110, gap: 10).any(seen => seen.r > 190 and seen.g < 80)
+  expect colors_in(tab, -60, 60, -240, -110, gap: 10)
+    .any(seen => seen.g > 140 and seen.r > seen.b + 100)
+  expect colors_in(tab, 190, 310, -240, -110, gap: 10).any(seen => seen.b > 190 and seen.r < 90)
+  expect colors(tab, -270, -230, 24).any(seen => seen.r > 110 and seen.b > max(seen.r, 170))
+}
+
+test "abandoned roots darken where they lie, as a shower passes and night falls" {
+  set_time_limit(480s)
+  tab = open_empty_bed()
+
+  // A pot of stones keeps the plant small, and so the test quick.
+  for (x, y) in [(-90, 20), (-85, 55), (-65, 85), (-35, 105), (0, 115)] {
+    for side in [-1, 1] { use_tool(tab, "Stone", x * side, y) }
+  }
+
+  use_tool(tab, "Poppy", 0, 0)
+  tab.press("f")
+  let_grow(tab, 8s)
+  redraw(tab)
+  root = colors(tab, -20, 20, 30).find_where(is_living_root) else panic("no living root")
+  expect is_soil(color(tab, 250, 8))
+
+  let_grow(tab, 28s)
+  redraw(tab)
+  expect [-280, -250, -220, -190, -160].any(y => has_streak(colors(tab, 100, 340, y)))
+  expect color(tab, 250, 8).b > color(tab, 250, 8).r + 15
+
+  // By now the plant has used up its pot, and died.
+  darkened = colors(tab, -20, 20, 30)[root]
+  expect 70 < darkened.r < 170 and darkened.r > darkened.b + 35
+  expect tab.is_visible("Nothing is growing. Sow a seed.")
+
+  let_grow(tab, 27s)
+  redraw(tab)
+  expect color(tab, 250, -250).r < 60
+}
+
+fn has_streak(line: [TestColor]) -> Bool {
+  any k in 1..line.size { line[k].r > line[k - 1].r + 15 }
 }

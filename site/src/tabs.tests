@@ -65,6 +65,12 @@ pub fn colors_near(tab: BrowserTab, x: Int, y: Int, reach: Int = 24) -> List<Tes
   [-3, -2, -1, 0, 1, 2, 3].flat_map(k => colors(tab, x - reach, x + reach, y + k * reach / 3))
 }
 
+// Every pixel of a rectangle, in rows that are `gap` millimeters apart.
+pub fn colors_in(tab: BrowserTab, left: Int, right: Int, top: Int, bottom: Int, gap: Int = 2) -> List<TestColor> {
+  List.filled_by((bottom - top) / gap, k => top + k * gap).flat_map(y => colors(tab, left, right, y))
+}
+
 pub fn is_soil(seen: TestColor) -> Bool { seen.b < seen.g < seen.r < 95 }
 pub fn is_living_root(seen: TestColor) -> Bool { seen.r > 130 and seen.g > 115 and seen.b > 90 }
+pub fn is_leaf(seen: TestColor) -> Bool { seen.g > seen.r + 10 and seen.b < 100 }
 pub fn is_stone(seen: TestColor) -> Bool { seen.b > 60 and (seen.r - seen.b).abs() < 40 }
