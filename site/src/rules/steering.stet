@@ -10,6 +10,7 @@ import ./tip { Rank, Tip }
 
 // A tip that meets something tries these turns, to one side and then the other.
 const swerves: [F32; _] = [0, 0.3, -0.3, 0.6, -0.6, 0.9, -0.9, 1.25, -1.25, 1.6, -1.6, 2.1, -2.1]
+const swerve_rotations: List<Vec2> = swerves.map(direction)
 
 table pull_of_gravity(rank: Rank) -> F32 {
   :main => 0.1
@@ -36,8 +37,9 @@ pub fn choose_heading(plant: Plant, tip: Tip, soil: Soil, stones: [Stone], edit 
     + turn_toward(plant.pantry.scarcest(), at, tip.heading, soil)
     + wiggle * plant.species.wander
 
-  for swerve in swerves {
-    to = at + direction(wanted + swerve) * tip.rank.step
+  step = direction(wanted) * tip.rank.step
+  for k, swerve in swerves {
+    to = at + step.rotate(swerve_rotations[k])
     if not soil.contains(to) or soil.crowding_at(to) >= room_for(tip.rank) { continue }
     (start, end) = (Point.near(at), Point.near(to))
     if stones.all(stone => stone.is_clear_of(start, end)) { return wanted + swerve }

@@ -6,16 +6,18 @@ import ./spark { Spark, sparks_of }
 import ./strand { Strand, Style }
 import ./survey
 
-// Old roots change slowly, so they're only surveyed this often.
-const turns_between_surveys = 6
+// Old roots change slowly, and a whole survey of a large plant takes much of a frame.
+fn turns_between_surveys(plant: Plant) -> Int { 4 + plant.roots.segments.size / 2000 }
 
 // `settled` has every segment as of the last whole survey, and `fresh` has those laid since.
+// A dead plant's picture is final, and the shader does the rest of its darkening.
 pub type RootPicture {
   settled: gpu.Buffer<Strand>,
   settled_at: Int,
   fresh: gpu.Buffer<Strand>,
   sparks: gpu.Buffer<Spark>,
   fresh_at: Int,
+  is_final: Bool,
 }
 
 pub fn RootPicture.new(plant: Plant) -> RootPicture {
@@ -29,11 +31,13 @@ pub fn RootPicture.new(plant: Plant) -> RootPicture {
     fresh: gpu.Buffer.of(List<Strand>()),
     sparks: gpu.Buffer.of(sparks_of(plant)),
     fresh_at: plant.age,
+    is_final: not plant.is_alive(),
   }
 }
 
 pub fn RootPicture.update(edit self, plant: Plant) {
-  if plant.age >= @settled_at + turns_between_surveys {
+  if @is_final { return }
+  if plant.age >= @settled_at + turns_between_surveys(plant) or not plant.is_alive() {
     self = RootPicture(plant)
   } else if plant.age != @fresh_at {
     @fresh = gpu.Buffer.of(survey.strands(plant, first: @settled.size))

@@ -53,9 +53,10 @@ pub fn Strand.color_at(self, at: Vec2, style: Style) -> Rgba {
   slope = sideways * (offset.dot(sideways) / (radius + style.pixel_size))
   light = sqrt(saturate(1 - slope.length_squared())) * (0.85 + slope.dot(vec2(-0.4, -0.35)))
 
+  // Darkening starts after a delay, since the news of a dead end waits for the next survey.
   neglect = style.age - @left_at
   color = @living_color(at, style)
-    .mix(rust.mix(umber, smoothstep(20, 300, neglect)), smoothstep(6, 40, neglect))
+    .mix(rust.mix(umber, smoothstep(20, 300, neglect)), smoothstep(16, 50, neglect))
   (color * light).with_alpha(alpha * style.opacity)
 }
 
