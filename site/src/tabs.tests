@@ -31,8 +31,8 @@ pub fn let_grow(tab: BrowserTab, time: Duration) {
   wait(time)
 }
 
-// Where a place in the bed is on the canvas. It's given in millimeters from the middle of the surface.
-// This is worked out apart from the page's camera, so that it checks that too.
+// Where a place in the bed is on the canvas. It's given in millimeters from the middle of the
+// surface. This is worked out apart from the page's camera, so that it checks that too.
 pub fn on_canvas(tab: BrowserTab, x: Int, y: Int) -> (F64, F64) {
   box = tab.bounding_box(css("canvas"))
   scale = box.height / 1000.0
@@ -66,8 +66,17 @@ pub fn colors_near(tab: BrowserTab, x: Int, y: Int, reach: Int = 24) -> List<Tes
 }
 
 // Every pixel of a rectangle, in rows that are `gap` millimeters apart.
-pub fn colors_in(tab: BrowserTab, left: Int, right: Int, top: Int, bottom: Int, gap: Int = 2) -> List<TestColor> {
-  List.filled_by((bottom - top) / gap, k => top + k * gap).flat_map(y => colors(tab, left, right, y))
+pub fn colors_in(
+  tab: BrowserTab,
+  left: Int,
+  right: Int,
+  top: Int,
+  bottom: Int,
+  gap: Int = 2,
+) -> List<TestColor> {
+  List
+    .filled_by((bottom - top) / gap, k => top + k * gap)
+    .flat_map(y => colors(tab, left, right, y))
 }
 
 pub fn is_soil(seen: TestColor) -> Bool { seen.b < seen.g < seen.r < 95 }

@@ -5,7 +5,14 @@ import ../tools { Tool }
 pub type Command = choose(Tool) | pause | hurry | wild_bed | empty_bed | help
 
 // Places run from (0, 0) to (1, 1) across the canvas.
-pub type Order = press(Tool, Vec2) | drag(Vec2) | release | inspect(Vec2) | follow(Int) | wild_bed | empty_bed
+pub type Order =
+  | press(Tool, Vec2)
+  | drag(Vec2)
+  | release
+  | inspect(Vec2)
+  | follow(Int)
+  | wild_bed
+  | empty_bed
 
 pub var tool = Tool.bury(:water)
 var is_paused = false

@@ -7,7 +7,9 @@ pub view Help(on.close) {
   <dialog.Dialog class="help" aria-label="How to read the bed" on.close={on.close()}>
     <h2>"How to read the bed"</h2>
     <p>
-      "A plant needs " <b class="tint-water">"water"</b> ", " <b class="tint-nitrogen">"nitrogen"</b>
+      "A plant needs "
+      <b class="tint-water">"water"</b> ", "
+      <b class="tint-nitrogen">"nitrogen"</b>
       " and " <b class="tint-phosphorus">"phosphorus"</b>
       ", and earns sugar from whichever is scarcest. Bury what its tag asks for near its roots, "
       "and watch it change its mind."

@@ -1,7 +1,7 @@
 // Turns the pointer's events on the canvas into orders, or into panning and zooming.
+import shading { Vec2, vec2 }
 import extra/gestures { Motion }
 import extra/zoomable/zoom { Extent, Zoom }
-import shading { Vec2, vec2 }
 import ./controls
 
 const greatest_zoom = 8.0

@@ -6,10 +6,10 @@ import ./play
 import ./report { Report, Stage, percent_of }
 
 table icon_of(stage: Stage) -> icons.Drawing {
-  :short_of(:water) => icons.droplet
-  :short_of(:nitrogen) => icons.sparkle
+  :short_of(:water)      => icons.droplet
+  :short_of(:nitrogen)   => icons.sparkle
   :short_of(:phosphorus) => icons.gem
-  else => icons.sprout
+  else                   => icons.sprout
 }
 
 pub view Tags() {
@@ -43,6 +43,7 @@ pub view Readout() {
 
 view Figures(plant: Report) {
   sugar = plant.sugar
+
   <div>
     <h2>{plant.summary()} " " <small>{plant.tips.with_noun("tip", "tips")}</small></h2>
     <p>
@@ -53,7 +54,12 @@ view Figures(plant: Report) {
   <div>
     for supply in Supply.all {
       percent = percent_of(plant.pantry, supply)
-      <div class="gauge tint-{supply.name}" role="meter" aria-label="Supply of {supply.name}" aria-valuenow={percent}>
+      <div
+        class="gauge tint-{supply.name}"
+        role="meter"
+        aria-label="Supply of {supply.name}"
+        aria-valuenow={percent}
+      >
         <Icon name={icon_of(:short_of(supply))}/>
         <div><div style.width="{percent}%"></div></div>
       </div>

@@ -1,6 +1,6 @@
 // A garden that's being watched and worked in.
-import extra/zoomable/zoom { Zoom }
 import shading { Camera2d, Vec2 }
+import extra/zoomable/zoom { Zoom }
 import ../garden { Garden, steps_a_second }
 import ../rules/bed { Refusal }
 import ../scene/camera
@@ -49,7 +49,9 @@ pub fn Session.obey(edit self, order: Order) {
   }
 }
 
-fn Session.press(edit self, tool: Tool, at: Vec2) { @stroke = Stroke.begin(edit @garden.bed, tool, at) }
+fn Session.press(edit self, tool: Tool, at: Vec2) {
+  @stroke = Stroke.begin(edit @garden.bed, tool, at)
+}
 
 fn Session.inspect(edit self, at: Vec2) {
   @followed = tools.plant_near(@garden.bed, at).map(index => @garden.bed.plants[index].id)
@@ -72,9 +74,9 @@ pub fn Session.advance(edit self, seconds: F64, speed: F64) {
 }
 
 pub table explain(refusal: Refusal) -> Str {
-  :too_many_plants => "The bed is full. Pull up a plant to make room."
+  :too_many_plants  => "The bed is full. Pull up a plant to make room."
   :plant_in_the_way => "That's too close to another plant."
   :stone_in_the_way => "A seed can't be sown in a stone."
-  :too_many_stones => "The bed can't hold any more stones."
+  :too_many_stones  => "The bed can't hold any more stones."
   :roots_in_the_way => "Roots are in the way. Try bare soil."
 }

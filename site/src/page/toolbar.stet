@@ -4,35 +4,37 @@ import widgets/shortcuts
 import ../tools { Tool }
 import ./controls { Command }
 
-table Button | label: Str | keys: Str | icon: icons.Drawing | command: Command {
-  poppy | "Poppy" | "1" | icons.flower_2 | :choose(:sow(:poppy))
-  barley | "Barley" | "2" | icons.wheat | :choose(:sow(:barley))
-  cornflower | "Cornflower" | "3" | icons.flower | :choose(:sow(:cornflower))
-  water | "Water" | "4" | icons.droplet | :choose(:bury(:water))
-  nitrogen | "Nitrogen" | "5" | icons.sparkle | :choose(:bury(:nitrogen))
-  phosphorus | "Phosphorus" | "6" | icons.gem | :choose(:bury(:phosphorus))
-  stone | "Stone" | "7" | icons.stone | :choose(:stone)
-  pull | "Pull up" | "8" | icons.shovel | :choose(:pull)
-  look | "Look" | "9" | icons.search | :choose(:look)
-  pause | "Pause" | "p" | icons.pause | :pause
-  hurry | "Fast forward" | "f" | icons.fast_forward | :hurry
-  wild | "New wild bed" | "" | icons.dices | :wild_bed
-  bare | "New empty bed" | "" | icons.eraser | :empty_bed
-  help | "Help" | "?" | icons.info | :help
+table Button | label: Str      | keys: Str | icon: icons.Drawing | command: Command {
+  poppy      | "Poppy"         | "1"       | icons.flower_2      | :choose(:sow(:poppy))
+  barley     | "Barley"        | "2"       | icons.wheat         | :choose(:sow(:barley))
+  cornflower | "Cornflower"    | "3"       | icons.flower        | :choose(:sow(:cornflower))
+  water      | "Water"         | "4"       | icons.droplet       | :choose(:bury(:water))
+  nitrogen   | "Nitrogen"      | "5"       | icons.sparkle       | :choose(:bury(:nitrogen))
+  phosphorus | "Phosphorus"    | "6"       | icons.gem           | :choose(:bury(:phosphorus))
+  stone      | "Stone"         | "7"       | icons.stone         | :choose(:stone)
+  pull       | "Pull up"       | "8"       | icons.shovel        | :choose(:pull)
+  look       | "Look"          | "9"       | icons.search        | :choose(:look)
+  pause      | "Pause"         | "p"       | icons.pause         | :pause
+  hurry      | "Fast forward"  | "f"       | icons.fast_forward  | :hurry
+  wild       | "New wild bed"  | ""        | icons.dices         | :wild_bed
+  bare       | "New empty bed" | ""        | icons.eraser        | :empty_bed
+  help       | "Help"          | "?"       | icons.info          | :help
 }
 
-pub live commands = Button.all.filter(button => button.keys != "").map(button => shortcuts.Command { id: button.command, label: button.label, keys: button.keys })
+pub live commands = Button.all
+  .filter(button => button.keys != "")
+  .map(button => shortcuts.Command { id: button.command, label: button.label, keys: button.keys })
 
 pub table hint(tool: Tool) -> Str {
-  :sow(:poppy) => "Press to sow a poppy, which drives one taproot deep."
-  :sow(:barley) => "Press to sow barley, which lets down a fan of roots."
-  :sow(:cornflower) => "Press to sow a cornflower, whose roots roam wide."
-  :bury(:water) => "Press or drag to bury water. It spreads and sinks."
-  :bury(:nitrogen) => "Press or drag to bury nitrogen. It creeps slowly."
+  :sow(:poppy)       => "Press to sow a poppy, which drives one taproot deep."
+  :sow(:barley)      => "Press to sow barley, which lets down a fan of roots."
+  :sow(:cornflower)  => "Press to sow a cornflower, whose roots roam wide."
+  :bury(:water)      => "Press or drag to bury water. It spreads and sinks."
+  :bury(:nitrogen)   => "Press or drag to bury nitrogen. It creeps slowly."
   :bury(:phosphorus) => "Press or drag to bury phosphorus. It stays put."
-  :stone => "Press on bare soil for a stone, or drag for a wall."
-  :pull => "Press on a plant or a stone to take it out."
-  :look => "Scroll or pinch to zoom. Press a root to see whose it is."
+  :stone             => "Press on bare soil for a stone, or drag for a wall."
+  :pull              => "Press on a plant or a stone to take it out."
+  :look              => "Scroll or pinch to zoom. Press a root to see whose it is."
 }
 
 pub view Toolbar() {

@@ -38,7 +38,13 @@ pub fn Scene.update(edit self, garden: Garden) {
 }
 
 // If a plant is `followed`, the others' roots are faint.
-pub fn Scene.draw(self, canvas: HTMLCanvasElement, garden: Garden, camera: Camera2d, followed: Int?) {
+pub fn Scene.draw(
+  self,
+  canvas: HTMLCanvasElement,
+  garden: Garden,
+  camera: Camera2d,
+  followed: Int?,
+) {
   frame = Frame.new(canvas)
   pixel_size = camera.size.y / F32(frame.height)
   sky = Sky(garden.weather(), garden.bed.soil.width())
