@@ -49,6 +49,7 @@ canvas.looking { cursor: grab; }
   font-size: 12px;
   white-space: nowrap;
 }
+.tag.leftward { translate: calc(-100% - 16px) -100%; }
 .tag[aria-pressed=true] { outline: 2px solid var(--tint); }
 .tag svg, .gauge svg { width: 12px; height: 12px; }
 

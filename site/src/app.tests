@@ -72,6 +72,15 @@ test "the gardener is told why a stone or a seed won't go in" {
   expect tab.is_visible("Roots are in the way. Try bare soil.")
 }
 
+test "the tag of a plant at the bed's edge stays in the window" {
+  set_time_limit(480s)
+  tab = open_empty_bed()
+  use_tool(tab, "Poppy", 370, 100)
+  wait(11s)
+  tag = tab.bounding_box(css(".tag"))
+  expect 300.0 < tag.x and tag.x + tag.width < 400.0
+}
+
 test "a plant's tag and figures say what it lacks, and its sugar adds up" {
   set_time_limit(480s)
   tab = open_empty_bed()
@@ -133,7 +142,7 @@ test "a new bed is drawn with its own roots, and not the last bed's" {
   expect colors(tab, -340, 340, 50).any(is_living_root) and tab.count(css(".tag")) == 2
 }
 
-test "the wheel zooms in, and tools still work where they're pointed" {
+test "the wheel zooms in, a drag pans, and tools still work where they're pointed" {
   set_time_limit(480s)
   tab = open_empty_bed()
   use_tool(tab, "Stone", 0, 200)
@@ -144,8 +153,16 @@ test "the wheel zooms in, and tools still work where they're pointed" {
   redraw(tab)
   expect is_stone(color(tab, 70, 200))
 
-  use_tool(tab, "Pull up", 70, 200)
-  expect is_soil(color(tab, 70, 200))
+  tab.click("Look")
+  tab.point_at(css("canvas"), 390.0, 200.0)
+  tab.pointer_down()
+  tab.point_at(css("canvas"), 190.0, 200.0)
+  tab.pointer_up()
+  redraw(tab)
+  expect is_stone(color(tab, -350, 200)) and not is_stone(color(tab, 70, 200))
+
+  use_tool(tab, "Pull up", -350, 200)
+  expect is_soil(color(tab, -350, 200))
 }
 
 test "the help explains the colors, and lists the keys" {

@@ -18,6 +18,7 @@ pub view Tags() {
     uv = (plant.seed - play.seen.top_left) / play.seen.size
     <button
       class="tag tint-{supply.name}"
+      class.leftward={uv.x > 0.86}
       style.left="{F64(uv.x) * 100.0}%"
       style.top="{F64(uv.y) * 100.0}%"
       aria-label={plant.summary()}
