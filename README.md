@@ -1,6 +1,6 @@
 # Roots Behind Glass
 
-A slice of soil behind glass, where rival root systems search for water, nitrogen and phosphorus. Each plant earns sugar from whichever of the three it has least of, and divides that among its root tips by what they've lately found. A tip sparks as it spends, a living root takes the color of what it carries, and an abandoned one darkens in place. A plant flowers and dies in a few minutes, and its roots rot away about two minutes later. Left alone, the bed sows itself, showers pass, and new seams well up.
+A slice of soil behind glass, where rival root systems search for water, nitrogen and phosphorus. Each plant earns sugar from whichever of the three it has least of, and divides that among its root tips by what they've lately found. A tip sparks as it spends, a living root takes the color of what it carries, and an abandoned one darkens in place. A plant flowers and dies in a few minutes, and its roots rot away a minute or two later. Left alone, the bed sows itself, showers pass, and new seams well up.
 
     stet run     # serves it at http://127.0.0.1:8080, for a browser that has WebGPU
     stet prove   # proves the claims
@@ -25,6 +25,7 @@ These are proved for every bed that the program can make. A proof covers the cal
 
 ## What's only tested
 - A plant lays most of its roots where it has found what it lacks, gets round stones, buds again where an old root is watered, earns less beside rivals, reaches thousands of tips in good soil, and stops at a fixed size.
+- Shares are in proportion to the tips' claims.
 - A tip remembers what it drank, and a thirsty plant is no more patient with a dry tip, and no readier to branch it.
 - Seeping neither makes nor loses water or minerals. Rain, drying and weathering do.
 - A wild bed goes on for generations.

@@ -1,4 +1,4 @@
-import test_tabs { TestColor, css, open_tab, role, wait }
+import test_tabs { BrowserTab, TestColor, css, open_tab, role, wait }
 import ./tabs {
   color, colors, colors_in, colors_near, is_leaf, is_living_root, is_soil, is_stone, let_grow,
   on_canvas, open_empty_bed, open_garden, redraw, use_tool,
@@ -100,9 +100,14 @@ test "a plant's tag and figures say what it lacks, and its sugar adds up" {
   tag = tab.bounding_box(role(:button, "Barley, short of nitrogen"))
   expect (tag.x - 16.0 - on_canvas(tab, 0, 0).0).abs() < 2.0
   expect tab.attribute(css(".gauge.tint-nitrogen"), "aria-valuenow")?.to_int() is some(1..=70)
+  expect bar_width(tab, "nitrogen") < bar_width(tab, "water") * 0.8
 
   [earned, stored, in_roots] = numbers_in(tab.texts(css(".readout p"))[0]) else panic("no figures")
   expect earned == stored + in_roots and in_roots > stored > 0
+}
+
+fn bar_width(tab: BrowserTab, supply: Str) -> F64 {
+  tab.bounding_box(css(".gauge.tint-{supply} div div")).width
 }
 
 fn numbers_in(text: Str) -> List<Int> {
@@ -140,6 +145,16 @@ test "a new bed is drawn with its own roots, and not the last bed's" {
   tab.click("New wild bed")
   redraw(tab)
   expect colors(tab, -340, 340, 50).any(is_living_root) and tab.count(css(".tag")) == 2
+
+  // The plants of these two beds have the same ids and ages, so a stale picture could pass for new.
+  first_bed = colors(tab, -340, 340, 50).map(is_living_root)
+  tab.click("New wild bed")
+  redraw(tab)
+  second_bed = colors(tab, -340, 340, 50).map(is_living_root)
+  expect List
+      .filled_by(first_bed.size, k => first_bed[k] != second_bed[k])
+      .count(differs => differs)
+    > 4
 }
 
 test "the wheel zooms in, a drag pans, and tools still work where they're pointed" {
