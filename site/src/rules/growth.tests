@@ -66,6 +66,13 @@ test "a plant in saturated soil stays within bounds" {
   expect full_size <= plant.roots.segments.size <= 42_000
 }
 
+// Its pantry used to fill up with all three supplies, and it then took itself to be short of water.
+test "a large plant in rich soil still knows what it lacks" {
+  ground = Soil(60, Supplies { water: 1_000_000, nitrogen: 900_000, phosphorus: 1_000_000 })
+  plant = grown(:barley, ground, 150)
+  expect plant.tips.size > 4000 and plant.pantry.scarcest() == :nitrogen
+}
+
 test "a thirsty plant is no more patient with a dry tip, and no readier to branch it" (
   water: u8,
   more: u8,
