@@ -56,6 +56,8 @@ pub fn Bed.sow(edit self, species: Species, x: F32) {
 
 // Takes a plant out, with all of its roots.
 pub fn Bed.uproot(edit self, index: Size) {
+  require index < @plants.size
+
   for segment in @plants.remove(index).roots.segments { @soil.crowd(segment.to.mm(), -1) }
 }
 
@@ -80,6 +82,8 @@ pub fn Bed.lift_stone(edit self, at: Vec2) -> Bool {
 
 // Gives one plant its turn.
 pub fn Bed.grow(edit self, index: Size, edit rng: Rng) {
+  require index < @plants.size
+
   growth.take_turn(edit @plants[index], edit @soil, @stones, edit rng)
 }
 

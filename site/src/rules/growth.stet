@@ -56,6 +56,8 @@ pub fn take_turn(edit plant: Plant, edit soil: Soil, stones: [Stone], edit rng: 
 }
 
 fn grow_tip(edit plant: Plant, index: Size, edit soil: Soil, stones: [Stone], edit rng: Rng) {
+  require index < plant.tips.size
+
   if plant.roots.segments.size >= greatest_size { return }
   heading = steering.choose_heading(plant, plant.tips[index], soil, stones, edit rng)
   if heading is some(angle) and plant.extend(index, angle, stones) {
@@ -84,6 +86,8 @@ fn budding_chance(plant: Plant, tip: Tip) -> F64 { min(0.24 + 0.17 * usefulness(
 
 // Now and then a tip leaves a bud behind it, which starts out knowing what its parent has found.
 fn bud_behind(plant: Plant, tip: Tip, edit rng: Rng) -> Tip? {
+  proved require plant.roots.has(tip.segment)
+
   rank = try tip.rank.branch
   if tip.steps <= bare_length(tip.rank) or not rng.chance(budding_chance(plant, tip)) {
     return none

@@ -40,6 +40,9 @@ pub type Plant {
 }
   // Sugar earned always equals sugar stored plus the cost of the roots laid.
   claim @earned == @store + @tips.sum(tip => tip.purse) + segment_cost * @roots.segments.size
+  // Every tip, living or abandoned, is on the plant's own roots.
+  claim every tip in @tips { @roots.has(tip.segment) }
+  claim every end in @dead_ends { end.segment < @roots.segments.size }
 
 pub fn Plant.new(id: Size, species: Species, seed: Point) -> Plant {
   claim result.earned == 0 and result.roots == Roots(seed)
@@ -67,7 +70,11 @@ pub fn Plant.is_starving(self) -> Bool { @pantry.amount(@pantry.scarcest()) < 4 
 
 pub fn Plant.lives_on_its_seed(self) -> Bool { @age < seed_turns }
 
-pub fn Plant.place_of(self, tip: Tip) -> Vec2 { @roots.end_of(tip.segment).mm() }
+pub fn Plant.place_of(self, tip: Tip) -> Vec2 {
+  proved require @roots.has(tip.segment)
+
+  @roots.end_of(tip.segment).mm()
+}
 
 pub fn Plant.drink(edit self, edit soil: Soil) {
   claim identical(@roots, old @roots) and @earned == old @earned
@@ -127,6 +134,7 @@ pub fn Plant.feed_tips(edit self) {
 
 // Moves a tip one step, if it can pay and no stone is in the way.
 pub fn Plant.extend(edit self, index: Size, heading: F32, stones: [Stone]) -> Bool {
+  require index < @tips.size
   claim every stone in stones {
     if (old @roots).are_clear_of(stone) { @roots.are_clear_of(stone) }
   }
@@ -142,6 +150,7 @@ pub fn Plant.extend(edit self, index: Size, heading: F32, stones: [Stone]) -> Bo
 
 // Takes back whatever a tip has beyond the price of its next step, so that others can use it.
 pub fn Plant.reclaim_surplus(edit self, index: Size) {
+  require index < @tips.size
   claim identical(@roots, old @roots)
 
   surplus = max(@tips[index].purse - segment_cost, 0)
@@ -151,6 +160,7 @@ pub fn Plant.reclaim_surplus(edit self, index: Size) {
 
 // A new tip has no sugar until it's fed.
 pub fn Plant.add_tip(edit self, bud: Tip) {
+  proved require @roots.has(bud.segment)
   claim identical(@roots, old @roots)
 
   @tips.push(Tip { ..bud, purse: 0, moved_at: @age })
@@ -158,6 +168,7 @@ pub fn Plant.add_tip(edit self, bud: Tip) {
 
 // The tip's root stays where it is, and its savings go back to the store.
 pub fn Plant.abandon(edit self, index: Size) {
+  require index < @tips.size
   claim identical(@roots, old @roots)
 
   tip = @tips.swap_remove(index)

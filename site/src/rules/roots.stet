@@ -17,11 +17,23 @@ pub type Roots { pub readonly seed: Point, pub readonly segments: List<Segment> 
 
 pub fn Roots.new(seed: Point) -> Roots { Roots { seed, segments: [] } }
 
+// Whether this is one of the segments, or none, which stands for the seed.
+pub spec fn Roots.has(self, segment: Size?) -> Bool {
+  if segment is some(index) { index < @segments.size } else { true }
+}
+
 // Where a segment ends. With no segment, that's the seed.
-pub fn Roots.end_of(self, segment: Size?) -> Point { @segments[segment else return @seed].to }
+pub fn Roots.end_of(self, segment: Size?) -> Point {
+  proved require @has(segment)
+
+  @segments[segment else return @seed].to
+}
 
 // The segment that's this many steps nearer the seed, or none if the seed is reached first.
 pub fn Roots.ancestor(self, segment: Size?, steps: Int) -> Size? {
+  proved require @has(segment)
+  claim @has(result)
+
   var reached = try segment
   for _ in 0..steps { reached = try @segments[reached].parent }
   reached
@@ -33,6 +45,8 @@ pub fn Roots.are_clear_of(self, stone: Stone) -> Bool {
 
 // Lays a segment from the end of `parent` and returns its index, or none if a stone is in the way.
 pub fn Roots.extend(edit self, parent: Size?, to: Point, stones: [Stone]) -> Size? {
+  proved require @has(parent)
+
   spec start = (old self).end_of(parent)
   claim (result is none) == stones.any(stone => not stone.is_clear_of(start, to))
   claim if result is some(index) {

@@ -29,6 +29,8 @@ table room_for(rank: Rank) -> Int {
 
 // The heading of a tip's next step, or none if it's hemmed in.
 pub fn choose_heading(plant: Plant, tip: Tip, soil: Soil, stones: [Stone], edit rng: Rng) -> F32? {
+  proved require plant.roots.has(tip.segment)
+
   at = plant.place_of(tip)
   wiggle =
     (F32(rng.float()) - 0.5) * (0.3 + F32(Int(tip.rank)) * 0.13) + (noise(at / 14) - 0.5) * 0.26

@@ -7,6 +7,8 @@ import ./strand { Strand, still_alive }
 // A strand for each segment from `first` on. A parent is always older than its children, so one
 // pass from the youngest to the oldest carries everything up toward the seed.
 pub fn strands(plant: Plant, first: Size = 0) -> List<Strand> {
+  require first <= plant.roots.segments.size
+
   segments = plant.roots.segments[first..]
   var all = segments.map(segment => Strand { from: segment.from.mm(), to: segment.to.mm() })
   for end in plant.dead_ends {
