@@ -58,7 +58,7 @@ pub fn Bed.sow(edit self, species: Species, x: F32) {
 pub fn Bed.uproot(edit self, index: Size) {
   require index < @plants.size
 
-  for segment in @plants.remove(index).roots.segments { @soil.crowd(segment.to.mm(), -1) }
+  for segment in @plants.remove(index).roots.segments { @soil.uncrowd(segment.to.mm()) }
 }
 
 // A stone never cuts a root, so it can only go where there are none.

@@ -61,7 +61,7 @@ fn grow_tip(edit plant: Plant, index: Size, edit soil: Soil, stones: [Stone], ed
   if plant.roots.segments.size >= greatest_size { return }
   heading = steering.choose_heading(plant, plant.tips[index], soil, stones, edit rng)
   if heading is some(angle) and plant.extend(index, angle, stones) {
-    soil.crowd(plant.place_of(plant.tips[index]), 1)
+    soil.crowd(plant.place_of(plant.tips[index]))
     if bud_behind(plant, plant.tips[index], edit rng) is some(bud) { plant.add_tip(bud) }
   }
 

@@ -20,10 +20,13 @@ pub type Soil {
   pub readonly columns: Columns,
   pub readonly cells: List<Supplies>,
   crowding: List<Int>,
-  pub readonly burials: Int = 0,
+  pub readonly burials: Size = 0,
 } where cells.size == columns * rows and crowding.size == cells.size
+  claim every cell in @cells { cell.are_at_most(saturated) }
 
 pub fn Soil.new(columns: Columns, everywhere: Supplies) -> Soil {
+  proved require everywhere.are_at_most(saturated)
+
   size = columns * rows
   Soil { columns, cells: List.filled(size, everywhere), crowding: List.filled(size, 0) }
 }
@@ -47,10 +50,15 @@ pub fn Soil.at(self, at: Vec2) -> Supplies { @cells[@index_at(at)] }
 
 pub fn Soil.crowding_at(self, at: Vec2) -> Int { @crowding[@index_at(at)] }
 
-pub fn Soil.crowd(edit self, at: Vec2, change: Int) { @crowding[@index_at(at)] += change }
+pub fn Soil.crowd(edit self, at: Vec2) { @crowding[@index_at(at)] += 1 }
+
+pub fn Soil.uncrowd(edit self, at: Vec2) { @crowding[@index_at(at)] -= 1 }
 
 // Takes one part in `parts` of what's in a cell.
 pub fn Soil.sip(edit self, at: Vec2, parts: Int) -> Supplies {
+  require parts > 0
+  claim result.are_at_most(saturated / parts)
+
   @cells[@index_at(at)].take_part(parts)
 }
 
@@ -83,6 +91,8 @@ pub fn Soil.dry(edit self) {
 
 // Exhausted soil slowly comes back up to a floor, as its grit weathers and damp rises into it.
 pub fn Soil.recover(edit self, floor: Supplies) {
+  proved require floor.are_at_most(saturated)
+
   gain = 30
   for edit cell in @cells {
     if cell.water + gain <= floor.water { cell.water += gain }
@@ -93,6 +103,8 @@ pub fn Soil.recover(edit self, floor: Supplies) {
 
 // Water spreads and sinks, nitrogen creeps, and phosphorus stays where it's put.
 pub fn Soil.seep(edit self) {
+  claim hold_as_much(@cells, old @cells)
+
   for index in reverse 0..@cells.size {
     if (index + 1) % @columns != 0 { @even_out(index, index + 1, 0) }
     if index + @columns < @cells.size {
@@ -101,7 +113,17 @@ pub fn Soil.seep(edit self) {
   }
 }
 
+spec fn hold_as_much(cells: [Supplies], others: [Supplies]) -> Bool {
+  cells.sum(cell => cell.water) == others.sum(cell => cell.water)
+    and cells.sum(cell => cell.nitrogen) == others.sum(cell => cell.nitrogen)
+    and cells.sum(cell => cell.phosphorus) == others.sum(cell => cell.phosphorus)
+}
+
 fn Soil.even_out(edit self, from: Int, to: Int, sinking: Int) {
+  require 0 <= from < to < @cells.size
+  proved require 0 <= sinking <= @cells[from].water / 40
+  claim hold_as_much(@cells, old @cells)
+
   room = saturated - @cells[to].water
   water = min((@cells[from].water - @cells[to].water) / 200 + sinking, room)
   nitrogen = (@cells[from].nitrogen - @cells[to].nitrogen) / 1500

@@ -54,10 +54,13 @@ pub fn choose_heading(plant: Plant, tip: Tip, soil: Soil, stones: [Stone], edit 
 // and fewer roots.
 fn turn_toward(supply: Supply, at: Vec2, heading: F32, soil: Soil) -> F32 {
   (left, right) = (at + direction(heading - 0.7) * 22, at + direction(heading + 0.7) * 22)
-  richer = lean(soil.at(left).amount(supply) + 20_000, soil.at(right).amount(supply) + 20_000)
-  busier = lean(soil.crowding_at(left) + 6, soil.crowding_at(right) + 6)
+  richer = lean(F32(soil.at(left).amount(supply)), F32(soil.at(right).amount(supply)), 20_000)
+  busier = lean(F32(soil.crowding_at(left)), F32(soil.crowding_at(right)), 6)
   richer * 0.3 - busier * 0.14
 }
 
-// Runs from -1.0 to 1.0, as the balance goes from all on the left to all on the right.
-fn lean(left: Int, right: Int) -> F32 { F32(right - left) / F32(right + left) }
+// Runs from -1.0 to 1.0, as the balance goes from all on the left to all on the right. Each side
+// also carries the `ballast`, so that small amounts barely tip it.
+fn lean(left: F32, right: F32, ballast: F32) -> F32 {
+  (right - left) / (right + left + 2 * ballast)
+}

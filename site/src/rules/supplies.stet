@@ -33,6 +33,10 @@ pub fn Supplies.amount(self, supply: Supply) -> Amount {
   }
 }
 
+pub spec fn Supplies.are_at_most(self, limit: Int) -> Bool {
+  @water <= limit and @nitrogen <= limit and @phosphorus <= limit
+}
+
 pub fn Supplies.scarcest(self) -> Supply {
   claim every other: Supply { @amount(result) <= @amount(other) }
 
