@@ -33,6 +33,7 @@ pub type Bed {
   claim every plant in @plants {
     every stone in @stones { plant.roots.are_clear_of(stone) }
   }
+  claim every plant in @plants { plant.has_room_to_drink() }
 
 pub fn Bed.new(take soil: Soil) -> Bed { Bed { soil } }
 

@@ -33,6 +33,8 @@ pub fn rot(plant: Plant) -> F32 {
 }
 
 pub fn take_turn(edit plant: Plant, edit soil: Soil, stones: [Stone], edit rng: Rng) {
+  proved require plant.has_room_to_drink()
+  claim plant.has_room_to_drink()
   claim every stone in stones {
     if (old plant.roots).are_clear_of(stone) { plant.roots.are_clear_of(stone) }
   }

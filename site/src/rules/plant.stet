@@ -5,7 +5,7 @@ import shading { Vec2, direction }
 import ./point { Point }
 import ./roots { Roots }
 import ./sharing
-import ./soil { Soil }
+import ./soil { Soil, saturated }
 import ./species { Species }
 import ./stone { Stone }
 import ./supplies { Supplies, Supply }
@@ -76,14 +76,28 @@ pub fn Plant.place_of(self, tip: Tip) -> Vec2 {
   @roots.end_of(tip.segment).mm()
 }
 
+pub spec fn Plant.has_room_to_drink(self) -> Bool {
+  @pantry.are_at_most(supplies.most - supplies.most / memory)
+}
+
 pub fn Plant.drink(edit self, edit soil: Soil) {
+  proved require @has_room_to_drink()
+
+  // The pantry never fills up, however many tips there are and however rich the soil is.
+  claim @pantry.are_at_most(supplies.most - 1)
   claim identical(@roots, old @roots) and @earned == old @earned
 
   if @lives_on_its_seed() { @pantry.add(seed_ration) }
 
   // The tips share one stem's suction, so the more there are, the less each one draws.
   parts = 300 + @tips.size * 3 / 5
-  for edit tip in @tips {
+  spec largest_sip = saturated / parts
+  prove @tips.size * largest_sip <= saturated * 5 / 3
+  for index, edit tip in @tips {
+    invariant @pantry.are_at_most(
+      supplies.most - supplies.most / memory + seed_ration.water + index * largest_sip
+    )
+
     sip = soil.sip(@roots.end_of(tip.segment).mm(), parts)
     tip.found.take_part(memory)
     tip.found.add(sip)
@@ -101,6 +115,7 @@ pub fn Plant.earn(edit self) {
     @earned - old @earned == (old @pantry).amount(supply) / memory
   }
 
+  claim @has_room_to_drink()
   claim identical(@roots, old @roots)
 
   used = @pantry.take_part(memory)

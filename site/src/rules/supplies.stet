@@ -3,7 +3,7 @@
 pub type Supply = water | nitrogen | phosphorus
 
 // This is more than a plant can ever gather. A pantry that filled up would hide what it lacks.
-const most = 30_000_000
+pub const most = 30_000_000
 pub type Amount = Int where 0 <= it <= most
 
 // What a cell of soil holds, what a plant has in hand, or what a tip has lately found.
