@@ -10,6 +10,9 @@ import ./page/pointer
 import ./page/readout { Readout, Tags }
 import ./page/toolbar { Toolbar }
 
+// Every index, sum and conversion in the program is proved safe, apart from counting by ones.
+must only panic explicitly
+
 var keys = shortcuts.Listener()
 
 view Page() {

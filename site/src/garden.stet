@@ -34,7 +34,7 @@ pub fn Garden.wild(columns: Columns, seed: Int) -> Garden {
   garden
 }
 
-pub fn Garden.run(edit self, seconds: Int) {
+pub fn Garden.run(edit self, seconds: Size) {
   for _ in 0..seconds * steps_a_second { @step() }
 }
 

@@ -2,15 +2,15 @@
 import math { tau }
 import random { Rng }
 import shading { smoothstep }
-import ./plant { Plant, segment_cost }
+import ./plant { Plant, lifespan, segment_cost }
 import ./sharing
 import ./soil { Soil }
 import ./steering
 import ./stone { Stone }
 import ./tip { Rank, Tip, max_vigor }
 
-// At either of these limits a plant goes to seed. It drinks no more, so its tips soon starve.
-const lifespan = 1500
+// At this size, or at the end of its lifespan, a plant goes to seed. It drinks no more, so its tips
+// soon starve.
 pub const full_size = 36_000
 
 // A rich plant could go on growing for a long time on its store, so it's stopped here.

@@ -21,6 +21,9 @@ const memory = 16
 const seed_turns = 150
 const seed_ration = Supplies.of_each(10_000)
 
+// A plant drinks for at most this many turns.
+pub const lifespan = 1500
+
 // Where a tip was when the plant gave up on it, and the plant's age then.
 pub data DeadEnd { segment: Size, age: Int }
 
@@ -35,11 +38,15 @@ pub type Plant {
   pub readonly pantry: Supplies = Supplies {},
   pub readonly earned: Int = 0,
   store: Size = 0,
-  pub readonly age: Int = 0,
-  pub readonly hunger: Int = 0,
+  pub readonly age: Size = 0,
+  pub readonly hunger: Size = 0,
 }
   // Sugar earned always equals sugar stored plus the cost of the roots laid.
   claim @earned == @store + @tips.sum(tip => tip.purse) + segment_cost * @roots.segments.size
+  // What it can earn in a lifetime is limited, so its accounts never overflow.
+  claim @earned <= @age * supplies.most
+  claim @earned + @pantry.water <= (lifespan + 1) * supplies.most
+  claim @hunger <= @age
   // Every tip, living or abandoned, is on the plant's own roots.
   claim every tip in @tips { @roots.has(tip.segment) }
   claim every end in @dead_ends { end.segment < @roots.segments.size }
@@ -59,7 +66,14 @@ pub fn Plant.new(id: Size, species: Species, seed: Point) -> Plant {
 pub fn Plant.stored(self) -> Int {
   claim result + @spent() == @earned
 
-  @store + @tips.sum(tip => tip.purse)
+  var total = Int(@store)
+  for index, tip in @tips {
+    invariant total + @tips[index..].sum(other => other.purse) + @spent() == @earned
+
+    total += tip.purse
+  }
+
+  total
 }
 
 pub fn Plant.spent(self) -> Int { segment_cost * @roots.segments.size }
@@ -81,7 +95,7 @@ pub spec fn Plant.has_room_to_drink(self) -> Bool {
 }
 
 pub fn Plant.drink(edit self, edit soil: Soil) {
-  proved require @has_room_to_drink()
+  proved require @age < lifespan and @has_room_to_drink()
 
   // The pantry never fills up, however many tips there are and however rich the soil is.
   claim @pantry.are_at_most(supplies.most - 1)
@@ -143,6 +157,7 @@ pub fn Plant.feed_tips(edit self) {
   claim identical(@roots, old @roots) and @earned == old @earned
 
   shares = sharing.divide(@store / 4, @pantry, @tips)
+  prove every count in 0..=shares.size { 0 <= shares[..count].sum() <= shares.sum() }
   for index, share in shares { @tips[index].purse += share }
   @store -= shares.sum()
 }

@@ -50,7 +50,7 @@ pub fn divide(sugar: Size, pantry: Supplies, tips: [Tip]) -> List<Size> {
   }
 
   favors = tips.map(tip => favor(pantry, tip))
-  total = favors.sum()
+  total = favors.sum(part => i128(part))
   favors.map(part => Int(i128(sugar) * part / total))
 }
 

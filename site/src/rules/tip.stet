@@ -21,10 +21,10 @@ pub data Tip {
   found: Supplies = Supplies {},  // What it has drunk lately.
   purse: Size = 0,  // The sugar that it has saved toward its next step.
   steps: Size = 0,
-  moved_at: Int = 0,  // The plant's age when the tip budded or last grew.
+  moved_at: Size = 0,  // The plant's age when the tip budded or last grew.
 }
 
-pub fn Tip.advance(edit self, segment: Size, heading: F32, age: Int) {
+pub fn Tip.advance(edit self, segment: Size, heading: F32, age: Size) {
   (@segment, @heading, @moved_at) = (segment, heading, age)
   @steps += 1
   @vigor -= @vigor / @rank.stamina

@@ -13,10 +13,10 @@ fn turns_between_surveys(plant: Plant) -> Int { 4 + plant.roots.segments.size / 
 // A dead plant's picture is final, and the shader does the rest of its darkening.
 pub type RootPicture {
   settled: gpu.Buffer<Strand>,
-  settled_at: Int,
+  settled_at: Size,
   fresh: gpu.Buffer<Strand>,
   sparks: gpu.Buffer<Spark>,
-  fresh_at: Int,
+  fresh_at: Size,
   is_final: Bool,
 }
 
@@ -37,7 +37,8 @@ pub fn RootPicture.new(plant: Plant) -> RootPicture {
 
 pub fn RootPicture.update(edit self, plant: Plant) {
   if @is_final { return }
-  if plant.age >= @settled_at + turns_between_surveys(plant) or not plant.is_alive() {
+  is_survey_due = plant.age >= @settled_at + turns_between_surveys(plant) or not plant.is_alive()
+  if is_survey_due or @settled.size > plant.roots.segments.size {
     self = RootPicture(plant)
   } else if plant.age != @fresh_at {
     @fresh = gpu.Buffer.of(survey.strands(plant, first: @settled.size))

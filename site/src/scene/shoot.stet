@@ -41,7 +41,7 @@ pub fn parts(plant: Plant, weather: Weather) -> List<Part> {
 
   var all = List<Part>()
   for stem in reverse 0..habit.stems {
-    shoot.add_stem(edit all, seed, stem, plant.id * 1000 + stem * 50)
+    shoot.add_stem(edit all, seed, stem, Int(plant.id) *% 1000 +% stem *% 50)
   }
 
   all.push(Part {
@@ -56,6 +56,7 @@ pub fn parts(plant: Plant, weather: Weather) -> List<Part> {
 }
 
 // The first stem is upright, and later ones are shorter and lean out to each side in turn.
+// `luck` is only ever hashed, so it may wrap.
 fn Shoot.add_stem(self, edit all: List<Part>, base: Vec2, stem: Int, luck: Int) {
   lateness = F32(stem) / F32(@habit.stems)
   size = @size * smoothstep(lateness * 0.6 - 0.25, lateness * 0.6 + 0.1, @size)
@@ -63,7 +64,7 @@ fn Shoot.add_stem(self, edit all: List<Part>, base: Vec2, stem: Int, luck: Int) 
 
   side: F32 = if stem % 2 == 0 { -1 } else { 1 }
   lean = side * lateness * 0.62 + (random(luck) - 0.5) * 0.14
-  curl = @wind + sin(random(luck + 1) * 9) * 0.2 - lean * 0.55 + side * @wither * 0.7
+  curl = @wind + sin(random(luck +% 1) * 9) * 0.2 - lean * 0.55 + side * @wither * 0.7
   step = (14 + size * (218 - lateness * 75)) / joints
   var at = base, angle: F32 = 0
   for joint in 0..joints {
@@ -80,7 +81,7 @@ fn Shoot.add_stem(self, edit all: List<Part>, base: Vec2, stem: Int, luck: Int) 
 
     at += span
     if joint % 2 == 1 and joint < 8 {
-      all.push(@leaf(at, angle, size * (1.1 - height), luck + stem + joint / 2))
+      all.push(@leaf(at, angle, size * (1.1 - height), luck +% stem +% joint / 2))
     }
   }
 
@@ -102,9 +103,9 @@ fn Shoot.leaf(self, base: Vec2, stem_angle: F32, size: F32, luck: Int) -> Part {
   Part {
     outline: @habit.leaf,
     base,
-    span: direction(stem_angle + side * (0.5 + random(luck + 9) * 0.45 + @wither * 0.45)) * length,
+    span: direction(stem_angle + side * (0.5 + random(luck +% 9) * 0.45 + @wither * 0.45)) * length,
     radius: @habit.leaf_radius * size * (1 - @wither * 0.5),
     bow: -side * length * (0.11 + @wither * 0.12),
-    color: @color * (0.75 + random(luck + 20) * 0.55),
+    color: @color * (0.75 + random(luck +% 20) * 0.55),
   }
 }
