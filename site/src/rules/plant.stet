@@ -145,6 +145,22 @@ pub fn Plant.feed_tips(edit self) {
   claim @tips.size == old @tips.size
   claim if not @tips.is_empty() { old @store - @store > old @store / 4 - @tips.size }
 
+  // Each tip gets its share, going by this plant's own pantry, and nothing else about it changes.
+  claim every i, tip in old @tips {
+    @tips[i].purse == tip.purse + sharing.fair_share(old @store / 4, old @pantry, old @tips, tip)
+  }
+
+  claim every i, tip in old @tips { identical(@tips[i], Tip { ..tip, purse: @tips[i].purse }) }
+
+  // The plant backs what it lacks.
+  claim every i, lucky in old @tips {
+    every j, other in old @tips {
+      if sharing.has_found_what_is_lacking(old @pantry, lucky, other) {
+        @tips[i].purse - lucky.purse >= 2 * (@tips[j].purse - other.purse)
+      }
+    }
+  }
+
   // A dry tip never gets more than a wet one that's otherwise its equal.
   claim every i, dry in old @tips {
     every j, wet in old @tips {

@@ -27,6 +27,20 @@ test "a tip remembers what it drank, and passes it to the plant" {
   expect plant.tips[0].found == Supplies { water: 100 } and plant.pantry == Supplies { water: 100 }
 }
 
+test "a plant feeds best the tip that has found what it lacks" {
+  lacking = each(Supply.all)
+  var pantry = Supplies.of_each(999)
+  for other in Supply.all {
+    if other != lacking { pantry.add(Supplies.only(other, 9000)) }
+  }
+
+  tips = Supply.all.map(supply => Tip { found: Supplies.only(supply, 1000) })
+  var plant = Plant { ..seedling(), pantry, tips, age: 1, earned: 4320, store: 4320 }
+  plant.feed_tips()
+  expect plant.tips.map(tip => Int(tip.purse))
+    == Supply.all.map(supply => if supply == lacking { 1020 } else { 30 })
+}
+
 test "a step is paid for by the tip that takes it" {
   var plant = fed_seedling()
   expect plant.extend(0, pi / 2, [])

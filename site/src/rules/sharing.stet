@@ -12,6 +12,7 @@ const curiosity = 1000
 pub fn need(pantry: Supplies, supply: Supply) -> Int {
   claim 1 <= result <= greatest_need
   claim (result == greatest_need) == (pantry.amount(supply) == pantry.amount(pantry.scarcest()))
+  claim if pantry.amount(supply) > 2 * pantry.amount(pantry.scarcest()) { result <= 26 }
 
   percent = (pantry.amount(pantry.scarcest()) + 1) * 100 / (pantry.amount(supply) + 1)
   1 + percent * percent / 100
@@ -35,6 +36,7 @@ pub fn favor(pantry: Supplies, tip: Tip) -> Int {
 // handing those out could put a tip ahead of a better one.
 pub fn divide(sugar: Size, pantry: Supplies, tips: [Tip]) -> List<Size> {
   claim result.size == tips.size
+  claim every i, tip in tips { result[i] == fair_share(sugar, pantry, tips, tip) }
   claim result.sum() <= sugar
   claim if not tips.is_empty() { result.sum() > sugar - tips.size }
   claim every i, one in tips {
@@ -49,9 +51,51 @@ pub fn divide(sugar: Size, pantry: Supplies, tips: [Tip]) -> List<Size> {
     }
   }
 
+  claim every i, lucky in tips {
+    every j, other in tips {
+      if has_found_what_is_lacking(pantry, lucky, other) { result[i] >= 2 * result[j] }
+    }
+  }
+
+  prove every lucky in tips {
+    every other in tips {
+      if has_found_what_is_lacking(pantry, lucky, other) {
+        favor(pantry, lucky) >= 2 * favor(pantry, other)
+      }
+    }
+  } by {
+    lucky_tips_count_double(pantry, lucky, other)
+  }
+
   favors = tips.map(tip => favor(pantry, tip))
   total = favors.sum(part => i128(part))
   favors.map(part => Int(i128(sugar) * part / total))
+}
+
+// A tip's part of the sugar, in proportion to its claim, and rounded down.
+pub spec fn fair_share(sugar: Int, pantry: Supplies, tips: [Tip], tip: Tip) -> Int {
+  sugar * favor(pantry, tip) / max(tips.sum(other => favor(pantry, other)), 1)
+}
+
+// Whether two tips of the same vigor have each made a real find of the same size, the first of what
+// the plant lacks most, and the second of something that it has over twice as much of.
+pub spec fn has_found_what_is_lacking(pantry: Supplies, lucky: Tip, other: Tip) -> Bool {
+  lacking = pantry.scarcest()
+  find = lucky.found.amount(lacking)
+  lucky.vigor == other.vigor and find >= 100 and any plenty: Supply {
+    pantry.amount(plenty) > 2 * pantry.amount(lacking)
+      and other.found == Supplies.only(plenty, find)
+  }
+}
+
+proof fn lucky_tips_count_double(pantry: Supplies, lucky: Tip, other: Tip) {
+  claim if has_found_what_is_lacking(pantry, lucky, other) {
+    favor(pantry, lucky) >= 2 * favor(pantry, other)
+  }
+
+  prove if has_found_what_is_lacking(pantry, lucky, other) {
+    curiosity + worth(pantry, lucky.found) >= 2 * (curiosity + worth(pantry, other.found))
+  }
 }
 
 // Whether two tips have the same vigor and have found the same minerals, but the first has found

@@ -26,6 +26,10 @@ pub fn Supplies.only(supply: Supply, amount: Amount) -> Supplies {
 }
 
 pub fn Supplies.amount(self, supply: Supply) -> Amount {
+  claim if supply == :water { result == @water }
+  claim if supply == :nitrogen { result == @nitrogen }
+  claim if supply == :phosphorus { result == @phosphorus }
+
   match supply {
     :water => @water
     :nitrogen => @nitrogen
