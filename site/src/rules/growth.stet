@@ -7,7 +7,10 @@ import ./sharing
 import ./soil { Soil }
 import ./steering
 import ./stone { Stone }
+import ./supplies { Amount, Supplies, Supply }
 import ./tip { Rank, Tip, max_vigor }
+
+part fairness
 
 // At this size, or at the end of its lifespan, a plant goes to seed. It drinks no more, so its tips
 // soon starve.
@@ -39,6 +42,11 @@ pub fn take_turn(edit plant: Plant, edit soil: Soil, stones: [Stone], edit rng: 
     if (old plant.roots).are_clear_of(stone) { plant.roots.are_clear_of(stone) }
   }
 
+  // Tips are only moved or dropped by tend_tip, and a plant is dying for all of them or for none.
+  claim never uses Plant.abandon except [tend_tip]
+  claim never uses Plant.extend except [tend_tip]
+  claim before tend_tip(tended, _, is_dying) { is_dying == tended.is_starving() }
+
   if not has_gone_to_seed(plant) { plant.drink(edit soil) }
   plant.earn()
   if scout(plant, soil, edit rng) is some(bud) { plant.add_tip(bud) }
@@ -47,18 +55,46 @@ pub fn take_turn(edit plant: Plant, edit soil: Soil, stones: [Stone], edit rng: 
 
   // Going backward leaves the tips that are still to come in place, as others are added or removed.
   for index in reverse 0..plant.tips.size {
-    if plant.tips[index].purse >= segment_cost {
-      grow_tip(edit plant, index, edit soil, stones, edit rng)
-    }
-
-    if has_lost_patience(plant, plant.tips[index]) or (is_dying and rng.chance(0.03)) {
-      plant.abandon(index)
-    }
+    tend_tip(edit plant, index, is_dying, edit soil, stones, edit rng)
   }
+}
+
+fn tend_tip(
+  edit plant: Plant,
+  index: Size,
+  is_dying: Bool,
+  edit soil: Soil,
+  stones: [Stone],
+  edit rng: Rng,
+) {
+  require index < plant.tips.size
+
+  // Any tip that can pay gets its try, and only the choice that's proved fair decides if it's kept.
+  claim (grow_tip called) == (old plant.tips[index].purse >= segment_cost)
+  claim gives_up_on.calls.size == 1
+  claim (Plant.abandon called) == (gives_up_on returned true)
+  claim before gives_up_on(whole, judged, is_shedding) {
+    identical(whole.tips.get(index), some(judged)) and is_shedding == is_dying
+  }
+
+  claim before Plant.abandon(_, dropped) { dropped == index }
+
+  if plant.tips[index].purse >= segment_cost {
+    grow_tip(edit plant, index, edit soil, stones, edit rng)
+  }
+
+  if gives_up_on(plant, plant.tips[index], is_dying, edit rng) { plant.abandon(index) }
 }
 
 fn grow_tip(edit plant: Plant, index: Size, edit soil: Soil, stones: [Stone], edit rng: Rng) {
   require index < plant.tips.size
+
+  // Every step has its one chance of a bud, which is added just as it comes.
+  claim bud_behind.calls.size <= 1 and (bud_behind called) == (Plant.extend returned true)
+  claim (Plant.add_tip called) == (bud_behind returned some(_))
+  claim before Plant.add_tip(_, bud) {
+    last bud_behind returned left and identical(left, some(bud))
+  }
 
   if plant.roots.segments.size >= greatest_size { return }
   heading = steering.choose_heading(plant, plant.tips[index], soil, stones, edit rng)
@@ -73,15 +109,27 @@ fn grow_tip(edit plant: Plant, index: Size, edit soil: Soil, stones: [Stone], ed
 // How useful a tip has lately been, where 1.0 is the average of the plant's tips.
 fn usefulness(plant: Plant, tip: Tip) -> F64 {
   if plant.lives_on_its_seed() { return 1.0 }
-  average = F64(sharing.worth(plant.pantry, plant.pantry) + 1) / F64(plant.tips.size)
-  F64(sharing.worth(plant.pantry, tip.found)) / average
+  total = sharing.worth(plant.pantry, plant.pantry) + 1
+  times_the_average(sharing.worth(plant.pantry, tip.found), total, plant.tips.size)
+}
+
+// No choice tells apart the tips that are over four times the average.
+fn times_the_average(part: Int, total: Int, count: Size) -> F64 {
+  min(F64(part) / (F64(total) / F64(count)), 4.0)
+}
+
+// A dying plant also sheds tips at random, whatever they've found.
+fn gives_up_on(plant: Plant, tip: Tip, is_dying: Bool, edit rng: Rng) -> Bool {
+  has_lost_patience(plant, tip) or (is_dying and rng.chance(0.03))
 }
 
 // A plant gives up on a tip that has stopped moving, and gives up sooner on a useless one.
 fn has_lost_patience(plant: Plant, tip: Tip) -> Bool {
   idle_turns = F64(plant.age - tip.moved_at)
-  idle_turns > 16.0 and idle_turns > min(150.0 * usefulness(plant, tip).powi(3), 400.0)
+  idle_turns > 16.0 and idle_turns > patience(usefulness(plant, tip))
 }
+
+fn patience(merit: F64) -> F64 { min(150.0 * merit.powi(3), 400.0) }
 
 // A useful tip branches more, so that roots thicken into a tuft wherever they strike lucky.
 fn budding_chance(plant: Plant, tip: Tip) -> F64 { min(0.24 + 0.17 * usefulness(plant, tip), 0.75) }
@@ -114,6 +162,13 @@ fn bud_behind(plant: Plant, tip: Tip, edit rng: Rng) -> Tip? {
 // An old root that's still alive can bud again if the soil around it has become rich, as it does
 // when a gardener buries something there.
 fn scout(plant: Plant, soil: Soil, edit rng: Rng) -> Tip? {
+  // All such buds are equally strong, and each is in soil that has what the plant lacks.
+  claim if result is some(bud) {
+    (bud.rank, bud.vigor) == (:side, Rank.side.vigor / 4)
+      and plant.roots.has(bud.segment)
+      and soil.at(plant.place_of(bud)).amount(plant.pantry.scarcest()) >= 50_000
+  }
+
   if has_gone_to_seed(plant) or plant.is_starving() { return none }
   tip = try rng.choice(plant.tips)
   segment = try plant.roots.ancestor(tip.segment, rng.below(200))
