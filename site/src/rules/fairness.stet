@@ -1,6 +1,6 @@
-// Feeding isn't the only way to favor a tip. Each function here makes one of a plant's other
-// choices twice with the same dice, for a tip and for a wetter copy of it. They're proved, and
-// never run.
+// Feeding isn't the only way to favor a tip. Each public function here makes one of a plant's other
+// choices twice with the same dice, for a tip and for a wetter copy of it, and is proved to return
+// true. The page never runs them.
 part of growth
 
 fn wetter(dry: Tip, more: Amount) -> Tip {

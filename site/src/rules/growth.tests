@@ -89,3 +89,88 @@ test "a thirsty plant is no more patient with a dry tip, and no readier to branc
   expect has_lost_patience(plant, dry) or not has_lost_patience(plant, wet)
   expect budding_chance(plant, dry) <= budding_chance(plant, wet)
 }
+
+test "a wet tip is steered just as a dry one is" (tip: Tip, more: Amount, seed: u16) {
+  ground = soil_short_of(:water)
+  stones = [Stone.new(vec2(300, 60), 20, seed)]
+  plant = grown(:poppy, ground, 30, stones: stones)
+  dry = Tip { ..tip, segment: seed % plant.roots.segments.size, heading: F32(seed) }
+  var for_dry = random.new(seed), for_wet = random.new(seed)
+  expect steering.choose_heading(plant, dry, ground, stones, edit for_dry)
+    == steering.choose_heading(plant, wetter(dry, more), ground, stones, edit for_wet)
+}
+
+test "a bud is no weaker if its parent had found more water" {
+  plant = grown(each(Species.all), soil_short_of(:water), each(100, 260))
+  expect plant.tips.count(tip => tip.rank.branch is not none and tip.steps > 9) > 3
+  for seed, tip in plant.tips {
+    for more in [1, 30, 1000, 30_000, 1_000_000] {
+      expect branches_a_wet_tip_as_well(plant, tip, more, random.new(seed + more))
+    }
+  }
+}
+
+type Plight = sprouting | thirsty | starving
+
+const pairs = 2000
+
+// A plant that's short of water, and whose tips are all in pairs that differ only in how much of it
+// they've found.
+fn plant_of_twins(species: Species, plight: Plight, dry: Tip, wet: Tip) -> Plant {
+  var ground = Soil(60, Supplies { water: 300_000, nitrogen: 1_000_000, phosphorus: 1_000_000 })
+  var plant = grown(species, ground, 85)
+
+  // It saves up, so that it can pay for a few steps of each.
+  while plant.age < if plight == :sprouting { 125 } else { 160 } {
+    plant.drink(edit ground)
+    plant.earn()
+  }
+
+  while plight == :starving and not plant.is_starving() { plant.earn() }
+  while plant.is_alive() { plant.abandon(0) }
+  for k in 0..pairs {
+    segment = k % plant.roots.segments.size
+    for twin in if k % 2 == 0 { [dry, wet] } else { [wet, dry] } {
+      plant.add_tip(Tip { ..twin, segment, heading: F32(k) })
+    }
+  }
+
+  plant
+}
+
+data Fate { kept: Int, steps: Int, buds: Int }
+
+fn fate_of(family: [Tip], twin: Tip) -> Fate {
+  kept = family.filter(tip => tip.rank == twin.rank)
+  Fate {
+    kept: kept.size,
+    steps: kept.sum(tip => tip.steps - twin.steps),
+    buds: family.size - kept.size,
+  }
+}
+
+// The proofs take a plant's choices one at a time, and this sees what comes of them all together.
+// Where the twins are treated alike, luck still differs, so each bound leaves some room for that.
+test "over whole turns, dry tips fare no better than their wet twins" {
+  set_time_limit(120s)
+  (species, plight) = (each(Species.all), each(Plight.all))
+  (little, much) = each((0, 40), (40, 400), (400, 4000), (4000, 40_000), (0, 40_000))
+  dry = Tip { rank: :side, vigor: 9000, steps: 10, found: Supplies { water: little } }
+  wet = Tip { ..dry, found: Supplies { water: much } }
+  var plant = plant_of_twins(species, plight, dry, wet), rng = random.new(little + much)
+
+  // There's nothing more to find here, so what a tip remembers tells which twin it came from.
+  var sand = Soil(60, Supplies {}), most_buds = 0
+  for _ in 0..24 {
+    take_turn(edit plant, edit sand, [], edit rng)
+    expect plant.pantry.scarcest() == :water and plant.is_starving() == (plight == :starving)
+    of_dry = fate_of(plant.tips.filter(tip => tip.found.water <= little), dry)
+    of_wet = fate_of(plant.tips.filter(tip => tip.found.water > little), wet)
+    expect of_dry.kept <= of_wet.kept + pairs / 16
+    expect of_dry.steps <= of_wet.steps * 9 / 8
+    expect of_dry.buds <= of_wet.buds + pairs / 16
+    most_buds = max(most_buds, of_wet.buds)
+  }
+
+  expect most_buds > 300
+}
