@@ -23,6 +23,13 @@ pub data Report {
 pub fn Report.of(plant: Plant) -> Report {
   // Rounding to drops never makes the figures disagree.
   claim result.sugar.earned == result.sugar.stored + result.sugar.in_roots
+  claim result.sugar.earned == plant.earned / segment_cost
+  claim result.sugar.in_roots == plant.roots.segments.size
+
+  // A plant is never said to be short of something when it has less of something else.
+  claim if result.stage is :short_of(lacking) {
+    every other: Supply { plant.pantry.amount(lacking) <= plant.pantry.amount(other) }
+  }
 
   Report {
     id: plant.id,

@@ -42,6 +42,9 @@ pub fn take_turn(edit plant: Plant, edit soil: Soil, stones: [Stone], edit rng: 
     if (old plant.roots).are_clear_of(stone) { plant.roots.are_clear_of(stone) }
   }
 
+  claim plant.roots.grew_from(old plant.roots)
+  claim Plant.earn.calls.size == 1 and Plant.feed_tips.calls.size == 1
+
   // Tips are only moved or dropped by tend_tip, and a plant is dying for all of them or for none.
   claim never uses Plant.abandon except [tend_tip]
   claim never uses Plant.extend except [tend_tip]

@@ -3,7 +3,7 @@
 import math { pi }
 import shading { Vec2, direction }
 import ./point { Point }
-import ./roots { Roots }
+import ./roots { Roots, Segment }
 import ./sharing
 import ./soil { Soil, saturated }
 import ./species { Species }
@@ -50,6 +50,9 @@ pub type Plant {
   // Every tip, living or abandoned, is on the plant's own roots.
   claim every tip in @tips { @roots.has(tip.segment) }
   claim every end in @dead_ends { end.segment < @roots.segments.size }
+  // There's no other way to come by sugar, and a root that's been laid stays where it is.
+  claim every method except [earn] { @earned == old @earned }
+  claim every method { @roots.grew_from(old @roots) }
 
 pub fn Plant.new(id: Size, species: Species, seed: Point) -> Plant {
   claim result.earned == 0 and result.roots == Roots(seed)
@@ -181,23 +184,46 @@ pub fn Plant.feed_tips(edit self) {
 // Moves a tip one step, if it can pay and no stone is in the way.
 pub fn Plant.extend(edit self, index: Size, heading: F32, stones: [Stone]) -> Bool {
   require index < @tips.size
+
+  // Whether it moves, and how much that tires it, don't depend on what it has found.
+  spec mover = (old @tips)[index]
+  spec from = (old @roots).end_of(mover.segment)
+  spec goal = step_from(from, heading, mover.rank)
+  claim result
+    == (mover.purse >= segment_cost and stones.all(stone => stone.is_clear_of(from, goal)))
+  claim @tips.size == old @tips.size
+  claim if result {
+    @roots.segments == old @roots.segments + [Segment { parent: mover.segment, from, to: goal }]
+      and @tips[index].segment == old @roots.segments.size
+      and @tips[index].purse == mover.purse - segment_cost
+      and @tips[index].vigor == mover.vigor - mover.vigor / mover.rank.stamina
+  } else {
+    identical(self, old self)
+  }
+
   claim every stone in stones {
     if (old @roots).are_clear_of(stone) { @roots.are_clear_of(stone) }
   }
 
   edit tip = @tips[index]
   if tip.purse < segment_cost { return false }
-  to = @roots.end_of(tip.segment).mm() + direction(heading) * tip.rank.step
-  segment = @roots.extend(tip.segment, Point.near(to), stones) else return false
+  to = step_from(@roots.end_of(tip.segment), heading, tip.rank)
+  segment = @roots.extend(tip.segment, to, stones) else return false
   tip.purse -= segment_cost
   tip.advance(segment, heading, @age)
   true
+}
+
+fn step_from(from: Point, heading: F32, rank: Rank) -> Point {
+  Point.near(from.mm() + direction(heading) * rank.step)
 }
 
 // Takes back whatever a tip has beyond the price of its next step, so that others can use it.
 pub fn Plant.reclaim_surplus(edit self, index: Size) {
   require index < @tips.size
   claim identical(@roots, old @roots)
+  claim @tips.size == old @tips.size
+  claim @tips[index].purse == min((old @tips)[index].purse, segment_cost)
 
   surplus = max(@tips[index].purse - segment_cost, 0)
   @tips[index].purse -= surplus
@@ -208,6 +234,7 @@ pub fn Plant.reclaim_surplus(edit self, index: Size) {
 pub fn Plant.add_tip(edit self, bud: Tip) {
   proved require @roots.has(bud.segment)
   claim identical(@roots, old @roots)
+  claim identical(@tips, old @tips + [Tip { ..bud, purse: 0, moved_at: @age }])
 
   @tips.push(Tip { ..bud, purse: 0, moved_at: @age })
 }
@@ -216,6 +243,7 @@ pub fn Plant.add_tip(edit self, bud: Tip) {
 pub fn Plant.abandon(edit self, index: Size) {
   require index < @tips.size
   claim identical(@roots, old @roots)
+  claim identical(@tips, (old @tips).swap_removed(index))
 
   tip = @tips.swap_remove(index)
   @store += tip.purse

@@ -17,6 +17,13 @@ pub type Roots { pub readonly seed: Point, pub readonly segments: List<Segment> 
 
 pub fn Roots.new(seed: Point) -> Roots { Roots { seed, segments: [] } }
 
+// Whether these are the earlier roots, each still in its place, and perhaps some more.
+pub spec fn Roots.grew_from(self, earlier: Roots) -> Bool {
+  @seed == earlier.seed
+    and @segments.size >= earlier.segments.size
+    and every index, segment in earlier.segments { @segments[index] == segment }
+}
+
 // Whether this is one of the segments, or none, which stands for the seed.
 pub spec fn Roots.has(self, segment: Size?) -> Bool {
   if segment is some(index) { index < @segments.size } else { true }
