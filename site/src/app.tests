@@ -1,7 +1,7 @@
 import test_tabs { BrowserTab, TestColor, css, open_tab, role, wait }
 import ./tabs {
-  color, colors, colors_in, colors_near, is_leaf, is_living_root, is_soil, is_stone, let_grow,
-  on_canvas, open_empty_bed, open_garden, redraw, use_tool,
+  color, colors, colors_in, colors_near, is_gray, is_leaf, is_living_root, is_soil, is_stone,
+  let_grow, on_canvas, open_empty_bed, open_garden, redraw, use_tool,
 }
 
 with test_tabs
@@ -42,6 +42,32 @@ test "what's buried shows where it was put, in its own color, even while paused"
 
   use_tool(tab, "Pull up", 200, 500)
   expect is_soil(color(tab, 200, 500))
+}
+
+// Pulling up goes by the same outline that stops the roots, so it can feel for that one's edge.
+test "a stone's edge in the picture is its real edge" {
+  set_time_limit(480s)
+  tab = open_empty_bed()
+  tab.press("p")
+  stones = [(-150, 200, 1, 0), (150, 200, 0, 1), (-150, 500, -1, 0), (150, 500, 0, -1)]
+  for (x, y, _, _) in stones { use_tool(tab, "Stone", x, y) }
+  redraw(tab)
+  reaches = stones.map(((x, y, right, down)) => {
+    var mm = 0
+    while is_gray(color(tab, x + right * (mm + 1), y + down * (mm + 1))) { mm += 1 }
+    mm
+  })
+
+  expect reaches.all(mm => 20 < mm < 56)
+  for (beyond, stays) in [(6, true), (-3, false)] {
+    tab.set_gpu_drawing(false)
+    for k, (x, y, right, down) in stones {
+      use_tool(tab, "Pull up", x + right * (reaches[k] + beyond), y + down * (reaches[k] + beyond))
+    }
+
+    redraw(tab)
+    expect stones.map(((x, y, _, _)) => is_stone(color(tab, x, y))) == List.filled(4, stays)
+  }
 }
 
 test "a drag lays a wall, which is still there after the GPU has been lost" {

@@ -83,3 +83,6 @@ pub fn is_soil(seen: TestColor) -> Bool { seen.b < seen.g < seen.r < 95 }
 pub fn is_living_root(seen: TestColor) -> Bool { seen.r > 130 and seen.g > 115 and seen.b > 90 }
 pub fn is_leaf(seen: TestColor) -> Bool { seen.g > seen.r + 10 and seen.b < 100 }
 pub fn is_stone(seen: TestColor) -> Bool { seen.b > 60 and (seen.r - seen.b).abs() < 40 }
+
+// Unlike is_stone, this takes in a stone's shaded side.
+pub fn is_gray(seen: TestColor) -> Bool { seen.b * 100 > seen.r * 78 }

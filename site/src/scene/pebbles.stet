@@ -15,6 +15,9 @@ const toward_light = vec2(-0.5, -0.86)
 pub data Pebble { center: Vec2, radius: F32, reaches: [F32; face_count], variety: F32 }
 
 pub fn Pebble.of(rock: Stone) -> Pebble {
+  claim identical(result.center, rock.center.mm())
+  claim every face, reach in rock.reaches { identical(result.reaches[face], point.to_mm(reach)) }
+
   var reaches: [F32; face_count] = [0; face_count]
   for face, reach in rock.reaches { reaches[face] = point.to_mm(reach) }
   Pebble {
