@@ -230,6 +230,47 @@ test "a seed shows where it's sown, and then has a green shoot and a spark at it
   expect colors_in(tab, 70, 130, 40, 80).any(seen => seen.r > 190)
 }
 
+test "close up, an unbroken root leads from each spark back to the seed" {
+  set_time_limit(480s)
+  tab = open_empty_bed()
+  tab.press("p")
+  use_tool(tab, "Poppy", 0, 100)
+  for _ in 0..30 { tab.scroll_by(css("canvas"), 0.0, -100.0) }
+  tab.click("Look")
+  for _ in 0..2 {
+    tab.point_at(css("canvas"), 200.0, 100.0)
+    tab.pointer_down()
+    tab.point_at(css("canvas"), 200.0, 380.0)
+    tab.pointer_up()
+  }
+
+  tab.press("p")
+  let_grow(tab, 2s)
+
+  // These looks are a turn or so apart, so most of them fall between two surveys.
+  for _ in 0..4 {
+    redraw(tab)
+    joined = bright_patch(tab, 200, 70)  // That's the foot of the seed.
+    grid = List.filled_by(36 * 28, k => (110 + k % 36 * 5, 140 + k / 36 * 5))
+    glowing = grid.filter(((x, y)) => tab.color_at(css("canvas"), F64(x), F64(y)).r > 200)
+    expect not glowing.is_empty() and glowing.all(pixel => joined.has(pixel))
+  }
+}
+
+// The pixels that can be reached from this one without going higher or crossing the dark soil.
+fn bright_patch(tab: BrowserTab, x: Int, y: Int) -> Set<(Int, Int)> {
+  var patch = Set<(Int, Int)>(), tried = Set<(Int, Int)>(), waiting: List<(Int, Int)> = [(x, y)]
+  while waiting.pop() is some(pixel) {
+    if tried.has(pixel) or pixel.1 < y { continue }
+    tried.add(pixel)
+    if tab.color_at(css("canvas"), F64(pixel.0), F64(pixel.1)).r < 110 { continue }
+    patch.add(pixel)
+    for k in 0..9 { waiting.push((pixel.0 + k % 3 - 1, pixel.1 + k / 3 - 1)) }
+  }
+
+  patch
+}
+
 test "well-fed plants flower in their own colors, and a root that carries water is blue" {
   set_time_limit(480s)
   tab = open_empty_bed()

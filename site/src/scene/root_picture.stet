@@ -21,6 +21,8 @@ pub type RootPicture {
 }
 
 pub fn RootPicture.new(plant: Plant) -> RootPicture {
+  claim result.settled.size == plant.roots.segments.size
+
   // Living roots go over dead ones, and old thick ones over young ones.
   all = survey.strands(plant)
   layered =
@@ -36,8 +38,14 @@ pub fn RootPicture.new(plant: Plant) -> RootPicture {
 }
 
 pub fn RootPicture.update(edit self, plant: Plant) {
+  claim if not old @is_final and plant.age != old @fresh_at {
+    @settled.size + @fresh.size == plant.roots.segments.size
+  }
+
   if @is_final { return }
   is_survey_due = plant.age >= @settled_at + turns_between_surveys(plant) or not plant.is_alive()
+
+  // A picture with more segments than its plant would be of some other plant.
   if is_survey_due or @settled.size > plant.roots.segments.size {
     self = RootPicture(plant)
   } else if plant.age != @fresh_at {
@@ -48,6 +56,9 @@ pub fn RootPicture.update(edit self, plant: Plant) {
 }
 
 pub fn RootPicture.draw(self, edit pass: RenderPass, style: Style) {
+  claim any draw_strands(_, strands) returned _ { identical(strands, @settled) }
+  claim any draw_strands(_, strands) returned _ { identical(strands, @fresh) }
+
   draw_strands(edit pass, @settled, style)
   draw_strands(edit pass, @fresh, style)
   pass.draw_quads(

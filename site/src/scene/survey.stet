@@ -8,6 +8,11 @@ import ./strand { Strand, still_alive }
 // pass from the youngest to the oldest carries everything up toward the seed.
 pub fn strands(plant: Plant, first: Size = 0) -> List<Strand> {
   require first <= plant.roots.segments.size
+  claim result.size == plant.roots.segments.size - first
+  claim every index, strand in result {
+    identical(strand.from, plant.roots.segments[first + index].from.mm())
+      and identical(strand.to, plant.roots.segments[first + index].to.mm())
+  }
 
   segments = plant.roots.segments[first..]
   var all = segments.map(segment => Strand { from: segment.from.mm(), to: segment.to.mm() })
