@@ -67,9 +67,37 @@ pub fn divide(sugar: Size, pantry: Supplies, tips: [Tip]) -> List<Size> {
     lucky_tips_count_double(pantry, lucky, other)
   }
 
-  favors = tips.map(tip => favor(pantry, tip))
-  total = favors.sum(part => i128(part))
-  favors.map(part => Int(i128(sugar) * part / total))
+  prove every dry in tips {
+    every wet in tips {
+      if is_drier_twin(dry, wet) { favor(pantry, dry) < favor(pantry, wet) }
+    }
+  } by {
+    wet_tips_are_favored(pantry, dry, wet)
+  }
+
+  apportion(sugar, tips.map(tip => favor(pantry, tip)))
+}
+
+fn apportion(sugar: Size, parts: [Int]) -> List<Size> {
+  proved require every part in parts { part > 0 }
+  claim result.size == parts.size
+  claim every i, part in parts { result[i] == sugar * part / max(parts.sum(), 1) }
+  claim result.sum() <= sugar
+  claim if not parts.is_empty() { result.sum() > sugar - parts.size }
+
+  total = parts.sum(part => i128(part))
+  prove total == parts.sum()
+  var shares = List<Size>()
+  for done, part in parts {
+    invariant shares.size == done
+    invariant every i in 0..done { shares[i] == sugar * parts[i] / max(parts.sum(), 1) }
+    invariant 0 <= sugar * parts[..done].sum() - shares.sum() * total <= done * (total - 1)
+
+    prove 0 < part <= total
+    shares.push(Int(i128(sugar) * part / total))
+  }
+
+  shares
 }
 
 // A tip's part of the sugar, in proportion to its claim, and rounded down.
