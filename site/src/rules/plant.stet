@@ -176,6 +176,8 @@ pub fn Plant.feed_tips(edit self) {
   claim identical(@roots, old @roots) and @earned == old @earned
 
   shares = sharing.divide(@store / 4, @pantry, @tips)
+
+  // Adding them up can't overflow on the way.
   prove every count in 0..=shares.size { 0 <= shares[..count].sum() <= shares.sum() }
   for index, share in shares { @tips[index].purse += share }
   @store -= shares.sum()

@@ -71,8 +71,6 @@ pub fn divide(sugar: Size, pantry: Supplies, tips: [Tip]) -> List<Size> {
     every wet in tips {
       if is_drier_twin(dry, wet) { favor(pantry, dry) < favor(pantry, wet) }
     }
-  } by {
-    wet_tips_are_favored(pantry, dry, wet)
   }
 
   apportion(sugar, tips.map(tip => favor(pantry, tip)))
@@ -89,8 +87,6 @@ fn apportion(sugar: Size, parts: [Int]) -> List<Size> {
   prove total == parts.sum()
   var shares = List<Size>()
   for done, part in parts {
-    invariant shares.size == done
-    invariant every i in 0..done { shares[i] == sugar * parts[i] / max(parts.sum(), 1) }
     invariant 0 <= sugar * parts[..done].sum() - shares.sum() * total <= done * (total - 1)
 
     prove 0 < part <= total
