@@ -102,6 +102,14 @@ pub fn Plant.drink(edit self, edit soil: Soil) {
 
   // The pantry never fills up, however many tips there are and however rich the soil is.
   claim @pantry.are_at_most(supplies.most - 1)
+
+  // Only what a tip has found changes, and it forgets no more than its usual part of the water.
+  claim @tips.size == old @tips.size
+  claim every i, tip in old @tips {
+    identical(@tips[i], Tip { ..tip, found: @tips[i].found })
+      and @tips[i].found.water >= tip.found.water - tip.found.water / memory
+  }
+
   claim identical(@roots, old @roots) and @earned == old @earned
 
   if @lives_on_its_seed() { @pantry.add(seed_ration) }
@@ -133,7 +141,7 @@ pub fn Plant.earn(edit self) {
   }
 
   claim @has_room_to_drink()
-  claim identical(@roots, old @roots)
+  claim identical(@roots, old @roots) and identical(@tips, old @tips)
 
   used = @pantry.take_part(memory)
   sugar = used.amount(used.scarcest())
@@ -199,6 +207,8 @@ pub fn Plant.extend(edit self, index: Size, heading: F32, stones: [Stone]) -> Bo
       and @tips[index].segment == old @roots.segments.size
       and @tips[index].purse == mover.purse - segment_cost
       and @tips[index].vigor == mover.vigor - mover.vigor / mover.rank.stamina
+      and (@tips[index].steps, @tips[index].moved_at) == (mover.steps + 1, @age)
+      and (@tips[index].rank, @tips[index].found) == (mover.rank, mover.found)
   } else {
     identical(self, old self)
   }
@@ -226,6 +236,7 @@ pub fn Plant.reclaim_surplus(edit self, index: Size) {
   claim identical(@roots, old @roots)
   claim @tips.size == old @tips.size
   claim @tips[index].purse == min((old @tips)[index].purse, segment_cost)
+  claim every i, tip in old @tips { identical(@tips[i], Tip { ..tip, purse: @tips[i].purse }) }
 
   surplus = max(@tips[index].purse - segment_cost, 0)
   @tips[index].purse -= surplus
