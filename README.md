@@ -15,28 +15,39 @@ A slice of soil behind glass, where rival root systems search for water, nitroge
 - Pause, fast forward, or start again with a wild bed or an empty one. Nothing is saved.
 
 ## The rules, and what's proved
-These are proved for every bed that the program can make. A proof covers the calls that return, and doesn't rule out a panic.
+These are proved for every bed that the program can make.
 
-1. **Sugar earned equals sugar stored plus the cost of the roots laid.** What's stored includes the tips' savings, and abandoned roots still count. The figures that are worked out for the page add up too, after they're rounded to one unit for each segment of root.
-2. **A plant earns from its scarcest supply.** Each time that it earns, it gets a sixteenth of what it holds of that one, rounded down.
-3. **A dry tip never gets more sugar than an otherwise equal wet one** when a plant feeds its tips, whether or not it's short of water. Tips are otherwise equal if they have the same vigor and have found the same minerals. The wet one's claim is strictly stronger, though rounding can make their shares the same. Finding the scarcest supply makes a stronger claim than finding as much of a more plentiful one.
-4. **Every root leads back to its seed,** from segment to segment, with no gap or loop.
-5. **No root passes through a stone,** at any point along it, whichever of the two came first. Here a root is a line with no thickness. A thick one is drawn partly behind a stone that it hugs.
+1. **Sugar earned equals sugar stored plus the cost of the roots laid.** What's stored includes the tips' savings, and abandoned roots still count. The figures that are worked out for the page are the plant's own, rounded to one unit for each segment of root, and add up too.
+2. **A plant earns from its scarcest supply.** Once a turn it gets a sixteenth of what it holds of that one, rounded down, and it earns in no other way. Its pantry never fills up, which would hide what it lacks. The supply that's worked out for its tag is one that it has least of.
+3. **A plant backs what it lacks.** Once a turn it divides a quarter of its store in proportion to its tips' claims, rounded down, and weighs those by its own pantry. Finding the scarcest supply makes a stronger claim than finding as much of a more plentiful one. If the plant has over twice as much of that other, the scarce find gets at least twice the sugar, for tips of equal vigor and finds of 100 units or more. A cell of soil holds up to a million.
+4. **A dry tip is never favored over an otherwise equal wet one** in any of these ways, whether or not the plant is short of water.
+   - It never gets more sugar. Here tips are otherwise equal if they have the same vigor and have found the same minerals. The wet one's claim is strictly stronger, though rounding can make their shares the same.
+   - With the same dice, it's never kept when a wetter copy of it would be given up, even by a starving plant.
+   - With the same dice, it never leaves a bud behind it unless a wetter copy would leave one at least as strong.
+   - A step costs it as much, and tires it as much.
+
+   The proofs take these choices one at a time. Steering, giving every tip its turn, and how tips fare over many turns are only tested. An old root that buds again isn't counted as a favor to its tip. That goes by the soil, and needs the root's to be far richer than the tip's, so it's likelier behind a tip in dry soil. All such buds are proved to be equally strong.
+5. **Every root leads back to its seed,** from segment to segment, with no gap or loop. Every tip is on its own plant's roots, and a turn never moves or removes a segment. The strands that are made for the picture have just their segments' ends, the picture holds as many as the plant has segments after a turn's update, and drawing it sends both the old and the new ones. Putting them in layers, updating each plant's picture, and what the shaders make of them are only tested.
+6. **No root passes through a stone,** at any point along it, whichever of the two came first. Here a root is a line with no thickness. A thick one is drawn partly behind a stone that it hugs. The pebble that's made for the picture has its stone's center and faces. The outline that the shader cuts from those is only tested.
+7. **Seeping neither makes nor loses water or minerals.** Rain, drying and weathering do. No cell is ever more than saturated.
+8. **No index, sum or conversion in the program's own code can panic.** That leaves out ten counts that go by ones, such as the garden's steps. They're checked at run time, and each has room for at least 2^56. It doesn't cover Stet's libraries, the browser or running out of memory, or say that a loop ends.
 
 ## What's only tested
 - A plant lays most of its roots where it has found what it lacks, gets round stones, buds again where an old root is watered, earns less beside rivals, reaches thousands of tips in good soil, and stops at a fixed size.
-- Shares are in proportion to the tips' claims.
-- A tip remembers what it drank, and a thirsty plant is no more patient with a dry tip, and no readier to branch it.
-- Seeping neither makes nor loses water or minerals. Rain, drying and weathering do.
+- A tip remembers what it drank, and passes it to its plant.
+- A wet tip is steered just as a dry one is. Among 2,000 pairs of twins on a sprouting, thirsty or starving plant of each species, the dry ones don't last longer, go farther or bud more, beyond some room for luck.
 - A wild bed goes on for generations.
+- A full bed grows to its limit, dies and rots away. That's the widest, with ten plants, 200 stones and soil that's kept saturated.
+- A plant's picture has each of its segments on every turn, and each strand hangs from the seed or from one that shows whole. On the page, a seedling's root is followed pixel by pixel from its spark to its seed.
 - A root is drawn alive just while it leads to a living tip.
-- The tools, and all that the page shows. site/src/app.tests reads its text, and looks in its picture for soil, supplies, stones, seeds, living and darkened roots, sparks, shoots, flowers, rain and night.
+- A stone is drawn inside the outline that stops the roots, and to within a tenth of its radius of it. On the page, four stones' edges are measured.
+- The tools, and all else that the page shows. site/src/app.tests reads its text, and looks in its picture for soil, supplies, stones, seeds, living and darkened roots, sparks, shoots, flowers, rain and night.
 
-Pinching isn't tested, and the page has only been run on a software GPU.
+Pinching isn't tested, and the page has only been run on a software GPU. In its busiest minute a full bed needs about a whole core just to grow, so expect the page to slow down then.
 
 ## The code
 It's all in site/src.
-- rules/ has the bed and its plants. The proved parts are in whole numbers: start with plant.stet and sharing.stet, and go on to roots.stet, stone.stet and bed.stet. growth.stet and steering.stet decide how roots behave, and can only act through those.
+- rules/ has the bed and its plants. Sugar and places are in whole numbers: start with plant.stet and sharing.stet, and go on to roots.stet, stone.stet and bed.stet. growth.stet and steering.stet decide how roots behave, and can only act through those. fairness.stet proves that growth's choices don't favor a dry tip.
 - garden.stet makes time pass, and tools.stet is the gardener's hand.
 - scene/ draws it. There are no images, since each shape is cut out by a shader.
 - page/ and app.stet have the controls and the frame loop.
