@@ -174,3 +174,35 @@ test "over whole turns, dry tips fare no better than their wet twins" {
 
   expect most_buds > 300
 }
+
+// A thirsty seedling with two bare roots, which are mirror images. They run along the surface from
+// the middle of the bed, almost to its sides.
+fn plant_with_twin_roots(species: Species) -> Plant {
+  var plant = Plant(1, species, Point.near(vec2(300, 14))), ground = soil_short_of(:water)
+  while plant.is_alive() { plant.abandon(0) }
+  for heading in [F32(0), tau / 2] { plant.add_tip(Tip { heading, vigor: max_vigor }) }
+  while plant.roots.segments.size < 170 {
+    plant.drink(edit ground)
+    plant.earn()
+    plant.feed_tips()
+    for index in 0..2 { _ = plant.extend(index, plant.tips[index].heading, []) }
+  }
+
+  plant
+}
+
+// Adds the same water to each cell near the surface, between these distances from the left side.
+fn dampen(edit ground: Soil, left: Int, right: Int, water: Amount) {
+  for x in left + 5..right by 10 {
+    for y in 5..40 by 10 { ground.bury(:water, vec2(F32(x), F32(y)), 5, water) }
+  }
+}
+
+test "a watered old root buds as readily behind a wet tip as behind a dry one" {
+  var ground = soil_short_of(:water), rng = random.new(1)
+  dampen(edit ground, 100, 600, 600_000)  // That leaves only the end of the left root dry.
+  plant = plant_with_twin_roots(:cornflower)
+  buds = List.filled_by(10_000, _ => scout(plant, ground, edit rng)).filter_map(bud => bud)
+  behind_dry = buds.count(bud => plant.place_of(bud).x < 300)
+  expect 300 < behind_dry <= (buds.size - behind_dry) * 6 / 5
+}
