@@ -206,3 +206,45 @@ test "a watered old root buds as readily behind a wet tip as behind a dry one" {
   behind_dry = buds.count(bud => plant.place_of(bud).x < 300)
   expect 300 < behind_dry <= (buds.size - behind_dry) * 6 / 5
 }
+
+// Water in a cell, in thousands.
+type Wetness = Int where 0 <= it <= 330
+
+// All that a plant has put into its roots on one side of the seed.
+data Stake { tips: Int = 0, sugar: Int = 0 }
+
+fn Stake.add_side(edit self, plant: Plant, is_left: Bool) {
+  tips = plant.tips.filter(tip => (plant.place_of(tip).x < 300) == is_left)
+  laid = plant.roots.segments[170..].count(segment => (segment.from.mm().x < 300) == is_left)
+  @tips += tips.size
+  @sugar += tips.sum(tip => tip.purse) + laid * segment_cost
+}
+
+// The twins above differ in what they remember, and these in the soil that they stand in. Whatever
+// a turn does counts here, so the bounds leave some room for luck.
+test "over whole turns, a root that ends in dry soil fares no better than its twin in wet" (
+  species: Species,
+  everywhere: Wetness,
+  round_old_roots: Wetness,
+  round_wet_tip: Wetness,
+) {
+  set_time_limit(120s)
+  seedling = plant_with_twin_roots(species)
+  var dry = Stake {}, wet = Stake {}, rng = random.new(everywhere)
+  for is_wet_on_left in [true, false] {
+    var ground =
+      Soil(60, Supplies { water: everywhere * 1000, nitrogen: 1_000_000, phosphorus: 1_000_000 })
+    wet_end = if is_wet_on_left { 0 } else { 500 }
+    dampen(edit ground, 100, 500, round_old_roots * 1000)
+    dampen(edit ground, wet_end, wet_end + 100, round_wet_tip * 1000)
+    for _ in 0..400 {
+      var plant = copy seedling, soil = copy ground
+      for _ in 0..2 { take_turn(edit plant, edit soil, [], edit rng) }
+      expect plant.pantry.scarcest() == :water
+      wet.add_side(plant, is_wet_on_left)
+      dry.add_side(plant, not is_wet_on_left)
+    }
+  }
+
+  expect dry.tips <= wet.tips * 9 / 8 and dry.sugar <= wet.sugar * 9 / 8
+}
