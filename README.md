@@ -26,7 +26,7 @@ These are proved for every bed that the program can make.
    - With the same dice, it never leaves a bud behind it unless a wetter copy would leave one at least as strong.
    - A step costs it as much, and tires it as much.
 
-   The proofs take these choices one at a time. Steering, giving every tip its turn, and how tips fare over many turns are only tested. An old root that buds again isn't counted as a favor to its tip. That goes by the soil, and needs the root's to be far richer than the tip's, so it's likelier behind a tip in dry soil. All such buds are proved to be equally strong.
+   The proofs take these choices one at a time. Steering, giving every tip its turn, and how tips fare over many turns are only tested. So is where an old root buds again, which needs its soil to be far richer than that of a tip chosen at random. All such buds are proved to be equally strong.
 5. **Every root leads back to its seed,** from segment to segment, with no gap or loop. Every tip is on its own plant's roots, and a turn never moves or removes a segment. The strands that are made for the picture have just their segments' ends, the picture holds as many as the plant has segments after a turn's update, and drawing it sends both the old and the new ones. Putting them in layers, updating each plant's picture, and what the shaders make of them are only tested.
 6. **No root passes through a stone,** at any point along it, whichever of the two came first. Here a root is a line with no thickness. A thick one is drawn partly behind a stone that it hugs. The pebble that's made for the picture has its stone's center and faces. The outline that the shader cuts from those is only tested.
 7. **Seeping neither makes nor loses water or minerals.** Rain, drying and weathering do. No cell is ever more than saturated.
@@ -35,7 +35,7 @@ These are proved for every bed that the program can make.
 ## What's only tested
 - A plant lays most of its roots where it has found what it lacks, gets round stones, buds again where an old root is watered, earns less beside rivals, reaches thousands of tips in good soil, and stops at a fixed size.
 - A tip remembers what it drank, and passes it to its plant.
-- A wet tip is steered just as a dry one is. Among 2,000 pairs of twins on a sprouting, thirsty or starving plant of each species, the dry ones don't last longer, go farther or bud more, beyond some room for luck.
+- A wet tip is steered just as a dry one is. Among 2,000 pairs of twins on a sprouting, thirsty or starving plant of each species, the dry ones don't last longer, go farther or bud more, beyond some room for luck. Nor does a root that ends in dry soil get more tips or sugar than its mirror image that ends in wet.
 - A wild bed goes on for generations.
 - A full bed grows to its limit, dies and rots away. That's the widest, with ten plants, 200 stones and soil that's kept saturated.
 - A plant's picture has each of its segments on every turn, and each strand hangs from the seed or from one that shows whole. On the page, a seedling's root is followed pixel by pixel from its spark to its seed.

@@ -176,9 +176,12 @@ fn scout(plant: Plant, soil: Soil, edit rng: Rng) -> Tip? {
   tip = try rng.choice(plant.tips)
   segment = try plant.roots.ancestor(tip.segment, rng.below(200))
 
+  // Rich means far richer than at a tip that's chosen afresh. Going by the root's own tip would set
+  // a lower bar behind a dry tip than behind a wet one.
+  yardstick = try rng.choice(plant.tips)
   lacking = plant.pantry.scarcest()
   here = soil.at(plant.roots.end_of(segment).mm()).amount(lacking)
-  if here < 3 * soil.at(plant.place_of(tip)).amount(lacking) + 50_000 { return none }
+  if here < 3 * soil.at(plant.place_of(yardstick)).amount(lacking) + 50_000 { return none }
   Tip {
     segment,
     rank: :side,
