@@ -1,5 +1,6 @@
 // What a gardener can do to the bed with the pointer.
 import shading { Vec2, random, vec2 }
+import ./garden { Garden }
 import ./rules/bed { Bed }
 import ./rules/plant { Plant }
 import ./rules/point { Point }
@@ -19,13 +20,13 @@ const dab_spacing: F32 = 34
 pub type Stroke { tool: Tool, last: Vec2 }
 
 // Fails with the bed's refusal if there's no room for the seed or the stone.
-pub fn Stroke.begin(edit bed: Bed, tool: Tool, at: Vec2) -> Stroke {
-  place = underground(bed, at)
+pub fn Stroke.begin(edit garden: Garden, tool: Tool, at: Vec2) -> Stroke {
+  place = underground(garden.bed, at)
   match tool {
-    :sow(species) => bed.sow(species, at.x)
-    :bury(supply) => bed.soil.bury(supply, place, patch_radius, 600_000)
-    :stone => fit_stone(edit bed, place)
-    :pull => pull_up(edit bed, at)
+    :sow(species) => garden.bed.sow(species, at.x)
+    :bury(supply) => garden.bed.soil.bury(supply, place, patch_radius, 600_000)
+    :stone => fit_stone(edit garden.bed, place)
+    :pull => pull_up(edit garden, at)
     :look => {}
   }
 
@@ -76,14 +77,14 @@ fn fit_stone(edit bed: Bed, at: Vec2) {
   }
 }
 
-fn pull_up(edit bed: Bed, at: Vec2) {
-  if bed.lift_stone(at) { return }
-  if plant_near(bed, at) is some(index) { bed.uproot(index) }
+fn pull_up(edit garden: Garden, at: Vec2) {
+  if garden.bed.lift_stone(at) { return }
+  if plant_near(garden, at) is some(index) { garden.bed.uproot(index) }
 }
 
 // The index of the plant whose shoot or roots are nearest, unless none is close.
-pub fn plant_near(bed: Bed, at: Vec2) -> Size? {
-  distances = bed.plants.map(plant => distance_to(plant, at))
+pub fn plant_near(garden: Garden, at: Vec2) -> Size? {
+  distances = garden.bed.plants.map(plant => distance_to(plant, at))
   nearest = try distances.min()
   if nearest < 30 { distances.find(nearest) } else { none }
 }

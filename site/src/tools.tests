@@ -1,36 +1,38 @@
-import ./garden { Garden }
-import ./layout
 import ./rules/bed { Refusal }
+import ./layout
 
-fn two_plants() -> Bed {
+fn two_plants() -> Garden {
   var garden = Garden.empty(100, 1)
   garden.bed.sow(:poppy, 200)
   garden.bed.sow(:barley, 800)
   garden.run(20)
-  garden.bed
+  garden
 }
 
 test "a quick drag leaves an unbroken trail" {
-  var bed = layout.empty_bed(100)
-  var stroke = Stroke.begin(edit bed, :bury(:nitrogen), vec2(100, 300))
-  stroke.drag(edit bed, vec2(900, 300))
-  for x in 100..880 { expect bed.soil.at(vec2(F32(x), 300)).nitrogen > 300_000 }
-  expect bed.soil.at(vec2(500, 400)) == layout.poor_soil
+  var garden = Garden.empty(100, 1)
+  var stroke = Stroke.begin(edit garden, :bury(:nitrogen), vec2(100, 300))
+  stroke.drag(edit garden.bed, vec2(900, 300))
+  for x in 100..880 {
+    expect garden.bed.soil.at(vec2(F32(x), 300)).nitrogen > 300_000
+  }
+
+  expect garden.bed.soil.at(vec2(500, 400)) == layout.poor_soil
 }
 
 test "water that's poured from the sky lands on the soil, and holding adds more" {
-  var bed = layout.empty_bed(100)
-  stroke = Stroke.begin(edit bed, :bury(:water), vec2(500, -200))
-  expect bed.soil.at(vec2(500, 20)).water == 650_000
-  stroke.hold(edit bed, 0.5)
-  expect bed.soil.at(vec2(500, 20)).water == 900_000
+  var garden = Garden.empty(100, 1)
+  stroke = Stroke.begin(edit garden, :bury(:water), vec2(500, -200))
+  expect garden.bed.soil.at(vec2(500, 20)).water == 650_000
+  stroke.hold(edit garden.bed, 0.5)
+  expect garden.bed.soil.at(vec2(500, 20)).water == 900_000
 }
 
 test "no root gets through a wall that's dragged across the bed" {
   var garden = Garden.empty(44, 1)
-  var stroke = Stroke.begin(edit garden.bed, :stone, vec2(0, 150))
+  var stroke = Stroke.begin(edit garden, :stone, vec2(0, 150))
   stroke.drag(edit garden.bed, vec2(440, 150))
-  _ = Stroke.begin(edit garden.bed, :stone, vec2(440, 150))
+  _ = Stroke.begin(edit garden, :stone, vec2(440, 150))
   garden.bed.sow(each(Species.all), 220)
   garden.run(90)
   segments = garden.bed.plants[0].roots.segments
@@ -38,18 +40,18 @@ test "no root gets through a wall that's dragged across the bed" {
 }
 
 test "a stone shrinks to fit beside a root, and is refused on top of one" {
-  var bed = layout.empty_bed(44)
-  bed.sow(:poppy, 200)
-  expect Stroke.begin(edit bed, :stone, vec2(200, 14)) fails Refusal.roots_in_the_way
-  _ = Stroke.begin(edit bed, :stone, vec2(216, 20))
-  expect bed.stones.size == 1 and bed.stones[0].radius() < 30
+  var garden = Garden.empty(44, 1)
+  garden.bed.sow(:poppy, 200)
+  expect Stroke.begin(edit garden, :stone, vec2(200, 14)) fails Refusal.roots_in_the_way
+  _ = Stroke.begin(edit garden, :stone, vec2(216, 20))
+  expect garden.bed.stones.size == 1 and garden.bed.stones[0].radius() < 30
 }
 
 test "a plant is pulled up by its shoot or by a root, and bare soil gives nothing" {
-  var bed = two_plants()
-  pull_up(edit bed, vec2(500, 650))
-  expect bed.plants.size == 2
-  on_barley = each(vec2(830, -80), bed.plants[1].roots.segments[300].to.mm())
-  pull_up(edit bed, on_barley)
-  expect bed.plants.map(plant => plant.species) == [:poppy]
+  var garden = two_plants()
+  pull_up(edit garden, vec2(500, 650))
+  expect garden.bed.plants.size == 2
+  on_barley = each(vec2(830, -80), garden.bed.plants[1].roots.segments[300].to.mm())
+  pull_up(edit garden, on_barley)
+  expect garden.bed.plants.map(plant => plant.species) == [:poppy]
 }

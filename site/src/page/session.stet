@@ -49,12 +49,10 @@ pub fn Session.obey(edit self, order: Order) {
   }
 }
 
-fn Session.press(edit self, tool: Tool, at: Vec2) {
-  @stroke = Stroke.begin(edit @garden.bed, tool, at)
-}
+fn Session.press(edit self, tool: Tool, at: Vec2) { @stroke = Stroke.begin(edit @garden, tool, at) }
 
 fn Session.inspect(edit self, at: Vec2) {
-  @followed = tools.plant_near(@garden.bed, at).map(index => @garden.bed.plants[index].id)
+  @followed = tools.plant_near(@garden, at).map(index => @garden.bed.plants[index].id)
 }
 
 fn Session.drag(edit self, to: Vec2) {
