@@ -55,3 +55,29 @@ test "a plant is pulled up by its shoot or by a root, and bare soil gives nothin
   pull_up(edit garden, on_barley)
   expect garden.bed.plants.map(plant => plant.species) == [:poppy]
 }
+
+// A grown cornflower, and a poppy seed that has just been sown under its leaves.
+fn cornflower_and_seed() -> Garden {
+  var garden = Garden.empty(60, 1)
+  for supply in Supply.all { garden.bed.soil.bury(supply, vec2(300, 20), 300, 200_000) }
+  garden.bed.sow(:cornflower, 300)
+  garden.run(40)
+  garden.bed.sow(:poppy, 340)
+  garden
+}
+
+test "pulling a root that runs along the surface, or a leaf, takes its plant and not the next" {
+  var garden = cornflower_and_seed()
+  shallow = garden.bed.plants[0].roots.segments
+      .map(segment => segment.to.mm())
+      .first_where(at => at.x > 370 and at.y < 14)
+    else panic("no shallow root")
+  pull_up(edit garden, each(shallow, vec2(335, -90)))
+  expect garden.bed.plants.map(plant => plant.species) == [:poppy]
+}
+
+test "a press on the empty sky pulls nothing up" {
+  var garden = two_plants()
+  pull_up(edit garden, vec2(280, -290))
+  expect garden.bed.plants.size == 2
+}
