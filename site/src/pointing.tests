@@ -14,7 +14,7 @@ import ./tools { plant_near }
 
 data Likeness { parts: List<Part>, strands: List<Strand> }
 
-// Whether any of the plant is drawn in a pixel at this place. The shaders blur each edge by half a
+// Whether any of the plant is drawn in a pixel at this place. The shaders widen a shape by up to a
 // pixel, so a large pixel finds whatever is near.
 fn Likeness.shows_at(self, at: Vec2, leaf_pixel: F32, root_pixel: F32) -> Bool {
   style = Style { age: 1e6, seed: at, opacity: 1, pixel_size: root_pixel }
@@ -57,7 +57,7 @@ test "a press picks the plant that shows there, and none if no plant shows near 
 
   for _ in 0..100 {
     at = vec2(between(0, 600, edit rng), between(-300, 400, edit rng))
-    if plants.any(plant => plant.shows_at(at, 30, 50)) { expect plant_near(garden, at) is not none }
+    if plants.any(plant => plant.shows_at(at, 20, 28)) { expect plant_near(garden, at) is not none }
     if plants.any(plant => plant.shows_at(at, 80, 80)) { continue }
     expect plant_near(garden, at) is none
     on_nothing += 1

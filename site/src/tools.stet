@@ -8,6 +8,9 @@ import ./rules/soil
 import ./rules/species { Species }
 import ./rules/stone { Stone }
 import ./rules/supplies { Supply }
+import ./scene/shoot
+import ./scene/survey
+import ./weather { Weather }
 
 pub type Tool = sow(Species) | bury(Supply) | stone | pull | look
 
@@ -15,6 +18,9 @@ const patch_radius: F32 = 85
 
 // A drag leaves a patch or a stone each time that it has gone this far.
 const dab_spacing: F32 = 34
+
+// A press can miss a plant by this much, and still pick it.
+const reach: F32 = 30
 
 // One use of a tool, from the press to the release. `last` is where it last left something.
 pub type Stroke { tool: Tool, last: Vec2 }
@@ -82,19 +88,16 @@ fn pull_up(edit garden: Garden, at: Vec2) {
   if plant_near(garden, at) is some(index) { garden.bed.uproot(index) }
 }
 
-// The index of the plant whose shoot or roots are nearest, unless none is close.
+// The index of the plant whose shoot or roots are drawn nearest, unless none is close.
 pub fn plant_near(garden: Garden, at: Vec2) -> Size? {
-  distances = garden.bed.plants.map(plant => distance_to(plant, at))
+  distances = garden.bed.plants.map(plant => distance_to(plant, garden.weather(), at))
   nearest = try distances.min()
-  if nearest < 30 { distances.find(nearest) } else { none }
+  if nearest < reach { distances.find(nearest) } else { none }
 }
 
-fn distance_to(plant: Plant, at: Vec2) -> F32 {
-  seed = plant.roots.seed.mm()
-
-  // Leaves spread out, so a shoot is a wider target than a root.
-  if at.y < seed.y { return (at.x - seed.x).abs() / 3 }
-  var nearest = (at - seed).length()
-  for segment in plant.roots.segments { nearest = min(nearest, (at - segment.to.mm()).length()) }
+fn distance_to(plant: Plant, weather: Weather, at: Vec2) -> F32 {
+  var nearest = reach
+  for part in shoot.parts(plant, weather) { nearest = min(nearest, part.distance_to(at)) }
+  for strand in survey.strands(plant) { nearest = min(nearest, strand.distance_to(at)) }
   nearest
 }

@@ -12,6 +12,8 @@ pub fn Part.quad(self, pixel_size: F32) -> Quad {
   Quad.stroke(@base, @base + @span, @radius * 1.2 + @bow.abs() + pixel_size)
 }
 
+fn Part.bow_at(self, along: F32) -> F32 { @bow * 4 * along * (1 - along) }
+
 // The share of its radius that it has at a point from 0.0 at its base to 1.0 at its end.
 fn Part.width_at(self, along: F32) -> F32 {
   round = sqrt(max(4 * along * (1 - along), 0))
@@ -25,11 +27,18 @@ fn Part.width_at(self, along: F32) -> F32 {
   }
 }
 
+// Roughly how far a place is outside it. That's negative inside.
+pub fn Part.distance_to(self, at: Vec2) -> F32 {
+  along = saturate((at - @base).dot(@span) / (@span.length_squared() + 0.001))
+  bend = @span.normalize_or_zero().perpendicular() * @bow_at(along)
+  (at - @base - @span * along - bend).length() - @radius * @width_at(along)
+}
+
 pub fn Part.color_at(self, at: Vec2, light: Rgb, pixel_size: F32) -> Rgba {
   length = @span.length() + 0.001
   forward = (at - @base).dot(@span) / length
   along = saturate(forward / length)
-  across = @span.cross(at - @base) / length - @bow * 4 * along * (1 - along)
+  across = @span.cross(at - @base) / length - @bow_at(along)
   width = @radius * @width_at(along)
   side = (across / (width + 0.01)).clamp(-1, 1)
 

@@ -41,9 +41,19 @@ pub fn Strand.quad(self, style: Style) -> Quad {
   }
 }
 
+// The way to a place from the nearest point of the strand, when that has grown by `span`.
+fn Strand.offset_of(self, at: Vec2, span: Vec2) -> Vec2 {
+  at - @from - span * saturate((at - @from).dot(span) / span.length_squared())
+}
+
+// How far a place is outside it. That's negative inside.
+pub fn Strand.distance_to(self, at: Vec2) -> F32 {
+  @offset_of(at, @to - @from).length() - @radius()
+}
+
 pub fn Strand.color_at(self, at: Vec2, style: Style) -> Rgba {
   (radius, span) = (@radius(), @end(style) - @from)
-  offset = at - @from - span * saturate((at - @from).dot(span) / span.length_squared())
+  offset = @offset_of(at, span)
 
   // A thread is drawn at least a pixel wide, and fainter to make up for it.
   drawn_radius = max(radius, style.pixel_size * 0.5)
