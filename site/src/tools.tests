@@ -39,6 +39,15 @@ test "no root gets through a wall that's dragged across the bed" {
   expect segments.size > 2000 and segments.all(segment => segment.to.mm().y < 150)
 }
 
+test "no root gets round the end of a wall that's dragged past the side of the bed" {
+  var garden = Garden.empty(44, 1)
+  var stroke = Stroke.begin(edit garden, :stone, vec2(-10, 84))
+  stroke.drag(edit garden.bed, vec2(450, 84))
+  garden.bed.sow(:barley, 410)
+  garden.run(60)
+  expect garden.bed.plants[0].roots.segments.count(segment => segment.to.mm().y > 130) == 0
+}
+
 test "a stone shrinks to fit beside a root, and is refused on top of one" {
   var garden = Garden.empty(44, 1)
   garden.bed.sow(:poppy, 200)
