@@ -1,3 +1,5 @@
+import random as dice
+import ./layout { between }
 import ./rules/bed { Refusal }
 import ./layout
 
@@ -32,7 +34,6 @@ test "no root gets through a wall that's dragged across the bed" {
   var garden = Garden.empty(44, 1)
   var stroke = Stroke.begin(edit garden, :stone, vec2(0, 150))
   stroke.drag(edit garden.bed, vec2(440, 150))
-  _ = Stroke.begin(edit garden, :stone, vec2(440, 150))
   garden.bed.sow(each(Species.all), 220)
   garden.run(90)
   segments = garden.bed.plants[0].roots.segments
@@ -46,6 +47,43 @@ test "no root gets round the end of a wall that's dragged past the side of the b
   garden.bed.sow(:barley, 410)
   garden.run(60)
   expect garden.bed.plants[0].roots.segments.count(segment => segment.to.mm().y > 130) == 0
+}
+
+// Whether one of the places that divide this line into millimeters passes the test.
+fn is_somewhere_on(from: Vec2, to: Vec2, passes: fn(Point) -> Bool) -> Bool {
+  count = (to - from).length().to_int_clamped(1, 1000)
+  any k in 0..=count { passes(Point.near(from.mix(to, F32(k) / F32(count)))) }
+}
+
+test "a wall that's dragged from any edge of the bed to any other is unbroken, and meets both" {
+  corners = [vec2(0, 0), vec2(900, 0), vec2(900, 700), vec2(0, 700), vec2(0, 0)]
+  var rng = dice.new(1)
+  for _ in 0..20_000 {
+    var garden = Garden.empty(90, 1)
+    edges = List.filled_by(2, _ => rng.below(4)).map(k => (corners[k], corners[k + 1]))
+    ends = edges.map(((from, to)) => from.mix(to, between(0, 1, edit rng)))
+    bend = vec2(between(0, 900, edit rng), between(0, 700, edit rng))
+    moves = 1 + rng.below(100)
+    var stroke = Stroke.begin(edit garden, :stone, ends[0])
+    for k in 1..=moves {
+      along = F32(k) / F32(moves)
+      stroke.drag(edit garden.bed, ends[0].mix(bend, along).mix(ends[1], along))
+    }
+
+    wall = garden.bed.stones
+    for (from, to) in edges {
+      expect is_somewhere_on(from, to, at => wall.any(stone => stone.covers(at)))
+    }
+
+    for k in 1..wall.size {
+      (one, next) = (wall[k - 1], wall[k])
+      expect is_somewhere_on(
+        one.center.mm(),
+        next.center.mm(),
+        at => one.covers(at) and next.covers(at),
+      )
+    }
+  }
 }
 
 test "a stone shrinks to fit beside a root, and is refused on top of one" {
