@@ -27,7 +27,7 @@ pub type Stroke { tool: Tool, last: Vec2 }
 
 // Fails with the bed's refusal if there's no room for the seed or the stone.
 pub fn Stroke.begin(edit garden: Garden, tool: Tool, at: Vec2) -> Stroke {
-  place = underground(garden.bed, at)
+  place = underground(garden.bed, tool, at)
   match tool {
     :sow(species) => garden.bed.sow(species, at.x)
     :bury(supply) => garden.bed.soil.bury(supply, place, patch_radius, 600_000)
@@ -40,9 +40,15 @@ pub fn Stroke.begin(edit garden: Garden, tool: Tool, at: Vec2) -> Stroke {
 }
 
 pub fn Stroke.drag(edit self, edit bed: Bed, to: Vec2) {
-  goal = underground(bed, to)
-  while (goal - @last).length() >= dab_spacing {
-    @last += (goal - @last).normalize_or_zero() * dab_spacing
+  goal = underground(bed, @tool, to)
+  while (goal - @last).length() >= dab_spacing or @is_wall_short_of(bed, goal) {
+    way = goal - @last
+    @last = if way.length() <= dab_spacing {
+      goal
+    } else {
+      @last + way.normalize_or_zero() * dab_spacing
+    }
+
     if @tool is :bury(supply) { bed.soil.bury(supply, @last, patch_radius * 0.8, 380_000) }
 
     // A wall just has a gap wherever roots cross it.
@@ -50,6 +56,13 @@ pub fn Stroke.drag(edit self, edit bed: Bed, to: Vec2) {
       fit_stone(edit bed, @last) catch _ { continue }
     }
   }
+}
+
+// A wall goes right up to the pointer, or roots would get between its end and whatever it's been
+// dragged to.
+fn Stroke.is_wall_short_of(self, bed: Bed, goal: Vec2) -> Bool {
+  end = bed.stones.last() else return false
+  @tool == :stone and end.covers(Point.near(@last)) and not end.covers(Point.near(goal))
 }
 
 // A patch goes on filling for as long as the pointer is held on it.
@@ -63,9 +76,11 @@ pub fn Stroke.hold(self, edit bed: Bed, seconds: F64) {
   )
 }
 
-// The nearest place that's in the soil.
-fn underground(bed: Bed, at: Vec2) -> Vec2 {
-  vec2(at.x.clamp(0, bed.soil.width()), at.y.clamp(20, soil.depth))
+// The nearest place that's in the soil. A patch goes a little way in, but a stone can lie right on
+// the surface, so that roots can't climb over a wall.
+fn underground(bed: Bed, tool: Tool, at: Vec2) -> Vec2 {
+  top: F32 = if tool == :stone { 0 } else { 20 }
+  vec2(at.x.clamp(0, bed.soil.width()), at.y.clamp(top, soil.depth))
 }
 
 // Buries a large stone, or a smaller one if that's all that fits between the roots.

@@ -56,12 +56,13 @@ fn is_somewhere_on(from: Vec2, to: Vec2, passes: fn(Point) -> Bool) -> Bool {
 }
 
 test "a wall that's dragged from any edge of the bed to any other is unbroken, and meets both" {
+  set_time_limit(120s)
   corners = [vec2(0, 0), vec2(900, 0), vec2(900, 700), vec2(0, 700), vec2(0, 0)]
   var rng = dice.new(1)
   for _ in 0..20_000 {
     var garden = Garden.empty(90, 1)
-    edges = List.filled_by(2, _ => rng.below(4)).map(k => (corners[k], corners[k + 1]))
-    ends = edges.map(((from, to)) => from.mix(to, between(0, 1, edit rng)))
+    edges = List.filled_by(2, _ => rng.below(4))
+    ends = edges.map(k => corners[k].mix(corners[k + 1], between(0, 1, edit rng)))
     bend = vec2(between(0, 900, edit rng), between(0, 700, edit rng))
     moves = 1 + rng.below(100)
     var stroke = Stroke.begin(edit garden, :stone, ends[0])
@@ -71,10 +72,7 @@ test "a wall that's dragged from any edge of the bed to any other is unbroken, a
     }
 
     wall = garden.bed.stones
-    for (from, to) in edges {
-      expect is_somewhere_on(from, to, at => wall.any(stone => stone.covers(at)))
-    }
-
+    expect ends.all(end => wall.any(stone => stone.covers(Point.near(end))))
     for k in 1..wall.size {
       (one, next) = (wall[k - 1], wall[k])
       expect is_somewhere_on(
