@@ -39,6 +39,7 @@ pub fn Stroke.begin(edit garden: Garden, tool: Tool, at: Vec2) -> Stroke {
   Stroke { tool, last: place }
 }
 
+// Fails if a wall needs more stones than the bed can hold.
 pub fn Stroke.drag(edit self, edit bed: Bed, to: Vec2) {
   goal = underground(bed, @tool, to)
   while (goal - @last).length() >= dab_spacing or @is_wall_short_of(bed, goal) {
@@ -53,7 +54,7 @@ pub fn Stroke.drag(edit self, edit bed: Bed, to: Vec2) {
 
     // A wall just has a gap wherever roots cross it.
     if @tool is :stone {
-      fit_stone(edit bed, @last) catch _ { continue }
+      fit_stone(edit bed, @last) catch :roots_in_the_way { continue }
     }
   }
 }

@@ -49,14 +49,20 @@ pub fn Session.obey(edit self, order: Order) {
   }
 }
 
-fn Session.press(edit self, tool: Tool, at: Vec2) { @stroke = Stroke.begin(edit @garden, tool, at) }
+fn Session.press(edit self, tool: Tool, at: Vec2) {
+  @stroke = none  // Even a press that's refused ends the last stroke.
+  @stroke = Stroke.begin(edit @garden, tool, at)
+}
 
 fn Session.inspect(edit self, at: Vec2) {
   @followed = tools.plant_near(@garden, at).map(index => @garden.bed.plants[index].id)
 }
 
+// A refusal ends the stroke, so the gardener only hears it once.
 fn Session.drag(edit self, to: Vec2) {
-  if edit @stroke is some(stroke) { stroke.drag(edit @garden.bed, to) }
+  var stroke = @stroke.take() else return
+  stroke.drag(edit @garden.bed, to)
+  @stroke = stroke
 }
 
 // The gardener's hand works in real time, whatever the garden's speed.
