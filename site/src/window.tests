@@ -29,3 +29,28 @@ test "on a small phone, a plant's figures don't run over the buttons" {
   wait(200ms)
   expect not tab.bounding_box(css(".readout p")).overlaps(tab.bounding_box(css(".toolbar")))
 }
+
+test "in any window, every tag, line and button can be seen, clear of all the others" {
+  set_time_limit(480s)
+  tab = open_wide_empty_bed()
+
+  // Some are as close as they can be sown, at each edge and in the middle, and some stand alone.
+  // The first has all that it needs but phosphorus, which makes its figures the longest.
+  for tool in ["Water", "Nitrogen"] { use_tool(tab, tool, 680, 30) }
+  for x in [680, -950, -915, -400, 0, 26, 52, 889, 915, 950] { use_tool(tab, "Cornflower", x, 100) }
+  let_grow(tab, 11s)
+  tab.press("p")
+  expect tab.has_text(css("h2"), "Cornflower, short of phosphorus")
+  for width in 320..2000 by 45 {
+    tab.resize(width, 500)
+    wait(200ms)
+    expect tab.count(css(".tag")) == 10
+    boxes = tab.bounding_boxes(css(".tag, .sill :is(h1, h2, p, .gauge, button)"))
+    for k, box in boxes {
+      expect 0.0 <= box.x <= F64(width) - box.width and 0.0 <= box.y <= 500.0 - box.height
+      expect boxes[..k].filter(other => other.overlaps(box)) == []
+    }
+
+    for line in ["h2", ".readout p"] { expect not tab.overflows_horizontally(css(line)) }
+  }
+}
