@@ -27,21 +27,21 @@ canvas.looking { cursor: grab; }
   padding: 8px 18px 10px;
   border-top: 7px solid #85603d;
   background: linear-gradient(#150e0a, #261a12 12px, #21170f);
-  white-space: nowrap;
   user-select: none;
 }
+.sill :is(h1, h2, p) { white-space: nowrap; }
 .sill hgroup { display: block; }
 .sill h1 { margin: 0; font: italic 20px/24px Georgia, serif; }
 .sill p { margin: 0; overflow: hidden; font-size: 13px; line-height: 18px; color: #c4ae90; text-overflow: ellipsis; }
 
 .tag {
   position: absolute;
-  translate: 16px -100%;
+  translate: 0 -100%;
   gap: 4px;
   height: 21px;
   min-height: 0;
   margin-top: -6px;
-  padding: 0 8px 0 6px;
+  padding: 0;
   border: 1px solid color-mix(in srgb, var(--tint) 55%, transparent);
   border-radius: 11px;
   background: #1b130ed9;
@@ -49,7 +49,6 @@ canvas.looking { cursor: grab; }
   font-size: 12px;
   white-space: nowrap;
 }
-.tag.leftward { translate: calc(-100% - 16px) -100%; }
 .tag[aria-pressed=true] { outline: 2px solid var(--tint); }
 .tag svg, .gauge svg { width: 12px; height: 12px; }
 
@@ -76,11 +75,13 @@ canvas.looking { cursor: grab; }
 }
 
 @media (max-width: 720px) {
-  .sill { grid-template-columns: minmax(0, 1fr); padding-inline: 10px; text-align: center; }
-  .tag { padding: 0 4px; }
-  .tag span { display: none; }
-  .readout { gap: 8px; }
-  .sill p { font-size: 11.5px; }
+  .sill { grid-template-columns: minmax(0, 1fr); row-gap: 4px; padding-inline: 10px; text-align: center; }
+  .sill p { font-size: min(11.5px, 3.4vw); }
+  .readout { flex-direction: column; gap: 0; height: 50px; text-align: center; }
+  .readout h2 { font-size: 14px; line-height: 18px; }
+  .readout small { font-size: 12px; line-height: 1; }
+  .gauges { display: flex; gap: 12px; }
+  .gauge > div { width: 60px; }
   .toolbar { justify-content: center; }
   .toolbar > :last-child { margin-left: 0; }
 }

@@ -17,6 +17,7 @@ pub var has_gpu: Bool? = none
 pub var reports: List<Report> = []
 pub var followed: Int? = none
 pub var seen = Camera2d { top_left: vec2(0, 0), size: vec2(1, 1) }
+pub var size = vec2(1, 1)  // The canvas's, in the page's pixels.
 
 pub fn draw_on(canvas: HTMLCanvasElement) { @screen = canvas }
 
@@ -66,6 +67,7 @@ task play {
     session.advance(seconds, controls.speed)
     @reports = session.garden.bed.plants.map(Report.of)
     (@followed, @seen) = (session.followed, session.camera())
+    @size = vec2(F32(canvas.client_width), F32(canvas.client_height))
     if scene is none { scene = Scene(session.garden) }
     if edit scene is some(current) {
       current.update(session.garden)
