@@ -1,6 +1,6 @@
 // What the page makes of pointers and keys.
-import test_tabs { css, role, wait }
-import ./tabs { open_empty_bed, use_tool }
+import test_tabs { css, open_tab, role, wait }
+import ./tabs { colors, open_empty_bed, open_garden, redraw, use_tool }
 
 with test_tabs
 
@@ -13,4 +13,22 @@ test "a press on the blank bed, while the GPU is lost, doesn't pull a plant up l
   use_tool(tab, "Pull up", 0, 20)
   wait(5s)
   expect tab.count(css("h2", showing: "Poppy")) == 1
+}
+
+test "nothing that's done to a bed while it can't be seen changes it" {
+  set_time_limit(480s)
+  tab = open_garden()
+  tab.press("p")
+  redraw(tab)
+  (figures, picture) = (tab.texts(css(".readout")), colors(tab, -340, 340, 14))
+  tab.set_gpu_drawing(false)
+  tab.lose_gpu(missing_for: 5s)
+  wait(500ms)
+  for button in ["New wild bed", "New empty bed", "Barley", "Water", "Stone", "Pull up", "Look"] {
+    for x in [-200, 0, 200] { use_tool(tab, button, x, 14) }
+  }
+
+  wait(6s)
+  redraw(tab)
+  expect tab.texts(css(".readout")) == figures and colors(tab, -340, 340, 14) == picture
 }
