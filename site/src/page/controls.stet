@@ -46,3 +46,6 @@ pub fn is_on(command: Command) -> Bool? {
 pub fn give(order: Order) { @orders.push(order) }
 
 pub fn take_orders() -> List<Order> { replace(edit @orders, []) }
+
+// This also ends any stroke, whose release may be among them.
+pub fn cancel_orders() { @orders = [:release] }

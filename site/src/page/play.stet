@@ -52,6 +52,9 @@ task play {
     seconds = min(now - last_frame, 100.0) / 1000.0
     last_frame = now
     if losses_seen != @gpus_lost { (scene, losses_seen) = (none, @gpus_lost) }
+
+    // With no picture to go by, the gardener was pressing blindly.
+    if scene is none { controls.cancel_orders() }
     if @has_gpu != true { continue }
 
     session.aim(fit_to_display(canvas), pointer.magnifier)
