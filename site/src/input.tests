@@ -32,3 +32,11 @@ test "nothing that's done to a bed while it can't be seen changes it" {
   redraw(tab)
   expect tab.texts(css(".readout")) == figures and colors(tab, -340, 340, 14) == picture
 }
+
+test "holding P down pauses the garden" {
+  tab = open_tab("/")
+  tab.key_down("p")
+  tab.key_repeat("p")
+  tab.key_up("p")
+  expect tab.attribute(role(:button, "Pause"), "aria-pressed") == "true"
+}
