@@ -40,3 +40,15 @@ test "holding P down pauses the garden" {
   tab.key_up("p")
   expect tab.attribute(role(:button, "Pause"), "aria-pressed") == "true"
 }
+
+test "any key that's held does just what it does when it's tapped" {
+  (tapped, held) = (open_tab("/"), open_tab("/"))
+  for letter in "0123456789abcdefghijklmnopqrstuvwxyz?".chars {
+    key = "{letter}"
+    tapped.press(key)
+    held.key_down(key)
+    held.key_repeat(key)
+    held.key_up(key)
+    expect held.screen() == tapped.screen()
+  }
+}
