@@ -15,11 +15,13 @@ must only panic explicitly
 
 var keys = shortcuts.Listener()
 
+fn run_shortcut(event: KeyEvent) {
+  command = @keys.press(event, toolbar.commands) else return
+  if not event.repeat { controls.run(command) }
+}
+
 view Page() {
-  <main
-    class="dark"
-    on.keydown={if @keys.press(event, toolbar.commands) is some(command) { controls.run(command) }}
-  >
+  <main class="dark" on.keydown={run_shortcut(event)}>
     <div class="bed">
       <canvas
         class.looking={controls.tool == :look}
