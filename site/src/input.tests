@@ -52,3 +52,15 @@ test "any key that's held does just what it does when it's tapped" {
     expect held.screen() == tapped.screen()
   }
 }
+
+test "a slip from Fast forward onto the next button doesn't lose the gardener's bed" {
+  set_time_limit(480s)
+  tab = open_empty_bed()
+  tab.press("p")
+  use_tool(tab, "Barley", 0, 100)
+  tab.click("New wild bed")
+  wait(200ms)
+  tab.click("Bring it back")
+  wait(200ms)
+  expect tab.texts(css("h2")) == ["Barley, sprouting 6 tips"]
+}
