@@ -64,3 +64,26 @@ test "a slip from Fast forward onto the next button doesn't lose the gardener's 
   wait(200ms)
   expect tab.texts(css("h2")) == ["Barley, sprouting 6 tips"]
 }
+
+test "whatever the gardener made can be brought back, after any number of new beds" {
+  set_time_limit(480s)
+  tab = open_empty_bed()
+  tab.press("p")
+  expect tab.count(role(:button, "Bring it back")) == 0
+  for k, tool in ["Poppy", "Water", "Stone"] {
+    use_tool(tab, tool, 0, 14)
+    redraw(tab)
+    picture = colors(tab, -60, 60, 14)
+    tab.set_gpu_drawing(false)
+    for button in ["New empty bed", "New empty bed", "New wild bed"][..=k] {
+      tab.click(button)
+      wait(100ms)
+    }
+
+    tab.click("Bring it back")
+    redraw(tab)
+    expect colors(tab, -60, 60, 14) == picture
+    tab.set_gpu_drawing(false)
+    tab.click("New empty bed")
+  }
+}
