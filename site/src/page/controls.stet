@@ -13,6 +13,7 @@ pub type Order =
   | follow(Int)
   | wild_bed
   | empty_bed
+  | bring_back
 
 pub var tool = Tool.bury(:water)
 var is_paused = false

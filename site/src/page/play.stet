@@ -59,12 +59,12 @@ task play {
 
     session.aim(fit_to_display(canvas), pointer.magnifier)
     for order in controls.take_orders() {
-      if order is :wild_bed | :empty_bed {
+      session.obey(order) catch refusal { toasts.show(explain(refusal), duration: 3s) }
+      if order is :wild_bed | :empty_bed | :bring_back {
         scene = none
         pointer.zoom_out()
+        if session.set_aside is not none { offer_last_bed() }
       }
-
-      session.obey(order) catch refusal { toasts.show(explain(refusal), duration: 3s) }
     }
 
     session.advance(seconds, controls.speed)
@@ -76,6 +76,14 @@ task play {
       current.update(session.garden)
       current.draw(canvas, session.garden, @seen, @followed)
     }
+  }
+}
+
+action offer_last_bed() {
+  restart if running
+
+  if await toasts.show_with_button("Your bed has been set aside.", "Bring it back", duration: 20s) {
+    controls.give(:bring_back)
   }
 }
 

@@ -13,6 +13,8 @@ pub type Session {
   canvas_size: Vec2,
   magnifier: Zoom = Zoom(),
   stroke: Stroke? = none,
+  is_tended: Bool = false,                 // Whether the gardener has used a tool in this garden.
+  pub readonly set_aside: Garden? = none,  // The last one that they tended before it.
   // This starts between whole numbers, so that jitter in the frames' times doesn't skip steps.
   steps_due: F64 = 0.25,
 }
@@ -44,14 +46,29 @@ pub fn Session.obey(edit self, order: Order) {
     :release => @stroke = none
     :inspect(uv) => @inspect(@place_at(uv))
     :follow(id) => @followed = if @followed == id { none } else { id }
-    :wild_bed => self = Session.wild(@canvas_size)
-    :empty_bed => self = Session.empty(@canvas_size)
+    :wild_bed => @give_way_to(Session.wild(@canvas_size))
+    :empty_bed => @give_way_to(Session.empty(@canvas_size))
+    :bring_back => @bring_back()
   }
+}
+
+fn Session.give_way_to(edit self, take next: Session) {
+  // A new bed never wipes out the last one that the gardener worked in.
+  claim identical(@set_aside, if old @is_tended { some(old @garden) } else { old @set_aside })
+
+  last = replace(edit self, next)
+  @set_aside = if last.is_tended { some(last.garden) } else { last.set_aside }
+}
+
+fn Session.bring_back(edit self) {
+  garden = @set_aside.take() else return
+  @give_way_to(Session { garden, canvas_size: @canvas_size, is_tended: true })
 }
 
 fn Session.press(edit self, tool: Tool, at: Vec2) {
   @stroke = none  // Even a press that's refused ends the last stroke.
   @stroke = Stroke.begin(edit @garden, tool, at)
+  @is_tended = true
 }
 
 fn Session.inspect(edit self, at: Vec2) {
