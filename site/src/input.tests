@@ -87,3 +87,17 @@ test "whatever the gardener made can be brought back, after any number of new be
     tab.click("New empty bed")
   }
 }
+
+test "a seed can be sown with only a keyboard" {
+  set_time_limit(480s)
+  tab = open_empty_bed()
+  tab.press("2")
+  for _ in 0..20 {
+    if not tab.is_focused(css("canvas")) { tab.press("shift+tab") }
+  }
+
+  expect tab.is_focused(css("canvas"))
+  tab.press("enter")
+  wait(200ms)
+  expect tab.has_text(css("h2"), "Barley, sprouting")
+}
