@@ -1,6 +1,6 @@
 // What the page makes of pointers and keys.
-import test_tabs { css, open_tab, role, wait }
-import ./tabs { colors, open_empty_bed, open_garden, redraw, use_tool }
+import test_tabs { BrowserTab, css, open_tab, role, wait }
+import ./tabs { color, colors, is_soil, is_stone, open_empty_bed, open_garden, redraw, use_tool }
 
 with test_tabs
 
@@ -100,4 +100,50 @@ test "a seed can be sown with only a keyboard" {
   tab.press("enter")
   wait(200ms)
   expect tab.has_text(css("h2"), "Barley, sprouting")
+}
+
+fn press_times(tab: BrowserTab, key: Str, times: Int) {
+  for _ in 0..times { tab.press(key) }
+}
+
+fn press_each(tab: BrowserTab, keys: Str) {
+  for key in keys.split(' ') { tab.press(key) }
+  wait(200ms)
+}
+
+// The ring starts 200 mm down the middle of the bed, and an arrow moves it 20 mm up or down.
+test "keys can do all that a pointer can: press, drag, single out, zoom and pan" {
+  set_time_limit(480s)
+  tab = open_empty_bed()
+  tab.focus(css("canvas"))
+  press_each(tab, "p 1 enter left left left 2 enter")
+  press_times(tab, "up", 9)
+  press_each(tab, "9 enter")
+  expect tab.has_text(css("h2"), "Barley")
+  press_each(tab, "8 enter right right right")
+  expect tab.has_text(css("h2"), "Poppy")
+
+  press_times(tab, "down", 9)
+  press_each(tab, "4 enter 7")
+  press_times(tab, "down", 8)
+  tab.key_down("enter")
+  press_times(tab, "down", 7)
+  tab.key_up("enter")
+  press_times(tab, "down", 8)
+  redraw(tab)
+  expect color(tab, 0, 200).b > color(tab, 0, 200).r + 15
+  expect is_stone(color(tab, 0, 500)) and is_soil(color(tab, 0, 600))
+
+  // The ring is drawn where the tools act.
+  (ring, bed) = (tab.bounding_box(css(".ring")), tab.bounding_box(css("canvas")))
+  expect (ring.y + ring.height / 2.0 - bed.height * 0.96).abs() < 1.0
+
+  // Close up on the bottom of the bed there's only soil, until the ring pushes the view up.
+  tab.set_gpu_drawing(false)
+  press_times(tab, "+", 12)
+  redraw(tab)
+  expect color(tab, 0, -250).b < 100 and not is_stone(color(tab, 0, 500))
+  press_times(tab, "up", 90)
+  redraw(tab)
+  expect is_stone(color(tab, 0, 0))
 }
