@@ -15,6 +15,9 @@ svg { color: var(--tint, inherit); }
 .bed { position: relative; overflow: clip; }
 canvas { position: absolute; inset: 0; width: 100%; height: 100%; touch-action: none; cursor: crosshair; }
 canvas.looking { cursor: grab; }
+canvas:focus-visible { outline-offset: -3px; }
+.ring { position: absolute; width: 20px; height: 20px; translate: -50% -50%; border: 2px solid #fff; border-radius: 50%; box-shadow: 0 0 0 2px #000a; pointer-events: none; }
+canvas:not(:focus) + .ring { display: none; }
 .notice { position: absolute; inset: 45% 0 auto; text-align: center; }
 .toasts { --toasts-inset: 1rem 1rem auto auto; }
 

@@ -5,6 +5,7 @@ import widgets/toasts
 import widgets/tooltips
 import ./page/controls
 import ./page/help { Help }
+import ./page/keyboard
 import ./page/play
 import ./page/pointer
 import ./page/readout { Readout, Tags }
@@ -25,7 +26,8 @@ view Page() {
     <div class="bed">
       <canvas
         class.looking={controls.tool == :look}
-        role="img"
+        role="application"
+        tabindex="0"
         aria-label="A slice of soil behind glass, where roots search for water and minerals."
         on.mount={play.draw_on(element)}
         on.pointerdown={pointer.press(event)}
@@ -33,7 +35,16 @@ view Page() {
         on.pointerup={pointer.lift(event)}
         on.pointercancel={pointer.cancel(event)}
         on.wheel.prevent={pointer.turn_wheel(event)}
+        on.mousedown={event.prevent_default()}  // A click isn't to bring up the keys' ring.
+        on.keydown={keyboard.press(event)}
+        on.keyup={keyboard.lift(event)}
+        on.blur={keyboard.let_go()}
       ></canvas>
+      <div
+        class="ring"
+        style.left="{F64(keyboard.ring.x) * 100.0}%"
+        style.top="{F64(keyboard.ring.y) * 100.0}%"
+      ></div>
       <Tags/>
       if play.has_gpu == false { <p class="notice">"This page needs WebGPU."</p> }
     </div>

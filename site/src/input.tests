@@ -1,6 +1,8 @@
 // What the page makes of pointers and keys.
 import test_tabs { BrowserTab, css, open_tab, role, wait }
-import ./tabs { color, colors, is_soil, is_stone, open_empty_bed, open_garden, redraw, use_tool }
+import ./tabs {
+  color, colors, is_soil, is_stone, on_canvas, open_empty_bed, open_garden, redraw, use_tool,
+}
 
 with test_tabs
 
@@ -146,4 +148,24 @@ test "keys can do all that a pointer can: press, drag, single out, zoom and pan"
   press_times(tab, "up", 90)
   redraw(tab)
   expect is_stone(color(tab, 0, 0))
+}
+
+test "a wall that the keys are laying isn't taken over by the pointer, and ends with the focus" {
+  set_time_limit(480s)
+  tab = open_empty_bed()
+  tab.focus(css("canvas"))
+  tab.press("7")
+  tab.key_down("enter")
+  (x, y) = on_canvas(tab, -250, 200)
+  tab.point_at(css("canvas"), x, y)
+  tab.pointer_down()
+  tab.pointer_up()
+  press_times(tab, "down", 5)
+  tab.press("tab")
+  tab.key_up("enter")
+  tab.focus(css("canvas"))
+  press_times(tab, "down", 10)
+  redraw(tab)
+  expect is_stone(color(tab, 0, 290))
+  expect is_soil(color(tab, -250, 200)) and is_soil(color(tab, 0, 450))
 }

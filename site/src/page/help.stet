@@ -18,6 +18,10 @@ pub view Help(on.close) {
       "Tips that have lately found what it lacks get the most sugar, and they spark as they spend "
       "it. A living root takes the color of what it carries. An abandoned one darkens in place."
     </p>
+    <p>
+      "With a keyboard, Tab to the bed. The arrows move a ring, and Enter presses there, or drags "
+      "while it's held. + and - zoom."
+    </p>
     <shortcuts.Sheet commands={toolbar.commands}/>
     <footer><button class="primary" on.click={on.close()}>"Close"</button></footer>
   </dialog.Dialog>

@@ -6,8 +6,10 @@ import ./controls
 
 const greatest_zoom = 8.0
 
-// The pointer that's using a tool. Any others are ignored until it's lifted.
-var working: Int? = none
+pub type Hand = pointer(id: Int) | keys
+
+// The hand that's using a tool. Any others are ignored until it's lifted.
+var working: Hand? = none
 var looking = gestures.Pointers()
 pub var magnifier = Zoom()
 
@@ -16,40 +18,50 @@ pub fn press(event: PointerEvent) {
   if controls.tool == :look {
     @looking.press(event)
   } else {
-    @working = event.id
-    controls.give(:press(controls.tool, place_of(event)))
+    start_working(:pointer(event.id), place_of(event))
   }
 }
 
 pub fn move(event: PointerEvent) {
-  if @working == event.id { controls.give(:drag(place_of(event))) }
-  if @looking.move(event) is some(motion) { follow(motion, event) }
+  work_toward(:pointer(event.id), place_of(event))
+  if @looking.move(event) is some(motion) { follow(motion, event.width, event.height) }
 }
 
 pub fn lift(event: PointerEvent) {
   is_tap = @looking.lift(event)
   if is_tap { controls.give(:inspect(place_of(event))) }
-  stop_working(event)
+  stop_working(:pointer(event.id))
 }
 
 pub fn cancel(event: PointerEvent) {
   @looking.cancel(event)
-  stop_working(event)
+  stop_working(:pointer(event.id))
 }
 
-pub fn turn_wheel(event: PointerEvent) { follow(gestures.wheel(event, always_zooms: true), event) }
+pub fn turn_wheel(event: PointerEvent) {
+  follow(gestures.wheel(event, always_zooms: true), event.width, event.height)
+}
 
 pub fn zoom_out() { @magnifier = Zoom() }
 
-fn stop_working(event: PointerEvent) {
-  if @working != event.id { return }
+pub fn start_working(hand: Hand, place: Vec2) {
+  if @working is not none { return }
+  @working = hand
+  controls.give(:press(controls.tool, place))
+}
+
+pub fn work_toward(hand: Hand, place: Vec2) {
+  if @working == hand { controls.give(:drag(place)) }
+}
+
+pub fn stop_working(hand: Hand) {
+  if @working != hand { return }
   @working = none
   controls.give(:release)
 }
 
-fn follow(motion: Motion, event: PointerEvent) {
-  (across, down) = (Extent(event.width, event.width), Extent(event.height, event.height))
-  @magnifier.follow(motion, across, down, greatest_zoom)
+pub fn follow(motion: Motion, width: F64, height: F64) {
+  @magnifier.follow(motion, Extent(width, width), Extent(height, height), greatest_zoom)
 }
 
 fn place_of(event: PointerEvent) -> Vec2 {
