@@ -36,6 +36,27 @@ pub fn branches_a_wet_tip_as_well(plant: Plant, dry: Tip, more: Amount, dice: Rn
   var for_dry = copy dice, for_wet = copy dice
   dry_bud = bud_behind(plant, dry, edit for_dry) else return true
   wet_bud = bud_behind(plant, wetter(dry, more), edit for_wet) else return false
+  is_as_good(wet_bud, dry_bud)
+}
+
+// The same goes for a bud on the old root behind it.
+pub fn renews_a_wet_tip_as_well(
+  plant: Plant,
+  dry: Tip,
+  more: Amount,
+  soil: Soil,
+  dice: Rng,
+) -> Bool {
+  proved require plant.roots.has(dry.segment)
+  claim result
+
+  var for_dry = copy dice, for_wet = copy dice
+  dry_bud = bud_on_old_root(plant, dry, soil, edit for_dry) else return true
+  wet_bud = bud_on_old_root(plant, wetter(dry, more), soil, edit for_wet) else return false
+  is_as_good(wet_bud, dry_bud)
+}
+
+fn is_as_good(wet_bud: Tip, dry_bud: Tip) -> Bool {
   (wet_bud.segment, wet_bud.rank) == (dry_bud.segment, dry_bud.rank)
     and wet_bud.vigor >= dry_bud.vigor
     and Supply.all.all(supply => wet_bud.found.amount(supply) >= dry_bud.found.amount(supply))

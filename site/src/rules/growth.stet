@@ -173,7 +173,13 @@ fn scout(plant: Plant, soil: Soil, edit rng: Rng) -> Tip? {
   }
 
   if has_gone_to_seed(plant) or plant.is_starving() { return none }
-  tip = try rng.choice(plant.tips)
+  bud_on_old_root(plant, try rng.choice(plant.tips), soil, edit rng)
+}
+
+// Tries one place on the way from a tip to the seed.
+fn bud_on_old_root(plant: Plant, tip: Tip, soil: Soil, edit rng: Rng) -> Tip? {
+  proved require plant.roots.has(tip.segment)
+
   segment = try plant.roots.ancestor(tip.segment, rng.below(200))
 
   // Rich means far richer than at a tip that's chosen afresh. Going by the root's own tip would set
