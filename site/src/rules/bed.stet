@@ -58,6 +58,7 @@ pub fn Bed.sow(edit self, species: Species, x: F32) {
 // Takes a plant out, with all of its roots.
 pub fn Bed.uproot(edit self, index: Size) {
   require index < @plants.size
+  claim identical(@plants, (old @plants)[..index] + (old @plants)[index + 1..])
 
   for segment in @plants.remove(index).roots.segments { @soil.uncrowd(segment.to.mm()) }
 }
@@ -76,6 +77,15 @@ pub fn Bed.bury_stone(edit self, stone: Stone) {
 
 // Takes out the topmost stone at this place, and returns whether there was one.
 pub fn Bed.lift_stone(edit self, at: Vec2) -> Bool {
+  claim result == (old @stones).any(stone => stone.covers(Point.near(at)))
+  claim if result {
+    any gone, stone in old @stones {
+      stone.covers(Point.near(at)) and @stones == (old @stones)[..gone] + (old @stones)[gone + 1..]
+    }
+  } else {
+    @stones == old @stones
+  }
+
   index = @stones.find_last_where(stone => stone.covers(Point.near(at))) else return false
   _ = @stones.remove(index)
   true

@@ -97,6 +97,14 @@ pub spec fn Plant.has_room_to_drink(self) -> Bool {
   @pantry.are_at_most(supplies.most - supplies.most / memory)
 }
 
+// Whether a tip has forgotten a part of its earlier finds, and added no more than a sip of a cell.
+spec fn has_found_only(found: Supplies, earlier: Supplies, cell: Supplies) -> Bool {
+  every supply: Supply {
+    found.amount(supply)
+      <= earlier.amount(supply) - earlier.amount(supply) / memory + cell.amount(supply) / 300
+  }
+}
+
 pub fn Plant.drink(edit self, edit soil: Soil) {
   proved require @age < lifespan and @has_room_to_drink()
 
@@ -108,6 +116,11 @@ pub fn Plant.drink(edit self, edit soil: Soil) {
   claim every i, tip in old @tips {
     identical(@tips[i], Tip { ..tip, found: @tips[i].found })
       and @tips[i].found.water >= tip.found.water - tip.found.water / memory
+  }
+
+  // What it has found is recent, and comes from the soil that it's in.
+  claim every i, tip in old @tips {
+    has_found_only(@tips[i].found, tip.found, (old soil).at((old self).place_of(tip)))
   }
 
   claim identical(@roots, old @roots) and @earned == old @earned
@@ -122,6 +135,7 @@ pub fn Plant.drink(edit self, edit soil: Soil) {
     invariant @pantry.are_at_most(
       supplies.most - supplies.most / memory + seed_ration.water + index * largest_sip
     )
+    invariant soil.is_no_richer_than(old soil)
 
     sip = soil.sip(@roots.end_of(tip.segment).mm(), parts)
     tip.found.take_part(memory)
@@ -257,6 +271,10 @@ pub fn Plant.abandon(edit self, index: Size) {
   require index < @tips.size
   claim identical(@roots, old @roots)
   claim identical(@tips, (old @tips).swap_removed(index))
+  claim @dead_ends == match (old @tips)[index].segment {
+    some(segment) => old @dead_ends + [DeadEnd { segment, age: @age }]
+    none => old @dead_ends
+  }
 
   tip = @tips.swap_remove(index)
   @store += tip.purse

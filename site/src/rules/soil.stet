@@ -54,10 +54,23 @@ pub fn Soil.crowd(edit self, at: Vec2) { @crowding[@index_at(at)] += 1 }
 
 pub fn Soil.uncrowd(edit self, at: Vec2) { @crowding[@index_at(at)] -= 1 }
 
+pub spec fn Soil.is_no_richer_than(self, other: Soil) -> Bool {
+  @columns == other.columns and every index, cell in @cells {
+    cell.water <= other.cells[index].water
+      and cell.nitrogen <= other.cells[index].nitrogen
+      and cell.phosphorus <= other.cells[index].phosphorus
+  }
+}
+
 // Takes one part in `parts` of what's in a cell.
 pub fn Soil.sip(edit self, at: Vec2, parts: Int) -> Supplies {
   require parts > 0
   claim result.are_at_most(saturated / parts)
+  claim every supply: Supply {
+    result.amount(supply) == (old self).at(at).amount(supply) / parts
+  }
+
+  claim @is_no_richer_than(old self)
 
   @cells[@index_at(at)].take_part(parts)
 }
