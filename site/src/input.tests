@@ -169,3 +169,29 @@ test "a wall that the keys are laying isn't taken over by the pointer, and ends 
   expect is_stone(color(tab, 0, 290))
   expect is_soil(color(tab, -250, 200)) and is_soil(color(tab, 0, 450))
 }
+
+test "a pinch zooms in on the place between the fingers, as far as they've spread" {
+  set_time_limit(480s)
+  tab = open_empty_bed()
+  use_tool(tab, "Poppy", -200, 100)
+  expect not tab.is_visible(css(".ring"))
+  wait(11s)
+  press_each(tab, "p 9")
+  before = tab.bounding_boxes(css(".tag"))[0]
+  (x, y) = on_canvas(tab, 0, 14)
+  for (finger, side) in [(1, -1.0), (2, 1.0)] {
+    tab.finger_down(css("canvas"), x + side * 100.0, y, finger: finger)
+  }
+
+  for (finger, side) in [(1, -1.0), (2, 1.0)] {
+    tab.finger_move(css("canvas"), x + side * 120.0, y, finger: finger)
+  }
+
+  for finger in [1, 2] { tab.finger_up(finger: finger) }
+  wait(200ms)
+
+  // A tag is 16 pixels from its stem.
+  after = tab.bounding_boxes(css(".tag"))[0]
+  expect ((after.x - 16.0 - x) - (before.x - 16.0 - x) * 1.2).abs() < 2.0
+  expect after.y == before.y
+}
