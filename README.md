@@ -6,31 +6,41 @@ A slice of soil behind glass, where rival root systems search for water, nitroge
     stet prove   # proves the claims
     stet test    # runs the tests. Those that open the page need Chromium, and take minutes
 
+## Questions for the owner
+The spec doesn't settle these.
+- **Should a bed outlast a reload?** Nothing is saved, and Pull up can't be undone. The bed could be kept in the browser.
+- **Should a dead plant's roots stay?** They rot away, and the map of its guesses goes with them. They could stay until they're pulled up, but a wild bed would then choke.
+- **Should stones stop water?** They only stop roots, so water and nitrogen seep through a wall.
+- **Should a root's thickness keep clear of stones?** Only its middle does, so up to 4 mm of an old root can be drawn behind one. Keeping all roots that far off would stop fine ones from hugging stones.
+- **Is it all right for a full bed to slow the page?** Ten plants in soil that's kept saturated need about a whole core for a minute. Lower limits on plants or tips would prevent that.
+
 ## What you can do
 - **Sow** a poppy, barley or a cornflower. Each searches in its own way.
-- **Bury** water or a mineral by pressing, holding or dragging. A plant's tag says which it needs.
-- **Lay stones,** or drag a wall. A stone never cuts a root, so it shrinks to fit or is refused.
-- **Pull up** a plant or a stone.
+- **Bury** water or a mineral by pressing, holding or dragging. A plant's tag says which it needs, by its icon alone if there's no room for words.
+- **Lay stones,** or drag a wall. A stone never cuts a root, so it shrinks to fit or is refused, and a wall has a gap there.
+- **Pull up** a stone, or the plant whose root or leaf is nearest, within 3 cm.
 - **Look** closer. The wheel zooms, and with the Look tool you can drag and pinch. Press a tag, or Look at a root, to single out that plant and read its accounts.
-- Pause, fast forward, or start again with a wild bed or an empty one. Nothing is saved.
+- Pause, fast forward, or start again with a wild bed or an empty one. If you'd worked in the last bed, a notice offers it back.
+- With a keyboard, Tab to the bed. The arrows move a ring, which pans at the edges. Enter presses there, or drags while it's held, and +, - and 0 zoom.
 
 ## The rules, and what's proved
 These are proved for every bed that the program can make.
 
 1. **Sugar earned equals sugar stored plus the cost of the roots laid.** What's stored includes the tips' savings, and abandoned roots still count. The figures that are worked out for the page are the plant's own, rounded to one unit for each segment of root, and add up too.
 2. **A plant earns from its scarcest supply.** Once a turn it gets a sixteenth of what it holds of that one, rounded down, and it earns in no other way. Its pantry never fills up, which would hide what it lacks. The supply that's worked out for its tag is one that it has least of.
-3. **A plant backs what it lacks.** Once a turn it divides a quarter of its store in proportion to its tips' claims, rounded down, and weighs those by its own pantry. Finding the scarcest supply makes a stronger claim than finding as much of a more plentiful one. If the plant has over twice as much of that other, the scarce find gets at least twice the sugar, for tips of equal vigor and finds of 100 units or more. A cell of soil holds up to a million.
+3. **A plant backs what it lacks.** Once a turn it divides a quarter of its store in proportion to its tips' claims, rounded down, and weighs those by its own pantry. Finding the scarcest supply makes a stronger claim than finding as much of a more plentiful one. If the plant has over twice as much of that other, the scarce find gets at least twice the sugar, for tips of equal vigor and finds of 100 units or more. A cell of soil holds up to a million. Each time that a tip drinks, it forgets at least a sixteenth of its finds, rounded down, and adds no more than a sip of the cell that it's in. A plant that has gone to seed drinks no more, and goes by its tips' last finds.
 4. **A dry tip is never favored over an otherwise equal wet one** in any of these ways, whether or not the plant is short of water.
    - It never gets more sugar. Here tips are otherwise equal if they have the same vigor and have found the same minerals. The wet one's claim is strictly stronger, though rounding can make their shares the same.
    - With the same dice, it's never kept when a wetter copy of it would be given up, even by a starving plant.
-   - With the same dice, it never leaves a bud behind it unless a wetter copy would leave one at least as strong.
+   - With the same dice, it never leaves a bud behind it unless a wetter copy would leave one at least as strong. That goes for a bud on its old root too.
    - A step costs it as much, and tires it as much.
 
-   The proofs take these choices one at a time. Steering, giving every tip its turn, and how tips fare over many turns are only tested. So is where an old root buds again, which needs its soil to be far richer than that of a tip chosen at random. All such buds are proved to be equally strong.
+   The proofs take these choices one at a time, and call a tip wet by what it has found, and not by the soil that it's in. Steering, giving every tip its turn, and how tips fare over many turns are only tested. So is where an old root buds again, which needs its soil to be far richer than that of a tip chosen at random. All such buds are proved to be equally strong.
 5. **Every root leads back to its seed,** from segment to segment, with no gap or loop. Every tip is on its own plant's roots, and a turn never moves or removes a segment. The strands that are made for the picture have just their segments' ends, the picture holds as many as the plant has segments after a turn's update, and drawing it sends both the old and the new ones. Putting them in layers, updating each plant's picture, and what the shaders make of them are only tested.
 6. **No root passes through a stone,** at any point along it, whichever of the two came first. Here a root is a line with no thickness. A thick one is drawn partly behind a stone that it hugs. The pebble that's made for the picture has its stone's center and faces. The outline that the shader cuts from those is only tested.
 7. **Seeping neither makes nor loses water or minerals.** Rain, drying and weathering do. No cell is ever more than saturated.
 8. **No index, sum or conversion in the program's own code can panic.** That leaves out ten counts that go by ones, such as the garden's steps. They're checked at run time, and each has room for at least 2^56. It doesn't cover Stet's libraries, the browser or running out of memory, or say that a loop ends.
+9. **The places that are worked out for the tags never overlap,** and are all in a window that's wide enough for their icons. Putting each by its own plant, and drawing it there, are only tested.
 
 ## What's only tested
 - A plant lays most of its roots where it has found what it lacks, gets round stones, buds again where an old root is watered, earns less beside rivals, reaches thousands of tips in good soil, and stops at a fixed size.
@@ -41,9 +51,11 @@ These are proved for every bed that the program can make.
 - A plant's picture has each of its segments on every turn, and each strand hangs from the seed or from one that shows whole. On the page, a seedling's root is followed pixel by pixel from its spark to its seed.
 - A root is drawn alive just while it leads to a living tip.
 - A stone is drawn inside the outline that stops the roots, and to within a tenth of its radius of it. On the page, four stones' edges are measured.
-- The tools, and all else that the page shows. site/src/app.tests reads its text, and looks in its picture for soil, supplies, stones, seeds, living and darkened roots, sparks, shoots, flowers, rain and night.
+- A press picks the plant that's drawn under it, and a wall on bare soil is unbroken from one end of its drag to the other.
+- No tag, line or button hides another, in windows from 320 to 1,985 pixels wide.
+- The tools, by pointer and by key, pinching, bringing a bed back, and all else that the page shows. site/src/app.tests reads its text, and looks in its picture for soil, supplies, stones, seeds, living and darkened roots, sparks, shoots, flowers, rain and night.
 
-Pinching isn't tested, and the page has only been run on a software GPU. In its busiest minute a full bed needs about a whole core just to grow, so expect the page to slow down then.
+The page has only been run on a software GPU.
 
 ## The code
 It's all in site/src.
