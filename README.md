@@ -10,6 +10,7 @@ A slice of soil behind glass, where rival root systems search for water, nitroge
 The spec doesn't settle these.
 - **Should a bed outlast a reload?** Nothing is saved, and Pull up can't be undone. The bed could be kept in the browser.
 - **Should a dead plant's roots stay?** They rot away, and the map of its guesses goes with them. They could stay until they're pulled up, but a wild bed would then choke.
+- **Should a plant that has gone to seed still search?** It drinks no more, so it divides what's left by its tips' last finds, wherever they've moved since. They could go on tasting the soil.
 - **Should stones stop water?** They only stop roots, so water and nitrogen seep through a wall.
 - **Should a root's thickness keep clear of stones?** Only its middle does, so up to 4 mm of an old root can be drawn behind one. Keeping all roots that far off would stop fine ones from hugging stones.
 - **Is it all right for a full bed to slow the page?** Ten plants in soil that's kept saturated need about a whole core for a minute. Lower limits on plants or tips would prevent that.
@@ -28,7 +29,7 @@ These are proved for every bed that the program can make.
 
 1. **Sugar earned equals sugar stored plus the cost of the roots laid.** What's stored includes the tips' savings, and abandoned roots still count. The figures that are worked out for the page are the plant's own, rounded to one unit for each segment of root, and add up too.
 2. **A plant earns from its scarcest supply.** Once a turn it gets a sixteenth of what it holds of that one, rounded down, and it earns in no other way. Its pantry never fills up, which would hide what it lacks. The supply that's worked out for its tag is one that it has least of.
-3. **A plant backs what it lacks.** Once a turn it divides a quarter of its store in proportion to its tips' claims, rounded down, and weighs those by its own pantry. Finding the scarcest supply makes a stronger claim than finding as much of a more plentiful one. If the plant has over twice as much of that other, the scarce find gets at least twice the sugar, for tips of equal vigor and finds of 100 units or more. A cell of soil holds up to a million. Each time that a tip drinks, it forgets at least a sixteenth of its finds, rounded down, and adds no more than a sip of the cell that it's in. A plant that has gone to seed drinks no more, and goes by its tips' last finds.
+3. **A plant backs what it lacks.** Once a turn it divides a quarter of its store in proportion to its tips' claims, rounded down, and weighs those by its own pantry. Finding the scarcest supply makes a stronger claim than finding as much of a more plentiful one. If the plant has over twice as much of that other, the scarce find gets at least twice the sugar, for tips of equal vigor and finds of 100 units or more. A cell of soil holds up to a million. When a tip drinks, its finds come to no more than fifteen sixteenths of what they were, rounded up, and a 300th of the cell that it's in.
 4. **A dry tip is never favored over an otherwise equal wet one** in any of these ways, whether or not the plant is short of water.
    - It never gets more sugar. Here tips are otherwise equal if they have the same vigor and have found the same minerals. The wet one's claim is strictly stronger, though rounding can make their shares the same.
    - With the same dice, it's never kept when a wetter copy of it would be given up, even by a starving plant.
