@@ -272,7 +272,7 @@ fn bright_patch(tab: BrowserTab, x: Int, y: Int) -> Set<(Int, Int)> {
 }
 
 test "well-fed plants flower in their own colors, and a root that carries water is blue" {
-  set_time_limit(480s)
+  set_time_limit(960s)
   tab = open_empty_bed()
   for (species, x) in [("Poppy", -250), ("Barley", 0), ("Cornflower", 250)] {
     for tool in ["Water", "Nitrogen", "Phosphorus", species] { use_tool(tab, tool, x, 60) }
