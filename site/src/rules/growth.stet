@@ -2,7 +2,7 @@
 import math { tau }
 import random { Rng }
 import shading { smoothstep }
-import ./plant { Plant, lifespan, segment_cost }
+import ./plant { Plant, has_found_only, lifespan, segment_cost }
 import ./sharing
 import ./soil { Soil }
 import ./steering
@@ -44,6 +44,15 @@ pub fn take_turn(edit plant: Plant, edit soil: Soil, stones: [Stone], edit rng: 
 
   claim plant.roots.grew_from(old plant.roots)
   claim Plant.earn.calls.size == 1 and Plant.feed_tips.calls.size == 1
+
+  // At every stage of life, sugar goes by finds that are recent, and from the soil that a tip is
+  // in.
+  claim before Plant.feed_tips(fed) {
+    every i, tip in old plant.tips {
+      i < fed.tips.size
+        and has_found_only(fed.tips[i].found, tip.found, (old soil).at((old plant).place_of(tip)))
+    }
+  }
 
   // Tips are only moved or dropped by tend_tip, and a plant is dying for all of them or for none.
   claim never uses Plant.abandon except [tend_tip]

@@ -248,3 +248,40 @@ test "over whole turns, a root that ends in dry soil fares no better than its tw
 
   expect dry.tips <= wet.tips * 9 / 8 and dry.sugar <= wet.sugar * 9 / 8
 }
+
+// Soil that's dry but for its left half or its right.
+fn half_wet_soil(is_wet_on_left: Bool, water: Amount) -> Soil {
+  var ground = soil_short_of(:water)
+  for x in 5..300 by 10 {
+    across = F32(if is_wet_on_left { x } else { x + 300 })
+    for y in 5..700 by 10 { ground.bury(:water, vec2(across, F32(y)), 5, water) }
+  }
+
+  ground
+}
+
+test "at any age, when the water moves, the tips that are in it come to have the best finds" (
+  species: Species,
+  wetness: Wetness,
+  is_wet_on_left: Bool,
+) {
+  set_time_limit(120s)
+  age = each(0, 800, lifespan - 15, lifespan - 5, lifespan)
+  water = 100_000 + wetness * 1000
+  var plant = plant_with_twin_roots(species), rng = random.new(wetness)
+  while plant.age < age {
+    var ground = half_wet_soil(not is_wet_on_left, water)
+    for _ in 0..min(age - plant.age, 200) {
+      plant.drink(edit ground)
+      plant.earn()
+    }
+  }
+
+  var ground = half_wet_soil(is_wet_on_left, water)
+  for _ in 0..24 { take_turn(edit plant, edit ground, [], edit rng) }
+  for wet in plant.tips.filter(tip => (plant.place_of(tip).x < 300) == is_wet_on_left) {
+    for dry in plant.tips.filter(tip => (plant.place_of(tip).x < 300) != is_wet_on_left) {
+      expect dry.found.water < wet.found.water
+    }
+  }
+}

@@ -98,7 +98,7 @@ pub spec fn Plant.has_room_to_drink(self) -> Bool {
 }
 
 // Whether a tip has forgotten a part of its earlier finds, and added no more than a sip of a cell.
-spec fn has_found_only(found: Supplies, earlier: Supplies, cell: Supplies) -> Bool {
+pub spec fn has_found_only(found: Supplies, earlier: Supplies, cell: Supplies) -> Bool {
   every supply: Supply {
     found.amount(supply)
       <= earlier.amount(supply) - earlier.amount(supply) / memory + cell.amount(supply) / 300
