@@ -1,6 +1,6 @@
 # Roots Behind Glass
 
-A slice of soil behind glass, where rival root systems search for water, nitrogen and phosphorus. Each plant earns sugar from whichever of the three it has least of, and divides that among its root tips by what they've lately found. A tip sparks as it spends, a living root takes the color of what it carries, and an abandoned one darkens in place. A plant flowers and dies in a few minutes, and its roots rot away a minute or two later. Left alone, the bed sows itself, showers pass, and new seams well up.
+A slice of soil behind glass, where rival root systems search for water, nitrogen and phosphorus. Each plant earns sugar from whichever of the three it has least of, and divides that among its root tips by what they've lately found. A tip sparks as it spends, a living root takes the color of what it carries, and an abandoned one darkens in place. In a few minutes a plant flowers and goes to seed. Its tips then taste the soil without drinking, so its last sugar still goes where they find most, but feeding can't save it. It dies, and its roots rot away a minute or two later. Left alone, the bed sows itself, showers pass, and new seams well up.
 
     stet run     # serves it at http://127.0.0.1:8080, for a browser that has WebGPU
     stet prove   # proves the claims
@@ -10,7 +10,6 @@ A slice of soil behind glass, where rival root systems search for water, nitroge
 The spec doesn't settle these.
 - **Should a bed outlast a reload?** Nothing is saved, and Pull up can't be undone. The bed could be kept in the browser.
 - **Should a dead plant's roots stay?** They rot away, and the map of its guesses goes with them. They could stay until they're pulled up, but a wild bed would then choke.
-- **Should a plant that has gone to seed still search?** It drinks no more, so it divides what's left by its tips' last finds, wherever they've moved since. They could go on tasting the soil.
 - **Should stones stop water?** They only stop roots, so water and nitrogen seep through a wall.
 - **Should a root's thickness keep clear of stones?** Only its middle does, so up to 4 mm of an old root can be drawn behind one. Keeping all roots that far off would stop fine ones from hugging stones.
 - **Is it all right for a full bed to slow the page?** Ten plants in soil that's kept saturated need about a whole core for a minute. Lower limits on plants or tips would prevent that.
@@ -28,8 +27,8 @@ The spec doesn't settle these.
 These are proved for every bed that the program can make.
 
 1. **Sugar earned equals sugar stored plus the cost of the roots laid.** What's stored includes the tips' savings, and abandoned roots still count. The figures that are worked out for the page are the plant's own, rounded to one unit for each segment of root, and add up too.
-2. **A plant earns from its scarcest supply.** Once a turn it gets a sixteenth of what it holds of that one, rounded down, and it earns in no other way. Its pantry never fills up, which would hide what it lacks. The supply that's worked out for its tag is one that it has least of.
-3. **A plant backs what it lacks.** Once a turn it divides a quarter of its store in proportion to its tips' claims, rounded down, and weighs those by its own pantry. Finding the scarcest supply makes a stronger claim than finding as much of a more plentiful one. If the plant has over twice as much of that other, the scarce find gets at least twice the sugar, for tips of equal vigor and finds of 100 units or more. A cell of soil holds up to a million. When a tip drinks, its finds come to no more than fifteen sixteenths of what they were, rounded up, and a 300th of the cell that it's in.
+2. **A plant earns from its scarcest supply.** Once a turn it gets a sixteenth of what it holds of that one, rounded down, and it earns in no other way. Once it has gone to seed, its turns take nothing from the soil and add nothing to its pantry. Its pantry never fills up, which would hide what it lacks. The supply that's worked out for its tag is one that it has least of.
+3. **A plant backs what it lacks.** Once a turn it divides a quarter of its store in proportion to its tips' claims, rounded down, and weighs those by its own pantry. Finding the scarcest supply makes a stronger claim than finding as much of a more plentiful one. If the plant has over twice as much of that other, the scarce find gets at least twice the sugar, for tips of equal vigor and finds of 100 units or more. A cell of soil holds up to a million. On every turn of a plant's life, before sugar is divided, each tip's finds come to no more than fifteen sixteenths of what they were, rounded up, and a 300th of the cell that it's in. A new bud starts with its parent's.
 4. **A dry tip is never favored over an otherwise equal wet one** in any of these ways, whether or not the plant is short of water.
    - It never gets more sugar. Here tips are otherwise equal if they have the same vigor and have found the same minerals. The wet one's claim is strictly stronger, though rounding can make their shares the same.
    - With the same dice, it's never kept when a wetter copy of it would be given up, even by a starving plant.
@@ -45,7 +44,8 @@ These are proved for every bed that the program can make.
 
 ## What's only tested
 - A plant lays most of its roots where it has found what it lacks, gets round stones, buds again where an old root is watered, earns less beside rivals, reaches thousands of tips in good soil, and stops at a fixed size.
-- A tip remembers what it drank, and passes it to its plant.
+- A tip remembers what it drank, and passes it to its plant. Tasting tells it just as much. At any age, the tips that are in wet soil come to have the best finds of water.
+- A thirsty plant that has gone to seed lays most of its last roots on the side that's soaked, earns just what it would have, and dies.
 - A wet tip is steered just as a dry one is. Among 2,000 pairs of twins on a sprouting, thirsty or starving plant of each species, the dry ones don't last longer, go farther or bud more, beyond some room for luck. Nor does a root that ends in dry soil get more tips or sugar than its mirror image that ends in wet.
 - A wild bed goes on for generations.
 - A full bed grows to its limit, dies and rots away. That's the widest, with ten plants, 200 stones and soil that's kept saturated.

@@ -1,4 +1,5 @@
 // The last of a plant's life, when it drinks no more and spends what it has left.
+import random
 import shading { vec2 }
 import ./garden { Garden }
 import ./rules/growth
@@ -48,4 +49,29 @@ test "a plant that has gone to seed short of water spends its last sugar where t
   laid = garden.bed.plants[0].roots.segments[earlier..]
   on_wet_side = laid.count(segment => (segment.to.mm().x - stem) * side > 0)
   expect on_wet_side > laid.size - on_wet_side
+}
+
+test "water that comes after a plant has gone to seed earns it nothing, and doesn't save it" {
+  set_time_limit(120s)
+  dry = thirsty_garden(each(Species.all))
+  var soaked = copy dry
+  for side in [F32(-1), 1] { soak(edit soaked, side) }
+  expect earnings_to_the_end(soaked) == earnings_to_the_end(dry)
+}
+
+// Runs until the plant has died and rotted away, and returns all the sugar that it earned.
+fn earnings_to_the_end(take garden: Garden) -> Int {
+  var earned = 0
+  for _ in 0..240 {
+    plant = garden.bed.plants.first() else return earned
+    earned = plant.earned
+
+    // A turn by itself, with no rain or seeping, leaves the soil as it was.
+    var bed = copy garden.bed, rng = random.new(earned)
+    bed.grow(0, edit rng)
+    expect bed.soil.cells == garden.bed.soil.cells
+    garden.run(1)
+  }
+
+  panic("the plant is still there")
 }

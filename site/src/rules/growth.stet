@@ -12,8 +12,8 @@ import ./tip { Rank, Tip, max_vigor }
 
 part fairness
 
-// At this size, or at the end of its lifespan, a plant goes to seed. It drinks no more, so its tips
-// soon starve.
+// At this size, or at the end of its lifespan, a plant goes to seed. Its tips then only taste the
+// soil, so they soon starve.
 pub const full_size = 36_000
 
 // A rich plant could go on growing for a long time on its store, so it's stopped here.
@@ -54,12 +54,19 @@ pub fn take_turn(edit plant: Plant, edit soil: Soil, stones: [Stone], edit rng: 
     }
   }
 
+  // A plant that has gone to seed leaves the soil as it is, and lives on what it had in hand.
+  claim if has_gone_to_seed(old plant) {
+    soil.cells == old soil.cells and every supply: Supply {
+      plant.pantry.amount(supply) <= (old plant.pantry).amount(supply)
+    }
+  }
+
   // Tips are only moved or dropped by tend_tip, and a plant is dying for all of them or for none.
   claim never uses Plant.abandon except [tend_tip]
   claim never uses Plant.extend except [tend_tip]
   claim before tend_tip(tended, _, is_dying) { is_dying == tended.is_starving() }
 
-  if not has_gone_to_seed(plant) { plant.drink(edit soil) }
+  if has_gone_to_seed(plant) { plant.taste(soil) } else { plant.drink(edit soil) }
   plant.earn()
   if scout(plant, soil, edit rng) is some(bud) { plant.add_tip(bud) }
   plant.feed_tips()

@@ -279,8 +279,12 @@ test "at any age, when the water moves, the tips that are in it come to have the
 
   var ground = half_wet_soil(is_wet_on_left, water)
   for _ in 0..24 { take_turn(edit plant, edit ground, [], edit rng) }
-  for wet in plant.tips.filter(tip => (plant.place_of(tip).x < 300) == is_wet_on_left) {
-    for dry in plant.tips.filter(tip => (plant.place_of(tip).x < 300) != is_wet_on_left) {
+
+  // A tip near the middle may only just have crossed it, or have budded from one on the other side.
+  left = plant.tips.filter(tip => plant.place_of(tip).x < 200)
+  right = plant.tips.filter(tip => plant.place_of(tip).x > 400)
+  for wet in if is_wet_on_left { left } else { right } {
+    for dry in if is_wet_on_left { right } else { left } {
       expect dry.found.water < wet.found.water
     }
   }

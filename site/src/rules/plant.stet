@@ -105,6 +105,9 @@ pub spec fn has_found_only(found: Supplies, earlier: Supplies, cell: Supplies) -
   }
 }
 
+// The tips share one stem's suction, so the more there are, the less each one draws.
+fn sips_to_a_cell(tips: Size) -> Int { 300 + tips * 3 / 5 }
+
 pub fn Plant.drink(edit self, edit soil: Soil) {
   proved require @age < lifespan and @has_room_to_drink()
 
@@ -127,8 +130,7 @@ pub fn Plant.drink(edit self, edit soil: Soil) {
 
   if @lives_on_its_seed() { @pantry.add(seed_ration) }
 
-  // The tips share one stem's suction, so the more there are, the less each one draws.
-  parts = 300 + @tips.size * 3 / 5
+  parts = sips_to_a_cell(@tips.size)
   spec largest_sip = saturated / parts
   prove @tips.size * largest_sip <= saturated * 5 / 3
   for index, edit tip in @tips {
@@ -138,10 +140,41 @@ pub fn Plant.drink(edit self, edit soil: Soil) {
     invariant soil.is_no_richer_than(old soil)
 
     sip = soil.sip(@roots.end_of(tip.segment).mm(), parts)
-    tip.found.take_part(memory)
-    tip.found.add(sip)
+    tip.found = after_sip(tip.found, sip)
     @pantry.add(sip)
   }
+}
+
+// Each tip learns what it would from drinking, but takes nothing.
+pub fn Plant.taste(edit self, soil: Soil) {
+  // Only what the tips have found changes, so the plant gains nothing by it.
+  claim identical(self, Plant { ..old self, tips: @tips }) and @tips.size == old @tips.size
+  claim every i, tip in old @tips {
+    identical(@tips[i], Tip { ..tip, found: @tips[i].found })
+      and has_found_only(@tips[i].found, tip.found, soil.at((old self).place_of(tip)))
+  }
+
+  // Every tip samples the same part of its cell, so the one in wetter soil finds more water.
+  claim every i, tip in old @tips {
+    @tips[i].found.water == min(
+      tip.found.water
+        - tip.found.water / memory
+        + soil.at((old self).place_of(tip)).water / sips_to_a_cell(@tips.size),
+      supplies.most,
+    )
+  }
+
+  parts = sips_to_a_cell(@tips.size)
+  for edit tip in @tips {
+    var sample = soil.at(@roots.end_of(tip.segment).mm())
+    tip.found = after_sip(tip.found, sample.take_part(parts))
+  }
+}
+
+fn after_sip(take found: Supplies, sip: Supplies) -> Supplies {
+  found.take_part(memory)
+  found.add(sip)
+  found
 }
 
 // Makes one turn's sugar. That takes equal amounts of all three supplies, and a surplus is wasted.

@@ -27,6 +27,17 @@ test "a tip remembers what it drank, and passes it to the plant" {
   expect plant.tips[0].found == Supplies { water: 100 } and plant.pantry == Supplies { water: 100 }
 }
 
+test "a tip that tastes the soil finds just what it would by drinking" (
+  found: Supplies,
+  water: u16,
+) {
+  var drinker = Plant { ..seedling(), tips: [Tip { found }] }, taster = copy drinker
+  var soil = Soil(10, Supplies { water, nitrogen: 9000, phosphorus: 600_000 })
+  taster.taste(soil)
+  drinker.drink(edit soil)
+  expect taster.tips[0].found == drinker.tips[0].found and taster.pantry == Supplies {}
+}
+
 test "a plant feeds best the tip that has found what it lacks" {
   lacking = each(Supply.all)
   var pantry = Supplies.of_each(999)

@@ -18,7 +18,7 @@ pub data Tip {
   rank: Rank = :main,
   heading: F32 = 0.0,  // In radians, clockwise from the right.
   vigor: Vigor = 1,  // How strongly it draws on the plant's sugar, whatever it has found.
-  found: Supplies = Supplies {},  // What it has drunk lately.
+  found: Supplies = Supplies {},  // What it has drunk or tasted lately.
   purse: Size = 0,  // The sugar that it has saved toward its next step.
   steps: Size = 0,
   moved_at: Size = 0,  // The plant's age when the tip budded or last grew.
