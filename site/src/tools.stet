@@ -27,6 +27,11 @@ pub type Stroke { tool: Tool, last: Vec2 }
 
 // Fails with the bed's refusal if there's no room for the seed or the stone.
 pub fn Stroke.begin(edit garden: Garden, tool: Tool, at: Vec2) -> Stroke {
+  // A press on a stone lays nothing, and isn't refused.
+  claim if tool == :stone and (old garden.bed.stones).any(stone => stone.covers(Point.near(at))) {
+    succeeds and garden.bed.stones == old garden.bed.stones
+  }
+
   place = underground(garden.bed, tool, at)
   match tool {
     :sow(species) => garden.bed.sow(species, at.x)

@@ -1,6 +1,10 @@
 // What the Stone tool does where there are stones already.
+import random { Rng }
 import shading { Vec2, vec2 }
 import ./garden { Garden }
+import ./layout { between }
+import ./rules/point { Point }
+import ./rules/stone { Stone }
 import ./tools { Stroke }
 
 // Presses at the first place, and moves straight to each of the others in this many steps.
@@ -30,5 +34,87 @@ test "a level wall that's traced twice more has no more stones" {
   for _ in 0..3 {
     drag(edit garden, [vec2(200, 300), vec2(1600, 300)], 1)
     expect garden.bed.stones.size == 42
+  }
+}
+
+fn somewhere(edit rng: Rng) -> Vec2 { vec2(between(0, 440, edit rng), between(0, 300, edit rng)) }
+
+// A narrow bed with up to 40 stones in its top half, from the smallest size to the largest.
+fn stony_garden(edit rng: Rng) -> Garden {
+  var garden = Garden.empty(44, 1)
+  for _ in 0..rng.below(41) {
+    radius = 9 + between(0, 1, edit rng).powi(3) * 60
+    garden.bed.bury_stone(Stone.new(somewhere(edit rng), radius, u16.wrap(rng.next())))
+  }
+
+  garden
+}
+
+test "any stroke that's made again adds nothing, whatever stones and roots it meets" (seed: u32) {
+  set_time_limit(120s)
+  var rng = random.new(seed), garden = stony_garden(edit rng)
+  if rng.chance(0.3) {
+    garden.bed.sow(:barley, 220) catch _ { return }
+    garden.run(rng.below(8))
+  }
+
+  path = List.filled_by(1 + rng.below(4), _ => somewhere(edit rng))
+  moves = 1 + rng.below(each(3, 100))
+  drag(edit garden, path, moves) catch :roots_in_the_way { return }
+  wall = garden.bed.stones
+  drag(edit garden, path, moves)
+  expect garden.bed.stones == wall
+}
+
+test "going over a straight wall adds nothing, at any speed and either way" (seed: u32) {
+  var rng = random.new(seed), garden = stony_garden(edit rng)
+  (start, end) = (somewhere(edit rng), somewhere(edit rng))
+  moves = 1 + rng.below(100)
+  var there_and_back = copy garden
+  drag(edit garden, [start, end], moves)
+  wall = garden.bed.stones
+  along = List.filled_by(4, _ => start.mix(end, between(0, 1, edit rng)))
+  drag(edit garden, along, 1 + rng.below(100))
+  expect garden.bed.stones == wall
+
+  // That goes for the stroke that laid it too.
+  drag(edit there_and_back, [start, end, start, end], moves)
+  expect there_and_back.bed.stones == wall
+}
+
+// Whether a root could get from the surface to below the stones, by steps of 2 mm.
+fn has_way_down(stones: [Stone]) -> Bool {
+  var reached = Set<(Int, Int)>(), waiting = List.filled_by(221, k => (k * 2, 0))
+  while waiting.pop() is some((x, y)) {
+    if y > 380 { return true }
+    here = Point.near(vec2(F32(x), F32(y)))
+    for next in [(x, y - 2), (x - 2, y), (x + 2, y), (x, y + 2)] {
+      if not (0 <= next.0 <= 440 and next.1 >= 0) or reached.has(next) { continue }
+      there = Point.near(vec2(F32(next.0), F32(next.1)))
+      if stones.all(stone => stone.is_clear_of(here, there)) {
+        reached.add(next)
+        waiting.push(next)
+      }
+    }
+  }
+
+  false
+}
+
+test "a wall from side to side leaves no way down, whatever stones were there" (seed: u32) {
+  set_time_limit(120s)
+  var rng = random.new(seed), garden = stony_garden(edit rng)
+  var path = List.filled_by(2 + rng.below(3), _ => somewhere(edit rng))
+  (path[0].x, path[path.size - 1].x) = (0, 440)
+  drag(edit garden, path, 1 + rng.below(each(3, 100)))
+  expect not has_way_down(garden.bed.stones)
+}
+
+test "a straight wall has no crack along its middle, whatever stones were there" (seed: u32) {
+  var rng = random.new(seed), garden = stony_garden(edit rng)
+  (start, end) = (somewhere(edit rng), somewhere(edit rng))
+  drag(edit garden, [start, end], 1 + rng.below(each(3, 100)))
+  for k in 0..=2000 {
+    expect garden.bed.stones.any(stone => stone.covers(Point.near(start.mix(end, F32(k) / 2000))))
   }
 }
