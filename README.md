@@ -17,7 +17,7 @@ The spec doesn't settle these.
 ## What you can do
 - **Sow** a poppy, barley or a cornflower. Each searches in its own way.
 - **Bury** water or a mineral by pressing, holding or dragging. A plant's tag says which it needs, by its icon alone if there's no room for words.
-- **Lay stones,** or drag a wall. A stone never cuts a root, so it shrinks to fit or is refused, and a wall has a gap there.
+- **Lay stones,** or drag a wall. A stone never cuts a root, so it shrinks to fit or is refused, and a wall has a gap there. A press on a stone lays nothing. Where a drag starts on stones or crosses them, even its own, it only closes the gaps along its way, so tracing a wall again adds none.
 - **Pull up** a stone, or the plant whose root or leaf is nearest, within 3 cm.
 - **Look** closer. The wheel zooms, and with the Look tool you can drag and pinch. Press a tag, or Look at a root, to single out that plant and read its accounts.
 - Pause, fast forward, or start again with a wild bed or an empty one. If you'd worked in the last bed, a notice offers it back.
@@ -37,7 +37,7 @@ These are proved for every bed that the program can make.
 
    The proofs take these choices one at a time, and call a tip wet by what it has found, and not by the soil that it's in. Steering, giving every tip its turn, and how tips fare over many turns are only tested. So is where an old root buds again, which needs its soil to be far richer than that of a tip chosen at random. All such buds are proved to be equally strong.
 5. **Every root leads back to its seed,** from segment to segment, with no gap or loop. Every tip is on its own plant's roots, and a turn never moves or removes a segment. The strands that are made for the picture have just their segments' ends, the picture holds as many as the plant has segments after a turn's update, and drawing it sends both the old and the new ones. Putting them in layers, updating each plant's picture, and what the shaders make of them are only tested.
-6. **No root passes through a stone,** at any point along it, whichever of the two came first. Here a root is a line with no thickness. A thick one is drawn partly behind a stone that it hugs. The pebble that's made for the picture has its stone's center and faces. The outline that the shader cuts from those is only tested.
+6. **No root passes through a stone,** at any point along it, whichever of the two came first. Here a root is a line with no thickness. A thick one is drawn partly behind a stone that it hugs. The pebble that's made for the picture has its stone's center and faces. The outline that the shader cuts from those is only tested. A press with Stone on a stone lays nothing.
 7. **Seeping neither makes nor loses water or minerals.** Rain, drying and weathering do. No cell is ever more than saturated.
 8. **No index, sum or conversion in the program's own code can panic.** That leaves out ten counts that go by ones, such as the garden's steps. They're checked at run time, and each has room for at least 2^56. It doesn't cover Stet's libraries, the browser or running out of memory, or say that a loop ends.
 9. **The places that are worked out for the tags never overlap,** and are all in a window that's wide enough for their icons. Putting each by its own plant, and drawing it there, are only tested.
@@ -52,7 +52,8 @@ These are proved for every bed that the program can make.
 - A plant's picture has each of its segments on every turn, and each strand hangs from the seed or from one that shows whole. On the page, a seedling's root is followed pixel by pixel from its spark to its seed.
 - A root is drawn alive just while it leads to a living tip.
 - A stone is drawn inside the outline that stops the roots, and to within a tenth of its radius of it. On the page, four stones' edges are measured.
-- A press picks the plant that's drawn under it, and a wall on bare soil is unbroken from one end of its drag to the other.
+- A press picks the plant that's drawn under it.
+- A wall that meets no roots is unbroken from one end of its drag to the other, whatever stones were there, while the bed has stones to spare. Making any stroke again adds no stone, and nor does going over a straight wall at any speed, either way.
 - No tag, line or button hides another, in windows from 320 to 1,985 pixels wide.
 - The tools, by pointer and by key, pinching, bringing a bed back, and all else that the page shows. site/src/app.tests reads its text, and looks in its picture for soil, supplies, stones, seeds, living and darkened roots, sparks, shoots, flowers, rain and night.
 

@@ -1,7 +1,7 @@
 // What a gardener can do to the bed with the pointer.
 import shading { Vec2, random, vec2 }
 import ./garden { Garden }
-import ./rules/bed { Bed }
+import ./rules/bed { Bed, Refusal }
 import ./rules/plant { Plant }
 import ./rules/point { Point }
 import ./rules/soil
@@ -16,14 +16,17 @@ pub type Tool = sow(Species) | bury(Supply) | stone | pull | look
 
 const patch_radius: F32 = 85
 
-// A drag leaves a patch or a stone each time that it has gone this far.
+// A drag leaves a patch or a stone each time that it has gone this far. A stone reaches over half
+// as far in every direction, unless roots have made it shrink.
 const dab_spacing: F32 = 34
 
 // A press can miss a plant by this much, and still pick it.
 const reach: F32 = 30
 
-// One use of a tool, from the press to the release. `last` is where it last left something.
-pub type Stroke { tool: Tool, last: Vec2 }
+// One use of a tool, from the press to the release. `last` is where it last left something, or
+// found a stone. The bed's stones from `first_own` on are those that it has laid since it last
+// found one.
+pub type Stroke { tool: Tool, last: Vec2, first_own: Size }
 
 // Fails with the bed's refusal if there's no room for the seed or the stone.
 pub fn Stroke.begin(edit garden: Garden, tool: Tool, at: Vec2) -> Stroke {
@@ -32,23 +35,25 @@ pub fn Stroke.begin(edit garden: Garden, tool: Tool, at: Vec2) -> Stroke {
     succeeds and garden.bed.stones == old garden.bed.stones
   }
 
-  place = underground(garden.bed, tool, at)
+  (place, first_own) = (underground(garden.bed, tool, at), garden.bed.stones.size)
   match tool {
     :sow(species) => garden.bed.sow(species, at.x)
     :bury(supply) => garden.bed.soil.bury(supply, place, patch_radius, 600_000)
-    :stone => fit_stone(edit garden.bed, place)
+    :stone => if not is_on_stone(garden.bed, at) and not is_on_stone(garden.bed, place) {
+      fit_stone(edit garden.bed, place)
+    }
     :pull => pull_up(edit garden, at)
     :look => {}
   }
 
-  Stroke { tool, last: place }
+  Stroke { tool, last: place, first_own }
 }
 
 // Fails if a wall needs more stones than the bed can hold.
 pub fn Stroke.drag(edit self, edit bed: Bed, to: Vec2) {
   goal = underground(bed, @tool, to)
   while (goal - @last).length() >= dab_spacing or @is_wall_short_of(bed, goal) {
-    way = goal - @last
+    (from, way) = (@last, goal - @last)
     @last = if way.length() <= dab_spacing {
       goal
     } else {
@@ -56,19 +61,68 @@ pub fn Stroke.drag(edit self, edit bed: Bed, to: Vec2) {
     }
 
     if @tool is :bury(supply) { bed.soil.bury(supply, @last, patch_radius * 0.8, 380_000) }
-
-    // A wall just has a gap wherever roots cross it.
-    if @tool is :stone {
-      fit_stone(edit bed, @last) catch :roots_in_the_way { continue }
-    }
+    if @tool is :stone { @build(edit bed, from) }
   }
 }
 
 // A wall goes right up to the pointer, or roots would get between its end and whatever it's been
 // dragged to.
 fn Stroke.is_wall_short_of(self, bed: Bed, goal: Vec2) -> Bool {
-  end = bed.stones.last() else return false
-  @tool == :stone and end.covers(Point.near(@last)) and not end.covers(Point.near(goal))
+  if @tool != :stone { return false }
+
+  // Its end is a stone that was laid just here, or else the oldest one here. Neither changes as
+  // stones are added, so a stroke that's made again stops at the same places.
+  here = Point.near(@last)
+  end = bed.stones.first_where(stone => stone.center == here)
+    else bed.stones.first_where(stone => stone.covers(here))
+    else return false
+  not end.covers(Point.near(goal))
+}
+
+// Takes the wall on to `last`. It just has a gap wherever roots cross it.
+fn Stroke.build(edit self, edit bed: Bed, from: Vec2) {
+  has_found_stone = @has_found_stone(bed, from)
+  if not has_found_stone {
+    fit_stone(edit bed, @last) catch :roots_in_the_way { return }
+  }
+
+  close_gap(edit bed, from, @last)
+  if has_found_stone { @first_own = bed.stones.size }
+}
+
+// A wall's stones overlap, so those that it has just laid and is leaving behind don't count.
+fn Stroke.has_found_stone(self, bed: Bed, from: Vec2) -> Bool {
+  any index, stone in bed.stones {
+    center = stone.center.mm()
+    is_left_behind = index >= @first_own and (@last - center).length() > (from - center).length()
+    stone.covers(Point.near(@last)) and not is_left_behind
+  }
+}
+
+// A stone that was there already may not reach as far as a new one would have, and then one more
+// closes the gap. One that new stones would leave too is the roots' doing, and stays.
+fn close_gap(edit bed: Bed, from: Vec2, to: Vec2) {
+  gap = gap_in(bed.stones, from, to) else return
+  if gap_in([from, to].filter_map(at => stone_to_fit(bed, at)), from, to) is not none { return }
+  filler = stone_to_fit(bed, gap) else return
+  if gap_in(bed.stones + [filler], from, to) is none { bed.bury_stone(filler) }
+}
+
+// The middle of what the stones leave open of a short line, or none if they cover it all. They have
+// no dents, so one that covers both ends of a step covers all of it.
+fn gap_in(stones: [Stone], from: Vec2, to: Vec2) -> Vec2? {
+  steps = 68
+  var first: Vec2? = none, last = to
+  for k in 0..steps {
+    (start, end) = (from.mix(to, F32(k) / F32(steps)), from.mix(to, F32(k + 1) / F32(steps)))
+    if stones.any(stone => stone.covers(Point.near(start)) and stone.covers(Point.near(end))) {
+      continue
+    }
+
+    (first, last) = (first else start, end)
+  }
+
+  (try first).mix(last, 0.5)
 }
 
 // A patch goes on filling for as long as the pointer is held on it.
@@ -89,19 +143,31 @@ fn underground(bed: Bed, tool: Tool, at: Vec2) -> Vec2 {
   vec2(at.x.clamp(0, bed.soil.width()), at.y.clamp(top, soil.depth))
 }
 
+fn is_on_stone(bed: Bed, at: Vec2) -> Bool { bed.stones.any(stone => stone.covers(Point.near(at))) }
+
+// The stone for a place, in each of its sizes from the largest down.
+fn sizes_for(at: Vec2) -> List<Stone> {
+  shape = u16.wrap(Point.near(at).x * 31 + Point.near(at).y)
+  var radius = 38 + random(shape) * 16, sizes = List<Stone>()
+  loop {
+    sizes.push(Stone.new(at, radius, shape))
+    if radius < 12 { return sizes }
+    radius *= 0.75
+  }
+}
+
 // Buries a large stone, or a smaller one if that's all that fits between the roots.
 fn fit_stone(edit bed: Bed, at: Vec2) {
-  shape = u16.wrap(Point.near(at).x * 31 + Point.near(at).y)
-  var radius = 38 + random(shape) * 16
-  loop {
-    bed.bury_stone(Stone.new(at, radius, shape)) catch refusal {
-      if radius < 12 { fail refusal }
-      radius *= 0.75
-      continue
-    }
-
+  for stone in sizes_for(at) {
+    bed.bury_stone(stone) catch :roots_in_the_way { continue }
     return
   }
+
+  fail Refusal.roots_in_the_way
+}
+
+fn stone_to_fit(bed: Bed, at: Vec2) -> Stone? {
+  sizes_for(at).first_where(stone => bed.has_room_for(stone))
 }
 
 fn pull_up(edit garden: Garden, at: Vec2) {

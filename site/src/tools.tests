@@ -73,15 +73,27 @@ test "a wall that's dragged from any edge of the bed to any other is unbroken, a
 
     wall = garden.bed.stones
     expect ends.all(end => wall.any(stone => stone.covers(Point.near(end))))
-    for k in 1..wall.size {
-      (one, next) = (wall[k - 1], wall[k])
-      expect is_somewhere_on(
-        one.center.mm(),
-        next.center.mm(),
-        at => one.covers(at) and next.covers(at),
-      )
+
+    // A drag that turns back can run onto its own stones, and go on from any of them.
+    if (bend + ends[1] - ends[0] * 2).dot(ends[1] - bend) < 0 {
+      expect are_all_joined(wall)
+    } else {
+      for k in 1..wall.size { expect overlap(wall[k - 1], wall[k]) }
     }
   }
+}
+
+fn overlap(one: Stone, other: Stone) -> Bool {
+  is_somewhere_on(one.center.mm(), other.center.mm(), at => one.covers(at) and other.covers(at))
+}
+
+fn are_all_joined(stones: [Stone]) -> Bool {
+  var joined: List<Stone> = stones[..1], rest: List<Stone> = stones[1..]
+  while rest.find_where(stone => joined.reversed().any(other => overlap(stone, other))) is some(k) {
+    joined.push(rest.remove(k))
+  }
+
+  rest.is_empty()
 }
 
 test "a stone shrinks to fit beside a root, and is refused on top of one" {

@@ -37,6 +37,54 @@ test "a level wall that's traced twice more has no more stones" {
   }
 }
 
+test "a wall that's carried on from its last stone keeps barley above it" {
+  set_time_limit(120s)
+  var garden = Garden.empty(183, 1)
+  moves = each(1, 300)
+  drag(edit garden, [vec2(0, 150), vec2(915, 150)], moves)
+  last = garden.bed.stones.last() else panic("no wall")
+  drag(edit garden, [last.center.mm() + vec2(each(-15, 0, 15), 0), vec2(1830, 150)], moves)
+  garden.bed.sow(:barley, 915)
+  garden.run(80)
+  segments = garden.bed.plants[0].roots.segments
+  expect segments.size > 2000 and segments.all(segment => segment.to.mm().y < 150)
+}
+
+test "a wall that's dragged across a lone stone of any size is unbroken, and lays none in it" {
+  set_time_limit(120s)
+  var garden = Garden.empty(44, 1)
+  lone = Stone.new(vec2(each(204, 215, 221), each(50, 54)), each(9, 20, 45, 69), 1)
+  garden.bed.bury_stone(lone)
+  expect has_way_down(garden.bed.stones)
+  drag(edit garden, [vec2(0, 50), vec2(440, 50)], each(1, 200))
+  expect not has_way_down(garden.bed.stones)
+  expect not garden.bed.stones[1..].any(stone => lone.covers(stone.center))
+}
+
+test "tracing a wall with a stone pulled out of it mends it, with one stone at most" {
+  var garden = Garden.empty(44, 1)
+  path = [vec2(0, each(50, 60, 70)), vec2(440, 50)]
+  drag(edit garden, path, 1)
+  _ = Stroke.begin(edit garden, :pull, garden.bed.stones[each(1..12)].center.mm())
+  count = garden.bed.stones.size
+  drag(edit garden, path, 1)
+  expect garden.bed.stones.size <= count + 1 and not has_way_down(garden.bed.stones)
+}
+
+test "a press on the part of a stone that stands above the soil lays nothing" (x: u8) {
+  var garden = Garden.empty(44, 1)
+  _ = Stroke.begin(edit garden, :stone, vec2(F32(x) + 90, -100))
+  wall = garden.bed.stones
+  for across in -55..=55 {
+    for up in 0..55 by 5 {
+      at = wall[0].center.mm() + vec2(F32(across), F32(-up))
+      if wall[0].covers(Point.near(at)) { _ = Stroke.begin(edit garden, :stone, at) }
+    }
+  }
+
+  expect garden.bed.stones == wall
+}
+
 fn somewhere(edit rng: Rng) -> Vec2 { vec2(between(0, 440, edit rng), between(0, 300, edit rng)) }
 
 // A narrow bed with up to 40 stones in its top half, from the smallest size to the largest.

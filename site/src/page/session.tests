@@ -1,12 +1,14 @@
 import shading { vec2 }
 import ../rules/point { Point }
+import ../rules/stone { Stone }
 
 fn empty_session() -> Session { Session.empty(vec2(1000, 500)) }
 
 // A bed with this many stones, which are all heaped in one corner.
 fn session_with_stones(count: Int) -> Session {
   var session = empty_session()
-  for _ in 0..count { session.obey(:press(:stone, vec2(1, 1))) }
+  corner = session.place_at(vec2(1, 1))
+  for k in 0..count { session.garden.bed.bury_stone(Stone.new(corner, 40, u16(k))) }
   session
 }
 
@@ -15,6 +17,15 @@ test "the gardener is told when a wall runs out of stones" {
   session.obey(:press(:stone, vec2(0.1, 0.5)))
   expect session.obey(:drag(vec2(0.8, 0.5))) fails Refusal.too_many_stones
   expect session.garden.bed.stones.size == 200
+}
+
+test "with no stones to spare, tracing a wall or pressing on it is no cause for complaint" {
+  var session = session_with_stones(158)
+  for _ in 0..2 {
+    session.obey(:press(:stone, vec2(0.1, 0.5)))
+    session.obey(:drag(vec2(0.8, 0.5)))
+    expect session.garden.bed.stones.size == 200
+  }
 }
 
 type StonesLeft = Int where 0 <= it <= 60

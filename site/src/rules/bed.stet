@@ -64,6 +64,10 @@ pub fn Bed.uproot(edit self, index: Size) {
 }
 
 // A stone never cuts a root, so it can only go where there are none.
+pub fn Bed.has_room_for(self, stone: Stone) -> Bool {
+  @plants.all(plant => plant.roots.are_clear_of(stone))
+}
+
 pub fn Bed.bury_stone(edit self, stone: Stone) {
   claim succeeds
     == (old @stones.size < max_stones
@@ -71,7 +75,7 @@ pub fn Bed.bury_stone(edit self, stone: Stone) {
   claim @stones == if fails { old @stones } else { old @stones + [stone] }
 
   if @stones.size >= max_stones { fail Refusal.too_many_stones }
-  if not @plants.all(plant => plant.roots.are_clear_of(stone)) { fail Refusal.roots_in_the_way }
+  if not @has_room_for(stone) { fail Refusal.roots_in_the_way }
   @stones.push(stone)
 }
 
