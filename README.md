@@ -53,7 +53,7 @@ These are proved for every bed that the program can make.
 - A root is drawn alive just while it leads to a living tip.
 - A stone is drawn inside the outline that stops the roots, and to within a tenth of its radius of it. On the page, four stones' edges are measured.
 - A press picks the plant that's drawn under it.
-- A wall that meets no roots is unbroken from one end of its drag to the other, whatever stones were there, while the bed has stones to spare. Making any stroke again adds no stone, and nor does going over a straight wall at any speed, either way.
+- A wall that meets no roots is unbroken from one end of its drag to the other, whatever stones were there, while the bed has stones to spare. Making any stroke again adds no stone, and nor does going over a straight wall at any speed, either way, unless two stones there touch by under a tenth of a millimeter.
 - No tag, line or button hides another, in windows from 320 to 1,985 pixels wide.
 - The tools, by pointer and by key, pinching, bringing a bed back, and all else that the page shows. site/src/app.tests reads its text, and looks in its picture for soil, supplies, stones, seeds, living and darkened roots, sparks, shoots, flowers, rain and night.
 

@@ -109,20 +109,25 @@ fn close_gap(edit bed: Bed, from: Vec2, to: Vec2) {
 }
 
 // The middle of what the stones leave open of a short line, or none if they cover it all. They have
-// no dents, so one that covers both ends of a step covers all of it.
+// no dents, so one that covers both ends of a piece covers all of it. Any other piece is halved,
+// until it's as short as the rules can measure.
 fn gap_in(stones: [Stone], from: Vec2, to: Vec2) -> Vec2? {
-  steps = 68
-  var first: Vec2? = none, last = to
-  for k in 0..steps {
-    (start, end) = (from.mix(to, F32(k) / F32(steps)), from.mix(to, F32(k + 1) / F32(steps)))
-    if stones.any(stone => stone.covers(Point.near(start)) and stone.covers(Point.near(end))) {
+  near = stones.filter(stone => not stone.is_clear_of(Point.near(from), Point.near(to)))
+  var pieces: List<(Vec2, Vec2)> = [(from, to)], open = List<Vec2>()
+  while pieces.pop() is some((start, end)) {
+    if near.any(stone => stone.covers(Point.near(start)) and stone.covers(Point.near(end))) {
       continue
     }
 
-    (first, last) = (first else start, end)
+    middle = start.mix(end, 0.5)
+    if (end - start).length() > point.to_mm(1) {
+      pieces.extend([(middle, end), (start, middle)])
+    } else {
+      open.push(middle)
+    }
   }
 
-  (try first).mix(last, 0.5)
+  (try open.first()).mix(try open.last(), 0.5)
 }
 
 // A patch goes on filling for as long as the pointer is held on it.

@@ -114,20 +114,40 @@ test "any stroke that's made again adds nothing, whatever stones and roots it me
   expect garden.bed.stones == wall
 }
 
-test "going over a straight wall adds nothing, at any speed and either way" (seed: u32) {
+// The rules can't tell stones that touch by less than a tick from a crack, and would rather seal
+// it.
+test "going over a straight wall, at any speed and either way, at most seals a hairline" (
+  seed: u32,
+) {
+  (wall, added) = go_over_a_straight_wall(each(seed, 2_564_906_239))
+  for extra in added {
+    around = [vec2(-0.1, -0.1), vec2(-0.1, 0.1), vec2(0.1, -0.1), vec2(0.1, 0.1)].map(
+      offset => Point.near(extra.center.mm() + offset)
+    )
+    expect wall.any(stone => around.any(at => stone.covers(at)))
+    expect not wall.any(stone => around.all(at => stone.covers(at)))
+  }
+}
+
+test "going over these straight walls adds nothing at all" {
+  // The first has two stones that overlap by a fifth of a millimeter.
+  for seed in [566_024_481] + List.filled_by(1000, k => k) {
+    expect go_over_a_straight_wall(seed).1 == []
+  }
+}
+
+// Returns the bed's stones after one drag, and those that later ones have added.
+fn go_over_a_straight_wall(seed: Int) -> (List<Stone>, List<Stone>) {
   var rng = random.new(seed), garden = stony_garden(edit rng)
   (start, end) = (somewhere(edit rng), somewhere(edit rng))
   moves = 1 + rng.below(100)
-  var there_and_back = copy garden
+  var in_one_stroke = copy garden
+  drag(edit in_one_stroke, [start, end, start, end], moves)
   drag(edit garden, [start, end], moves)
   wall = garden.bed.stones
   along = List.filled_by(4, _ => start.mix(end, between(0, 1, edit rng)))
   drag(edit garden, along, 1 + rng.below(100))
-  expect garden.bed.stones == wall
-
-  // That goes for the stroke that laid it too.
-  drag(edit there_and_back, [start, end, start, end], moves)
-  expect there_and_back.bed.stones == wall
+  (wall, garden.bed.stones[wall.size..] + in_one_stroke.bed.stones[wall.size..])
 }
 
 // Whether a root could get from the surface to below the stones, by steps of 2 mm.
