@@ -1,11 +1,10 @@
 // A tag beside each plant that says what it lacks, and the figures for one of them.
 import icons { Icon }
-import shading { Camera2d, Vec2 }
 import ../rules/supplies { Supply }
 import ./controls
 import ./play
 import ./report { Report, Stage, percent_of }
-import ./tag_row { Pixels, to_pixels }
+import ./tagging
 
 table icon_of(stage: Stage) -> icons.Drawing {
   :short_of(:water)      => icons.droplet
@@ -14,34 +13,20 @@ table icon_of(stage: Stage) -> icons.Drawing {
   else                   => icons.sprout
 }
 
-// `x` and `y` are where the plant's seed is on the canvas.
-data Tag { plant: Report, supply: Supply, x: Pixels, y: Pixels }
-
-// A plant has a tag while it's short of something, and its seed is in view.
-fn tag_of(plant: Report, seen: Camera2d, canvas: Vec2) -> Tag? {
-  :short_of(supply) = plant.stage else return none
-  at = (plant.seed - seen.top_left) / seen.size * canvas
-  if not (0 <= at.x <= canvas.x and 0 <= at.y <= canvas.y) { return none }
-  Tag { plant, supply, x: to_pixels(at.x), y: to_pixels(at.y) }
-}
-
 pub view Tags() {
-  tags =
-    play.reports.filter_map(plant => tag_of(plant, play.seen, play.size)).sorted_by(tag => tag.x)
-  slots = tag_row.arrange(tags.map(tag => tag.x), to_pixels(play.size.x))
-
-  for k, tag in tags key tag.plant.id {
+  for tag in tagging.tags_of(play.reports, play.seen, play.size) key tag.plant.id {
+    :short_of(supply) = tag.plant.stage else continue
     <button
-      class="tag tint-{tag.supply.name}"
-      style.left="{slots[k].left}px"
+      class="tag tint-{supply.name}"
+      style.left="{tag.slot.left}px"
       style.top="{tag.y}px"
-      style.width="{slots[k].width()}px"
+      style.width="{tag.slot.width()}px"
       aria-label={tag.plant.summary()}
       aria-pressed={play.followed == tag.plant.id}
       on.click={controls.give(:follow(tag.plant.id))}
     >
       <Icon name={icon_of(tag.plant.stage)}/>
-      if slots[k].has_words { <span>"needs {tag.supply.name}"</span> }
+      if tag.slot.has_words { <span>"needs {supply.name}"</span> }
     </button>
   }
 }

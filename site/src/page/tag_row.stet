@@ -20,6 +20,8 @@ pub fn Slot.width(self) -> Int {
   if @has_words { full_width } else { icon_width }
 }
 
+pub spec fn Slot.covers(self, x: Int) -> Bool { @left <= x <= @left + @width() }
+
 // A slot for each stem, given those from left to right.
 pub fn arrange(stems: [Pixels], width: Pixels) -> List<Slot> {
   claim result.size == stems.size
