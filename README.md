@@ -16,7 +16,8 @@ The spec doesn't settle these.
 
 ## What you can do
 - **Sow** a poppy, barley or a cornflower. Each searches in its own way.
-- **Bury** water or a mineral by pressing, holding or dragging. A plant's tag says which it needs, by its icon alone if there's no room for words.
+- **Bury** water or a mineral by pressing, holding or dragging.
+- **Read the tags.** Each living plant whose seed is in view has one, tied to the foot of its stem by a string. It says what the plant needs, or that it's sprouting or has gone to seed. Words go beside or over their own stem, and keep clear of every other, living or dead. If there's no room for that, or the window is a phone's, the tag is just an icon, as near its stem as the other tags allow. The tag of the plant whose figures are shown is filled in, and has a white rim too if you've singled it out.
 - **Lay stones,** or drag a wall. A stone never cuts a root, so it shrinks to fit or is refused, and a wall has a gap there. A press on a stone lays nothing. Where a drag starts on stones or crosses them, even its own, it only closes the gaps along its way, so tracing a wall again adds none.
 - **Pull up** a stone, or the plant whose root or leaf is nearest, within 3 cm.
 - **Look** closer. The wheel zooms, and with the Look tool you can drag and pinch. Press a tag, or Look at a root, to single out that plant and read its accounts.
@@ -40,7 +41,7 @@ These are proved for every bed that the program can make.
 6. **No root passes through a stone,** at any point along it, whichever of the two came first. Here a root is a line with no thickness. A thick one is drawn partly behind a stone that it hugs. The pebble that's made for the picture has its stone's center and faces. The outline that the shader cuts from those is only tested. A press with Stone on a stone lays nothing.
 7. **Seeping neither makes nor loses water or minerals.** Rain, drying and weathering do. No cell is ever more than saturated.
 8. **No index, sum or conversion in the program's own code can panic.** That leaves out ten counts that go by ones, such as the garden's steps. They're checked at run time, and each has room for at least 2^56. It doesn't cover Stet's libraries, the browser or running out of memory, or say that a loop ends.
-9. **The places that are worked out for the tags never overlap,** and are all in a window that's wide enough for their icons. Putting each by its own plant, and drawing it there, are only tested.
+9. **Each living plant whose seed is in view gets a tag, and its words never cover the foot of another plant's stem,** living or dead. The places that are worked out for the tags never overlap, and are all between the sides of a window that's wide enough for their icons. Here a foot is the pixel that its seed is in. Keeping clear of stems that lean, showing words when there's room, putting each tag by its own plant and below the window's top, and drawing it there are only tested.
 
 ## What's only tested
 - A plant lays most of its roots where it has found what it lacks, gets round stones, buds again where an old root is watered, earns less beside rivals, reaches thousands of tips in good soil, and stops at a fixed size.
@@ -54,6 +55,7 @@ These are proved for every bed that the program can make.
 - A stone is drawn inside the outline that stops the roots, and to within a tenth of its radius of it. On the page, four stones' edges are measured.
 - A press picks the plant that's drawn under it.
 - A wall that meets no roots is unbroken from one end of its drag to the other, whatever stones were there, while the bed has stones to spare. Making any stroke again adds no stone, and nor does going over a straight wall at any speed, either way, unless two stones there touch by under a tenth of a millimeter.
+- Over five minutes of a wild bed, at any zoom, no tag with words touches another plant's stems as they're drawn. On the page, each tag's string ends at its own seed, just one is marked, and a poppy's follows it through its life.
 - No tag, line or button hides another, in windows from 320 to 1,985 pixels wide.
 - The tools, by pointer and by key, pinching, bringing a bed back, and all else that the page shows. site/src/app.tests reads its text, and looks in its picture for soil, supplies, stones, seeds, living and darkened roots, sparks, shoots, flowers, rain and night.
 
@@ -66,4 +68,4 @@ It's all in site/src.
 - scene/ draws it. There are no images, since each shape is cut out by a shader.
 - page/ and app.stet have the controls and the frame loop.
 
-The page uses Stet's look, icons, dialog, toasts, tooltips, shortcuts and gestures. Of extra/zoomable it uses the rules but not the view, which would enlarge the canvas's pixels and take the drags that the tools need.
+The page uses Stet's look, icons, dialog, toasts, tooltips, shortcuts and gestures. Of extra/zoomable it uses the rules but not the view, which would enlarge the canvas's pixels and take the drags that the tools need. The tags aren't widgets/floating's panels, since each of those is placed without regard to the others.

@@ -10,6 +10,8 @@ main { display: grid; grid-template: minmax(0, 1fr) auto / minmax(0, 1fr); heigh
 .tint-water { --tint: #58c4ff; }
 .tint-nitrogen { --tint: #e4dc4e; }
 .tint-phosphorus { --tint: #ff78b9; }
+.tint-sprout { --tint: #8fdc7a; }
+.tint-straw { --tint: #d9b98a; }
 svg { color: var(--tint, inherit); }
 
 .bed { position: relative; overflow: clip; }
@@ -37,22 +39,23 @@ canvas:not(:focus) + .ring { display: none; }
 .sill h1 { margin: 0; font: italic 20px/24px Georgia, serif; }
 .sill p { margin: 0; overflow: hidden; font-size: 13px; line-height: 18px; color: #c4ae90; text-overflow: ellipsis; }
 
+.strings { position: absolute; inset: 0; width: 100%; height: 100%; pointer-events: none; filter: drop-shadow(0 0 1px #000); }
+.strings line { stroke: var(--tint); stroke-width: 2; stroke-linecap: round; }
 .tag {
   position: absolute;
-  translate: 0 -100%;
   gap: 4px;
-  height: 21px;
   min-height: 0;
-  margin-top: -6px;
   padding: 0;
   border: 1px solid color-mix(in srgb, var(--tint) 55%, transparent);
   border-radius: 11px;
-  background: #1b130ed9;
+  background: #1b130e;
   color: var(--tint);
   font-size: 12px;
   white-space: nowrap;
 }
-.tag[aria-pressed=true] { outline: 2px solid var(--tint); }
+.tag[aria-current=true] { background: var(--tint); color: #1b130e; }
+.tag[aria-pressed=true] { border: 2px solid #fff; }
+.tag svg { color: inherit; }
 .tag svg, .gauge svg { width: 12px; height: 12px; }
 
 .readout { display: flex; gap: 16px; align-items: center; justify-content: center; height: 42px; text-align: right; font-variant-numeric: tabular-nums; }

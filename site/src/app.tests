@@ -124,7 +124,7 @@ test "a plant's tag and figures say what it lacks, and its sugar adds up" {
   wait(3s)
   tab.press("p")
   tag = tab.bounding_box(role(:button, "Barley, short of nitrogen"))
-  expect (tag.x - 16.0 - on_canvas(tab, 0, 0).0).abs() < 2.0
+  expect (tag.x + tag.width / 2.0 - on_canvas(tab, 0, 0).0).abs() < 2.0
   expect tab.attribute(css(".gauge.tint-nitrogen"), "aria-valuenow")?.to_int() is some(1..=70)
   expect bar_width(tab, "nitrogen") < bar_width(tab, "water") * 0.8
 

@@ -190,8 +190,8 @@ test "a pinch zooms in on the place between the fingers, as far as they've sprea
   for finger in [1, 2] { tab.finger_up(finger: finger) }
   wait(200ms)
 
-  // A tag is 16 pixels from its stem.
+  // A tag's icon is on its stem, and starts 11 pixels to the left.
   after = tab.bounding_boxes(css(".tag"))[0]
-  expect ((after.x - 16.0 - x) - (before.x - 16.0 - x) * 1.2).abs() < 2.0
+  expect ((after.x + 11.0 - x) - (before.x + 11.0 - x) * 1.2).abs() < 2.0
   expect after.y == before.y
 }

@@ -1,4 +1,4 @@
-// A tag beside each plant that says what it lacks, and the figures for one of them.
+// A tag on each living plant that says how it's doing, and the figures for one of them.
 import icons { Icon }
 import ../rules/supplies { Supply }
 import ./controls
@@ -7,35 +7,64 @@ import ./report { Report, Stage, percent_of }
 import ./tagging
 
 table icon_of(stage: Stage) -> icons.Drawing {
+  :sprouting             => icons.sprout
   :short_of(:water)      => icons.droplet
   :short_of(:nitrogen)   => icons.sparkle
   :short_of(:phosphorus) => icons.gem
-  else                   => icons.sprout
+  :gone_to_seed or :dead => icons.bean
 }
 
+table words_for(stage: Stage) -> Str {
+  :sprouting             => "sprouting"
+  :short_of(:water)      => "needs water"
+  :short_of(:nitrogen)   => "needs nitrogen"
+  :short_of(:phosphorus) => "needs phosphorus"
+  :gone_to_seed or :dead => "gone to seed"
+}
+
+table tint_of(stage: Stage) -> Literal {
+  :sprouting             => "tint-sprout"
+  :short_of(:water)      => "tint-water"
+  :short_of(:nitrogen)   => "tint-nitrogen"
+  :short_of(:phosphorus) => "tint-phosphorus"
+  :gone_to_seed or :dead => "tint-straw"
+}
+
+// The plant whose figures are shown is the one that's being followed, or else the oldest that's
+// still growing.
+live shown = play.reports.first_where(plant => play.followed == plant.id)
+  else play.reports.first_where(plant => plant.is_growing())
+
 pub view Tags() {
-  for tag in tagging.tags_of(play.reports, play.seen, play.size) key tag.plant.id {
-    :short_of(supply) = tag.plant.stage else continue
+  tags = tagging.tags_of(play.reports, play.seen, play.size)
+
+  <svg class="strings" aria-hidden="true">
+    for tag in tags key tag.plant.id {
+      (x, y) = tag.knot()
+      <line class={tint_of(tag.plant.stage)} x1={tag.x} y1={tag.y} x2={x} y2={y}/>
+    }
+  </svg>
+  for tag in tags key tag.plant.id {
     <button
-      class="tag tint-{supply.name}"
+      class="tag {tint_of(tag.plant.stage)}"
       style.left="{tag.slot.left}px"
-      style.top="{tag.y}px"
+      style.top="{tag.top()}px"
       style.width="{tag.slot.width()}px"
+      style.height="{tagging.tag_height}px"
       aria-label={tag.plant.summary()}
+      aria-current={@shown?.id == tag.plant.id}
       aria-pressed={play.followed == tag.plant.id}
       on.click={controls.give(:follow(tag.plant.id))}
     >
       <Icon name={icon_of(tag.plant.stage)}/>
-      if tag.slot.has_words { <span>"needs {supply.name}"</span> }
+      if tag.slot.has_words { <span>{words_for(tag.plant.stage)}</span> }
     </button>
   }
 }
 
-// It shows the plant that's being followed, or else the oldest that's still growing.
 pub view Readout() {
   <div class="readout">
-    followed = play.reports.first_where(plant => play.followed == plant.id)
-    match followed else play.reports.first_where(plant => plant.is_growing()) {
+    match @shown {
       some(plant) => <Figures plant={plant}/>
       none => <p>"Nothing is growing. Sow a seed."</p>
     }

@@ -4,8 +4,10 @@ import extra/zoomable/zoom { Zoom }
 import ../garden { Garden }
 import ../layout { between }
 import ../rules/plant { Plant }
+import ../rules/point { Point }
 import ../scene/camera
 import ../scene/shoot
+import ./report { Stage }
 
 // The canvas of a window that's 1280 by 720.
 const desktop = vec2(1280, 607)
@@ -31,7 +33,7 @@ fn expect_clear_tags(garden: Garden, seen: Camera2d, canvas: Vec2) -> Int {
   for plant in garden.bed.plants {
     edges = stem_edges(plant, garden, seen, canvas)
     for tag in worded.filter(tag => tag.plant.id != plant.id) {
-      (left, top) = (F32(tag.slot.left), F32(tag.y - 27))
+      (left, top) = (F32(tag.slot.left), F32(tag.top()))
       expect not edges.any(at => left <= at.x <= left + F32(tag.slot.width()) and at.y >= top)
     }
   }
@@ -60,4 +62,35 @@ test "in five minutes of a wild bed, no words lie across another plant's stem, a
   }
 
   expect has_seen_death and words_shown > 600
+}
+
+test "a living plant has a tag while its seed is in view, and all of that tag is in view" (
+  stages: List<Stage>,
+  seed: u32,
+) {
+  var rng = random.new(seed)
+  plants = List.filled_by(min(stages.size, 10), id => Report {
+    ..Report.of(Plant(id, :poppy, Point.near(vec2(between(24, 1800, edit rng), 14)))),
+    stage: stages[id],
+  })
+
+  // One pixel is one millimeter, and the seeds may be anywhere from above the canvas to below it.
+  canvas = vec2(between(320, 1500, edit rng), 100)
+  seen = Camera2d {
+    top_left: vec2(between(0, 500, edit rng), between(-95, 25, edit rng)),
+    size: canvas,
+  }
+
+  tags = tags_of(plants, seen, canvas)
+  for plant in plants {
+    at = plant.seed - seen.top_left
+    is_in_view = 0 <= at.x <= canvas.x and 0 <= at.y <= 100
+    own = tags.filter(tag => tag.plant.id == plant.id)
+    expect own.size == if is_in_view and plant.stage != :dead { 1 } else { 0 }
+    for tag in own {
+      expect (vec2(F32(tag.x), F32(tag.y)) - at).length() < 1
+      expect 0 <= tag.top() <= 100 - tag_height
+      expect 0 <= tag.slot.left <= to_pixels(canvas.x) - tag.slot.width()
+    }
+  }
 }
