@@ -6,14 +6,6 @@ A slice of soil behind glass, where rival root systems search for water, nitroge
     stet prove   # proves the claims
     stet test    # runs the tests. Those that open the page need Chromium, and take minutes
 
-## Questions for the owner
-The spec doesn't settle these.
-- **Should a bed outlast a reload?** Nothing is saved, and Pull up can't be undone. The bed could be kept in the browser.
-- **Should a dead plant's roots stay?** They rot away, and the map of its guesses goes with them. They could stay until they're pulled up, but a wild bed would then choke.
-- **Should stones stop water?** They only stop roots, so water and nitrogen seep through a wall.
-- **Should a root's thickness keep clear of stones?** Only its middle does, so up to 4 mm of an old root can be drawn behind one. Keeping all roots that far off would stop fine ones from hugging stones.
-- **Is it all right for a full bed to slow the page?** Ten plants in soil that's kept saturated need about a whole core for a minute. Lower limits on plants or tips would prevent that.
-
 ## What you can do
 - **Sow** a poppy, barley or a cornflower. Each searches in its own way.
 - **Bury** water or a mineral by pressing, holding or dragging.
@@ -23,6 +15,13 @@ The spec doesn't settle these.
 - **Look** closer. The wheel zooms, and with the Look tool you can drag and pinch. Press a tag, or Look at a root, to single out that plant and read its accounts.
 - Pause, fast forward, or start again with a wild bed or an empty one. If you'd worked in the last bed, a notice offers it back.
 - With a keyboard, Tab to the bed. The arrows move a ring, which pans at the edges. Enter presses there, or drags while it's held, and +, - and 0 zoom.
+
+## Limits
+- Nothing outlasts a reload, and Pull up is final.
+- A dead plant's roots rot away, and the map of its guesses goes with them.
+- Stones stop only roots, so water and nitrogen seep through a wall.
+- Stones go by a root's middle, so up to 4 mm of a thick root can be drawn behind one.
+- A bed holds ten living plants and 200 stones. A full one that's kept saturated may slow the page.
 
 ## The rules, and what's proved
 These are proved for every bed that the program can make.
