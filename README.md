@@ -40,7 +40,7 @@ These are proved for every bed that the program can make.
 6. **No root passes through a stone,** at any point along it, whichever of the two came first. Here a root is a line with no thickness. A thick one is drawn partly behind a stone that it hugs. The pebble that's made for the picture has its stone's center and faces. The outline that the shader cuts from those is only tested. A press with Stone on a stone lays nothing.
 7. **Seeping neither makes nor loses water or minerals.** Rain, drying and weathering do. No cell is ever more than saturated.
 8. **No index, sum or conversion in the program's own code can panic.** That leaves out ten counts that go by ones, such as the garden's steps. They're checked at run time, and each has room for at least 2^56. It doesn't cover Stet's libraries, the browser or running out of memory, or say that a loop ends.
-9. **Each living plant whose seed is in view gets a tag, and its words never cover the foot of another plant's stem,** living or dead. The places that are worked out for the tags never overlap, and are all between the sides of a window that's wide enough for their icons. Here a foot is the pixel that its seed is in. Keeping clear of stems that lean, showing words when there's room, putting each tag by its own plant and below the window's top, and drawing it there are only tested.
+9. **Each living plant whose seed is in view gets a tag, and its words never cover the foot of another plant's stem,** living or dead. The places that are worked out for the tags never overlap, and are all between the sides of a window that's wide enough for their icons. Here a foot is the pixel that its seed is in. Telling which plants are alive and in view, finding their feet on the canvas, keeping clear of stems that lean, showing words when there's room, putting each tag by its own plant and below the window's top, and drawing it there are all only tested.
 
 ## What's only tested
 - A plant lays most of its roots where it has found what it lacks, gets round stones, buds again where an old root is watered, earns less beside rivals, reaches thousands of tips in good soil, and stops at a fixed size.
