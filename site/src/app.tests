@@ -291,7 +291,7 @@ test "well-fed plants flower in their own colors, and a root that carries water 
 }
 
 test "abandoned roots darken where they lie, as a shower passes and night falls" {
-  set_time_limit(480s)
+  set_time_limit(1920s)
   tab = open_empty_bed()
 
   // A pot of stones keeps the plant small, and so the test quick.

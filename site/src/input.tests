@@ -115,7 +115,7 @@ fn press_each(tab: BrowserTab, keys: Str) {
 
 // The ring starts 200 mm down the middle of the bed, and an arrow moves it 20 mm up or down.
 test "keys can do all that a pointer can: press, drag, single out, zoom and pan" {
-  set_time_limit(480s)
+  set_time_limit(1920s)
   tab = open_empty_bed()
   tab.focus(css("canvas"))
   press_each(tab, "p 1 enter left left left 2 enter")

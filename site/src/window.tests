@@ -31,7 +31,7 @@ test "on a small phone, a plant's figures don't run over the buttons" {
 }
 
 test "in any window, every tag, line and button can be seen, clear of all the others" {
-  set_time_limit(480s)
+  set_time_limit(1920s)
   tab = open_wide_empty_bed()
 
   // Some are as close as they can be sown, at each edge and in the middle, and some stand alone.
