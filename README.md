@@ -16,9 +16,21 @@ A slice of soil behind glass, where rival root systems search for water, nitroge
 - Pause, fast forward, or start again with a wild bed or an empty one. If you'd worked in the last bed, a notice offers it back.
 - With a keyboard, Tab to the bed. The arrows move a ring, which pans at the edges. Enter presses there, or drags while it's held, and +, - and 0 zoom.
 
+## The herbarium
+The Herbarium button, or H, opens it. The bed waits meanwhile, and Escape goes back to it from any sheet.
+- **A plant gets a sheet** when it dies or is pulled up alive, unless it has no root. Make a sheet, beside the figures, makes one at any time. A dead plant's sheet ends at its death, whenever it's made.
+- **A sheet** has the plant's roots, each in the ink of its state on the turn when it was laid, which is what its tag said after that turn. Depth is measured from the surface. A stone is outlined if it lay within the roots' outline, or within about a centimeter of it.
+- **Replay** a life with the slider, or with Play, which takes 15 seconds.
+- **Compare** any two sheets, at one scale and one age. The shorter life holds at its end.
+- **The collection** holds the 12 newest loose sheets, and up to 12 that you Keep. Only those outlast a reload, and only Discard removes one. A sheet stays loose if the browser can't save it. A saved one that's damaged is left out with a notice.
+
+These must always hold:
+- At every age, a sheet shows just the roots and the sugar that its plant had at that age. Nothing that happens later changes it, not even a reload.
+- On every sheet, at every age, sugar earned equals sugar stored plus the cost of the roots, every root leads back to the seed, and none passes through a stone.
+- The herbarium never changes how a bed grows, and never loses a kept sheet to make room.
+
 ## Limits
-- Nothing outlasts a reload, and Pull up is final.
-- A dead plant's roots rot away, and the map of its guesses goes with them.
+- Only kept sheets outlast a reload, and Pull up is final.
 - Stones stop only roots, so water and nitrogen seep through a wall.
 - Stones go by a root's middle, so up to 4 mm of a thick root can be drawn behind one.
 - A bed holds ten living plants and 200 stones. A full one that's kept saturated may slow the page.
