@@ -1,14 +1,12 @@
 // What the page says about a plant.
 import shading { Vec2 }
+import ../rules/diary { Accounts }
 import ../rules/growth
 import ../rules/plant { Plant, segment_cost }
 import ../rules/species { Species }
 import ../rules/supplies { Supplies, Supply }
 
 pub type Stage = sprouting | short_of(Supply) | gone_to_seed | dead
-
-// Sugar is shown in drops, and one drop pays for one segment of root.
-pub data Accounts { earned: Int, stored: Int, in_roots: Int }
 
 pub data Report {
   key id: Int,
@@ -38,18 +36,19 @@ pub fn Report.of(plant: Plant) -> Report {
     stage: stage_of(plant),
     pantry: plant.pantry,
     tips: plant.tips.size,
-    sugar: Accounts {
-      earned: plant.earned / segment_cost,
-      stored: plant.stored() / segment_cost,
-      in_roots: plant.roots.segments.size,
-    },
+    sugar: plant.accounts(),
   }
 }
 
 fn stage_of(plant: Plant) -> Stage {
   if not plant.is_alive() { return :dead }
-  if growth.has_gone_to_seed(plant) { return :gone_to_seed }
-  if plant.age < 60 { :sprouting } else { :short_of(plant.pantry.scarcest()) }
+  match growth.state_of(plant) {
+    :sprouting => :sprouting
+    :water => :short_of(:water)
+    :nitrogen => :short_of(:nitrogen)
+    :phosphorus => :short_of(:phosphorus)
+    :gone_to_seed => :gone_to_seed
+  }
 }
 
 pub fn Report.is_growing(self) -> Bool { @stage is :sprouting | :short_of(_) }

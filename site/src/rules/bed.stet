@@ -95,11 +95,14 @@ pub fn Bed.lift_stone(edit self, at: Vec2) -> Bool {
   true
 }
 
-// Gives one plant its turn.
+// Gives one plant its turn. Its diary ends with the turn on which it dies.
 pub fn Bed.grow(edit self, index: Size, edit rng: Rng) {
   require index < @plants.size
 
-  growth.take_turn(edit @plants[index], edit @soil, @stones, edit rng)
+  edit plant = @plants[index]
+  was_alive = plant.is_alive()
+  growth.take_turn(edit plant, edit @soil, @stones, edit rng)
+  if was_alive { plant.note_turn(growth.state_of(plant)) }
 }
 
 // This says what the bed's claim comes to, without the helpers that the code shares with it: no

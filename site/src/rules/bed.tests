@@ -73,3 +73,21 @@ test "whatever the gardener does, the sugar adds up and the roots stay out of th
     }
   }
 }
+
+test "a diary has what its plant had after each turn, up to its death" {
+  var bed = Bed(Soil(60, Supplies { water: 500_000, nitrogen: 500_000 }))
+  bed.sow(each(Species.all), 300)
+  var seen: List<(Int, Int, Int)> = [(0, 0, 0)], rng = random.new(1)
+  while bed.plants[0].is_alive() {
+    bed.grow(0, edit rng)
+    plant = bed.plants[0]
+    seen.push((plant.earned / 2000, plant.stored() / 2000, plant.roots.segments.size))
+  }
+
+  run(edit bed, 20)
+  entries = bed.plants[0].diary.entries
+  expect entries.map(entry => (entry.sugar.earned, entry.sugar.stored, entry.sugar.in_roots))
+    == seen
+  expect entries[..60].all(entry => entry.state == :sprouting)
+  expect entries[60..].all(entry => entry.state == :phosphorus)
+}

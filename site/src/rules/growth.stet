@@ -2,6 +2,7 @@
 import math { tau }
 import random { Rng }
 import shading { smoothstep }
+import ./diary { State }
 import ./plant { Plant, has_found_only, lifespan, segment_cost }
 import ./sharing
 import ./soil { Soil }
@@ -28,6 +29,17 @@ table bare_length(rank: Rank) -> Int {
 
 pub fn has_gone_to_seed(plant: Plant) -> Bool {
   plant.age >= lifespan or plant.roots.segments.size >= full_size
+}
+
+// On the turn when it dies, this is the state that it died in.
+pub fn state_of(plant: Plant) -> State {
+  if has_gone_to_seed(plant) { return :gone_to_seed }
+  if plant.age < 60 { return :sprouting }
+  match plant.pantry.scarcest() {
+    :water => :water
+    :nitrogen => :nitrogen
+    :phosphorus => :phosphorus
+  }
 }
 
 // How far a dead plant has rotted, from 0.0 to 1.0, when nothing is left.

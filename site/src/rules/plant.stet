@@ -2,6 +2,7 @@
 // sugar adds up wherever they steer its roots.
 import math { pi }
 import shading { Vec2, direction }
+import ./diary { Accounts, Diary, Entry, State }
 import ./point { Point }
 import ./roots { Roots, Segment }
 import ./sharing
@@ -40,6 +41,7 @@ pub type Plant {
   store: Size = 0,
   pub readonly age: Size = 0,
   pub readonly hunger: Size = 0,
+  pub readonly diary: Diary = Diary(),
 }
   // Sugar earned always equals sugar stored plus the cost of the roots laid.
   claim @earned == @store + @tips.sum(tip => tip.purse) + segment_cost * @roots.segments.size
@@ -50,9 +52,11 @@ pub type Plant {
   // Every tip, living or abandoned, is on the plant's own roots.
   claim every tip in @tips { @roots.has(tip.segment) }
   claim every end in @dead_ends { end.segment < @roots.segments.size }
+  claim @diary.latest().sugar.in_roots <= @roots.segments.size
   // There's no other way to come by sugar, and a root that's been laid stays where it is.
   claim every method except [earn] { @earned == old @earned }
   claim every method { @roots.grew_from(old @roots) }
+  claim every method except [note_turn] { identical(@diary, old @diary) }
 
 pub fn Plant.new(id: Size, species: Species, seed: Point) -> Plant {
   claim result.earned == 0 and result.roots == Roots(seed)
@@ -80,6 +84,25 @@ pub fn Plant.stored(self) -> Int {
 }
 
 pub fn Plant.spent(self) -> Int { segment_cost * @roots.segments.size }
+
+pub fn Plant.accounts(self) -> Accounts {
+  // Rounding to drops never makes the figures disagree.
+  claim result.add_up()
+  claim result.earned == @earned / segment_cost and result.in_roots == @roots.segments.size
+
+  Accounts {
+    earned: @earned / segment_cost,
+    stored: @stored() / segment_cost,
+    in_roots: @roots.segments.size,
+  }
+}
+
+pub fn Plant.note_turn(edit self, state: State) {
+  claim identical(self, Plant { ..old self, diary: @diary })
+  claim @diary.entries == old @diary.entries + [Entry { state, sugar: @accounts() }]
+
+  @diary.add(Entry { state, sugar: @accounts() })
+}
 
 pub fn Plant.is_alive(self) -> Bool { not @tips.is_empty() }
 

@@ -1,0 +1,49 @@
+// What a plant had at each age, so that its life can be gone over again.
+
+// What a living plant is going through.
+pub table State | title: Str {
+  sprouting     | "Sprouting"
+  water         | "Short of water"
+  nitrogen      | "Short of nitrogen"
+  phosphorus    | "Short of phosphorus"
+  gone_to_seed  | "Gone to seed"
+}
+
+// Sugar is shown in drops, and one drop pays for one segment of root.
+pub data Accounts { earned: Int, stored: Int, in_roots: Int }
+
+pub fn Accounts.add_up(self) -> Bool {
+  0 <= @in_roots <= @earned and @stored == @earned - @in_roots
+}
+
+// How a turn left the plant. Segments are only ever added, so it had the first `sugar.in_roots`.
+pub data Entry { state: State, sugar: Accounts }
+
+pub const sowing = Entry {
+  state: :sprouting,
+  sugar: Accounts { earned: 0, stored: 0, in_roots: 0 },
+}
+
+// There's an entry for each age, in turns.
+pub type Diary { pub readonly entries: List<Entry> }
+  claim @entries.size > 0 and @entries[0] == sowing
+  claim every entry in @entries { entry.sugar.add_up() }
+  claim every age in 1..@entries.size {
+    @entries[age - 1].sugar.in_roots <= @entries[age].sugar.in_roots
+  }
+
+pub fn Diary.new() -> Diary { Diary { entries: [sowing] } }
+
+pub fn Diary.last_age(self) -> Size { @entries.size - 1 }
+
+// Past its end, a life holds as it ended.
+pub fn Diary.at(self, age: Size) -> Entry { @entries[min(age, @last_age())] }
+
+pub fn Diary.latest(self) -> Entry { @entries[@last_age()] }
+
+pub fn Diary.add(edit self, entry: Entry) {
+  proved require entry.sugar.add_up() and entry.sugar.in_roots >= @latest().sugar.in_roots
+  claim @entries == old @entries + [entry]
+
+  @entries.push(entry)
+}
