@@ -31,6 +31,7 @@ pub fn Garden.wild(columns: Columns, seed: Int) -> Garden {
   }
 
   garden.run(70)
+  _ = garden.bed.take_sheets()  // Starting a bed makes none.
   garden
 }
 

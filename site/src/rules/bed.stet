@@ -4,6 +4,7 @@ import shading { Vec2, vec2 }
 import ./growth
 import ./plant { Plant }
 import ./point { Point }
+import ./sheet { Fate, Sheet }
 import ./soil { Soil }
 import ./species { Species }
 import ./stone { Stone }
@@ -22,18 +23,21 @@ pub type Refusal =
   | too_many_stones
   | roots_in_the_way
 
-// `plants` has the dead as well as the living, from the oldest to the youngest.
+// `plants` has the dead as well as the living, from the oldest to the youngest. `sheets` are
+// those of the lives that have ended, until they're taken for the herbarium.
 pub type Bed {
   pub soil: Soil,
   pub readonly stones: List<Stone> = [],
   pub readonly plants: List<Plant> = [],
   sown: Size = 0,
+  sheets: List<Sheet> = [],
 }
   // No root, living or dead, passes through a stone.
   claim every plant in @plants {
     every stone in @stones { plant.roots.are_clear_of(stone) }
   }
   claim every plant in @plants { plant.has_room_to_drink() }
+  claim every plant in @plants { plant.diary.latest().sugar.in_roots == plant.roots.segments.size }
 
 pub fn Bed.new(take soil: Soil) -> Bed { Bed { soil } }
 
@@ -60,6 +64,7 @@ pub fn Bed.uproot(edit self, index: Size) {
   require index < @plants.size
   claim identical(@plants, (old @plants)[..index] + (old @plants)[index + 1..])
 
+  if @plants[index].is_alive() { @end_life(index, :pulled_up) }
   for segment in @plants.remove(index).roots.segments { @soil.uncrowd(segment.to.mm()) }
 }
 
@@ -102,7 +107,24 @@ pub fn Bed.grow(edit self, index: Size, edit rng: Rng) {
   edit plant = @plants[index]
   was_alive = plant.is_alive()
   growth.take_turn(edit plant, edit @soil, @stones, edit rng)
-  if was_alive { plant.note_turn(growth.state_of(plant)) }
+  if not was_alive { return }
+  plant.note_turn(growth.state_of(plant))
+  if not plant.is_alive() { @end_life(index, :died) }
+}
+
+fn Bed.end_life(edit self, index: Size, fate: Fate) {
+  require index < @plants.size
+
+  if Sheet.of(@plants[index], @stones, fate) is some(sheet) { @sheets.push(sheet) }
+}
+
+pub fn Bed.take_sheets(edit self) -> List<Sheet> { replace(edit @sheets, []) }
+
+// A sheet of a plant as it stands.
+pub fn Bed.sheet_of(self, index: Size) -> Sheet? {
+  require index < @plants.size
+
+  Sheet.of(@plants[index], @stones, if @plants[index].is_alive() { :living } else { :died })
 }
 
 // This says what the bed's claim comes to, without the helpers that the code shares with it: no

@@ -55,6 +55,19 @@ pub fn Stone.is_clear_of(self, from: Point, to: Point) -> Bool {
 
 pub fn Stone.covers(self, at: Point) -> Bool { not @is_clear_of(at, at) }
 
+// The stones that lie within the outline of these places, or about a centimeter outside it, as one
+// that has stopped a root does. The outline has twelve sides, like a stone's.
+pub fn among(stones: [Stone], places: [Point]) -> List<Stone> {
+  corners = normals.filter_map(((x, y)) => places.min_by(at => x * at.x + y * at.y))
+  stones.filter(stone => not stone.is_well_clear_of(corners))
+}
+
+fn Stone.is_well_clear_of(self, places: [Point]) -> Bool {
+  any face in 0..face_count {
+    places.all(at => @clearance(face, at) > 10 * point.ticks_per_mm * normal_length)
+  }
+}
+
 // Whether the place (x / scale, y / scale) is in the stone or on its edge.
 pub spec fn is_inside(stone: Stone, x: Int, y: Int, scale: Int) -> Bool {
   every face in 0..face_count {
