@@ -61,6 +61,8 @@ canvas:not(:focus) + .ring { display: none; }
 .readout { display: flex; gap: 16px; align-items: center; justify-content: center; height: 42px; text-align: right; font-variant-numeric: tabular-nums; }
 .readout h2 { margin: 0; font-size: 15px; line-height: 24px; }
 .readout small { margin-left: 6px; font-size: 13px; font-weight: normal; color: #c4ae90; }
+.readout button { height: 34px; min-height: 0; padding: 0 11px; border: 0; border-radius: 8px; background: #ffffff14; box-shadow: none; color: inherit; white-space: nowrap; }
+.readout button:hover { background: #fff2; }
 .gauge { display: flex; gap: 5px; align-items: center; height: 14px; }
 .gauge > div { width: clamp(28px, 7vw, 110px); border-radius: 3px; background: #0008; }
 .gauge > div > div { height: 6px; border-radius: 3px; background: var(--tint); }
@@ -76,18 +78,40 @@ canvas:not(:focus) + .ring { display: none; }
 .help p { color: inherit; }
 .help b { color: var(--tint); }
 
-@media (max-width: 1220px) {
+.herbarium { display: flex; flex-direction: column; gap: 0; width: 100vw; max-width: none; height: 100dvh; max-height: none; margin: 0; padding: 0; border: 0; border-radius: 0; background: #21170f; color: #f4e8d2; }
+.herbarium > header { display: flex; flex: none; gap: 8px; align-items: center; justify-content: space-between; margin: 0; padding: 6px var(--margin); }
+.herbarium h2 { margin: 0; font: italic 22px/32px Georgia, serif; }
+.herbarium { --margin: clamp(6px, 2vw, 24px); }
+.paper { border-radius: 2px; background: #f7f0de; box-shadow: inset 0 0 40px #c9a86a33, 0 2px 8px #0009; color: #33271a; font-family: Georgia, serif; }
+
+.collection { flex: 1; padding: 0 var(--margin) var(--margin); overflow-y: auto; outline: 0; }
+.collection > p { max-width: 44rem; margin: 0 0 12px; color: #c4ae90; }
+.collection > .empty { margin: 15vh auto 0; color: inherit; }
+.collection ul { display: grid; grid-template-columns: repeat(auto-fill, minmax(min(200px, 44vw), 1fr)); gap: 16px var(--margin); margin: 0; padding: 0; list-style: none; }
+.collection li { margin: 0; }
+.actions { display: flex; flex-wrap: wrap; justify-content: space-between; margin-top: 4px; }
+.actions button { padding-inline: 6px; }
+
+@media (max-width: 1270px) {
   .toolbar span { display: none; }
 }
 
+@media (720px < width <= 1000px) {
+  .readout button span { display: none; }
+}
+
 @media (max-width: 720px) {
-  .sill { grid-template-columns: minmax(0, 1fr); row-gap: 4px; padding-inline: 10px; text-align: center; }
+  .sill { grid-template-columns: minmax(0, 1fr); row-gap: 4px; padding: 2px 10px 10px; text-align: center; }
+  .sill h1 { line-height: 22px; }
   .sill p { font-size: min(11.5px, 3.4vw); }
-  .readout { flex-direction: column; gap: 0; height: 50px; text-align: center; }
+  .readout { flex-wrap: wrap; gap: 0 12px; height: 58px; text-align: center; }
+  .readout > :first-child { width: 100%; }
+  .readout button { height: 22px; padding: 0 8px; font-size: 12px; }
+  .readout button svg { display: none; }
   .readout h2 { font-size: 14px; line-height: 18px; }
   .readout small { font-size: 12px; line-height: 1; }
   .gauges { display: flex; gap: 12px; }
-  .gauge > div { width: 60px; }
+  .gauge > div { width: min(60px, 12vw); }
   .toolbar { justify-content: center; }
   .toolbar > :last-child { margin-left: 0; }
 }

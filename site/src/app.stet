@@ -3,6 +3,7 @@ import browser
 import widgets/shortcuts
 import widgets/toasts
 import widgets/tooltips
+import ./herbarium/herbarium { Herbarium }
 import ./page/controls
 import ./page/help { Help }
 import ./page/keyboard
@@ -54,6 +55,7 @@ view Page() {
       <Toolbar/>
     </div>
     if controls.shows_help { <Help on.close={controls.run(:help)}/> }
+    if controls.shows_herbarium { <Herbarium on.close={controls.close_herbarium()}/> }
     <toasts.ToastList/>
     <tooltips.Tooltips/>
   </main>

@@ -10,6 +10,7 @@ import ./wilderness { Wilderness }
 
 pub const steps_a_second = 60
 const steps_a_turn = 10
+pub const turns_a_second = steps_a_second / steps_a_turn
 
 // The most water that falls on a cell in one turn.
 const heaviest_rain = 11_000

@@ -52,6 +52,11 @@ test "any key that's held does just what it does when it's tapped" {
     held.key_repeat(key)
     held.key_up(key)
     expect held.screen() == tapped.screen()
+
+    // The later keys would do nothing while the herbarium was open.
+    if key == "h" {
+      for tab in [tapped, held] { tab.press("escape") }
+    }
   }
 }
 

@@ -4,6 +4,7 @@ import gpu
 import graphics
 import shading { Camera2d, Vec2, vec2 }
 import widgets/toasts
+import ../herbarium/cabinet
 import ../scene/scene { Scene }
 import ./controls
 import ./pointer
@@ -60,14 +61,18 @@ task play {
     session.aim(fit_to_display(canvas), pointer.magnifier)
     for order in controls.take_orders() {
       session.obey(order) catch refusal { toasts.show(explain(refusal), duration: 3s) }
+      file_sheets(edit session)
+      if order is :make_sheet(id) { make_sheet(session, id) }
       if order is :wild_bed | :empty_bed | :bring_back {
         scene = none
         pointer.zoom_out()
-        if session.set_aside is not none { offer_last_bed() }
+        if session.set_aside is not none { (@is_offering, @offers) = (true, @offers + 1) }
       }
     }
 
+    if controls.shows_herbarium { continue }
     session.advance(seconds, controls.speed)
+    file_sheets(edit session)
     @reports = session.garden.bed.plants.map(Report.of)
     (@followed, @seen) = (session.followed, session.camera())
     @size = vec2(F32(canvas.client_width), F32(canvas.client_height))
@@ -79,12 +84,32 @@ task play {
   }
 }
 
-action offer_last_bed() {
-  restart if running
+fn file_sheets(edit session: Session) {
+  for sheet in take session.take_sheets() { cabinet.file(sheet) }
+}
+
+fn make_sheet(session: Session, id: Int) {
+  if session.sheet_of(id) is some(sheet) {
+    cabinet.file(sheet)
+    toasts.show("Its sheet is in the herbarium.", duration: 3s)
+  } else {
+    toasts.show("It has no root to put on a sheet.", duration: 3s)
+  }
+}
+
+var is_offering = false
+var offers = 0
+
+// The offer waits with the bed, and is made afresh when the herbarium closes.
+task offer_last_bed {
+  run while @is_offering and not controls.shows_herbarium
+  restart on @offers
 
   if await toasts.show_with_button("Your bed has been set aside.", "Bring it back", duration: 20s) {
     controls.give(:bring_back)
   }
+
+  @is_offering = false
 }
 
 // Returns the canvas's new size.

@@ -60,6 +60,12 @@ pub fn stop_working(hand: Hand) {
   controls.give(:release)
 }
 
+// Ends whatever a hand is in the middle of, though it's still down.
+pub fn let_go() {
+  if @working is some(hand) { stop_working(hand) }
+  @looking = gestures.Pointers()
+}
+
 pub fn follow(motion: Motion, width: F64, height: F64) {
   @magnifier.follow(motion, Extent(width, width), Extent(height, height), greatest_zoom)
 }

@@ -95,4 +95,12 @@ view Figures(plant: Report) {
       </div>
     }
   </div>
+  <button
+    aria-label="Make a sheet"
+    data-tip="Make a sheet"
+    on.click={controls.give(:make_sheet(plant.id))}
+  >
+    <Icon name={icons.file_plus}/>
+    <span>"Make a sheet"</span>
+  </button>
 }

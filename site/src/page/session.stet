@@ -3,6 +3,7 @@ import shading { Camera2d, Vec2 }
 import extra/zoomable/zoom { Zoom }
 import ../garden { Garden, steps_a_second }
 import ../rules/bed { Refusal }
+import ../rules/sheet { Sheet }
 import ../scene/camera
 import ../tools { Stroke, Tool }
 import ./controls { Order }
@@ -46,11 +47,18 @@ pub fn Session.obey(edit self, order: Order) {
     :release => @stroke = none
     :inspect(uv) => @inspect(@place_at(uv))
     :follow(id) => @followed = if @followed == id { none } else { id }
+    :make_sheet(_) => {}  // That only reads the garden, by `sheet_of`.
     :wild_bed => @give_way_to(Session.wild(@canvas_size))
     :empty_bed => @give_way_to(Session.empty(@canvas_size))
     :bring_back => @bring_back()
   }
 }
+
+pub fn Session.sheet_of(self, id: Int) -> Sheet? {
+  @garden.bed.sheet_of(try @garden.bed.plants.find_where(plant => plant.id == id))
+}
+
+pub fn Session.take_sheets(edit self) -> List<Sheet> { @garden.bed.take_sheets() }
 
 fn Session.give_way_to(edit self, take next: Session) {
   // A new bed never wipes out the last one that the gardener worked in.

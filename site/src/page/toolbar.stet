@@ -18,6 +18,7 @@ table Button | label: Str      | keys: Str | icon: icons.Drawing | command: Comm
   hurry      | "Fast forward"  | "f"       | icons.fast_forward  | :hurry
   wild       | "New wild bed"  | ""        | icons.dices         | :wild_bed
   bare       | "New empty bed" | ""        | icons.eraser        | :empty_bed
+  herbarium  | "Herbarium"     | "h"       | icons.book_open     | :herbarium
   help       | "Help"          | "?"       | icons.info          | :help
 }
 
@@ -42,7 +43,7 @@ pub view Toolbar() {
     <Group label="Sow" buttons={[:poppy, :barley, :cornflower]}/>
     <Group label="Bury" buttons={[:water, :nitrogen, :phosphorus, :stone]}/>
     <Group label="Tend" buttons={[:pull, :look]}/>
-    <Group label="Garden" buttons={[:pause, :hurry, :wild, :bare, :help]}/>
+    <Group label="Garden" buttons={[:pause, :hurry, :wild, :bare, :herbarium, :help]}/>
   </div>
 }
 
@@ -58,7 +59,7 @@ view Group(label: Str, buttons: [Button]) {
         on.click={controls.run(button.command)}
       >
         <Icon name={button.icon}/>
-        if button.command is :choose(_) { <span>{button.label}</span> }
+        if button.command is :choose(_) | :herbarium { <span>{button.label}</span> }
       </button>
     }
   </div>

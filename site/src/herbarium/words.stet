@@ -1,0 +1,14 @@
+// How a sheet's figures are put into words.
+import ../garden { turns_a_second }
+import ../rules/sheet { Sheet }
+
+pub fn seconds(age: Size) -> Text {
+  if age % turns_a_second == 0 { return "{age / turns_a_second} s" }
+  "{(F64(age) / turns_a_second).to_fixed(1)} s"
+}
+
+pub fn ending(sheet: Sheet) -> Text { "{sheet.fate.title} at {seconds(sheet.diary.last_age())}" }
+
+pub fn name_of(sheet: Sheet) -> Text { "{sheet.species.title}, {ending(sheet).lower_ascii()}" }
+
+expect [0, 180, 185].map(age => seconds(age)) == ["0 s", "30 s", "30.8 s"]
