@@ -1,5 +1,6 @@
 // The page: the bed, and the sill below it that holds the tools.
 import browser
+import widgets/dialog
 import widgets/shortcuts
 import widgets/toasts
 import widgets/tooltips
@@ -56,6 +57,7 @@ view Page() {
     </div>
     if controls.shows_help { <Help on.close={controls.run(:help)}/> }
     if controls.shows_herbarium { <Herbarium on.close={controls.close_herbarium()}/> }
+    <dialog.ConfirmDialog/>
     <toasts.ToastList/>
     <tooltips.Tooltips/>
   </main>

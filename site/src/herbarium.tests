@@ -1,10 +1,8 @@
 // The herbarium and the bed together.
-import test_tabs { BrowserTab, css, open_tab, role, wait }
-import ./tabs { color, is_soil, on_canvas, open_empty_bed, open_garden, redraw, use_tool }
+import test_tabs { css, open_tab, role, wait }
+import ./tabs { cards, color, is_soil, on_canvas, open_empty_bed, open_garden, press_on_card, redraw, use_tool }
 
 with test_tabs
-
-fn cards(tab: BrowserTab) -> List<Text> { tab.texts(css(".collection .paper")) }
 
 test "the button or H opens the herbarium, which says how sheets are made, and Escape closes it" {
   tab = open_tab("/")
@@ -51,7 +49,7 @@ test "sheets are made by hand and by pulling up, and new beds neither make nor r
   wait(100ms)
   expect tab.has_text(css("h2"), "Cornflower")
   tab.press("h")
-  tab.click(css("li:first-of-type button", text: "Discard"))
+  press_on_card(tab, 1, "Discard")
   expect cards(tab) == ["Barley Still living at 2 s"]
 }
 

@@ -1,5 +1,8 @@
 // Helpers for the tests that open the page.
-import test_tabs { BrowserTab, TestColor, css, open_blank_tab, role, wait }
+import test_tabs { BrowserTab, TestColor, css, open_blank_tab, open_tab, role, wait }
+import ./herbarium/saving
+import ./rules/sheet { Sheet }
+import ./specimens { specimen_of }
 
 // The window is small and the frames are few, since a test's GPU is slow. Nothing is drawn until
 // `redraw` asks for it.
@@ -19,6 +22,28 @@ pub fn open_empty_bed() -> BrowserTab {
   tab.click("New empty bed")
   wait(100ms)
   tab
+}
+
+// The herbarium, with these sheets kept from an earlier visit, the oldest first. It needs no GPU.
+pub fn open_herbarium(sheets: [Sheet]) -> BrowserTab {
+  tab = open_tab("/")
+  for k, sheet in sheets { tab.store_file("sheets/{k}", saving.pack(specimen_of(sheet, k))) }
+  reload_herbarium(tab)
+  tab
+}
+
+pub fn reload_herbarium(tab: BrowserTab) {
+  tab.reload()
+  wait(300ms)
+  tab.press("h")
+}
+
+pub fn cards(tab: BrowserTab) -> List<Text> { tab.texts(css(".collection .paper")) }
+
+// Presses a button on one of the collection's cards, which count from 1.
+pub fn press_on_card(tab: BrowserTab, card: Int, button: Str) {
+  tab.click(css(".collection li:nth-of-type({card}) button", text: button))
+  wait(100ms)
 }
 
 pub fn redraw(tab: BrowserTab) {

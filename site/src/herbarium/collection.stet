@@ -1,4 +1,5 @@
 // The sheets that the herbarium holds.
+import bytes { Bytes }
 import ../rules/sheet { Sheet }
 
 pub const most_loose = 12
@@ -6,6 +7,7 @@ pub const most_kept = 12
 
 // A sheet, with what tells it from the others in any tab and on any visit.
 pub data Specimen { key id: Text, made_at: Moment, sheet: Frozen<Sheet> }
+pub Specimen is Bytes { is_saved = true }
 
 // `loose` runs from the newest to the oldest.
 pub type Collection {

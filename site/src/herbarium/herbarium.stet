@@ -2,7 +2,7 @@
 import icons { Icon }
 import widgets/dialog
 import ./cabinet
-import ./collection { Specimen }
+import ./collection { Specimen, most_kept, most_loose }
 import ./words
 
 pub view Herbarium(on.close) {
@@ -14,6 +14,11 @@ pub view Herbarium(on.close) {
       <button class="ghost" on.click={on.close()}><Icon name={icons.x}/>"Back to the bed"</button>
     </header>
     <div class="collection" tabindex="-1">
+      <p>
+        "Only the sheets that you keep outlast a reload, and you can keep {most_kept}. Loose ones "
+        "don't, and only the {most_loose} newest stay."
+      </p>
+      if cabinet.trouble is some(notice) { <p class="alert warning">{notice}</p> }
       if @specimens.is_empty() {
         <p class="empty">
           "There are no sheets yet. A plant gets one when it dies or is pulled up alive, and "
@@ -29,11 +34,15 @@ pub view Herbarium(on.close) {
 
 view Card(specimen: Specimen) {
   sheet = specimen.sheet.value
+  is_kept = cabinet.held.is_kept(specimen.id)
 
   <li aria-label={words.name_of(sheet)}>
     <div class="paper"><b>{sheet.species.title}</b> " " <small>{words.ending(sheet)}</small></div>
     <div class="actions">
-      <button class="ghost small" on.click={cabinet.discard(specimen.id)}>"Discard"</button>
+      <button class="ghost small" aria-disabled={is_kept} on.click={cabinet.run(:keep(specimen))}>
+        if is_kept { <Icon name={icons.check}/> "Kept" } else { "Keep" }
+      </button>
+      <button class="ghost small" on.click={cabinet.run(:discard(specimen))}>"Discard"</button>
     </div>
   </li>
 }

@@ -70,7 +70,11 @@ task play {
       }
     }
 
-    if controls.shows_herbarium { continue }
+    if controls.shows_herbarium {
+      announce_sheet.stop()  // It would lie over the sheets.
+      continue
+    }
+
     session.advance(seconds, controls.speed)
     file_sheets(edit session)
     @reports = session.garden.bed.plants.map(Report.of)
@@ -91,9 +95,17 @@ fn file_sheets(edit session: Session) {
 fn make_sheet(session: Session, id: Int) {
   if session.sheet_of(id) is some(sheet) {
     cabinet.file(sheet)
-    toasts.show("Its sheet is in the herbarium.", duration: 3s)
+    announce_sheet()
   } else {
     toasts.show("It has no root to put on a sheet.", duration: 3s)
+  }
+}
+
+action announce_sheet() {
+  restart if running
+
+  if await toasts.show_with_button("The sheet is in the herbarium.", "Open it", duration: 4s) {
+    controls.run(:herbarium)
   }
 }
 

@@ -1,4 +1,5 @@
 // What a plant had at each age, so that its life can be gone over again.
+import bytes { Bytes }
 
 // What a living plant is going through.
 pub table State | title: Str {
@@ -31,6 +32,8 @@ pub type Diary { pub readonly entries: List<Entry> }
   claim every age in 1..@entries.size {
     @entries[age - 1].sugar.in_roots <= @entries[age].sugar.in_roots
   }
+
+pub Diary is Bytes
 
 pub fn Diary.new() -> Diary { Diary { entries: [sowing] } }
 

@@ -1,5 +1,6 @@
 // A plant's roots, as a tree of short straight segments. Segments are only ever added, so the tree
 // is also a record of everywhere that the plant has looked.
+import bytes { Bytes }
 import ./point { Point }
 import ./stone { Stone }
 
@@ -14,6 +15,8 @@ pub type Roots { pub readonly seed: Point, pub readonly segments: List<Segment> 
       some(parent) => parent < index and segment.from == @segments[parent].to
     }
   }
+
+pub Roots is Bytes
 
 pub fn Roots.new(seed: Point) -> Roots { Roots { seed, segments: [] } }
 

@@ -1,4 +1,5 @@
 // A herbarium sheet: a copy of one plant's whole life, which nothing can change afterward.
+import bytes { Bytes }
 import ./diary { Accounts, Diary, State }
 import ./plant { Plant }
 import ./point { Point }
@@ -22,6 +23,8 @@ pub type Sheet {
 }
   claim 0 < @roots.segments.size == @diary.latest().sugar.in_roots
   claim every stone in @stones { @roots.are_clear_of(stone) }
+
+pub Sheet is Bytes
 
 // A plant with no root gets none.
 pub fn Sheet.of(plant: Plant, stones: [Stone], fate: Fate) -> Sheet? {
