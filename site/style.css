@@ -15,8 +15,8 @@ main { display: grid; grid-template: minmax(0, 1fr) auto / minmax(0, 1fr); heigh
 svg { color: var(--tint, inherit); }
 
 .bed { position: relative; overflow: clip; }
-canvas { position: absolute; inset: 0; width: 100%; height: 100%; touch-action: none; cursor: crosshair; }
-canvas.looking { cursor: grab; }
+.bed canvas { position: absolute; inset: 0; width: 100%; height: 100%; touch-action: none; cursor: crosshair; }
+.bed canvas.looking { cursor: grab; }
 canvas:focus-visible { outline-offset: -3px; }
 .ring { position: absolute; width: 20px; height: 20px; translate: -50% -50%; border: 2px solid #fff; border-radius: 50%; box-shadow: 0 0 0 2px #000a; pointer-events: none; }
 canvas:not(:focus) + .ring { display: none; }
@@ -89,6 +89,10 @@ canvas:not(:focus) + .ring { display: none; }
 .collection > .empty { margin: 15vh auto 0; color: inherit; }
 .collection ul { display: grid; grid-template-columns: repeat(auto-fill, minmax(min(200px, 44vw), 1fr)); gap: 16px var(--margin); margin: 0; padding: 0; list-style: none; }
 .collection li { margin: 0; }
+.collection .paper { display: block; width: 100%; padding: 8px 8px 10px; text-align: center; }
+.collection canvas { display: block; width: 100%; height: auto; }
+.collection b { display: block; font-size: 17px; font-style: italic; font-weight: normal; }
+.collection small { color: #6b5a44; }
 .actions { display: flex; flex-wrap: wrap; justify-content: space-between; margin-top: 4px; }
 .actions button { padding-inline: 6px; }
 

@@ -36,6 +36,7 @@ pub fn reload_herbarium(tab: BrowserTab) {
   tab.reload()
   wait(300ms)
   tab.press("h")
+  wait(500ms)
 }
 
 pub fn cards(tab: BrowserTab) -> List<Text> { tab.texts(css(".collection .paper")) }
