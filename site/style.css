@@ -96,6 +96,36 @@ canvas:not(:focus) + .ring { display: none; }
 .actions { display: flex; flex-wrap: wrap; justify-content: space-between; margin-top: 4px; }
 .actions button { padding-inline: 6px; }
 
+.study { display: flex; flex: 1; flex-direction: column; gap: 6px; min-height: 0; padding: 0 var(--margin) 8px; overflow-y: auto; }
+.sheets { display: grid; flex: 1; grid-auto-columns: minmax(0, 1fr); grid-auto-flow: column; grid-template-rows: minmax(140px, 1fr) auto; gap: 0 6px; }
+.sheets article { display: grid; grid-row: span 2; grid-template: subgrid / minmax(0, 1fr); padding: clamp(4px, 1.6vw, 22px); outline: 1px solid #7d6d5866; outline-offset: calc(clamp(4px, 1.6vw, 22px) / -2); }
+.plate { position: relative; color-scheme: light; }
+.plate canvas { position: absolute; left: 30px; width: calc(100% - 30px); height: 100%; touch-action: none; cursor: grab; }
+.plate button { border: 1px solid #7d6d5866; background: #f7f0deee; color: inherit; }
+.ruler { position: absolute; width: 30px; height: 100%; border-right: 1px solid; box-sizing: border-box; color: #6b5a44; }
+.ruler line { stroke: currentColor; }
+.ruler text { fill: currentColor; font-size: 11px; text-anchor: end; dominant-baseline: middle; }
+.plate > small { position: absolute; top: 0; left: 34px; font-size: 11px; font-style: italic; line-height: 1; color: #6b5a44; }
+
+/* Its height mustn't depend on the figures, or the picture would jump about. */
+.caption { display: flex; gap: 8px; justify-content: space-between; align-items: end; margin-top: 6px; padding: 4px 4px 0; border-top: 3px double #7d6d58; font-size: 13px; line-height: 16px; font-variant-numeric: lining-nums tabular-nums; white-space: nowrap; }
+.label :is(h3, p) { margin: 0; color: inherit; font: inherit; }
+.label h3 { font-size: 20px; font-style: italic; line-height: 24px; }
+.label .ending { margin-bottom: 3px; color: #6b5a44; }
+.label span { display: block; }
+.key { margin: 0; padding: 0; list-style: none; }
+.key li { margin: 0; }
+.key i { display: inline-block; width: 14px; height: 4px; margin-right: 5px; border-radius: 2px; vertical-align: middle; }
+
+/* One sheet in a wide window has its caption at the side. */
+@media (min-width: 560px) and (min-aspect-ratio: 1) {
+  .study { width: min(100%, 130dvh + 200px); margin-inline: auto; }
+  .sheets article { grid-template: minmax(0, 1fr) / minmax(0, 1fr) 14em; column-gap: 12px; font-size: clamp(12px, 2dvh, 16px); }
+  .caption { flex-direction: column; align-items: stretch; align-self: end; margin: 0; padding: 0.9em 1em; border: 3px double #7d6d58; font-size: 1em; line-height: 1.4; }
+  .label h3 { font-size: 1.9em; line-height: 1.2; }
+  .label p, .label .ending { margin-bottom: 0.6em; }
+}
+
 @media (max-width: 1270px) {
   .toolbar span { display: none; }
 }

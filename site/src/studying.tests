@@ -1,7 +1,10 @@
 // What the herbarium shows of its sheets.
-import test_tabs { BrowserTab, TestColor, css }
-import ./specimens { sheet_after }
-import ./tabs { open_herbarium }
+import shading { vec2 }
+import test_tabs { BrowserTab, TestColor, css, wait }
+import ./rules/point { Point }
+import ./rules/stone { Stone }
+import ./specimens { sheet_after, sheet_of_first, sown_with }
+import ./tabs { cards, open_herbarium }
 
 with test_tabs
 
@@ -27,4 +30,90 @@ test "each card has a small picture of its own sheet" {
   (young, grown) =
     (row_of(tab, "li:first-of-type canvas", 0.4), row_of(tab, "li:last-of-type canvas", 0.4))
   expect young.any(is_green) and not young.any(is_pink) and grown.any(is_pink)
+}
+
+fn open_card(tab: BrowserTab, card: Int) {
+  tab.click(css(".collection li:nth-of-type({card}) .paper"))
+  wait(100ms)
+}
+
+// Where one of the ruler's numbers is, down its canvas. `sheet` counts from 1.
+fn ruler_at(tab: BrowserTab, cm: Int, sheet: Int = 1) -> F64 {
+  box = tab.bounding_box(css("article:nth-of-type({sheet}) .ruler text", text: "{cm}"))
+  box.y + box.height / 2.0 - tab.bounding_box(css("article:nth-of-type({sheet}) canvas")).y
+}
+
+// The pixels along a level line that's so many centimeters down, going by the ruler.
+fn row_at(tab: BrowserTab, cm: F64, sheet: Int = 1) -> List<TestColor> {
+  numbers = tab.texts(css("article:nth-of-type({sheet}) .ruler text")).filter_map(n => n.to_int())
+  (top, low) = (numbers[0], numbers[numbers.size - 1])
+  (top_y, low_y) = (ruler_at(tab, top, sheet: sheet), ruler_at(tab, low, sheet: sheet))
+  y = top_y + (low_y - top_y) * (cm - F64(top)) / F64(low - top)
+  canvas = "article:nth-of-type({sheet}) canvas"
+  row_of(tab, canvas, y / tab.bounding_box(css(canvas)).height)
+}
+
+fn is_blank(row: [TestColor]) -> Bool { row.all(seen => seen.a == 0) }
+
+test "a sheet has its plant's figures and a key, and its roots are as deep as the ruler says" {
+  set_time_limit(480s)
+  tab = open_herbarium([sheet_after(320)])
+  tab.resize(500, 900)
+  open_card(tab, 1)
+  expect tab.texts(css(".label > *")) == [
+    "Poppy",
+    "Died at 310.3 s",
+    "Age 310.3 s",
+    "27,761 sugar earned = 0 stored + 27,761 in roots",
+    "68.5 m long 70 cm deep 55 cm across",
+  ]
+  expect tab.texts(css(".key li"))
+    == ["Sprouting", "Short of water", "Short of nitrogen", "Short of phosphorus", "Gone to seed"]
+  expect row_at(tab, 4.0).any(is_green) and row_at(tab, 69.0).any(is_pink)
+  expect is_blank(row_at(tab, 71.0))
+
+  tab.click("All sheets")
+  expect cards(tab) == ["Poppy Died at 310.3 s"] and tab.is_focused(css(".collection .paper"))
+}
+
+test "a stone is outlined at its true size, with no ink in it" {
+  set_time_limit(480s)
+  var garden = sown_with(:barley)
+  garden.bed.bury_stone(Stone { center: Point.near(vec2(900, 110)), reaches: [40 * 16; 12] })
+  garden.run(40)
+  tab = open_herbarium([sheet_of_first(garden)])
+  tab.resize(500, 900)
+  open_card(tab, 1)
+  var (run, longest) = (0, 0)
+  for seen in row_at(tab, 11.0) {
+    run = if 28 <= seen.a <= 36 { run + 1 } else { 0 }
+    longest = max(longest, run)
+  }
+
+  expect 7.4 < F64(longest) / (ruler_at(tab, 10) - ruler_at(tab, 0)) * 10.0 <= 8.0
+}
+
+test "the keys, the wheel, the buttons and a drag zoom and pan a sheet, and the ruler follows" {
+  set_time_limit(480s)
+  tab = open_herbarium([sheet_after(60)])
+  tab.resize(500, 900)
+  open_card(tab, 1)
+  canvas = css(".plate canvas")
+  whole = ruler_at(tab, 35) - ruler_at(tab, 30)
+  tab.click("Zoom in")
+  expect (ruler_at(tab, 35) - ruler_at(tab, 30) - whole * 2.0).abs() < 1.0
+
+  before = ruler_at(tab, 30)
+  tab.point_at(canvas, 100.0, 100.0)
+  tab.pointer_down()
+  tab.point_at(canvas, 100.0, 160.0)
+  tab.pointer_up()
+  expect (ruler_at(tab, 30) - before - 60.0).abs() < 1.0
+  for _ in 0..10 { tab.press_in(canvas, "up") }
+  expect row_at(tab, 4.0).any(is_green) and is_blank(row_at(tab, -0.5))
+
+  tab.press("0")
+  expect (ruler_at(tab, 35) - ruler_at(tab, 30) - whole).abs() < 1.0
+  tab.scroll_by(canvas, 0.0, -100.0)
+  expect ruler_at(tab, 35) - ruler_at(tab, 30) > whole + 2.0
 }

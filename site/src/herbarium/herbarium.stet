@@ -7,17 +7,31 @@ import ./cabinet
 import ./collection { Specimen, most_kept, most_loose }
 import ./inking
 import ./pen
+import ./study { Study }
 import ./words
 
 pub view Herbarium(on.close) {
+  var opened: Text? = none
   live specimens = cabinet.held.newest_first()
+  live studied = @specimens.first_where(specimen => @opened == specimen.id)
+
+  fn put_away() {
+    if @opened.take() is some(id) { Window.focus("card-{id}") }
+  }
 
   <dialog.Dialog class="herbarium" aria-label="Herbarium" on.close={on.close()}>
     <header>
-      <h2>"Herbarium"</h2>
+      <h2 class.sr-only={@studied is not none}>"Herbarium"</h2>
+      if @studied is not none {
+        <button class="ghost" autofocus on.click={put_away()}>
+          <Icon name={icons.arrow_left}/>
+          "All sheets"
+        </button>
+      }
       <button class="ghost" on.click={on.close()}><Icon name={icons.x}/>"Back to the bed"</button>
     </header>
-    <div class="collection" tabindex="-1">
+    if @studied is some(specimen) { <Study specimen={specimen}/> }
+    <div class="collection" tabindex="-1" hidden={@studied is not none}>
       <p>
         "Only the sheets that you keep outlast a reload, and you can keep {most_kept}. Loose ones "
         "don't, and only the {most_loose} newest stay."
@@ -30,7 +44,7 @@ pub view Herbarium(on.close) {
         </p>
       }
       <ul>
-        for place, specimen in @specimens { <Card specimen={specimen} place={place}/> }
+        for place, specimen in @specimens { <Card specimen={specimen} place={place} on.open={@opened = specimen.id}/> }
       </ul>
     </div>
   </dialog.Dialog>
@@ -43,12 +57,12 @@ fn draw_picture(canvas: HTMLCanvasElement, specimen: Specimen, place: Int) {
   pen.draw(canvas, specimen.sheet.value, specimen.sheet.diary.last_age(), camera, 0.7)
 }
 
-view Card(specimen: Specimen, place: Int) {
+view Card(specimen: Specimen, place: Int, on.open) {
   sheet = specimen.sheet.value
   is_kept = cabinet.held.is_kept(specimen.id)
 
   <li aria-label={words.name_of(sheet)}>
-    <div class="paper">
+    <button class="paper plain" id="card-{specimen.id}" on.click={on.open()}>
       <canvas
         width="400"
         height="440"
@@ -58,7 +72,7 @@ view Card(specimen: Specimen, place: Int) {
       <b>{sheet.species.title}</b>
       " "
       <small>{words.ending(sheet)}</small>
-    </div>
+    </button>
     <div class="actions">
       <button class="ghost small" aria-disabled={is_kept} on.click={cabinet.run(:keep(specimen))}>
         if is_kept { <Icon name={icons.check}/> "Kept" } else { "Keep" }

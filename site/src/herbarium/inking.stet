@@ -75,8 +75,8 @@ fn Bounds.take_in(edit self, at: Vec2, radius: F32) {
   @bottom = max(@bottom, at.y + radius)
 }
 
-// Shows all of it, with a margin, at the top of a canvas of this size.
+// Shows all of it, with a margin, in the middle of a canvas of this size.
 pub fn Bounds.whole_view(self, canvas: Vec2) -> Camera2d {
   size = canvas * max((@right - @left) * 1.06 / canvas.x, @bottom * 1.1 / canvas.y)
-  Camera2d { top_left: vec2((@left + @right - size.x) / 2, size.y * -0.06), size }
+  Camera2d { top_left: (vec2(@left + @right, @bottom) - size) / 2, size }
 }

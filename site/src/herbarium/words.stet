@@ -7,6 +7,10 @@ pub fn seconds(age: Size) -> Text {
   "{(F64(age) / turns_a_second).to_fixed(1)} s"
 }
 
+pub fn meters(mm: F64) -> Text { "{(mm / 1000.0).to_fixed(if mm < 1000.0 { 2 } else { 1 })} m" }
+
+pub fn centimeters(mm: F64) -> Text { "{(mm / 10.0).to_fixed(0)} cm" }
+
 pub fn ending(sheet: Sheet) -> Text { "{sheet.fate.title} at {seconds(sheet.diary.last_age())}" }
 
 pub fn name_of(sheet: Sheet) -> Text { "{sheet.species.title}, {ending(sheet).lower_ascii()}" }
