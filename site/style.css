@@ -117,6 +117,16 @@ canvas:not(:focus) + .ring { display: none; }
 .key li { margin: 0; }
 .key i { display: inline-block; width: 14px; height: 4px; margin-right: 5px; border-radius: 2px; vertical-align: middle; }
 
+.timeline { display: flex; flex: none; flex-wrap: wrap; gap: 0 8px; align-items: center; padding: 5px clamp(6px, 1.6vw, 22px); color-scheme: light; }
+.timeline button { width: 72px; padding: 0; border: 0; background: #33271a; color: #f7f0de; }
+
+/* A band runs between the middles of the slider's thumb at its two ends. */
+.track { display: grid; flex: 1; gap: 2px; min-width: 0; }
+.band { width: calc(100% - 16px); height: 9px; margin-inline: 8px; shape-rendering: crispEdges; }
+.track input { appearance: none; width: 100%; height: 24px; min-height: 0; margin: 0; padding: 0; border: 0; background: linear-gradient(#7d6d58 0 0) center / calc(100% - 16px) 2px no-repeat; cursor: pointer; }
+.track input::-webkit-slider-thumb { appearance: none; width: 16px; height: 16px; border-radius: 50%; background: #33271a; }
+.track input::-moz-range-thumb { width: 16px; height: 16px; border: 0; border-radius: 50%; background: #33271a; }
+
 /* One sheet in a wide window has its caption at the side. */
 @media (min-width: 560px) and (min-aspect-ratio: 1) {
   .study { width: min(100%, 130dvh + 200px); margin-inline: auto; }

@@ -2,6 +2,7 @@
 import random
 import shading { vec2 }
 import ./garden { Garden }
+import ./herbarium/replay
 import ./page/report { Report }
 import ./rules/bed { Bed }
 import ./rules/diary { Accounts, State }
@@ -74,7 +75,9 @@ test "a plant that's fed and then pulled up has a sheet that shows its change of
   sheet = only_sheet(edit garden)
   expect (sheet.fate, sheet.diary.last_age(), sheet.diary.latest().state)
     == (:pulled_up, 540, :nitrogen)
-  expect sheet.diary.entries.find_where(entry => entry.state == :nitrogen) is some(361..=366)
+  spells = replay.spells_in(sheet.diary)
+  expect spells.map(spell => spell.state) == [:sprouting, :phosphorus, :nitrogen]
+  expect 360 < spells[2].from <= 366 and spells[2].to == 540
 }
 
 test "a seed that's pulled up gets no sheet, and a dead plant gets no second one" {

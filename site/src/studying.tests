@@ -117,3 +117,62 @@ test "the keys, the wheel, the buttons and a drag zoom and pan a sheet, and the 
   tab.scroll_by(canvas, 0.0, -100.0)
   expect ruler_at(tab, 35) - ruler_at(tab, 30) > whole + 2.0
 }
+
+fn slide_to(tab: BrowserTab, seconds: Int) {
+  tab.type("Age", "{seconds}")
+  wait(50ms)
+}
+
+// Each stretch of a band, as its ink and the turns that it covers.
+fn band_of(tab: BrowserTab, sheet: Int = 1) -> List<Text> {
+  rects = ".band:nth-of-type({sheet}) rect"
+  List.filled_by(tab.count(css(rects)), k => {
+    ["fill", "x", "width"]
+      .map(name => tab.attribute(css("{rects}:nth-of-type({k + 1})"), name) else "")
+      .join(" ")
+  })
+}
+
+test "the slider starts at the end, and shows just the roots and figures of each age" {
+  set_time_limit(480s)
+  sheet = sheet_after(320)
+  tab = open_herbarium([sheet])
+  tab.resize(500, 900)
+  open_card(tab, 1)
+  expect tab.value("Age") == "311" and tab.attribute("Age", "max") == "311"
+  expect band_of(tab) == ["#2b7d33 0 60", "#ad2468 60 1440", "#382a20 1500 362"]
+
+  slide_to(tab, 30)
+  expect tab.texts(css(".age, .sugar"))
+    == ["Age 30 s", "1,618 sugar earned = 188 stored + 1,430 in roots"]
+  depth = F64(sheet.roots.segments[..1430].map(segment => segment.to.y).max() else 0) / 160.0
+  expect row_at(tab, depth - 1.0).any(is_pink) and is_blank(row_at(tab, depth + 1.0))
+
+  tab.press_in("Age", "home")
+  expect tab.texts(css(".age, .sugar, .extent"))
+    == ["Age 0 s", "0 sugar earned = 0 stored + 0 in roots", "0.00 m long 0 cm deep 0 cm across"]
+  expect not is_blank(row_at(tab, 1.4)) and is_blank(row_at(tab, 2.5))
+}
+
+test "Play runs through a life in 15 seconds, until it's stopped or the slider is moved" {
+  set_time_limit(480s)
+  tab = open_herbarium([sheet_after(60)])
+  tab.set_frame_rate(10)
+  open_card(tab, 1)
+  tab.click("Play")
+  wait(5s)
+  tab.click("Stop")
+  wait(2s)
+  expect tab.value("Age").to_int() is some(19..=20)
+  tab.click("Play")
+  wait(9.5s)
+  expect tab.value("Age").to_int() is some(56..=59)
+  wait(1s)
+  expect tab.texts(css(".age")) == ["Age 60 s"]
+
+  tab.click("Play")
+  wait(1s)
+  slide_to(tab, 45)
+  wait(1s)
+  expect tab.texts(css(".age")) == ["Age 45 s"] and tab.is_visible("Play")
+}

@@ -30,7 +30,7 @@ pub view Herbarium(on.close) {
       }
       <button class="ghost" on.click={on.close()}><Icon name={icons.x}/>"Back to the bed"</button>
     </header>
-    if @studied is some(specimen) { <Study specimen={specimen}/> }
+    if @studied is some(specimen) { <Study key={specimen.id} specimen={specimen}/> }
     <div class="collection" tabindex="-1" hidden={@studied is not none}>
       <p>
         "Only the sheets that you keep outlast a reload, and you can keep {most_kept}. Loose ones "

@@ -4,12 +4,13 @@ import ../rules/diary { State }
 import ./collection { Specimen }
 import ./inking { ink_of }
 import ./plate { Plate }
+import ./timeline { Timeline }
 import ./words
 
 pub view Study(specimen: Specimen) {
   var magnifier = Zoom()
   live bounds = inking.bounds_of([specimen.sheet])
-  live age = specimen.sheet.diary.last_age()
+  var age = specimen.sheet.diary.last_age()
 
   <div class="study">
     <div class="sheets">
@@ -21,6 +22,7 @@ pub view Study(specimen: Specimen) {
         </div>
       </article>
     </div>
+    <Timeline specimen={specimen} last_age={specimen.sheet.diary.last_age()} age={edit @age}/>
   </div>
 }
 
