@@ -78,26 +78,29 @@ canvas:not(:focus) + .ring { display: none; }
 .help p { color: inherit; }
 .help b { color: var(--tint); }
 
-.herbarium { display: flex; flex-direction: column; gap: 0; width: 100vw; max-width: none; height: 100dvh; max-height: none; margin: 0; padding: 0; border: 0; border-radius: 0; background: #21170f; color: #f4e8d2; }
+.herbarium { --margin: clamp(6px, 2vw, 24px); display: flex; flex-direction: column; gap: 0; width: 100vw; max-width: none; height: 100dvh; max-height: none; margin: 0; padding: 0; border: 0; border-radius: 0; background: #21170f; color: #f4e8d2; }
 .herbarium > header { display: flex; flex: none; gap: 8px; align-items: center; justify-content: space-between; margin: 0; padding: 6px var(--margin); }
+.herbarium > * { margin-block: 0; }
 .herbarium h2 { margin: 0; font: italic 22px/32px Georgia, serif; }
-.herbarium { --margin: clamp(6px, 2vw, 24px); }
 .paper { border-radius: 2px; background: #f7f0de; box-shadow: inset 0 0 40px #c9a86a33, 0 2px 8px #0009; color: #33271a; font-family: Georgia, serif; }
 
 .collection { flex: 1; padding: 0 var(--margin) var(--margin); overflow-y: auto; outline: 0; }
-.collection > p { max-width: 44rem; margin: 0 0 12px; color: #c4ae90; }
-.collection > .empty { margin: 15vh auto 0; color: inherit; }
+.collection > p { margin: 0 0 12px; color: #c4ae90; }
+.collection > .empty { max-width: 36rem; margin: 15vh auto 0; color: inherit; }
 .collection ul { display: grid; grid-template-columns: repeat(auto-fill, minmax(min(200px, 44vw), 1fr)); gap: 16px var(--margin); margin: 0; padding: 0; list-style: none; }
 .collection li { margin: 0; }
-.collection .paper { display: block; width: 100%; padding: 8px 8px 10px; text-align: center; }
+.collection svg { position: absolute; top: 6px; right: 6px; rotate: 35deg; }
+.collection .paper { position: relative; display: block; width: 100%; padding: 8px 8px 10px; text-align: center; }
 .collection canvas { display: block; width: 100%; height: auto; }
 .collection b { display: block; font-size: 17px; font-style: italic; font-weight: normal; }
 .collection small { color: #6b5a44; }
 .actions { display: flex; flex-wrap: wrap; justify-content: space-between; margin-top: 4px; }
-.actions button { padding-inline: 6px; }
+.actions button { padding-inline: clamp(2px, 0.5vw, 6px); font-size: min(13px, 3.75vw); }
+.actions [aria-pressed=true] { background: #d9a866; color: #1b130e; }
+.prompt { flex: none; margin: 0; background: #d9a866; color: #1b130e; line-height: 32px; text-align: center; }
 
-.study { display: flex; flex: 1; flex-direction: column; gap: 6px; min-height: 0; padding: 0 var(--margin) 8px; overflow-y: auto; }
-.sheets { display: grid; flex: 1; grid-auto-columns: minmax(0, 1fr); grid-auto-flow: column; grid-template-rows: minmax(140px, 1fr) auto; gap: 0 6px; }
+.study { display: flex; flex: 1; flex-direction: column; gap: 6px; min-height: 0; padding: 0 var(--margin) 8px; }
+.sheets { display: grid; flex: 1; grid-auto-columns: minmax(0, 1fr); grid-auto-flow: column; grid-template-rows: minmax(140px, 1fr) auto; gap: 0 6px; min-height: 0; overflow-y: auto; }
 .sheets article { display: grid; grid-row: span 2; grid-template: subgrid / minmax(0, 1fr); padding: clamp(4px, 1.6vw, 22px); outline: 1px solid #7d6d5866; outline-offset: calc(clamp(4px, 1.6vw, 22px) / -2); }
 .plate { position: relative; color-scheme: light; }
 .plate canvas { position: absolute; left: 30px; width: calc(100% - 30px); height: 100%; touch-action: none; cursor: grab; }
@@ -123,17 +126,22 @@ canvas:not(:focus) + .ring { display: none; }
 /* A band runs between the middles of the slider's thumb at its two ends. */
 .track { display: grid; flex: 1; gap: 2px; min-width: 0; }
 .band { width: calc(100% - 16px); height: 9px; margin-inline: 8px; shape-rendering: crispEdges; }
-.track input { appearance: none; width: 100%; height: 24px; min-height: 0; margin: 0; padding: 0; border: 0; background: linear-gradient(#7d6d58 0 0) center / calc(100% - 16px) 2px no-repeat; cursor: pointer; }
-.track input::-webkit-slider-thumb { appearance: none; width: 16px; height: 16px; border-radius: 50%; background: #33271a; }
-.track input::-moz-range-thumb { width: 16px; height: 16px; border: 0; border-radius: 50%; background: #33271a; }
+.track input { width: 100%; height: 24px; min-height: 0; margin: 0; }
+
+.timeline .key { display: flex; flex-wrap: wrap; gap: 0 10px; justify-content: center; width: 100%; margin-bottom: 4px; font-size: clamp(11px, 1.4vw, 14px); line-height: 1.3; }
+
+@media (min-width: 760px) {
+  .study:not(.alone) .label { display: grid; flex: 1; grid-template: auto auto auto / 1fr 1fr auto; grid-auto-flow: column; align-items: end; font-size: clamp(13px, 1.2vw, 16px); line-height: 1.35; }
+  .study:not(.alone) :is(.sugar, .extent) { grid-row: span 3; }
+}
 
 /* One sheet in a wide window has its caption at the side. */
 @media (min-width: 560px) and (min-aspect-ratio: 1) {
-  .study { width: min(100%, 130dvh + 200px); margin-inline: auto; }
-  .sheets article { grid-template: minmax(0, 1fr) / minmax(0, 1fr) 14em; column-gap: 12px; font-size: clamp(12px, 2dvh, 16px); }
-  .caption { flex-direction: column; align-items: stretch; align-self: end; margin: 0; padding: 0.9em 1em; border: 3px double #7d6d58; font-size: 1em; line-height: 1.4; }
-  .label h3 { font-size: 1.9em; line-height: 1.2; }
-  .label p, .label .ending { margin-bottom: 0.6em; }
+  .alone { width: min(100%, 130dvh + 200px); margin-inline: auto; }
+  .alone article { grid-template: minmax(0, 1fr) / minmax(0, 1fr) 14em; column-gap: 12px; font-size: clamp(12px, 2dvh, 16px); }
+  .alone .caption { flex-direction: column; align-items: stretch; align-self: end; margin: 0; padding: 0.9em 1em; border: 3px double #7d6d58; font-size: 1em; line-height: 1.4; }
+  .alone h3 { font-size: 1.9em; line-height: 1.2; }
+  .alone .label p { margin-bottom: 0.6em; }
 }
 
 @media (max-width: 1270px) {

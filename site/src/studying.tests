@@ -3,8 +3,8 @@ import shading { vec2 }
 import test_tabs { BrowserTab, TestColor, css, wait }
 import ./rules/point { Point }
 import ./rules/stone { Stone }
-import ./specimens { sheet_after, sheet_of_first, sown_with }
-import ./tabs { cards, open_herbarium }
+import ./specimens { greatest_sheet, sheet_after, sheet_of_first, sown_with }
+import ./tabs { cards, open_herbarium, press_on_card }
 
 with test_tabs
 
@@ -175,4 +175,109 @@ test "Play runs through a life in 15 seconds, until it's stopped or the slider i
   slide_to(tab, 45)
   wait(1s)
   expect tab.texts(css(".age")) == ["Age 45 s"] and tab.is_visible("Play")
+}
+
+fn compare(tab: BrowserTab, first: Int, second: Int) {
+  for card in [first, second] { press_on_card(tab, card, "Compare") }
+}
+
+fn pictures_agree(tab: BrowserTab, depths: [F64]) -> Bool {
+  depths.all(cm => row_at(tab, cm, sheet: 1) == row_at(tab, cm, sheet: 2))
+}
+
+test "two sheets share a slider and a scale, and the shorter life holds at its end" {
+  set_time_limit(960s)
+  tab = open_herbarium([sheet_after(320), sheet_after(60)])
+  tab.resize(500, 700)
+  compare(tab, 1, 2)
+  expect tab.texts(css(".ending")) == ["Still living at 60 s", "Died at 310.3 s"]
+  expect tab.value("Age") == "311" and band_of(tab) == ["#2b7d33 0 60", "#ad2468 60 300"]
+  expect band_of(tab, sheet: 2).size == 3 and tab.count(css(".key li")) == 5
+
+  slide_to(tab, 60)
+  expect tab.texts(css(".sugar"))
+    == List.filled(2, Text("4,111 sugar earned = 408 stored + 3,703 in roots"))
+  at_sixty = row_at(tab, 30.0)
+  expect at_sixty.any(is_pink) and pictures_agree(tab, [10.0, 30.0])
+
+  slide_to(tab, 90)
+  expect tab.texts(css(".age, .sugar")) == [
+    "Age 60 s",
+    "4,111 sugar earned = 408 stored + 3,703 in roots",
+    "Age 90 s",
+    "7,222 sugar earned = 586 stored + 6,636 in roots",
+  ]
+  expect row_at(tab, 30.0) == at_sixty and row_at(tab, 30.0, sheet: 2) != at_sixty
+
+  slide_to(tab, 45)
+  whole = ruler_at(tab, 40) - ruler_at(tab, 20)
+  for key in ["+", "+", "up"] { tab.press_in(css("article:last-of-type canvas"), key) }
+  expect ruler_at(tab, 40) - ruler_at(tab, 20) > whole * 1.4
+  expect row_at(tab, 30.0).any(is_pink) and pictures_agree(tab, [20.0, 30.0])
+}
+
+test "in any window, nothing hides the figures or the slider, of one sheet or two" {
+  set_time_limit(960s)
+  tab = open_herbarium([greatest_sheet(), sheet_after(30)])
+  for is_pair in [true, false] {
+    if is_pair { compare(tab, 1, 2) } else { open_card(tab, 2) }
+    for (width, height) in [(320, 568), (600, 560), (760, 500), (768, 1024), (1280, 800)] {
+      tab.resize(width, height)
+      wait(50ms)
+      boxes = tab.bounding_boxes(
+        css(
+          "dialog header button, .study :is(canvas, .ruler, h3, p, .key li, .band, input), .timeline button"
+        )
+      )
+      for k, box in boxes {
+        expect 0.0 <= box.x <= F64(width) - box.width and 0.0 <= box.y <= F64(height) - box.height
+        expect boxes[..k].filter(other => other.overlaps(box)) == []
+      }
+
+      expect not tab.overflows_horizontally(css(".study, .caption, .label p"))
+      plates = tab.bounding_boxes(css(".plate canvas"))
+      for plate in plates {
+        expect (plate.width, plate.height) == (plates[0].width, plates[0].height)
+        expect plate.width > 110.0 and plate.height > 200.0
+      }
+    }
+
+    tab.click("All sheets")
+    tab.resize(320, 568)
+    expect not tab.overflows_horizontally(css(".collection"))
+  }
+}
+
+fn tab_to(tab: BrowserTab, target: Str) {
+  for _ in 0..20 {
+    if not tab.is_focused(target) { tab.press("tab") }
+  }
+
+  expect tab.is_focused(target)
+}
+
+test "the keys alone can compare, replay and discard sheets, and Escape goes back to the bed" {
+  set_time_limit(480s)
+  tab = open_herbarium([sheet_after(5), sheet_after(8)])
+  tab_to(tab, css("li:first-of-type button", text: "Compare"))
+  tab.press("enter")
+  expect tab.is_visible("Choose a sheet to lay beside that poppy.")
+  tab_to(tab, css("li:last-of-type .paper"))
+  tab.press("enter")
+  tab_to(tab, "Age")
+  for key in ["left", "left", "1", "p"] { tab.press(key) }
+  expect tab.texts(css(".age")) == ["Age 6 s", "Age 5 s"]
+
+  for key in ["escape", "h"] { tab.press(key) }
+  tab_to(tab, css("li:first-of-type button", text: "Discard"))
+  tab.press("enter")
+  tab_to(tab, "Discard it")
+  tab.press("enter")
+  wait(100ms)
+  expect cards(tab) == ["Poppy Still living at 5 s"]
+
+  // The button that had the focus has gone, and the bed's keys still do nothing.
+  for key in ["1", "p", "?", "escape"] { tab.press(key) }
+  expect tab.count(css("dialog")) == 0
+  expect tab.attribute(css(".toolbar [aria-pressed=true]"), "aria-label") == "Water"
 }

@@ -11,18 +11,34 @@ import ./study { Study }
 import ./words
 
 pub view Herbarium(on.close) {
-  var opened: Text? = none
+  // These are ids: of the sheets that are laid out, and of one that's waiting for a second.
+  var opened: List<Text> = []
+  var picked: Text? = none
   live specimens = cabinet.held.newest_first()
-  live studied = @specimens.first_where(specimen => @opened == specimen.id)
+  live studied = @opened.filter_map(id => @specimens.first_where(specimen => specimen.id == id))
+  live waiting = @specimens.first_where(specimen => @picked == specimen.id)
+
+  fn open(id: Str) {
+    @opened = if @waiting is some(first) and first.id != id { [first.id, id] } else { [id] }
+    @picked = none
+  }
+
+  fn compare(id: Str) {
+    match @waiting {
+      none => @picked = id
+      some(first) => if first.id == id { @picked = none } else { open(id) }
+    }
+  }
 
   fn put_away() {
-    if @opened.take() is some(id) { Window.focus("card-{id}") }
+    if @opened.last() is some(id) { Window.focus("card-{id}") }
+    @opened = []
   }
 
   <dialog.Dialog class="herbarium" aria-label="Herbarium" on.close={on.close()}>
     <header>
-      <h2 class.sr-only={@studied is not none}>"Herbarium"</h2>
-      if @studied is not none {
+      <h2 class.sr-only={not @studied.is_empty()}>"Herbarium"</h2>
+      if not @studied.is_empty() {
         <button class="ghost" autofocus on.click={put_away()}>
           <Icon name={icons.arrow_left}/>
           "All sheets"
@@ -30,24 +46,41 @@ pub view Herbarium(on.close) {
       }
       <button class="ghost" on.click={on.close()}><Icon name={icons.x}/>"Back to the bed"</button>
     </header>
-    if @studied is some(specimen) { <Study key={specimen.id} specimen={specimen}/> }
-    <div class="collection" tabindex="-1" hidden={@studied is not none}>
-      <p>
-        "Only the sheets that you keep outlast a reload, and you can keep {most_kept}. Loose ones "
-        "don't, and only the {most_loose} newest stay."
-      </p>
-      if cabinet.trouble is some(notice) { <p class="alert warning">{notice}</p> }
-      if @specimens.is_empty() {
-        <p class="empty">
-          "There are no sheets yet. A plant gets one when it dies or is pulled up alive, and "
-          "“Make a sheet”, beside its figures, makes one at any time."
-        </p>
-      }
+    if not @studied.is_empty() {
+      <Study key={@studied.map(specimen => specimen.id).join(" ")} specimens={@studied}/>
+    }
+    <div class="collection" tabindex="-1" hidden={not @studied.is_empty()}>
+      <Notes/>
       <ul>
-        for place, specimen in @specimens { <Card specimen={specimen} place={place} on.open={@opened = specimen.id}/> }
+        for place, specimen in @specimens {
+          <Card
+            specimen={specimen}
+            place={place}
+            is_picked={@picked == specimen.id}
+            on.open={open(specimen.id)}
+            on.compare={compare(specimen.id)}
+          />
+        }
       </ul>
     </div>
+    <p class="prompt" role="status">
+      if @waiting is some(first) { "Choose a sheet to lay beside that {first.sheet.species.name}." }
+    </p>
   </dialog.Dialog>
+}
+
+view Notes() {
+  <p>
+    "Only the sheets that you keep outlast a reload, and you can keep {most_kept}. Loose ones "
+    "don't, and only the {most_loose} newest stay."
+  </p>
+  if cabinet.trouble is some(notice) { <p class="alert warning">{notice}</p> }
+  if cabinet.held.loose.is_empty() and cabinet.held.kept.is_empty() {
+    <p class="empty">
+      "There are no sheets yet. A plant gets one when it dies or is pulled up alive, and "
+      "“Make a sheet”, beside its figures, makes one at any time."
+    </p>
+  }
 }
 
 // The cards take a frame each, since a large plant takes most of one.
@@ -57,7 +90,7 @@ fn draw_picture(canvas: HTMLCanvasElement, specimen: Specimen, place: Int) {
   pen.draw(canvas, specimen.sheet.value, specimen.sheet.diary.last_age(), camera, 0.7)
 }
 
-view Card(specimen: Specimen, place: Int, on.open) {
+view Card(specimen: Specimen, place: Int, is_picked: Bool, on.open, on.compare) {
   sheet = specimen.sheet.value
   is_kept = cabinet.held.is_kept(specimen.id)
 
@@ -72,10 +105,12 @@ view Card(specimen: Specimen, place: Int, on.open) {
       <b>{sheet.species.title}</b>
       " "
       <small>{words.ending(sheet)}</small>
+      if is_kept { <Icon name={icons.pin}/> }
     </button>
     <div class="actions">
+      <button class="ghost small" aria-pressed={is_picked} on.click={on.compare()}>"Compare"</button>
       <button class="ghost small" aria-disabled={is_kept} on.click={cabinet.run(:keep(specimen))}>
-        if is_kept { <Icon name={icons.check}/> "Kept" } else { "Keep" }
+        if is_kept { "Kept" } else { "Keep" }
       </button>
       <button class="ghost small" on.click={cabinet.run(:discard(specimen))}>"Discard"</button>
     </div>

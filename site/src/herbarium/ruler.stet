@@ -6,7 +6,9 @@ pub data Tick { key mm: Int, y: F64, cm: Int? }
 
 // How many millimeters there are between ticks and between numbers, for so many pixels to each.
 fn spacing_for(scale: F32) -> (Int, Int) {
-  if scale >= 3 { (1, 10) } else if scale >= 0.6 { (10, 50) } else { (50, 200) }
+  if scale >= 3 { return (1, 10) }
+  if scale >= 0.5 { return (10, 50) }
+  if scale >= 0.1 { (50, 200) } else { (100, 500) }
 }
 
 pub fn ticks(camera: Camera2d, height: F32) -> List<Tick> {

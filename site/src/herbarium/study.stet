@@ -1,4 +1,4 @@
-// A sheet that's laid out to be studied.
+// A sheet that's laid out to be studied, or two side by side.
 import extra/zoomable/zoom { Zoom }
 import ../rules/diary { State }
 import ./collection { Specimen }
@@ -7,22 +7,30 @@ import ./plate { Plate }
 import ./timeline { Timeline }
 import ./words
 
-pub view Study(specimen: Specimen) {
+// The plates are the same size, and share their bounds and zoom, so they're at one scale.
+pub view Study(specimens: [Specimen]) {
+  live last_age = specimens.map(specimen => specimen.sheet.diary.last_age()).max() else 0
+  live bounds = inking.bounds_of(specimens.map(specimen => specimen.sheet))
+  var age = @last_age
   var magnifier = Zoom()
-  live bounds = inking.bounds_of([specimen.sheet])
-  var age = specimen.sheet.diary.last_age()
 
-  <div class="study">
+  is_alone = specimens.size == 1
+  <div class="study" class.alone={is_alone}>
     <div class="sheets">
-      <article class="paper" aria-label={words.name_of(specimen.sheet.value)}>
-        <Plate specimen={specimen} age={@age} bounds={@bounds} magnifier={edit @magnifier}/>
-        <div class="caption">
-          <Label specimen={specimen} age={@age}/>
-          <Key/>
-        </div>
-      </article>
+      for specimen in specimens {
+        <article class="paper" aria-label={words.name_of(specimen.sheet.value)}>
+          <Plate specimen={specimen} age={@age} bounds={@bounds} magnifier={edit @magnifier}/>
+          <div class="caption">
+            <Label specimen={specimen} age={@age}/>
+            if is_alone { <Key/> }
+          </div>
+        </article>
+      }
     </div>
-    <Timeline specimen={specimen} last_age={specimen.sheet.diary.last_age()} age={edit @age}/>
+    <div class="timeline paper">
+      if not is_alone { <Key/> }
+      <Timeline specimens={specimens} last_age={@last_age} age={edit @age}/>
+    </div>
   </div>
 }
 

@@ -1,4 +1,4 @@
-// The slider that sets the age, with a band of the plant's states along it.
+// The slider that sets the age, with a band of each plant's states along it.
 import icons { Icon }
 import ../garden { turns_a_second }
 import ./collection { Specimen }
@@ -6,7 +6,7 @@ import ./inking { ink_of }
 import ./replay
 import ./words
 
-pub view Timeline(specimen: Specimen, last_age: Size, edit age: Size) {
+pub view Timeline(specimens: [Specimen], last_age: Size, edit age: Size) {
   action play() {
     skip if running
 
@@ -28,22 +28,20 @@ pub view Timeline(specimen: Specimen, last_age: Size, edit age: Size) {
     @age = replay.age_at(second, last_age)
   }
 
-  <div class="timeline paper">
-    <button on.click={if play.running { play.stop() } else { play() }}>
-      if play.running { <Icon name={icons.pause}/> "Stop" } else { <Icon name={icons.play}/> "Play" }
-    </button>
-    <div class="track">
-      <Band specimen={specimen} last_age={last_age}/>
-      <input
-        type="range"
-        aria-label="Age"
-        aria-valuetext={words.seconds(@age)}
-        min="0"
-        max={replay.last_second(last_age)}
-        value={replay.second_at(@age, last_age)}
-        on.input={slide_to(value)}
-      />
-    </div>
+  <button on.click={if play.running { play.stop() } else { play() }}>
+    if play.running { <Icon name={icons.pause}/> "Stop" } else { <Icon name={icons.play}/> "Play" }
+  </button>
+  <div class="track">
+    for specimen in specimens { <Band specimen={specimen} last_age={last_age}/> }
+    <input
+      type="range"
+      aria-label="Age"
+      aria-valuetext={words.seconds(@age)}
+      min="0"
+      max={replay.last_second(last_age)}
+      value={replay.second_at(@age, last_age)}
+      on.input={slide_to(value)}
+    />
   </div>
 }
 
