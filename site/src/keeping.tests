@@ -1,7 +1,7 @@
 // Keeping sheets in the browser's storage.
 import test_tabs { BrowserTab, css, open_tab, role, wait }
 import ./herbarium/saving
-import ./specimens { sheet_after, specimen_of }
+import ./specimens { greatest_sheet, sheet_after, specimen_of }
 import ./tabs { cards, open_empty_bed, open_herbarium, press_on_card, reload_herbarium, use_tool }
 
 with test_tabs
@@ -106,4 +106,47 @@ test "tabs share their kept sheets" {
 
 test "sheets that another tab kept at the same moment are never dropped for being too many" {
   expect cards(open_herbarium(List.filled(13, sheet_after(1)))).size == 13
+}
+
+// The first sheet's figures and a few hundred of its pixels, at some of its ages, and its band.
+fn replay_first(tab: BrowserTab) -> List<Text> {
+  tab.click(css(".collection li:first-of-type .paper"))
+  var seen = tab.bounding_boxes(css(".band rect")).map(box => "{box.x} {box.width}")
+  for seconds in [tab.value("Age"), "60", "5"] {
+    tab.type("Age", seconds)
+    wait(100ms)
+    seen.extend(tab.texts(css(".label")))
+    for k in 0..300 {
+      color = tab.color_at(css(".plate canvas"), F64(k), F64(k + 50))
+      seen.push("{color.r} {color.g} {color.b} {color.a}")
+    }
+  }
+
+  seen
+}
+
+test "a plant that dies at the greatest size gets a sheet, which is the same after a reload" {
+  set_time_limit(1920s)
+  tab = open_empty_bed()
+  for tool in ["Water", "Nitrogen", "Phosphorus"] {
+    for (x, y) in [(-150, 80), (0, 80), (150, 80), (-150, 230), (0, 230), (150, 230), (0, 380)] {
+      use_tool(tab, tool, x, y)
+    }
+  }
+
+  use_tool(tab, "Barley", 0, 100)
+  tab.press("f")
+  while tab.count(css(".tag")) > 0 { wait(2s) }
+  tab.press("h")
+  press_on_card(tab, 1, "Keep")
+  before = replay_first(tab)
+  expect before.any(line => line.starts_with("Barley Died") and line.contains("42,000 in roots"))
+  expect before.count(line => line != "0 0 0 0") > 200  // The pixels aren't all bare paper.
+  reload_herbarium(tab)
+  expect cards(tab).size == 1 and replay_first(tab) == before
+}
+
+test "twelve sheets of the greatest size, each among 200 stones, outlast a reload" {
+  set_time_limit(960s)
+  expect kept_count(open_herbarium(List.filled(12, greatest_sheet()))) == 12
 }

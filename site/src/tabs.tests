@@ -27,7 +27,10 @@ pub fn open_empty_bed() -> BrowserTab {
 // The herbarium, with these sheets kept from an earlier visit, the oldest first. It needs no GPU.
 pub fn open_herbarium(sheets: [Sheet]) -> BrowserTab {
   tab = open_tab("/")
-  for k, sheet in sheets { tab.store_file("sheets/{k}", saving.pack(specimen_of(sheet, k))) }
+  for k, sheet in sheets {
+    tab.store_file("sheets/{k}", saving.pack(specimen_of(sheet, k)))
+  }
+
   reload_herbarium(tab)
   tab
 }

@@ -86,7 +86,7 @@ fn read_files() {
   for (key, saved) in files {
     if @held.kept.any(specimen => key == folder + specimen.id) { continue }
     if saving.unpack(await Files.read_bytes(saved) else []) is some(specimen)
-      and key == folder + specimen.id {
+        and key == folder + specimen.id {
       @held.keep(specimen)
     } else {
       left_out += 1

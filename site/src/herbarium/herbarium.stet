@@ -64,7 +64,9 @@ pub view Herbarium(on.close) {
       </ul>
     </div>
     <p class="prompt" role="status">
-      if @waiting is some(first) { "Choose a sheet to lay beside that {first.sheet.species.name}." }
+      if @waiting is some(first) {
+        "Choose a sheet to lay beside that {first.sheet.species.name}."
+      }
     </p>
   </dialog.Dialog>
 }
@@ -86,7 +88,8 @@ view Notes() {
 // The cards take a frame each, since a large plant takes most of one.
 fn draw_picture(canvas: HTMLCanvasElement, specimen: Specimen, place: Int) {
   for _ in 0..place { _ = await Window.next_frame() }
-  camera = inking.bounds_of([specimen.sheet]).whole_view(vec2(F32(canvas.width), F32(canvas.height)))
+  camera =
+    inking.bounds_of([specimen.sheet]).whole_view(vec2(F32(canvas.width), F32(canvas.height)))
   pen.draw(canvas, specimen.sheet.value, specimen.sheet.diary.last_age(), camera, 0.7)
 }
 
@@ -108,7 +111,9 @@ view Card(specimen: Specimen, place: Int, is_picked: Bool, on.open, on.compare) 
       if is_kept { <Icon name={icons.pin}/> }
     </button>
     <div class="actions">
-      <button class="ghost small" aria-pressed={is_picked} on.click={on.compare()}>"Compare"</button>
+      <button class="ghost small" aria-pressed={is_picked} on.click={on.compare()}>
+        "Compare"
+      </button>
       <button class="ghost small" aria-disabled={is_kept} on.click={cabinet.run(:keep(specimen))}>
         if is_kept { "Kept" } else { "Keep" }
       </button>

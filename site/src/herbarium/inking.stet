@@ -38,19 +38,25 @@ pub fn marks_at(sheet: Sheet, age: Size) -> List<Mark> {
 
 pub fn place_on(sheet: Sheet, at: Point) -> Vec2 { at.mm() - vec2(sheet.roots.seed.mm().x, 0) }
 
+const roundness = 14
+const bearings: List<Vec2> = List.filled_by(48, k => direction(F32(k) * tau / 48))
+
+// For each bearing, how squarely it meets each face.
+const slants: List<List<F32>> = bearings.map(
+  way => List.filled_by(
+    face_count,
+    face => max(way.dot(direction(F32(face) * tau / face_count)), 0).powi(roundness),
+  )
+)
+
 // Points round a stone, from its center. A soft minimum over its faces wears the corners round, and
 // keeps the outline inside the stone.
 pub fn outline_of(stone: Stone) -> List<Vec2> {
-  List.filled_by(48, k => {
-    way = direction(F32(k) * tau / 48)
+  nearness = stone.reaches.map(reach => (1 / point.to_mm(reach)).powi(roundness))
+  List.filled_by(bearings.size, k => {
     var total: F32 = 0
-    for face, reach in stone.reaches {
-      total += (max(way.dot(direction(F32(face) * tau / face_count)), 0) / point.to_mm(reach)).powi(
-        14
-      )
-    }
-
-    way / total.pow(1.0 / 14.0)
+    for face in 0..face_count { total += slants[k][face] * nearness[face] }
+    bearings[k] / total.pow(1 / F32(roundness))
   })
 }
 

@@ -3,6 +3,7 @@ import browser
 import math { tau }
 import shading { Camera2d, Vec2, vec2 }
 import ../rules/diary { State }
+import ../rules/point { Point, ticks_per_mm }
 import ../rules/sheet { Sheet }
 import ./inking { Mark, ink_of, place_on }
 
@@ -31,7 +32,8 @@ pub fn draw(canvas: HTMLCanvasElement, sheet: Sheet, age: Size, camera: Camera2d
 fn draw_surface(pen: CanvasRenderingContext2D, camera: Camera2d, hairline: F64) {
   pen.set_line_dash([hairline, hairline * 5.0])
   pen.begin_path()
-  add_line(pen, vec2(camera.top_left.x, 0), vec2(camera.top_left.x + camera.size.x, 0))
+  pen.move_to(F64(camera.top_left.x), 0)
+  pen.line_to(F64(camera.top_left.x + camera.size.x), 0)
   pen.stroke()
   pen.set_line_dash([])
 }
@@ -59,35 +61,37 @@ fn draw_roots(
   camera: Camera2d,
   hairline: F64,
 ) {
+  // This allows for a segment's length and width.
+  corner = camera.top_left + vec2(sheet.roots.seed.mm().x, 0)
+  (low, high) = (Point.near(corner - 6), Point.near(corner + camera.size + 6))
   inks = State.all.size
-  var strokes = List.filled(nibs * inks, List<(Vec2, Vec2)>())
-  for mark in marks {
-    (from, to) = (place_on(sheet, mark.from), place_on(sheet, mark.to))
-    if not is_in_view(to, camera) { continue }
+  var strokes = List.filled(nibs * inks, List<Size>())
+  for index, mark in marks {
+    if not (low.x < mark.to.x < high.x and low.y < mark.to.y < high.y) { continue }
     nib = (mark.load.ln() * 1.1).to_int_clamped(0, nibs - 1)
-    strokes[nib * inks + Int(mark.state)].push((from, to))
+    strokes[nib * inks + Int(mark.state)].push(index)
   }
 
+  // There are too many roots to convert their places, so the pen works in theirs.
+  pen.save()
+  pen.scale(1.0 / ticks_per_mm, 1.0 / ticks_per_mm)
+  pen.translate(-sheet.roots.seed.x, 0)
   for nib in 0..nibs {
-    pen.line_width = max(0.16 * (1.28).powi(nib), hairline)
+    pen.line_width = max(0.16 * (1.28).powi(nib), hairline) * ticks_per_mm
     for state in reverse State.all {
       pen.stroke_style = ink_of(state)
       pen.begin_path()
-      for (from, to) in strokes[nib * inks + Int(state)] { add_line(pen, from, to) }
+      for index in strokes[nib * inks + Int(state)] {
+        mark = marks[index]
+        pen.move_to(F64(mark.from.x), F64(mark.from.y))
+        pen.line_to(F64(mark.to.x), F64(mark.to.y))
+      }
+
       pen.stroke()
     }
   }
-}
 
-// This allows for a segment's length and width.
-fn is_in_view(at: Vec2, camera: Camera2d) -> Bool {
-  inside = at - camera.top_left
-  -6 < inside.x < camera.size.x + 6 and -6 < inside.y < camera.size.y + 6
-}
-
-fn add_line(pen: CanvasRenderingContext2D, from: Vec2, to: Vec2) {
-  pen.move_to(F64(from.x), F64(from.y))
-  pen.line_to(F64(to.x), F64(to.y))
+  pen.restore()
 }
 
 fn draw_seed(pen: CanvasRenderingContext2D, at: Vec2, radius: F64) {

@@ -15,6 +15,7 @@ pub view Study(specimens: [Specimen]) {
   var magnifier = Zoom()
 
   is_alone = specimens.size == 1
+
   <div class="study" class.alone={is_alone}>
     <div class="sheets">
       for specimen in specimens {

@@ -7,7 +7,9 @@ pub fn seconds(age: Size) -> Text {
   "{(F64(age) / turns_a_second).to_fixed(1)} s"
 }
 
-pub fn meters(mm: F64) -> Text { "{(mm / 1000.0).to_fixed(if mm < 1000.0 { 2 } else { 1 })} m" }
+pub fn meters(mm: F64) -> Text {
+  "{(mm / 1000.0).to_fixed(if mm < 1000.0 { 2 } else { 1 })} m"
+}
 
 pub fn centimeters(mm: F64) -> Text { "{(mm / 10.0).to_fixed(0)} cm" }
 

@@ -37,7 +37,9 @@ pub type Bed {
     every stone in @stones { plant.roots.are_clear_of(stone) }
   }
   claim every plant in @plants { plant.has_room_to_drink() }
-  claim every plant in @plants { plant.diary.latest().sugar.in_roots == plant.roots.segments.size }
+  claim every plant in @plants {
+    plant.diary.latest().sugar.in_roots == plant.roots.segments.size
+  }
 
 pub fn Bed.new(take soil: Soil) -> Bed { Bed { soil } }
 
