@@ -4,6 +4,7 @@ import widgets/dialog
 import widgets/shortcuts
 import widgets/toasts
 import widgets/tooltips
+import ./herbarium/cabinet
 import ./herbarium/herbarium { Herbarium }
 import ./page/controls
 import ./page/help { Help }
@@ -15,6 +16,10 @@ import ./page/toolbar { Toolbar }
 
 // Every index, sum and conversion in the program is proved safe, apart from counting by ones.
 must only panic explicitly
+
+// A saved sheet is only erased when the gardener has said yes.
+claim before cabinet.erase(_) { dialog.confirm returned true }
+claim never uses Storage.set_file except [cabinet.save, cabinet.erase]
 
 var keys = shortcuts.Listener()
 

@@ -35,6 +35,10 @@ pub action run(job: Job) {
 }
 
 fn keep(specimen: Specimen) {
+  // A sheet is only saved if there's room, and only called kept once it has been.
+  claim before save(_) { Collection.has_room_to_keep returned true }
+  claim before Collection.keep(_, kept) { save(kept) returned true }
+
   if @held.is_kept(specimen.id) { return }
   if not @held.has_room_to_keep() {
     toasts.show("You can keep {most_kept} sheets. Discard a kept one to make room.")

@@ -20,6 +20,21 @@ pub table ink_of(state: State) -> Literal {
 pub data Mark { from: Point, to: Point, state: State, load: F32 = 1 }
 
 pub fn marks_at(sheet: Sheet, age: Size) -> List<Mark> {
+  // There's a mark for just those segments that had been laid by then.
+  spec entries = sheet.diary.entries
+  claim result.size == entries[min(age, entries.size - 1)].sugar.in_roots
+  claim every index, mark in result {
+    (mark.from, mark.to) == (sheet.roots.segments[index].from, sheet.roots.segments[index].to)
+  }
+
+  // Each has the state of the turn on which it was laid.
+  claim every index, mark in result {
+    any turn in 1..entries.size {
+      entries[turn - 1].sugar.in_roots <= index < entries[turn].sugar.in_roots
+        and mark.state == entries[turn].state
+    }
+  }
+
   segments = sheet.roots_at(age)
   var marks = List<Mark>()
   for entry in sheet.diary.entries {

@@ -65,11 +65,11 @@ fn draw_roots(
   corner = camera.top_left + vec2(sheet.roots.seed.mm().x, 0)
   (low, high) = (Point.near(corner - 6), Point.near(corner + camera.size + 6))
   inks = State.all.size
-  var strokes = List.filled(nibs * inks, List<Size>())
-  for index, mark in marks {
+  var strokes = List.filled(nibs * inks, List<Mark>())
+  for mark in marks {
     if not (low.x < mark.to.x < high.x and low.y < mark.to.y < high.y) { continue }
     nib = (mark.load.ln() * 1.1).to_int_clamped(0, nibs - 1)
-    strokes[nib * inks + Int(mark.state)].push(index)
+    strokes[nib * inks + Int(mark.state)].push(mark)
   }
 
   // There are too many roots to convert their places, so the pen works in theirs.
@@ -81,8 +81,7 @@ fn draw_roots(
     for state in reverse State.all {
       pen.stroke_style = ink_of(state)
       pen.begin_path()
-      for index in strokes[nib * inks + Int(state)] {
-        mark = marks[index]
+      for mark in strokes[nib * inks + Int(state)] {
         pen.move_to(F64(mark.from.x), F64(mark.from.y))
         pen.line_to(F64(mark.to.x), F64(mark.to.y))
       }

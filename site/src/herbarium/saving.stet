@@ -16,3 +16,5 @@ pub fn unpack(saved: [u8]) -> Specimen? {
   if saved.le32(body.size) != crc.crc32(0, body) { return none }
   bytes.try_decode<Specimen>(body)
 }
+
+pub proof fn reads_back(specimen: Specimen) { claim unpack(pack(specimen)) == specimen }

@@ -66,7 +66,7 @@ task play {
       if order is :wild_bed | :empty_bed | :bring_back {
         scene = none
         pointer.zoom_out()
-        if session.set_aside is not none { (@is_offering, @offers) = (true, @offers + 1) }
+        if session.set_aside is not none { make_offer() }
       }
     }
 
@@ -111,6 +111,11 @@ action announce_sheet() {
 
 var is_offering = false
 var offers = 0
+
+fn make_offer() {
+  @is_offering = true
+  @offers += 1
+}
 
 // The offer waits with the bed, and is made afresh when the herbarium closes.
 task offer_last_bed {

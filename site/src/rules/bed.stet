@@ -1,8 +1,9 @@
 // The bed: its soil, its stones and the plants that compete in it.
 import random { Rng }
 import shading { Vec2, vec2 }
+import ./diary { Entry }
 import ./growth
-import ./plant { Plant }
+import ./plant { Plant, segment_cost }
 import ./point { Point }
 import ./sheet { Fate, Sheet }
 import ./soil { Soil }
@@ -37,8 +38,15 @@ pub type Bed {
     every stone in @stones { plant.roots.are_clear_of(stone) }
   }
   claim every plant in @plants { plant.has_room_to_drink() }
+  // A diary has all of its plant's roots. While that lives, it has every age, and today's sugar.
   claim every plant in @plants {
     plant.diary.latest().sugar.in_roots == plant.roots.segments.size
+  }
+  claim every plant in @plants {
+    if plant.is_alive() {
+      plant.diary.last_age() == plant.age
+        and plant.diary.latest().sugar.earned == plant.earned / segment_cost
+    }
   }
 
 pub fn Bed.new(take soil: Soil) -> Bed { Bed { soil } }
@@ -65,6 +73,13 @@ pub fn Bed.sow(edit self, species: Species, x: F32) {
 pub fn Bed.uproot(edit self, index: Size) {
   require index < @plants.size
   claim identical(@plants, (old @plants)[..index] + (old @plants)[index + 1..])
+  claim has_due_sheet(
+    @sheets,
+    old @sheets,
+    (old @plants)[index],
+    :pulled_up,
+    (old @plants)[index].is_alive(),
+  )
 
   if @plants[index].is_alive() { @end_life(index, :pulled_up) }
   for segment in @plants.remove(index).roots.segments { @soil.uncrowd(segment.to.mm()) }
@@ -106,6 +121,27 @@ pub fn Bed.lift_stone(edit self, at: Vec2) -> Bool {
 pub fn Bed.grow(edit self, index: Size, edit rng: Rng) {
   require index < @plants.size
 
+  // The diary gets what the plant now has, and its earlier ages and roots stay as they were.
+  spec earlier = (old @plants)[index]
+  claim @plants.size == old @plants.size and @plants[index].roots.grew_from(earlier.roots)
+  claim @plants[index].diary.entries
+    == if earlier.is_alive() {
+      earlier.diary.entries
+        + [Entry { state: growth.state_of(@plants[index]), sugar: @plants[index].accounts() }]
+    } else {
+      earlier.diary.entries
+    }
+
+  // A plant dies only once.
+  claim earlier.is_alive() or not @plants[index].is_alive()
+  claim has_due_sheet(
+    @sheets,
+    old @sheets,
+    @plants[index],
+    :died,
+    earlier.is_alive() and not @plants[index].is_alive(),
+  )
+
   edit plant = @plants[index]
   was_alive = plant.is_alive()
   growth.take_turn(edit plant, edit @soil, @stones, edit rng)
@@ -114,17 +150,39 @@ pub fn Bed.grow(edit self, index: Size, edit rng: Rng) {
   if not plant.is_alive() { @end_life(index, :died) }
 }
 
+// Whether there's one more sheet if the life of a plant with a root has ended, and otherwise none.
+spec fn has_due_sheet(
+  sheets: [Sheet],
+  earlier: [Sheet],
+  plant: Plant,
+  fate: Fate,
+  has_ended: Bool,
+) -> Bool {
+  if not has_ended or plant.roots.segments.is_empty() { return sheets == earlier }
+  sheets.size == earlier.size + 1
+    and sheets[..earlier.size] == earlier
+    and sheets[earlier.size].is_of(plant, fate)
+}
+
 fn Bed.end_life(edit self, index: Size, fate: Fate) {
   require index < @plants.size
 
   if Sheet.of(@plants[index], @stones, fate) is some(sheet) { @sheets.push(sheet) }
 }
 
-pub fn Bed.take_sheets(edit self) -> List<Sheet> { replace(edit @sheets, []) }
+pub fn Bed.take_sheets(edit self) -> List<Sheet> {
+  claim result == old @sheets and identical(self, Bed { ..old self, sheets: [] })
+
+  replace(edit @sheets, [])
+}
 
 // A sheet of a plant as it stands.
 pub fn Bed.sheet_of(self, index: Size) -> Sheet? {
   require index < @plants.size
+  claim (result is none) == @plants[index].roots.segments.is_empty()
+  claim if result is some(sheet) {
+    sheet.is_of(@plants[index], if @plants[index].is_alive() { :living } else { :died })
+  }
 
   Sheet.of(@plants[index], @stones, if @plants[index].is_alive() { :living } else { :died })
 }

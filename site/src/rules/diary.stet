@@ -13,9 +13,7 @@ pub table State | title: Str {
 // Sugar is shown in drops, and one drop pays for one segment of root.
 pub data Accounts { earned: Int, stored: Int, in_roots: Int }
 
-pub fn Accounts.add_up(self) -> Bool {
-  0 <= @in_roots <= @earned and @stored == @earned - @in_roots
-}
+pub spec fn Accounts.add_up(self) -> Bool { @stored >= 0 and @earned == @stored + @in_roots }
 
 // How a turn left the plant. Segments are only ever added, so it had the first `sugar.in_roots`.
 pub data Entry { state: State, sugar: Accounts }
@@ -28,7 +26,12 @@ pub const sowing = Entry {
 // There's an entry for each age, in turns.
 pub type Diary { pub readonly entries: List<Entry> }
   claim @entries.size > 0 and @entries[0] == sowing
-  claim every entry in @entries { entry.sugar.add_up() }
+  // At every age, sugar earned equals sugar stored plus the cost of the roots.
+  claim every entry in @entries {
+    entry.sugar.earned == entry.sugar.stored + entry.sugar.in_roots
+      and entry.sugar.stored >= 0
+      and 0 <= entry.sugar.in_roots <= @entries[@entries.size - 1].sugar.in_roots
+  }
   claim every age in 1..@entries.size {
     @entries[age - 1].sugar.in_roots <= @entries[age].sugar.in_roots
   }

@@ -55,6 +55,8 @@ pub fn take_turn(edit plant: Plant, edit soil: Soil, stones: [Stone], edit rng: 
   }
 
   claim plant.roots.grew_from(old plant.roots)
+  claim plant.age == old plant.age + 1 and identical(plant.diary, old plant.diary)
+  claim if not (old plant).is_alive() { not plant.is_alive() and plant.roots == old plant.roots }
   claim Plant.earn.calls.size == 1 and Plant.feed_tips.calls.size == 1
 
   // At every stage of life, sugar goes by finds that are recent, and from the soil that a tip is

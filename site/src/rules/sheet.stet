@@ -26,10 +26,18 @@ pub type Sheet {
 
 pub Sheet is Bytes
 
-// A plant with no root gets none.
+// Whether it has this plant's own roots and diary.
+pub spec fn Sheet.is_of(self, plant: Plant, fate: Fate) -> Bool {
+  (@species, @fate) == (plant.species, fate) and @roots == plant.roots and @diary == plant.diary
+}
+
 pub fn Sheet.of(plant: Plant, stones: [Stone], fate: Fate) -> Sheet? {
   proved require plant.diary.latest().sugar.in_roots == plant.roots.segments.size
   proved require every stone in stones { plant.roots.are_clear_of(stone) }
+  claim (result is none) == plant.roots.segments.is_empty()
+  claim if result is some(sheet) {
+    sheet.is_of(plant, fate) and every stone in sheet.stones { stones.has(stone) }
+  }
 
   if plant.roots.segments.is_empty() { return none }
   ends = [plant.roots.seed] + plant.roots.segments.map(segment => segment.to)
@@ -50,6 +58,10 @@ pub fn Sheet.roots_at(self, age: Size) -> [Segment] {
 pub data Figures { age: Size, sugar: Accounts, length: F64, depth: F64, spread: F64 }
 
 pub fn Sheet.figures_at(self, age: Size) -> Figures {
+  claim result.age == min(age, @diary.entries.size - 1)
+  claim result.sugar == @diary.entries[result.age].sugar
+  claim result.sugar.earned == result.sugar.stored + @roots_at(age).size
+
   var length = 0.0, bottom: point.Ticks = 0, left = @roots.seed.x, right = @roots.seed.x
   for segment in @roots_at(age) {
     length += F64((segment.to.mm() - segment.from.mm()).length())

@@ -55,18 +55,45 @@ pub fn Stone.is_clear_of(self, from: Point, to: Point) -> Bool {
 
 pub fn Stone.covers(self, at: Point) -> Bool { not @is_clear_of(at, at) }
 
+const well_clear = 10 * point.ticks_per_mm * normal_length
+
 // The stones that lie within the outline of these places, or about a centimeter outside it, as one
 // that has stopped a root does. The outline has twelve sides, like a stone's.
 pub fn among(stones: [Stone], places: [Point]) -> List<Stone> {
-  corners = normals.filter_map(((x, y)) => places.min_by(at => x * at.x + y * at.y))
-  stones.filter(stone => not stone.is_well_clear_of(corners))
+  proved require not places.is_empty()
+  claim every stone in result { stones.has(stone) }
+
+  // One is only left out if every place is well in front of the same one of its faces.
+  claim every stone in stones {
+    result.has(stone) or any face in 0..face_count {
+      every at in places { stone.clearance(face, at) > well_clear }
+    }
+  }
+
+  corners = corners_of(places)
+  stones.filter(stone => not any face in 0..face_count {
+    stone.clearance(face, corners[face]) > well_clear
+  })
 }
 
-fn Stone.is_well_clear_of(self, places: [Point]) -> Bool {
-  any face in 0..face_count {
-    places.all(at => @clearance(face, at) > 10 * point.ticks_per_mm * normal_length)
+// For each face, the place that's least far in front of it, wherever the stone is.
+fn corners_of(places: [Point]) -> [Point; face_count] {
+  proved require not places.is_empty()
+  claim every face in 0..face_count {
+    every at in places { toward(face, result[face]) <= toward(face, at) }
   }
+
+  var corners = [places[0]; face_count]
+  for face in 0..face_count {
+    for at in places {
+      if toward(face, at) < toward(face, corners[face]) { corners[face] = at }
+    }
+  }
+
+  corners
 }
+
+fn toward(face: Face, at: Point) -> Int { normals[face].0 * at.x + normals[face].1 * at.y }
 
 // Whether the place (x / scale, y / scale) is in the stone or on its edge.
 pub spec fn is_inside(stone: Stone, x: Int, y: Int, scale: Int) -> Bool {
