@@ -145,6 +145,10 @@ canvas:not(:focus) + .ring { display: none; }
 }
 
 @media (max-width: 1270px) {
+  .toolbar .tint-herbarium span { display: none; }
+}
+
+@media (max-width: 1220px) {
   .toolbar span { display: none; }
 }
 
@@ -166,4 +170,8 @@ canvas:not(:focus) + .ring { display: none; }
   .gauge > div { width: min(60px, 12vw); }
   .toolbar { justify-content: center; }
   .toolbar > :last-child { margin-left: 0; }
+}
+
+@media (max-width: 345px) {
+  .toolbar button { width: 32px; padding: 0; }
 }

@@ -28,6 +28,7 @@ test "on a small phone, a plant's figures don't run over the buttons" {
   tab.resize(320, 640)
   wait(200ms)
   expect not tab.bounding_box(css(".readout p")).overlaps(tab.bounding_box(css(".toolbar")))
+  expect Set.of(tab.bounding_boxes(css(".toolbar button")).map(box => box.y.to_fixed(0))).size == 2
 }
 
 test "in any window, every tag, line and button can be seen, clear of all the others" {

@@ -19,6 +19,10 @@ pub view Help(on.close) {
       "it. A living root takes the color of what it carries. An abandoned one darkens in place."
     </p>
     <p>
+      "When a plant dies or is pulled up, it gets a sheet in the herbarium, where you can replay "
+      "its life and lay it beside another."
+    </p>
+    <p>
       "With a keyboard, Tab to the bed. The arrows move a ring, and Enter presses there, or drags "
       "while it's held. + and - zoom."
     </p>
