@@ -281,3 +281,11 @@ test "the keys alone can compare, replay and discard sheets, and Escape goes bac
   expect tab.count(css("dialog")) == 0
   expect tab.attribute(css(".toolbar [aria-pressed=true]"), "aria-label") == "Water"
 }
+
+test "nothing that's pressed in the herbarium makes it panic" {
+  set_time_limit(960s)
+  tab = open_herbarium([sheet_after(1), sheet_after(12, species: :barley), sheet_after(20)])
+  tab.set_frame_rate(4)
+  if each(true, false) { compare(tab, 1, 3) }
+  expect tab.run_random_steps(40) succeeds
+}

@@ -7,29 +7,33 @@ import ./replay
 import ./words
 
 pub view Timeline(specimens: [Specimen], last_age: Size, edit age: Size) {
-  action play() {
-    skip if running
+  var is_playing = false
+
+  task play {
+    run while @is_playing
 
     start = if @age >= last_age { 0 } else { @age }
     var seconds = 0.0, last_frame = await Window.next_frame()
     loop {
       @age = replay.age_after(start, seconds, last_age)
-      if @age == last_age { return }
+      if @age == last_age { break }
       now = await Window.next_frame()
 
       // A hidden tab gets no frames, so the gap is limited.
       seconds += min(now - last_frame, 500.0) / 1000.0
       last_frame = now
     }
+
+    @is_playing = false
   }
 
   fn slide_to(second: Int) {
-    play.stop()
+    @is_playing = false
     @age = replay.age_at(second, last_age)
   }
 
-  <button on.click={if play.running { play.stop() } else { play() }}>
-    if play.running { <Icon name={icons.pause}/> "Stop" } else { <Icon name={icons.play}/> "Play" }
+  <button on.click={@is_playing = not @is_playing}>
+    if @is_playing { <Icon name={icons.pause}/> "Stop" } else { <Icon name={icons.play}/> "Play" }
   </button>
   <div class="track">
     for specimen in specimens { <Band specimen={specimen} last_age={last_age}/> }
