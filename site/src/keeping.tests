@@ -150,3 +150,21 @@ test "twelve sheets of the greatest size, each among 200 stones, outlast a reloa
   set_time_limit(960s)
   expect kept_count(open_herbarium(List.filled(12, greatest_sheet()))) == 12
 }
+
+test "of two Keeps that come at once for the last place, one is refused" {
+  set_time_limit(960s)
+  tab = open_seedling()
+  for k in 0..11 {
+    tab.store_file("sheets/{k}", saving.pack(specimen_of(sheet_after(1), k)))
+  }
+
+  make_sheets(tab, 2)
+  for card in [1, 2, 1] {
+    tab.fire_event(css("li:nth-of-type({card}) .actions button:nth-of-type(2)"), "click")
+  }
+
+  wait(200ms)
+  expect tab.count(css(".toast", showing: "You can keep 12 sheets.")) == 1
+  reload_herbarium(tab)
+  expect cards(tab).size == 12
+}

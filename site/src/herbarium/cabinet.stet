@@ -68,6 +68,8 @@ fn discard(specimen: Specimen) {
 }
 
 fn save(specimen: Specimen) -> Bool {
+  claim result == (Storage.set_file returned true)
+
   saved = Files.from_bytes("sheet", "application/octet-stream", saving.pack(specimen))
   await Storage.set_file(folder + specimen.id, saved)
 }

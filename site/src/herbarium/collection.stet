@@ -31,7 +31,11 @@ pub fn Collection.newest_first(self) -> List<Specimen> {
 
 pub fn Collection.is_kept(self, id: Str) -> Bool { @kept.any(specimen => specimen.id == id) }
 
-pub fn Collection.has_room_to_keep(self) -> Bool { @kept.size < most_kept }
+pub fn Collection.has_room_to_keep(self) -> Bool {
+  claim result == (@kept.size < 12)
+
+  @kept.size < most_kept
+}
 
 // A new sheet is the newest, even if the clock has stood still or gone back.
 pub fn Collection.add(edit self, id: Str, now: Moment, take sheet: Sheet) {

@@ -63,24 +63,33 @@ pub fn among(stones: [Stone], places: [Point]) -> List<Stone> {
   proved require not places.is_empty()
   claim every stone in result { stones.has(stone) }
 
-  // One is only left out if every place is well in front of the same one of its faces.
+  // One is left out just if every place is well in front of the same one of its faces.
   claim every stone in stones {
-    result.has(stone) or any face in 0..face_count {
+    result.has(stone) != any face in 0..face_count {
       every at in places { stone.clearance(face, at) > well_clear }
     }
   }
 
   corners = corners_of(places)
-  stones.filter(stone => not any face in 0..face_count {
-    stone.clearance(face, corners[face]) > well_clear
-  })
+  prove every stone in stones {
+    every face in 0..face_count {
+      (stone.clearance(face, corners[face]) > well_clear)
+        == every at in places { stone.clearance(face, at) > well_clear }
+    }
+  }
+
+  stones.filter(stone => not stone.is_well_clear_of(corners))
+}
+
+fn Stone.is_well_clear_of(self, corners: [Point; face_count]) -> Bool {
+  any face in 0..face_count { @clearance(face, corners[face]) > well_clear }
 }
 
 // For each face, the place that's least far in front of it, wherever the stone is.
 fn corners_of(places: [Point]) -> [Point; face_count] {
   proved require not places.is_empty()
   claim every face in 0..face_count {
-    every at in places { toward(face, result[face]) <= toward(face, at) }
+    places.has(result[face]) and every at in places { toward(face, result[face]) <= toward(face, at) }
   }
 
   var corners = [places[0]; face_count]
