@@ -89,7 +89,8 @@ fn Stone.is_well_clear_of(self, corners: [Point; face_count]) -> Bool {
 fn corners_of(places: [Point]) -> [Point; face_count] {
   proved require not places.is_empty()
   claim every face in 0..face_count {
-    places.has(result[face]) and every at in places { toward(face, result[face]) <= toward(face, at) }
+    places.has(result[face])
+      and every at in places { toward(face, result[face]) <= toward(face, at) }
   }
 
   var corners = [places[0]; face_count]
