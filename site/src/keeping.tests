@@ -88,8 +88,12 @@ test "a damaged sheet is left out with a notice, and the others open" {
   var damaged = (tab.stored_file("sheets/1") else panic("it isn't saved")).body
   damaged[damaged.size / 2] ^= 1
   tab.store_file("sheets/1", damaged)
-  reload_herbarium(tab)
-  expect tab.has_text(css(".toast"), notice) and tab.has_text(css(".collection"), notice)
+  tab.reload()
+  wait(300ms)
+  expect tab.has_text(css(".toast"), notice)
+  tab.press("h")
+  wait(100ms)
+  expect tab.count(css(".toast")) == 1 and tab.has_text(css(".collection"), notice)
   expect cards(tab) == ["Poppy Still living at 3 s", "Poppy Still living at 1 s"]
 }
 

@@ -1,6 +1,5 @@
 // The herbarium's state, and the files that the browser keeps of it.
 import page
-import storage
 import widgets/dialog
 import widgets/toasts
 import ../rules/sheet { Sheet }
@@ -8,7 +7,7 @@ import ./collection { Collection, Specimen, most_kept }
 import ./saving
 import ./words
 
-const folder = "sheets/"
+pub const folder = "sheets/"
 
 pub type Job = read_files | keep(Specimen) | discard(Specimen)
 
@@ -16,10 +15,6 @@ pub var held = Collection()
 
 // What was wrong with the files when they were last read.
 pub var trouble: Text? = none
-
-pub live other_tabs = storage.watch(folder, on.outside_change: run(:read_files))
-
-task start { run(:read_files) }
 
 pub fn file(take sheet: Sheet) { @held.add(page.uuid(), Clock.now(), sheet) }
 

@@ -2,6 +2,7 @@
 import browser
 import icons { Icon }
 import shading { vec2 }
+import storage
 import widgets/dialog
 import ./cabinet
 import ./collection { Specimen, most_kept, most_loose }
@@ -17,6 +18,10 @@ pub view Herbarium(on.close) {
   live specimens = cabinet.held.newest_first()
   live studied = @opened.filter_map(id => @specimens.first_where(specimen => specimen.id == id))
   live waiting = @specimens.first_where(specimen => @picked == specimen.id)
+
+  // Other tabs' sheets are taken in only while it's open, so reading them never holds up the bed.
+  live other_tabs = storage.watch(cabinet.folder, on.outside_change: cabinet.run(:read_files))
+  task catch_up { cabinet.run(:read_files) }
 
   fn open(id: Str) {
     @opened = if @waiting is some(first) and first.id != id { [first.id, id] } else { [id] }

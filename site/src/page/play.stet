@@ -88,6 +88,13 @@ task play {
   }
 }
 
+// The bed's first picture doesn't wait for these. Reading them any sooner also makes the dice in a
+// page test vary from run to run.
+task read_kept_sheets {
+  await until @has_gpu == false or not @reports.is_empty()
+  cabinet.run(:read_files)
+}
+
 fn file_sheets(edit session: Session) {
   for sheet in take session.take_sheets() { cabinet.file(sheet) }
 }
