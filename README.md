@@ -10,11 +10,19 @@ A slice of soil behind glass, where rival root systems search for water, nitroge
 - **Sow** a poppy, barley or a cornflower. Each searches in its own way.
 - **Bury** water or a mineral by pressing, holding or dragging.
 - **Read the tags.** Each living plant whose seed is in view has one, tied to the foot of its stem by a string. It says what the plant needs, or that it's sprouting or has gone to seed. Words go beside or over their own stem, and keep clear of every other, living or dead. If there's no room for that, or the window is a phone's, the tag is just an icon, as near its stem as the other tags allow. The tag of the plant whose figures are shown is filled in, and has a white rim too if you've singled it out.
+- **Read the figures** of the plant that you've singled out, or else of the oldest that's still growing. If every living plant has gone to seed, they're the oldest of those. The oldest is the one that was sown first.
 - **Lay stones,** or drag a wall. A stone never cuts a root, so it shrinks to fit or is refused, and a wall has a gap there. A press on a stone lays nothing. Where a drag starts on stones or crosses them, even its own, it only closes the gaps along its way, so tracing a wall again adds none.
-- **Pull up** a stone, or the plant whose root or leaf is nearest, within 3 cm.
+- **Pull up** a stone, or the plant whose root or leaf is nearest, within 3 cm. You can put it back.
 - **Look** closer. The wheel zooms, and with the Look tool you can drag and pinch. Press a tag, or Look at a root, to single out that plant and read its accounts.
 - Pause, fast forward, or start again with a wild bed or an empty one. If you'd worked in the last bed, a notice offers it back.
 - With a keyboard, Tab to the bed. The arrows move a ring, which pans at the edges. Enter presses there, or drags while it's held, and +, - and 0 zoom.
+
+## Putting back
+When Pull up takes a plant or a stone, a notice names it and offers "Put it back". Z does the same.
+- **The offer** is of the last thing that you pulled up, and lasts 20 seconds by the clock, at any speed. It waits while the herbarium is open, and then has the time that it had left. It ends when the thing goes back, or you start a new bed or bring one back. Dismissing the notice only hides it, and Z still works.
+- **The thing goes back** just where it was, and as it was. A living plant carries on, and a dead one goes on rotting. The rest of the bed isn't wound back.
+- **It's refused,** with a notice that says why, if a root would pass through a stone, or the bed already has 200 stones for a stone or ten living plants for a living one. So is a living plant whose seed would be too close to another's to be sown there. The offer stands for the rest of its time.
+- **The sheet that the pull made stays.** The plant gets another when its life ends, which runs from sowing and leaves out its time out of the bed.
 
 ## The herbarium
 The Herbarium button, or H, opens it. The bed waits meanwhile, and Escape goes back to it from any sheet.
@@ -26,7 +34,7 @@ The Herbarium button, or H, opens it. The bed waits meanwhile, and Escape goes b
 - **The collection** holds the 12 newest loose sheets, and up to 12 that you Keep. Only those outlast a reload. They're shared between tabs, and only Discard removes one. A sheet stays loose if the browser can't save it. A saved one that's damaged is left out with a notice.
 
 ## Limits
-- Only kept sheets outlast a reload, and Pull up is final.
+- Only kept sheets outlast a reload, and only the last pull can be undone.
 - A kept sheet can't be made loose again. If two tabs take the last place at the same moment, there are 13, and none is dropped.
 - A saved sheet that can't be read stays in the browser's storage, in case a later try can read it, so its notice comes on each visit.
 - Kept sheets are checked as the page opens. The greatest, among 200 stones, holds it up for nearly half a second.
