@@ -1,6 +1,6 @@
 // What the plants' tags say on the page, and where they're drawn.
 import test_tabs { BrowserTab, css, role, wait }
-import ./tabs { let_grow, on_canvas, open_garden, use_tool }
+import ./tabs { cards, let_grow, on_canvas, open_empty_bed, open_garden, use_tool }
 
 with test_tabs
 
@@ -89,4 +89,20 @@ test "a poppy's tag says that it's sprouting, what it needs, and that it's gone 
   }
 
   expect said == ["sprouting", "needs", "gone to seed"] and tab.count(css(".strings line")) == 0
+}
+
+test "a poppy that has gone to seed shows its figures unasked, so that its sheet can be made" {
+  set_time_limit(1920s)
+  tab = open_empty_bed()
+  tab.press("p")
+  use_tool(tab, "Poppy", 0, 100)
+  tab.press("f")
+  wait(65s)
+  tab.press("p")
+  expect tab.has_text(css("h2"), "Poppy, gone to seed") and marked(tab) == [0]
+  expect tab.attribute(css(".tag"), "aria-pressed") == "false"
+  tab.click("Make a sheet")
+  wait(100ms)
+  tab.press("h")
+  expect cards(tab) == ["Poppy Still living at 260 s"]
 }

@@ -30,10 +30,7 @@ table tint_of(stage: Stage) -> Literal {
   :gone_to_seed or :dead => "tint-straw"
 }
 
-// The plant whose figures are shown is the one that's being followed, or else the oldest that's
-// still growing.
-live shown = play.reports.first_where(plant => play.followed == plant.id)
-  else play.reports.first_where(plant => plant.is_growing())
+live shown = report.to_show(play.reports, play.followed)
 
 pub view Tags() {
   tags = tagging.tags_of(play.reports, play.seen, play.size)

@@ -51,7 +51,17 @@ fn stage_of(plant: Plant) -> Stage {
   }
 }
 
-pub fn Report.is_growing(self) -> Bool { @stage is :sprouting | :short_of(_) }
+fn Report.is_growing(self) -> Bool { @stage is :sprouting | :short_of(_) }
+
+// The plant whose figures are shown is the one that's being followed, or else the oldest that's
+// still growing, or else the oldest that's alive.
+pub fn to_show(plants: [Report], followed: Int?) -> Report? {
+  claim (result is none) == plants.all(plant => plant.stage == :dead and followed != plant.id)
+
+  plants.first_where(plant => followed == plant.id)
+    else plants.first_where(plant => plant.is_growing())
+    else plants.first_where(plant => plant.stage == :gone_to_seed)
+}
 
 pub fn Report.summary(self) -> Text {
   match @stage {
