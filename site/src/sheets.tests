@@ -136,7 +136,7 @@ test "whatever the gardener does, a sheet has just what its plant had at each ag
       :lift(k) => if bed.stones.get(k % 3) is some(rock) { _ = bed.lift_stone(rock.center.mm()) }
       :pull(k) => if bed.plants.get(k % 3) is some(plant) {
         (id, is_due) = (plant.id, plant.is_alive() and not plant.roots.segments.is_empty())
-        bed.uproot(k % 3)
+        _ = bed.uproot(k % 3)
         sheets = bed.take_sheets()
         expect sheets.map(sheet => sheet.fate.name) == if is_due { ["pulled_up"] } else { [] }
         for sheet in sheets { due.push((sheet, lives.get(id) else [])) }

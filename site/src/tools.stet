@@ -177,7 +177,7 @@ fn stone_to_fit(bed: Bed, at: Vec2) -> Stone? {
 
 fn pull_up(edit garden: Garden, at: Vec2) {
   if garden.bed.lift_stone(at) { return }
-  if plant_near(garden, at) is some(index) { garden.bed.uproot(index) }
+  if plant_near(garden, at) is some(index) { garden.bed.pull_plant(index) }
 }
 
 // The index of the plant whose shoot or roots are drawn nearest, unless none is close.

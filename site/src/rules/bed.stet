@@ -24,14 +24,20 @@ pub type Refusal =
   | too_many_stones
   | roots_in_the_way
 
+// Something that the gardener has pulled up. A stone's `layer` is its place among the bed's stones.
+pub type Pulled = plant(Plant) | stone(Stone, layer: Size)
+
 // `plants` has the dead as well as the living, from the oldest to the youngest. `sheets` are
-// those of the lives that have ended, until they're taken for the herbarium.
+// those of the lives that have ended, until they're taken for the herbarium. `pulled` is what the
+// last of the gardener's `pulls` took, until it's put back.
 pub type Bed {
   pub soil: Soil,
   pub readonly stones: List<Stone> = [],
   pub readonly plants: List<Plant> = [],
   sown: Size = 0,
   sheets: List<Sheet> = [],
+  pub readonly pulled: Pulled? = none,
+  pub readonly pulls: Size = 0,
 }
   // No root, living or dead, passes through a stone.
   claim every plant in @plants {
@@ -56,21 +62,25 @@ pub fn Bed.sow(edit self, species: Species, x: F32) {
 
   at = vec2(x.clamp(seed_spacing, @soil.width() - seed_spacing), sowing_depth)
   seed = Point.near(at)
-  if @plants.count(plant => plant.is_alive()) >= max_living_plants { fail Refusal.too_many_plants }
-  if @plants.any(
-    plant => plant.is_alive() and (plant.roots.seed.mm() - at).length() < seed_spacing
-  ) {
-    fail Refusal.plant_in_the_way
-  }
-
+  @check_room_to_live(at)
   if @stones.any(stone => stone.covers(seed)) { fail Refusal.stone_in_the_way }
 
   @sown += 1
   @plants.push(Plant(@sown, species, seed))
 }
 
+// Fails unless the bed can have another living plant, with its seed here.
+fn Bed.check_room_to_live(self, at: Vec2) {
+  if @plants.count(plant => plant.is_alive()) >= max_living_plants { fail Refusal.too_many_plants }
+  if @plants.any(
+    plant => plant.is_alive() and (plant.roots.seed.mm() - at).length() < seed_spacing
+  ) {
+    fail Refusal.plant_in_the_way
+  }
+}
+
 // Takes a plant out, with all of its roots.
-pub fn Bed.uproot(edit self, index: Size) {
+pub fn Bed.uproot(edit self, index: Size) -> Plant {
   require index < @plants.size
   claim identical(@plants, (old @plants)[..index] + (old @plants)[index + 1..])
   claim has_due_sheet(
@@ -82,7 +92,17 @@ pub fn Bed.uproot(edit self, index: Size) {
   )
 
   if @plants[index].is_alive() { @end_life(index, :pulled_up) }
-  for segment in @plants.remove(index).roots.segments { @soil.uncrowd(segment.to.mm()) }
+  plant = @plants.remove(index)
+  for segment in plant.roots.segments { @soil.uncrowd(segment.to.mm()) }
+  plant
+}
+
+// Unlike a plant that rots away, one that the gardener takes can be put back.
+pub fn Bed.pull_plant(edit self, index: Size) {
+  require index < @plants.size
+
+  @pulled = :plant(@uproot(index))
+  @pulls += 1
 }
 
 // A stone never cuts a root, so it can only go where there are none.
@@ -96,9 +116,13 @@ pub fn Bed.bury_stone(edit self, stone: Stone) {
       and every plant in old @plants { plant.roots.are_clear_of(stone) })
   claim @stones == if fails { old @stones } else { old @stones + [stone] }
 
+  @check_room_for(stone)
+  @stones.push(stone)
+}
+
+fn Bed.check_room_for(self, stone: Stone) {
   if @stones.size >= max_stones { fail Refusal.too_many_stones }
   if not @has_room_for(stone) { fail Refusal.roots_in_the_way }
-  @stones.push(stone)
 }
 
 // Takes out the topmost stone at this place, and returns whether there was one.
@@ -113,8 +137,34 @@ pub fn Bed.lift_stone(edit self, at: Vec2) -> Bool {
   }
 
   index = @stones.find_last_where(stone => stone.covers(Point.near(at))) else return false
-  _ = @stones.remove(index)
+  @pulled = :stone(@stones.remove(index), index)
+  @pulls += 1
   true
+}
+
+// Puts back what was last pulled up, if it's still out. It takes its old place in the list too,
+// which decides whose turn comes first and which stone lies on top.
+pub fn Bed.put_back(edit self) {
+  @check_room_to_put_back()
+  pulled = @pulled.take() else return
+  match take pulled {
+    :plant(plant) => {
+      for segment in plant.roots.segments { @soil.crowd(segment.to.mm()) }
+      @plants.insert(@plants.count(other => other.id < plant.id), plant)
+    }
+    :stone(stone, layer) => @stones.insert(layer, stone)
+  }
+}
+
+fn Bed.check_room_to_put_back(self) {
+  pulled = @pulled else return
+  match pulled {
+    :plant(plant) => {
+      if plant.is_alive() { @check_room_to_live(plant.roots.seed.mm()) }
+      if not @stones.all(stone => plant.roots.are_clear_of(stone)) { fail Refusal.stone_in_the_way }
+    }
+    :stone(stone, _) => @check_room_for(stone)
+  }
 }
 
 // Gives one plant its turn. Its diary ends with the turn on which it dies.

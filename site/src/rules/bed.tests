@@ -15,7 +15,7 @@ test "a stone can't be buried on roots until their plant is pulled up" {
   bed.sow(:poppy, 300)
   run(edit bed, 100)
   expect bed.bury_stone(stone) fails Refusal.roots_in_the_way
-  bed.uproot(0)
+  _ = bed.uproot(0)
   expect bed.soil.crowding_at(vec2(300, 25)) == 0 and bed.soil.crowding_at(vec2(295, 25)) == 0
   bed.bury_stone(stone)
   expect bed.stones == [stone]
