@@ -65,6 +65,9 @@ pub fn Stroke.drag(edit self, edit bed: Bed, to: Vec2) {
   }
 }
 
+// A stone that's put back during the stroke goes in before the stroke's own.
+pub fn Stroke.allow_for_older_stone(edit self) { @first_own += 1 }
+
 // A wall goes right up to the pointer, or roots would get between its end and whatever it's been
 // dragged to.
 fn Stroke.is_wall_short_of(self, bed: Bed, goal: Vec2) -> Bool {

@@ -16,6 +16,7 @@ pub type Order =
   | wild_bed
   | empty_bed
   | bring_back
+  | put_back
 
 pub var tool = Tool.bury(:water)
 var is_paused = false

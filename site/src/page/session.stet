@@ -8,6 +8,11 @@ import ../scene/camera
 import ../tools { Stroke, Tool }
 import ./controls { Order }
 
+const offer_seconds = 20.0
+
+// An offer to put something back. Its `number` tells it from an earlier one of the same name.
+pub data Offer { number: Size, name: Text }
+
 pub type Session {
   pub readonly garden: Garden,
   pub readonly followed: Int? = none,  // The id of the plant that's been singled out.
@@ -16,6 +21,7 @@ pub type Session {
   stroke: Stroke? = none,
   is_tended: Bool = false,                 // Whether the gardener has used a tool in this garden.
   pub readonly set_aside: Garden? = none,  // The last one that they tended before it.
+  offer_left: F64 = 0.0,                   // For how many more seconds the last pull can be undone.
   // This starts between whole numbers, so that jitter in the frames' times doesn't skip steps.
   steps_due: F64 = 0.25,
 }
@@ -51,6 +57,7 @@ pub fn Session.obey(edit self, order: Order) {
     :wild_bed => @give_way_to(Session.wild(@canvas_size))
     :empty_bed => @give_way_to(Session.empty(@canvas_size))
     :bring_back => @bring_back()
+    :put_back => @put_back()
   }
 }
 
@@ -75,8 +82,32 @@ fn Session.bring_back(edit self) {
 
 fn Session.press(edit self, tool: Tool, at: Vec2) {
   @stroke = none  // Even a press that's refused ends the last stroke.
+  pulls = @garden.bed.pulls
   @stroke = Stroke.begin(edit @garden, tool, at)
   @is_tended = true
+  if @garden.bed.pulls != pulls { @offer_left = offer_seconds }
+}
+
+pub fn Session.offer(self) -> Offer? {
+  if @offer_left <= 0.0 { return none }
+  pulled = try @garden.bed.pulled
+  name = match pulled {
+    :plant(plant) if plant.is_alive() => "the {plant.species.name}"
+    :plant(plant) => "the dead {plant.species.name}"
+    :stone(_, _) => "a stone"
+  }
+
+  Offer { number: @garden.bed.pulls, name }
+}
+
+pub fn Session.run_down_offer(edit self, seconds: F64) { @offer_left -= seconds }
+
+// After a refusal the offer stands, since a plant that's in the way may yet die.
+fn Session.put_back(edit self) {
+  if @offer() is none { return }
+  is_stone = @garden.bed.pulled is some(:stone(_, _))
+  @garden.bed.put_back()
+  if is_stone and edit @stroke is some(stroke) { stroke.allow_for_older_stone() }
 }
 
 fn Session.inspect(edit self, at: Vec2) {

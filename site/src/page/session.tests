@@ -43,3 +43,85 @@ test "on bare soil, the pointer gets its stone or the gardener is told why not, 
     expect refusals == 1 or (refusals == 0 and has_stone)
   }
 }
+
+// A press at a place in the bed, in millimeters.
+fn use_tool(edit session: Session, tool: Tool, x: F32, y: F32) {
+  seen = session.camera()
+  session.obey(:press(tool, (vec2(x, y) - seen.top_left) / seen.size))
+}
+
+fn species_in(session: Session) -> List<Text> {
+  session.garden.bed.plants.map(plant => plant.species.name)
+}
+
+fn session_with_poppy_pulled_up() -> Session {
+  var session = empty_session()
+  use_tool(edit session, :sow(:poppy), 300, 14)
+  use_tool(edit session, :pull, 300, 14)
+  session
+}
+
+test "only the last thing that was pulled up is offered, and only until it's back" {
+  var session = session_with_poppy_pulled_up()
+  expect session.offer()?.name == "the poppy"
+  use_tool(edit session, :sow(:barley), 600, 14)
+  use_tool(edit session, :pull, 600, 14)
+  expect session.offer()?.name == "the barley"
+  for _ in 0..2 {
+    session.obey(:put_back)
+    expect species_in(session) == ["barley"] and session.offer() is none
+  }
+}
+
+test "an offer lasts 20 seconds from the pull, whatever else is pressed or grows meanwhile" {
+  var session = session_with_poppy_pulled_up()
+  session.run_down_offer(15.0)
+  use_tool(edit session, :stone, 600, 300)
+  use_tool(edit session, :pull, 600, 300)
+  session.run_down_offer(19.5)
+  session.advance(19.5, 4.0)
+  use_tool(edit session, :pull, 100, 600)
+  use_tool(edit session, :bury(:water), 100, 600)
+  expect session.offer()?.name == "a stone"
+
+  session.run_down_offer(0.5)
+  session.obey(:put_back)
+  expect session.offer() is none and session.garden.bed.stones.is_empty()
+}
+
+test "an offer ends with its bed, even one that's brought back" {
+  var session = session_with_poppy_pulled_up()
+  session.obey(each(Order.empty_bed, :wild_bed))
+  expect session.offer() is none
+  use_tool(edit session, :stone, 600, 690)
+  use_tool(edit session, :pull, 600, 690)
+  expect session.offer() is not none
+  for _ in 0..2 {
+    session.obey(:bring_back)
+    before = copy session.garden.bed
+    session.obey(:put_back)
+    expect session.offer() is none and session.garden.bed == before
+  }
+}
+
+test "a plant that's refused can still go back once its neighbor has died, and is named if dead" {
+  var session = session_with_poppy_pulled_up()
+  use_tool(edit session, :sow(:barley), 310, 14)
+  expect session.obey(:put_back) fails Refusal.plant_in_the_way
+  while session.garden.bed.plants[0].is_alive() { session.advance(1.0, 1.0) }
+  session.obey(:put_back)
+  expect species_in(session) == ["poppy", "barley"]
+  use_tool(edit session, :pull, 310, 200)
+  expect session.offer()?.name == "the dead barley"
+}
+
+test "a stone that's put back in the middle of a drag doesn't change the wall" {
+  var session = empty_session()
+  use_tool(edit session, :stone, 200, 600)
+  session.garden.bed.bury_stone(Stone.new(vec2(600, 300), 150, 1))
+  use_tool(edit session, :pull, 200, 600)
+  use_tool(edit session, :stone, 600, 300)
+  session.obey(:put_back)
+  session.drag(vec2(645, 300))
+  expect session.garden.bed.stones.size == 2
+}
