@@ -3,7 +3,7 @@ import shading { Vec2 }
 import ../tools { Tool }
 import ./pointer
 
-pub type Command = choose(Tool) | pause | hurry | wild_bed | empty_bed | herbarium | help
+pub type Command = choose(Tool) | pause | hurry | wild_bed | empty_bed | put_back | herbarium | help
 
 // Places run from (0, 0) to (1, 1) across the canvas.
 pub type Order =
@@ -26,6 +26,7 @@ pub var shows_herbarium = false
 var orders: List<Order> = []
 
 pub live speed = if @is_paused { 0.0 } else if @is_hurrying { 4.0 } else { 1.0 }
+pub live is_putting_back = @orders.has(:put_back)
 
 pub fn run(command: Command) {
   if @shows_herbarium { return }
@@ -35,6 +36,7 @@ pub fn run(command: Command) {
     :hurry => (@is_hurrying, @is_paused) = (not @is_hurrying, false)
     :wild_bed => give(:wild_bed)
     :empty_bed => give(:empty_bed)
+    :put_back => give(:put_back)
     :herbarium => {
       pointer.let_go()
       @shows_herbarium = true
@@ -51,7 +53,7 @@ pub fn is_on(command: Command) -> Bool? {
     :choose(chosen) => @tool == chosen
     :pause => @is_paused
     :hurry => @is_hurrying
-    :wild_bed | :empty_bed | :herbarium | :help => none
+    :wild_bed | :empty_bed | :put_back | :herbarium | :help => none
   }
 }
 

@@ -9,7 +9,7 @@ import ../scene/scene { Scene }
 import ./controls
 import ./pointer
 import ./report { Report }
-import ./session { Session, explain }
+import ./session { Offer, Session, explain }
 
 var screen: HTMLCanvasElement? = none
 pub var has_gpu: Bool? = none
@@ -49,6 +49,10 @@ task play {
   loop {
     now = await Window.next_frame()
 
+    // The offer goes by the clock, even while the tab is hidden.
+    if not controls.shows_herbarium { session.run_down_offer((now - last_frame) / 1000.0) }
+    @last_pull = session.offer()
+
     // A hidden tab gets no frames, so the gap is limited.
     seconds = min(now - last_frame, 100.0) / 1000.0
     last_frame = now
@@ -60,7 +64,8 @@ task play {
 
     session.aim(fit_to_display(canvas), pointer.magnifier)
     for order in controls.take_orders() {
-      session.obey(order) catch refusal { toasts.show(explain(refusal), duration: 3s) }
+      session.obey(order) catch refusal { toasts.show(explain(refusal, order), duration: 3s) }
+      @last_pull = session.offer()
       file_sheets(edit session)
       if order is :make_sheet(id) { make_sheet(session, id) }
       if order is :wild_bed | :empty_bed | :bring_back {
@@ -134,6 +139,20 @@ task offer_last_bed {
   }
 
   @is_offering = false
+}
+
+var last_pull: Offer? = none
+
+// The session times this offer, since a toast would stay for as long as the pointer was on it.
+task offer_last_pull {
+  run while @last_pull is some(offer) and not controls.shows_herbarium
+  restart on @last_pull
+
+  // Pressing the button takes the toast away, so it's shown again if the thing stays out.
+  while await toasts.show_with_button("You pulled up {offer.name}.", "Put it back", duration: 0s) {
+    controls.run(:put_back)
+    await until not controls.is_putting_back
+  }
 }
 
 // Returns the canvas's new size.

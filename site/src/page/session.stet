@@ -133,10 +133,15 @@ pub fn Session.advance(edit self, seconds: F64, speed: F64) {
   if not @garden.bed.plants.any(plant => @followed == plant.id) { @followed = none }
 }
 
-pub table explain(refusal: Refusal) -> Str {
-  :too_many_plants  => "The bed is full. Pull up a plant to make room."
-  :plant_in_the_way => "That's too close to another plant."
-  :stone_in_the_way => "A seed can't be sown in a stone."
-  :too_many_stones  => "The bed can't hold any more stones."
-  :roots_in_the_way => "Roots are in the way. Try bare soil."
+pub table explain(refusal: Refusal, order: Order) -> Str {
+  :too_many_plants  | :put_back => "The bed is full, so it can't go back."
+  :plant_in_the_way | :put_back => "Another plant is too close, so it can't go back."
+  :stone_in_the_way | :put_back => "A stone is in the way, so it can't go back."
+  :too_many_stones  | :put_back => "The bed can't hold any more stones, so it can't go back."
+  :roots_in_the_way | :put_back => "Roots are in the way, so it can't go back."
+  :too_many_plants  | _ => "The bed is full. Pull up a plant to make room."
+  :plant_in_the_way | _ => "That's too close to another plant."
+  :stone_in_the_way | _ => "A seed can't be sown in a stone."
+  :too_many_stones  | _ => "The bed can't hold any more stones."
+  :roots_in_the_way | _ => "Roots are in the way. Try bare soil."
 }

@@ -1,4 +1,4 @@
-// The buttons along the sill, and their keys.
+// The buttons along the sill, and their keys. Z's button is in a notice.
 import icons { Icon }
 import widgets/shortcuts
 import ../tools { Tool }
@@ -25,6 +25,7 @@ table Button | label: Str      | keys: Str | icon: icons.Drawing | command: Comm
 pub live commands = Button.all
   .filter(button => button.keys != "")
   .map(button => shortcuts.Command { id: button.command, label: button.label, keys: button.keys })
+  + [shortcuts.Command { id: Command.put_back, label: "Put it back", keys: "z" }]
 
 pub table hint(tool: Tool) -> Str {
   :sow(:poppy)       => "Press to sow a poppy, which drives one taproot deep."
