@@ -20,7 +20,7 @@ A slice of soil behind glass, where rival root systems search for water, nitroge
 ## Putting back
 When Pull up takes a plant or a stone, a notice names it and offers "Put it back". Z does the same.
 - **The offer** is of the last thing that you pulled up, and lasts 20 seconds by the clock, at any speed. It waits while the herbarium is open, and then has the time that it had left. It ends when the thing goes back, or you start a new bed or bring one back. Dismissing the notice only hides it, and Z still works.
-- **The thing goes back** just where it was, and as it was. A living plant carries on, and a dead one goes on rotting. The rest of the bed isn't wound back.
+- **The thing goes back** just where it was, and as it was. A living plant carries on, and a dead one goes on rotting. The rest of the bed isn't wound back. While a living plant is offered, a wild bed's own seeds keep clear of its place.
 - **It's refused,** with a notice that says why, if a root would pass through a stone, or the bed already has 200 stones for a stone or ten living plants for a living one. So is a living plant whose seed would be too close to another's to be sown there. The offer stands for the rest of its time.
 - **The sheet that the pull made stays.** The plant gets another when its life ends, which runs from sowing and leaves out its time out of the bed.
 

@@ -174,6 +174,29 @@ test "a wild bed grows just as it would have, when things are put straight back"
   expect garden.bed.soil == alone.bed.soil and garden.bed.take_sheets() == alone.bed.take_sheets()
 }
 
+test "a wild bed goes on sowing itself, but not where a plant may yet be put back" {
+  set_time_limit(240s)
+  var blocked = 0
+  for seed in 0..6 {
+    wild = Garden.wild(44, seed)
+    for index in 0..wild.bed.plants.size {
+      var offered = copy wild
+      offered.bed.pull_plant(index)
+      var forgotten = copy offered
+      forgotten.bed.forget_pulled()
+      offered.run(7)
+      offered.bed.put_back()
+      expect offered.bed.plants.size == wild.bed.plants.size + 1
+
+      forgotten.run(7)
+      place = wild.bed.plants[index].roots.seed.mm().x
+      blocked += forgotten.bed.plants.count(plant => (plant.roots.seed.mm().x - place).abs() < 24)
+    }
+  }
+
+  expect blocked > 0
+}
+
 type Event = sow(Species, u8) | stone(u8, u8) | pull(u8) | lift(u8) | wait(u8) | put_back
 
 test "whatever the gardener does, the last thing that was pulled up goes back, and no more" (

@@ -39,7 +39,10 @@ fn Wilderness.sow_if_sparse(edit self, edit bed: Bed, edit rng: Rng) {
   if growing >= max(bed.soil.columns / 40, 2) { return }
 
   places = List.filled_by(12, _ => between(0.1, 0.9, edit rng) * bed.soil.width())
-  x = places.max_by(place => elbow_room(bed, place)) else return
+
+  // The widest gap is often that of a plant that was just pulled up, and may be wanted back.
+  free = places.filter(place => not bed.is_place_of_pulled(place))
+  x = free.max_by(place => elbow_room(bed, place)) else return
   bed.sow(Species.all[@seeds % Species.all.size], x) catch _ { return }
   @seeds += 1
 }

@@ -76,7 +76,8 @@ fn Session.give_way_to(edit self, take next: Session) {
 }
 
 fn Session.bring_back(edit self) {
-  garden = @set_aside.take() else return
+  var garden = @set_aside.take() else return
+  garden.bed.forget_pulled()
   @give_way_to(Session { garden, canvas_size: @canvas_size, is_tended: true })
 }
 
@@ -89,7 +90,6 @@ fn Session.press(edit self, tool: Tool, at: Vec2) {
 }
 
 pub fn Session.offer(self) -> Offer? {
-  if @offer_left <= 0.0 { return none }
   pulled = try @garden.bed.pulled
   name = match pulled {
     :plant(plant) if plant.is_alive() => "the {plant.species.name}"
@@ -100,11 +100,13 @@ pub fn Session.offer(self) -> Offer? {
   Offer { number: @garden.bed.pulls, name }
 }
 
-pub fn Session.run_down_offer(edit self, seconds: F64) { @offer_left -= seconds }
+pub fn Session.run_down_offer(edit self, seconds: F64) {
+  @offer_left -= seconds
+  if @offer_left <= 0.0 { @garden.bed.forget_pulled() }
+}
 
 // After a refusal the offer stands, since a plant that's in the way may yet die.
 fn Session.put_back(edit self) {
-  if @offer() is none { return }
   is_stone = @garden.bed.pulled is some(:stone(_, _))
   @garden.bed.put_back()
   if is_stone and edit @stroke is some(stroke) { stroke.allow_for_older_stone() }
@@ -139,9 +141,9 @@ pub table explain(refusal: Refusal, order: Order) -> Str {
   :stone_in_the_way | :put_back => "A stone is in the way, so it can't go back."
   :too_many_stones  | :put_back => "The bed can't hold any more stones, so it can't go back."
   :roots_in_the_way | :put_back => "Roots are in the way, so it can't go back."
-  :too_many_plants  | _ => "The bed is full. Pull up a plant to make room."
-  :plant_in_the_way | _ => "That's too close to another plant."
-  :stone_in_the_way | _ => "A seed can't be sown in a stone."
-  :too_many_stones  | _ => "The bed can't hold any more stones."
-  :roots_in_the_way | _ => "Roots are in the way. Try bare soil."
+  :too_many_plants  | _         => "The bed is full. Pull up a plant to make room."
+  :plant_in_the_way | _         => "That's too close to another plant."
+  :stone_in_the_way | _         => "A seed can't be sown in a stone."
+  :too_many_stones  | _         => "The bed can't hold any more stones."
+  :roots_in_the_way | _         => "Roots are in the way. Try bare soil."
 }

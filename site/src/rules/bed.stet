@@ -29,7 +29,7 @@ pub type Pulled = plant(Plant) | stone(Stone, layer: Size)
 
 // `plants` has the dead as well as the living, from the oldest to the youngest. `sheets` are
 // those of the lives that have ended, until they're taken for the herbarium. `pulled` is what the
-// last of the gardener's `pulls` took, until it's put back.
+// last of the gardener's `pulls` took, until it's put back or forgotten.
 pub type Bed {
   pub soil: Soil,
   pub readonly stones: List<Stone> = [],
@@ -72,11 +72,11 @@ pub fn Bed.sow(edit self, species: Species, x: F32) {
 // Fails unless the bed can have another living plant, with its seed here.
 fn Bed.check_room_to_live(self, at: Vec2) {
   if @plants.count(plant => plant.is_alive()) >= max_living_plants { fail Refusal.too_many_plants }
-  if @plants.any(
-    plant => plant.is_alive() and (plant.roots.seed.mm() - at).length() < seed_spacing
-  ) {
-    fail Refusal.plant_in_the_way
-  }
+  if @plants.any(plant => is_too_close(plant, at)) { fail Refusal.plant_in_the_way }
+}
+
+fn is_too_close(plant: Plant, seed: Vec2) -> Bool {
+  plant.is_alive() and (plant.roots.seed.mm() - seed).length() < seed_spacing
 }
 
 // Takes a plant out, with all of its roots.
@@ -154,6 +154,13 @@ pub fn Bed.put_back(edit self) {
     }
     :stone(stone, layer) => @stones.insert(layer, stone)
   }
+}
+
+pub fn Bed.forget_pulled(edit self) { @pulled = none }
+
+// Whether a seed that was sown here would keep the plant that's been pulled up from going back.
+pub fn Bed.is_place_of_pulled(self, x: F32) -> Bool {
+  @pulled is some(:plant(plant)) and is_too_close(plant, vec2(x, sowing_depth))
 }
 
 fn Bed.check_room_to_put_back(self) {
