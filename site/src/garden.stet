@@ -53,7 +53,10 @@ fn Garden.take_turn(edit self) {
   @bed.soil.seep()
   @bed.soil.dry()
   @bed.soil.recover(layout.poor_soil)
-  if @bed.plants.find_where(plant => growth.rot(plant) == 1) is some(index) { _ = @bed.uproot(index) }
+  if @bed.plants.find_where(plant => growth.rot(plant) == 1) is some(index) {
+    _ = @bed.uproot(index)
+  }
+
   turn = @turns()
   if edit @wilderness is some(wild) { wild.tend(edit @bed, turn, edit @rng) }
 }

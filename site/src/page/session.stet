@@ -47,6 +47,10 @@ pub fn Session.camera(self) -> Camera2d {
 fn Session.place_at(self, uv: Vec2) -> Vec2 { @camera().top_left + uv * @camera().size }
 
 pub fn Session.obey(edit self, order: Order) {
+  // An offer never outlasts a change of bed.
+  claim if order is :wild_bed | :empty_bed { @garden.bed.pulled is none }
+  claim if order is :bring_back and old @set_aside is not none { @garden.bed.pulled is none }
+
   match order {
     :press(tool, uv) => @press(tool, @place_at(uv))
     :drag(uv) => @drag(@place_at(uv))

@@ -23,8 +23,8 @@ table Button | label: Str      | keys: Str | icon: icons.Drawing | command: Comm
 }
 
 pub live commands = Button.all
-  .filter(button => button.keys != "")
-  .map(button => shortcuts.Command { id: button.command, label: button.label, keys: button.keys })
+    .filter(button => button.keys != "")
+    .map(button => shortcuts.Command { id: button.command, label: button.label, keys: button.keys })
   + [shortcuts.Command { id: Command.put_back, label: "Put it back", keys: "z" }]
 
 pub table hint(tool: Tool) -> Str {

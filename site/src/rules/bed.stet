@@ -43,17 +43,31 @@ pub type Bed {
   claim every plant in @plants {
     every stone in @stones { plant.roots.are_clear_of(stone) }
   }
-  claim every plant in @plants { plant.has_room_to_drink() }
-  // A diary has all of its plant's roots. While that lives, it has every age, and today's sugar.
-  claim every plant in @plants {
-    plant.diary.latest().sugar.in_roots == plant.roots.segments.size
+  claim every plant in @plants { plant.has_room_to_drink() and has_whole_diary(plant) }
+  claim @plants.count(plant => plant.is_alive()) <= max_living_plants
+  claim @stones.size <= max_stones
+  // No plant is in the bed twice, or both in it and out of it.
+  claim every later, plant in @plants {
+    plant.id <= @sown and every earlier in 0..later { @plants[earlier].id < plant.id }
   }
-  claim every plant in @plants {
-    if plant.is_alive() {
+  claim if @pulled is some(:plant(out)) {
+    out.id <= @sown and every plant in @plants { plant.id != out.id }
+  }
+  claim if @pulled is some(:plant(out)) { out.has_room_to_drink() and has_whole_diary(out) }
+  claim if @pulled is some(:stone(_, layer)) { layer <= @stones.size }
+  // What's been pulled up stays just as it was, whatever happens in the bed.
+  claim every method except [pull_plant, lift_stone, put_back, forget_pulled] {
+    identical(@pulled, old @pulled)
+  }
+
+// A diary has all of its plant's roots. While that lives, it has every age, and today's sugar.
+spec fn has_whole_diary(plant: Plant) -> Bool {
+  plant.diary.latest().sugar.in_roots == plant.roots.segments.size
+    and if plant.is_alive() {
       plant.diary.last_age() == plant.age
         and plant.diary.latest().sugar.earned == plant.earned / segment_cost
     }
-  }
+}
 
 pub fn Bed.new(take soil: Soil) -> Bed { Bed { soil } }
 
@@ -93,13 +107,15 @@ pub fn Bed.uproot(edit self, index: Size) -> Plant {
 
   if @plants[index].is_alive() { @end_life(index, :pulled_up) }
   plant = @plants.remove(index)
-  for segment in plant.roots.segments { @soil.uncrowd(segment.to.mm()) }
+  @soil.remove_roots(plant.roots.segments)
   plant
 }
 
 // Unlike a plant that rots away, one that the gardener takes can be put back.
 pub fn Bed.pull_plant(edit self, index: Size) {
   require index < @plants.size
+  claim identical(@pulled, some(:plant((old @plants)[index])))
+  claim identical(@plants, (old @plants)[..index] + (old @plants)[index + 1..])
 
   @pulled = :plant(@uproot(index))
   @pulls += 1
@@ -130,10 +146,12 @@ pub fn Bed.lift_stone(edit self, at: Vec2) -> Bool {
   claim result == (old @stones).any(stone => stone.covers(Point.near(at)))
   claim if result {
     any gone, stone in old @stones {
-      stone.covers(Point.near(at)) and @stones == (old @stones)[..gone] + (old @stones)[gone + 1..]
+      stone.covers(Point.near(at))
+        and @stones == (old @stones)[..gone] + (old @stones)[gone + 1..]
+        and identical(@pulled, some(:stone(stone, gone)))
     }
   } else {
-    @stones == old @stones
+    identical(self, old self)
   }
 
   index = @stones.find_last_where(stone => stone.covers(Point.near(at))) else return false
@@ -145,11 +163,42 @@ pub fn Bed.lift_stone(edit self, at: Vec2) -> Bool {
 // Puts back what was last pulled up, if it's still out. It takes its old place in the list too,
 // which decides whose turn comes first and which stone lies on top.
 pub fn Bed.put_back(edit self) {
+  // A refusal changes nothing, and nor does a second try.
+  claim if fails or old @pulled is none { identical(self, old self) } else { @pulled is none }
+  claim @sheets == old @sheets and @soil.cells == old @soil.cells
+
+  // The bed gains just what was pulled up, and all else stays as it was.
+  claim if succeeds and old @pulled is some(:plant(plant)) {
+    @stones == old @stones and any at in 0..=old @plants.size {
+      identical(@plants, (old @plants)[..at] + [plant] + (old @plants)[at..])
+    }
+  }
+
+  claim if succeeds and old @pulled is some(:stone(stone, layer)) {
+    identical(@plants, old @plants)
+      and @stones == (old @stones)[..layer] + [stone] + (old @stones)[layer..]
+  }
+
+  // It's only refused if there's no room.
+  claim if old @pulled is some(:plant(plant)) {
+    fails
+      == (old @stones.any(stone => not plant.roots.are_clear_of(stone))
+        or (plant.is_alive()
+          and (old @plants.count(other => other.is_alive()) == max_living_plants
+            or old @plants.any(other => is_too_close(other, plant.roots.seed.mm())))))
+  }
+
+  claim if old @pulled is some(:stone(stone, _)) {
+    fails
+      == (old @stones.size == max_stones
+        or old @plants.any(plant => not plant.roots.are_clear_of(stone)))
+  }
+
   @check_room_to_put_back()
   pulled = @pulled.take() else return
   match take pulled {
     :plant(plant) => {
-      for segment in plant.roots.segments { @soil.crowd(segment.to.mm()) }
+      @soil.restore_roots(plant.roots.segments)
       @plants.insert(@plants.count(other => other.id < plant.id), plant)
     }
     :stone(stone, layer) => @stones.insert(layer, stone)
@@ -242,6 +291,36 @@ pub fn Bed.sheet_of(self, index: Size) -> Sheet? {
   }
 
   Sheet.of(@plants[index], @stones, if @plants[index].is_alive() { :living } else { :died })
+}
+
+// Whether two beds differ only in their sheets and in what they remember of the gardener's pulls.
+spec fn Bed.grows_like(self, other: Bed) -> Bool {
+  identical(self, Bed { ..other, sheets: @sheets, pulled: @pulled, pulls: @pulls })
+}
+
+// These two are only here for their claims: what's put straight back is never refused, and leaves
+// the bed as it was.
+pub fn with_plant_put_straight_back(take bed: Bed, index: Size) -> Bed {
+  require index < bed.plants.size
+  claim if succeeds { result.grows_like(old bed) }
+
+  // Sowing keeps living plants apart, but that's only tested, so it's a condition here.
+  spec plant = (old bed).plants[index]
+  claim succeeds
+    or (plant.is_alive() and any k, other in (old bed).plants {
+      k != index and is_too_close(other, plant.roots.seed.mm())
+    })
+
+  bed.pull_plant(index)
+  bed.put_back()
+  bed
+}
+
+pub fn with_stone_put_straight_back(take bed: Bed, at: Vec2) -> Bed {
+  claim succeeds and result.grows_like(old bed)
+
+  if bed.lift_stone(at) { bed.put_back() }
+  bed
 }
 
 // This says what the bed's claim comes to, without the helpers that the code shares with it: no

@@ -1,5 +1,6 @@
 // The soil, as a grid of cells that hold water and minerals.
 import shading { Vec2, noise, smoothstep, vec2 }
+import ./roots { Segment }
 import ./supplies { Supplies, Supply }
 
 pub const cell_mm = 10
@@ -52,7 +53,35 @@ pub fn Soil.crowding_at(self, at: Vec2) -> Int { @crowding[@index_at(at)] }
 
 pub fn Soil.crowd(edit self, at: Vec2) { @crowding[@index_at(at)] += 1 }
 
-pub fn Soil.uncrowd(edit self, at: Vec2) { @crowding[@index_at(at)] -= 1 }
+pub fn Soil.remove_roots(edit self, segments: [Segment]) {
+  claim @is_crowded_by(old self, segments, -1)
+
+  for done, segment in segments {
+    invariant @is_crowded_by(old self, segments[..done], -1)
+
+    @crowding[@index_at(segment.to.mm())] -= 1
+  }
+}
+
+pub fn Soil.restore_roots(edit self, segments: [Segment]) {
+  claim @is_crowded_by(old self, segments, 1)
+
+  for done, segment in segments {
+    invariant @is_crowded_by(old self, segments[..done], 1)
+
+    @crowd(segment.to.mm())
+  }
+}
+
+// Whether this is the earlier soil, but with `change` added to the count for each segment's cell.
+spec fn Soil.is_crowded_by(self, earlier: Soil, segments: [Segment], change: Int) -> Bool {
+  (@columns, @burials) == (earlier.columns, earlier.burials)
+    and @cells == earlier.cells
+    and every cell, count in earlier.crowding {
+      @crowding[cell]
+        == count + change * segments.count(segment => earlier.index_at(segment.to.mm()) == cell)
+    }
+}
 
 pub spec fn Soil.is_no_richer_than(self, other: Soil) -> Bool {
   @columns == other.columns and every index, cell in @cells {
