@@ -56,21 +56,13 @@ pub fn Soil.crowd(edit self, at: Vec2) { @crowding[@index_at(at)] += 1 }
 pub fn Soil.remove_roots(edit self, segments: [Segment]) {
   claim @is_crowded_by(old self, segments, -1)
 
-  for done, segment in segments {
-    invariant @is_crowded_by(old self, segments[..done], -1)
-
-    @crowding[@index_at(segment.to.mm())] -= 1
-  }
+  for segment in segments { @crowding[@index_at(segment.to.mm())] -= 1 }
 }
 
 pub fn Soil.restore_roots(edit self, segments: [Segment]) {
   claim @is_crowded_by(old self, segments, 1)
 
-  for done, segment in segments {
-    invariant @is_crowded_by(old self, segments[..done], 1)
-
-    @crowd(segment.to.mm())
-  }
+  for segment in segments { @crowd(segment.to.mm()) }
 }
 
 // Whether this is the earlier soil, but with `change` added to the count for each segment's cell.
