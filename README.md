@@ -38,6 +38,7 @@ The Herbarium button, or H, opens it. The bed waits meanwhile, and Escape goes b
 - A kept sheet can't be made loose again. If two tabs take the last place at the same moment, there are 13, and none is dropped.
 - A saved sheet that can't be read stays in the browser's storage, in case a later try can read it, so its notice comes on each visit.
 - Kept sheets are checked as the page opens. The greatest, among 200 stones, holds it up for nearly half a second.
+- Pulling up the greatest plant and putting it back among 200 stones holds the page up for nearly a second in all.
 - Stones stop only roots, so water and nitrogen seep through a wall.
 - Stones go by a root's middle, so up to 4 mm of a thick root can be drawn behind one.
 - A bed holds ten living plants and 200 stones. A full one that's kept saturated may slow the page.
@@ -58,12 +59,14 @@ These are proved for every bed that the program can make.
 5. **Every root leads back to its seed,** from segment to segment, with no gap or loop. Every tip is on its own plant's roots, and a turn never moves or removes a segment. The strands that are made for the picture have just their segments' ends, the picture holds as many as the plant has segments after a turn's update, and drawing it sends both the old and the new ones. Putting them in layers, updating each plant's picture, and what the shaders make of them are only tested.
 6. **No root passes through a stone,** at any point along it, whichever of the two came first. Here a root is a line with no thickness. A thick one is drawn partly behind a stone that it hugs. The pebble that's made for the picture has its stone's center and faces. The outline that the shader cuts from those is only tested. A press with Stone on a stone lays nothing.
 7. **Seeping neither makes nor loses water or minerals.** Rain, drying and weathering do. No cell is ever more than saturated.
-8. **No index, sum or conversion in the program's own code can panic.** That leaves out eleven counts that go by ones, such as the garden's steps. They're checked at run time, and each has room for at least 2^56. It doesn't cover Stet's libraries, the browser or running out of memory, or say that a loop ends.
+8. **No index, sum or conversion in the program's own code can panic.** That leaves out fourteen counts that go by ones, such as the garden's steps. They're checked at run time, and each has room for at least 2^56. It doesn't cover Stet's libraries, the browser or running out of memory, or say that a loop ends.
 9. **Each living plant whose seed is in view gets a tag, and its words never cover the foot of another plant's stem,** living or dead. The places that are worked out for the tags never overlap, and are all between the sides of a window that's wide enough for their icons. Here a foot is the pixel that its seed is in. Telling which plants are alive and in view, finding their feet on the canvas, keeping clear of stems that lean, showing words when there's room, putting each tag by its own plant and below the window's top, and drawing it there are all only tested.
 10. **At every age, a sheet has just the roots and the sugar that its plant had at that age, and nothing later changes it.** Each turn of a plant's life adds its sugar, its number of segments and its state to its diary, and leaves the earlier entries and roots as they were. A sheet is a copy of those. The sugar that's worked out for an age is that entry's. The marks that are worked out for the picture are just the segments laid by then, each with the state of the turn that laid it. The bytes that are saved read back as the same sheet. When a plant counts as sprouting or gone to seed, a sheet's length, depth and spread, drawing the marks, and getting the bytes to the browser and back are only tested.
 11. **On every sheet, at every age, sugar earned equals sugar stored plus the cost of the roots, every root leads back to the seed, and none passes through a stone.** A saved sheet is checked for these each time that it's read. A thick root's ink can overlap the edge of a stone that it hugs, by up to a millimeter or so.
 12. **The bed makes one sheet when a plant with a root dies or is pulled up alive,** and none when one that's dead or has no root is pulled up or rots away. Making one by hand only reads the bed, and taking its sheets changes nothing else in it. Carrying them to the herbarium, and that a bed grows just as it did before there was one, are only tested.
 13. **The herbarium never loses a kept sheet to make room.** A new sheet pushes out only the last loose one, and only if there were 12. Keep saves a sheet only after finding fewer than 12 kept, and calls it kept only once the browser has saved it. A saved sheet is only erased after the gardener has said yes. That it's the one that they were asked about, and following what other tabs keep and discard, are only tested.
+14. **What's put back is just what was pulled up, in the same place, and it goes back once at most.** Putting it back leaves every other plant and stone, the soil's supplies and the bed's sheets as they were. A refusal changes nothing in the bed, and comes just when there's no room. A new bed, or one that's brought back, has nothing to put back. Measuring how close two seeds are, leaving the herbarium's sheets alone, and the offer's notice, key and timing are only tested.
+15. **Pulling something up and putting it straight back leaves the bed as it was,** apart from its sheets and its record of the pull. That includes the order of its plants and stones, and how crowded its soil is. It's never refused, unless two living plants were already too close. That sowing rules that out, and that the bed then grows just as it would have, are only tested.
 
 ## What's only tested
 - A plant lays most of its roots where it has found what it lacks, gets round stones, buds again where an old root is watered, earns less beside rivals, reaches thousands of tips in good soil, and stops at a fixed size.
@@ -83,6 +86,9 @@ These are proved for every bed that the program can make.
 - A sheet's roots are as deep as its ruler says, a stone's outline is its true size, and two sheets of one plant have the same pixels at the same age, even when zoomed.
 - A plant of the greatest size has the same figures, band and pixels after a reload. A file is refused if a byte is changed or it's cut short. A full storage leaves a sheet loose. One that's refused altogether takes the same path, but isn't tested.
 - The bed, its keys and the offer of the last bed all wait while the herbarium is open. That works by keyboard, and nothing hides its figures or slider in five windows from 320 by 568 up.
+- A poppy that's put back dies with the figures that it would have had, and its sheets leave out its time out of the bed. A wild bed's own seeds don't keep a plant from going back by being too close.
+- The offer lasts 20 seconds while the bed is paused or hurried, the pointer is on it or the tab is hidden, and it waits for the herbarium. At 320 by 568 it hides no tool.
+- Which plant's figures are shown. It's proved that some plant's are, while any is alive.
 - The tools, by pointer and by key, pinching, bringing a bed back, and all else that the page shows. site/src/app.tests reads its text, and looks in its picture for soil, supplies, stones, seeds, living and darkened roots, sparks, shoots, flowers, rain and night.
 
 The page has only been run on a software GPU.
@@ -95,4 +101,4 @@ It's all in site/src.
 - scene/ draws the bed. There are no images, since each shape is cut out by a shader.
 - page/ and app.stet have the controls and the frame loop.
 
-The page uses Stet's look, icons, dialog, toasts, tooltips, shortcuts and gestures. Of extra/zoomable it uses the rules and the buttons but not the view, which would enlarge a canvas's pixels and take the drags that the tools need. Two sheets aren't in extra/panes, since they have to stay the same size. Sheets are drawn with a canvas's pen, so kept ones open without a GPU. They're saved as files and not by storage.records, since Keep has to wait for each one's own answer. The tags aren't widgets/floating's panels, since each of those is placed without regard to the others.
+The page uses Stet's look, icons, dialog, toasts, tooltips, shortcuts and gestures. Of extra/zoomable it uses the rules and the buttons but not the view, which would enlarge a canvas's pixels and take the drags that the tools need. The session times the offer to put something back, since a toast's own time stops under the pointer. Putting back isn't by extra/undo, which would wind the whole bed back. Two sheets aren't in extra/panes, since they have to stay the same size. Sheets are drawn with a canvas's pen, so kept ones open without a GPU. They're saved as files and not by storage.records, since Keep has to wait for each one's own answer. The tags aren't widgets/floating's panels, since each of those is placed without regard to the others.

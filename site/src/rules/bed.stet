@@ -114,8 +114,11 @@ pub fn Bed.uproot(edit self, index: Size) -> Plant {
 // Unlike a plant that rots away, one that the gardener takes can be put back.
 pub fn Bed.pull_plant(edit self, index: Size) {
   require index < @plants.size
-  claim identical(@pulled, some(:plant((old @plants)[index])))
+
+  spec plant = (old @plants)[index]
+  claim identical(@pulled, some(:plant(plant)))
   claim identical(@plants, (old @plants)[..index] + (old @plants)[index + 1..])
+  claim has_due_sheet(@sheets, old @sheets, plant, :pulled_up, plant.is_alive())
 
   @pulled = :plant(@uproot(index))
   @pulls += 1
