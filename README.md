@@ -44,29 +44,33 @@ The Herbarium button, or H, opens it. The bed waits meanwhile, and Escape goes b
 - A bed holds ten living plants and 200 stones. A full one that's kept saturated may slow the page.
 
 ## The rules, and what's proved
-These are proved for every bed that the program can make.
+These are proved for every bed that the program can make, apart from what's called only tested. Three gaps are shared:
+- **Drawing is only tested.** The proofs reach the figures, shapes and places that the program works out, but not how those get onto the screen.
+- **So are the controls and the clock:** what a press or a key sets off, which plant it picks, and that each plant gets six turns a second.
+- **A root counts as a line with no thickness.** Where a thick one hugs a stone, their pictures can overlap, by up to 4 mm in the bed and a millimeter or so on a sheet.
 
-1. **Sugar earned equals sugar stored plus the cost of the roots laid.** What's stored includes the tips' savings, and abandoned roots still count. The figures that are worked out for the page are the plant's own, rounded to one unit for each segment of root, and add up too.
-2. **A plant earns from its scarcest supply.** Once a turn it gets a sixteenth of what it holds of that one, rounded down, and it earns in no other way. Once it has gone to seed, its turns take nothing from the soil and add nothing to its pantry. Its pantry never fills up, which would hide what it lacks. The supply that's worked out for its tag is one that it has least of.
-3. **A plant backs what it lacks.** Once a turn it divides a quarter of its store in proportion to its tips' claims, rounded down, and weighs those by its own pantry. Finding the scarcest supply makes a stronger claim than finding as much of a more plentiful one. If the plant has over twice as much of that other, the scarce find gets at least twice the sugar, for tips of equal vigor and finds of 100 units or more. A cell of soil holds up to a million. On every turn of a plant's life, before sugar is divided, each tip's finds come to no more than fifteen sixteenths of what they were, rounded up, and a 300th of the cell that it's in. A new bud starts with its parent's.
-4. **A dry tip is never favored over an otherwise equal wet one** in any of these ways, whether or not the plant is short of water.
-   - It never gets more sugar. Here tips are otherwise equal if they have the same vigor and have found the same minerals. The wet one's claim is strictly stronger, though rounding can make their shares the same.
-   - With the same dice, it's never kept when a wetter copy of it would be given up, even by a starving plant.
-   - With the same dice, it never leaves a bud behind it unless a wetter copy would leave one at least as strong. That goes for a bud on its old root too.
-   - A step costs it as much, and tires it as much.
+A plant's *pantry* is the water and minerals that it has in hand. A tip's *finds* are what it has lately drunk or tasted, and its *vigor* is how strongly it draws on sugar, whatever it has found.
 
-   The proofs take these choices one at a time, and call a tip wet by what it has found, and not by the soil that it's in. Steering, giving every tip its turn, and how tips fare over many turns are only tested. So is where an old root buds again, which needs its soil to be far richer than that of a tip chosen at random. All such buds are proved to be equally strong.
-5. **Every root leads back to its seed,** from segment to segment, with no gap or loop. Every tip is on its own plant's roots, and a turn never moves or removes a segment. The strands that are made for the picture have just their segments' ends, the picture holds as many as the plant has segments after a turn's update, and drawing it sends both the old and the new ones. Putting them in layers, updating each plant's picture, and what the shaders make of them are only tested.
-6. **No root passes through a stone,** at any point along it, whichever of the two came first. Here a root is a line with no thickness. A thick one is drawn partly behind a stone that it hugs. The pebble that's made for the picture has its stone's center and faces. The outline that the shader cuts from those is only tested. A press with Stone on a stone lays nothing.
-7. **Seeping neither makes nor loses water or minerals.** Rain, drying and weathering do. No cell is ever more than saturated.
-8. **No index, sum or conversion in the program's own code can panic.** That leaves out fourteen counts that go by ones, such as the garden's steps. They're checked at run time, and each has room for at least 2^56. It doesn't cover Stet's libraries, the browser or running out of memory, or say that a loop ends.
-9. **Each living plant whose seed is in view gets a tag, and its words never cover the foot of another plant's stem,** living or dead. The places that are worked out for the tags never overlap, and are all between the sides of a window that's wide enough for their icons. Here a foot is the pixel that its seed is in. Telling which plants are alive and in view, finding their feet on the canvas, keeping clear of stems that lean, showing words when there's room, putting each tag by its own plant and below the window's top, and drawing it there are all only tested.
-10. **At every age, a sheet has just the roots and the sugar that its plant had at that age, and nothing later changes it.** Each turn of a plant's life adds its sugar, its number of segments and its state to its diary, and leaves the earlier entries and roots as they were. A sheet is a copy of those. The sugar that's worked out for an age is that entry's. The marks that are worked out for the picture are just the segments laid by then, each with the state of the turn that laid it. The bytes that are saved read back as the same sheet. When a plant counts as sprouting or gone to seed, a sheet's length, depth and spread, drawing the marks, and getting the bytes to the browser and back are only tested.
-11. **On every sheet, at every age, sugar earned equals sugar stored plus the cost of the roots, every root leads back to the seed, and none passes through a stone.** A saved sheet is checked for these each time that it's read. A thick root's ink can overlap the edge of a stone that it hugs, by up to a millimeter or so.
-12. **The bed makes one sheet when a plant with a root dies or is pulled up alive,** and none when one that's dead or has no root is pulled up or rots away. Making one by hand only reads the bed, and taking its sheets changes nothing else in it. Carrying them to the herbarium, and that a bed grows just as it did before there was one, are only tested.
-13. **The herbarium never loses a kept sheet to make room.** A new sheet pushes out only the last loose one, and only if there were 12. Keep saves a sheet only after finding fewer than 12 kept, and calls it kept only once the browser has saved it. A saved sheet is only erased after the gardener has said yes. That it's the one that they were asked about, and following what other tabs keep and discard, are only tested.
-14. **What's put back is just what was pulled up, in the same place, and it goes back once at most.** Putting it back leaves every other plant and stone, the soil's supplies and the bed's sheets as they were. A refusal changes nothing in the bed, and comes just when there's no room. A new bed, or one that's brought back, has nothing to put back. Measuring how close two seeds are, leaving the herbarium's sheets alone, and the offer's notice, key and timing are only tested.
-15. **Pulling something up and putting it straight back leaves the bed as it was,** apart from its sheets and its record of the pull. That includes the order of its plants and stones, and how crowded its soil is. It's never refused, unless two living plants were already too close. That sowing rules that out, and that the bed then grows just as it would have, are only tested.
+1. **Sugar earned equals sugar stored plus the cost of the roots laid.** What's stored includes the tips' savings, and abandoned roots still count. The page's figures are the plant's own, in units of one segment of root, and add up too.
+2. **A plant earns from its scarcest supply, and in no other way.** Each turn it gets a sixteenth of what its pantry has of that one, rounded down. The pantry never fills up, and the supply on its tag is one that it has least of. Once it has gone to seed, it takes nothing more from the soil, and its pantry only runs down.
+3. **A plant backs what it lacks.** Each turn it divides a quarter of its store among its tips, by their vigor and their finds. A find of its scarcest supply counts for more than as much of a more plentiful one. If it has over twice as much of that other, the scarce find gets at least twice the sugar. Those two are proved only for tips of equal vigor that have each found more than a trace of one supply, and nothing else. Most tips have found all three, and then the difference can be much smaller. Old finds fade on every turn, and new ones come only from the soil that the tip is in. That a growing tip remembers what it drinks, and that a bud starts with its parent's finds, are only tested.
+4. **A dry tip is never favored over an otherwise equal wet one,** whether or not the plant is short of water. Here the wet tip is the one that has found more water, whatever soil it's in now.
+   - The dry one never gets more sugar, and a step costs and tires both alike.
+   - With the same luck, it's never kept when the wet one would be given up.
+   - With the same luck, it never buds, near its end or on its old root, unless the wet one would bud at least as strongly.
+
+   Each of those choices is proved by itself. Steering, where an old root buds again, and how tips fare over whole turns are only tested.
+5. **Every root leads back to its seed,** with no gap or loop. Every tip is on its own plant's roots, and growing never moves or removes a root.
+6. **No root passes through a stone,** at any point along it, whichever of the two came first. A press with Stone on a stone lays nothing.
+7. **Seeping neither makes nor loses water or minerals,** though rain, drying and weathering do. Soil is never more than saturated.
+8. **No index, sum or conversion in the program's own code can crash the page.** Fourteen counts that go by ones, such as the garden's steps, are checked as it runs instead, and each has room for at least 2^56. This doesn't cover Stet's libraries, the browser, running out of memory or a loop that never ends.
+9. **Each living plant whose seed is in view gets a tag, and its words never cover the foot of another plant's stem,** living or dead. Tags never overlap, and stay between the window's sides if their icons fit. Finding which plants are alive and in view and where their stems stand is only tested. So are keeping clear of stems that lean, showing words when there's room, and keeping a tag by its own plant.
+10. **At every age, a sheet has just the roots and the sugar that its plant had at that age, and nothing later changes it.** Each root is inked by the state of the turn that laid it. What's saved reads back as the same sheet, if the browser returns it unchanged. When a plant counts as sprouting or gone to seed is only tested, and so are a sheet's length, depth and spread.
+11. **On every sheet, at every age, the sugar adds up, every root leads back to the seed, and none passes through a stone.** A saved sheet is checked for these each time that it's read.
+12. **The bed makes one sheet when a plant with a root dies or is pulled up alive,** and none when any other is pulled up or rots away. Making a sheet by hand leaves the bed alone. That sheets reach the herbarium, and that it never changes how a bed grows, are only tested.
+13. **The herbarium never loses a kept sheet to make room.** A new sheet pushes out only the oldest loose one, and only if there were 12. Keep saves nothing if it finds 12 kept, and only says "Kept" once the browser has saved the sheet. A saved sheet is only erased after you've said yes. It's only tested that Keep does save when there's room, that kept sheets come back after a reload, that the one erased is the one you were asked about, and that tabs agree.
+14. **What's put back is just what was pulled up, in the same place, and it goes back once at most.** The bed's other plants and stones, and its water and minerals, stay as they were. It's refused only for the reasons under "Putting back", and then nothing in the bed changes. A new bed, or one that's brought back, has nothing to put back. Measuring how close two seeds are, leaving the herbarium alone, and the offer's 20 seconds are only tested.
+15. **Pulling something up and putting it straight back leaves the bed as it was,** apart from the sheet that the pull made. It's never refused, unless two living plants were already too close. That sowing keeps them apart, and that the bed then grows just as it would have, are only tested.
 
 ## What's only tested
 - A plant lays most of its roots where it has found what it lacks, gets round stones, buds again where an old root is watered, earns less beside rivals, reaches thousands of tips in good soil, and stops at a fixed size.
