@@ -1,7 +1,7 @@
 // The offer to put back what was pulled up, as the page shows it.
 import test_tabs { BrowserTab, css, role, wait }
 import ./tabs {
-  cards, color, colors_near, is_living_root, is_soil, open_empty_bed, redraw, use_tool,
+  cards, color, colors_near, is_living_root, is_soil, open_empty_bed, plants, redraw, use_tool,
 }
 
 with test_tabs
@@ -26,11 +26,6 @@ fn press_z(tab: BrowserTab) {
 fn press_offer(tab: BrowserTab) {
   tab.click(role(:button, "Put it back"))
   wait(100ms)
-}
-
-// What the tags say, from left to right.
-fn plants(tab: BrowserTab) -> List<Text> {
-  List.filled_by(tab.count(css(".tag")), k => tab.name_of(css(".tag:nth-of-type({k + 1})")))
 }
 
 test "a plant that's put back has its tag, figures and roots again, and its sheet stays" {

@@ -42,6 +42,11 @@ pub fn reload_herbarium(tab: BrowserTab) {
   wait(500ms)
 }
 
+// What the tags say, from left to right.
+pub fn plants(tab: BrowserTab) -> List<Text> {
+  List.filled_by(tab.count(css(".tag")), k => tab.name_of(css(".tag:nth-of-type({k + 1})")))
+}
+
 pub fn cards(tab: BrowserTab) -> List<Text> { tab.texts(css(".collection .paper")) }
 
 // Presses a button on one of the collection's cards, which count from 1.
