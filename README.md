@@ -15,6 +15,7 @@ A slice of soil behind glass, where rival root systems search for water, nitroge
 - **Pull up** a stone, or the plant whose root or leaf is nearest, within 3 cm. You can put it back.
 - **Look** closer. The wheel zooms, and with the Look tool you can drag and pinch. Press a tag, or Look at a root, to single out that plant and read its accounts.
 - Pause, fast forward, or start again with a wild bed or an empty one. If you'd worked in the last bed, a notice offers it back.
+- **A double press** on a button that goes away counts once. For half a second, a click or a tap in its place does nothing to what was behind it.
 - With a keyboard, Tab to the bed. The arrows move a ring, which pans at the edges. Enter presses there, or drags while it's held, and +, - and 0 zoom.
 
 ## Putting back

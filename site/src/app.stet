@@ -7,6 +7,7 @@ import widgets/tooltips
 import ./herbarium/cabinet
 import ./herbarium/herbarium { Herbarium }
 import ./page/controls
+import ./page/double_press
 import ./page/help { Help }
 import ./page/keyboard
 import ./page/play
@@ -29,7 +30,13 @@ fn run_shortcut(event: KeyEvent) {
 }
 
 view Page() {
-  <main class="dark" on.keydown={run_shortcut(event)}>
+  <main
+    class="dark"
+    on.mount={double_press.stop_ignored_clicks()}
+    on.pointerdown={double_press.press(event)}
+    on.pointerup={double_press.lift(event)}
+    on.keydown={run_shortcut(event)}
+  >
     <div class="bed">
       <canvas
         class.looking={controls.tool == :look}

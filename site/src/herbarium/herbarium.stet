@@ -4,6 +4,7 @@ import icons { Icon }
 import shading { vec2 }
 import storage
 import widgets/dialog
+import ../page/double_press
 import ./cabinet
 import ./collection { Specimen, most_kept, most_loose }
 import ./inking
@@ -40,7 +41,12 @@ pub view Herbarium(on.close) {
     @opened = []
   }
 
-  <dialog.Dialog class="herbarium" aria-label="Herbarium" on.close={on.close()}>
+  <dialog.Dialog
+    class="herbarium"
+    aria-label="Herbarium"
+    on.pointerdown={double_press.press(event)}
+    on.close={on.close()}
+  >
     <header>
       <h2 class.sr-only={not @studied.is_empty()}>"Herbarium"</h2>
       if not @studied.is_empty() {

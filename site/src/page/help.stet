@@ -1,10 +1,16 @@
 // How to read the bed.
 import widgets/dialog
 import widgets/shortcuts
+import ./double_press
 import ./toolbar
 
 pub view Help(on.close) {
-  <dialog.Dialog class="help" aria-label="How to read the bed" on.close={on.close()}>
+  <dialog.Dialog
+    class="help"
+    aria-label="How to read the bed"
+    on.pointerdown={double_press.press(event)}
+    on.close={on.close()}
+  >
     <h2>"How to read the bed"</h2>
     <p>
       "A plant needs "

@@ -3,6 +3,7 @@ import shading { Vec2, vec2 }
 import extra/gestures { Motion }
 import extra/zoomable/zoom { Extent, Zoom }
 import ./controls
+import ./double_press
 
 const greatest_zoom = 8.0
 
@@ -14,7 +15,7 @@ var looking = gestures.Pointers()
 pub var magnifier = Zoom()
 
 pub fn press(event: PointerEvent) {
-  if event.button != 0 or @working is not none { return }
+  if event.button != 0 or @working is not none or double_press.is_second_half(event) { return }
   if controls.tool == :look {
     @looking.press(event)
   } else {

@@ -1,0 +1,54 @@
+// When a press takes its button away, a second one in that place does nothing to what was behind
+// it. Stet sees to that only for a double click that lands on another control.
+import browser
+import page { Rect }
+
+const double_press_ms = 500.0
+
+// The time is the event's own, since the press may hold the page up before the next is heard.
+data Press { button: Element, place: Rect, time: F64 }
+
+var recent: List<Press> = []
+
+// Whether the latest press is being ignored. Its click is too, however long it's held.
+var is_ignoring = false
+
+// A canvas hears a press before the page does, so it has to ask this itself.
+pub fn is_second_half(event: PointerEvent) -> Bool {
+  @recent.any(press => press.is_just_before(event) and press.covers(event) and press.is_gone())
+}
+
+// The page calls this, and so does each dialog, since a pointerdown doesn't leave one.
+pub fn press(event: PointerEvent) {
+  @is_ignoring = is_second_half(event)
+  if @is_ignoring { event.prevent_default() }  // Or it would move the focus, or a slider.
+}
+
+pub fn lift(event: PointerEvent) {
+  if @is_ignoring { return }
+  button = browser.event_of(event.handle)?.target_element?.closest("button") else return
+  box = button.get_bounding_client_rect()
+  place = Rect { x: box.x, y: box.y, width: box.width, height: box.height }
+  @recent.retain(press => press.is_just_before(event))
+  @recent.push(Press { button, place, time: event.time_stamp })
+}
+
+// These hear each event before any element does. A click that a key makes has a `detail` of 0.
+pub fn stop_ignored_clicks() {
+  window.on_pointerdown(_ => @is_ignoring = false, capture: true)
+  window.on_click(
+    click => if @is_ignoring and click.detail > 0 { click.stop_propagation() },
+    capture: true,
+  )
+}
+
+fn Press.is_just_before(self, event: PointerEvent) -> Bool {
+  event.time_stamp - @time <= double_press_ms
+}
+
+fn Press.covers(self, event: PointerEvent) -> Bool {
+  0.0 <= event.client_x - @place.x <= @place.width
+    and 0.0 <= event.client_y - @place.y <= @place.height
+}
+
+fn Press.is_gone(self) -> Bool { not @button.check_visibility() }
