@@ -250,3 +250,37 @@ fn could_share_a_bed(plants: [Plant], stones: [Stone]) -> Bool {
     and (every k in 1..seeds.size { seeds[k] - seeds[k - 1] >= 24 })
     and plants.all(plant => stones.all(stone => plant.roots.are_clear_of(stone)))
 }
+
+fn living(garden: Garden) -> Int { garden.bed.plants.count(plant => plant.is_alive()) }
+
+fn full_wild_bed_with_barley_pulled_up() -> Garden {
+  var garden = Garden.wild(240, 1)
+  garden.run(204)
+  expect living(garden) == 10
+  pull_up_at(edit garden, vec2(1597, 14))
+  expect garden.bed.pulled is some(:plant(plant)) and plant.species == :barley and plant.is_alive()
+  garden
+}
+
+test "a wild bed that was full keeps room for the plant that's offered, and then sows again" {
+  set_time_limit(240s)
+  var garden = full_wild_bed_with_barley_pulled_up()
+  for _ in 0..19 {
+    garden.run(1)
+    expect living(garden) <= 9
+    var trial = copy garden.bed
+    expect trial.put_back() succeeds
+  }
+
+  garden.run(1)
+  garden.bed.forget_pulled()
+  garden.run(7)
+  expect garden.bed.plants.any(plant => plant.age <= 7 * 6)
+}
+
+test "the gardener's own seed can take the room of the plant that's offered" {
+  set_time_limit(240s)
+  var garden = full_wild_bed_with_barley_pulled_up()
+  _ = Stroke.begin(edit garden, :sow(:poppy), vec2(60, 14))
+  expect_refused(edit garden.bed, :too_many_plants)
+}
