@@ -21,6 +21,12 @@ pub fn Wilderness.new(edit rng: Rng) -> Wilderness {
 }
 
 pub fn Wilderness.tend(edit self, edit bed: Bed, turn: Int, edit rng: Rng) {
+  // A plant that could go back before still can.
+  claim identical(bed.pulled, old bed.pulled)
+  claim if bed.pulled is some(:plant(plant)) and bed.has_no_room_for(plant) {
+    (old bed).has_no_room_for(plant)
+  }
+
   if turn % turns_between_seeds == 1 {
     @sow_if_sparse(edit bed, edit rng)
     if @seam is none { @seam = next_seam(bed.soil, edit rng) }

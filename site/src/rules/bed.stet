@@ -183,14 +183,7 @@ pub fn Bed.put_back(edit self) {
   }
 
   // It's only refused if there's no room.
-  claim if old @pulled is some(:plant(plant)) {
-    fails
-      == (old @stones.any(stone => not plant.roots.are_clear_of(stone))
-        or (plant.is_alive()
-          and (old @plants.count(other => other.is_alive()) == max_living_plants
-            or old @plants.any(other => is_too_close(other, plant.roots.seed.mm())))))
-  }
-
+  claim if old @pulled is some(:plant(plant)) { fails == (old self).has_no_room_for(plant) }
   claim if old @pulled is some(:stone(stone, _)) {
     fails
       == (old @stones.size == max_stones
@@ -206,6 +199,13 @@ pub fn Bed.put_back(edit self) {
     }
     :stone(stone, layer) => @stones.insert(layer, stone)
   }
+}
+
+pub spec fn Bed.has_no_room_for(self, plant: Plant) -> Bool {
+  @stones.any(stone => not plant.roots.are_clear_of(stone))
+    or (plant.is_alive()
+      and (@plants.count(other => other.is_alive()) == max_living_plants
+        or @plants.any(other => is_too_close(other, plant.roots.seed.mm()))))
 }
 
 pub fn Bed.forget_pulled(edit self) { @pulled = none }
