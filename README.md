@@ -21,7 +21,7 @@ A slice of soil behind glass, where rival root systems search for water, nitroge
 ## Putting back
 When Pull up takes a plant or a stone, a notice names it and offers "Put it back". Z does the same.
 - **The offer** is of the last thing that you pulled up, and lasts 20 seconds by the clock, at any speed. It waits while the herbarium is open, and then has the time that it had left. It ends when the thing goes back, or you start a new bed or bring one back. Dismissing the notice only hides it, and Z still works.
-- **The thing goes back** just where it was, and as it was. A living plant carries on, and a dead one goes on rotting. The rest of the bed isn't wound back. While a living plant is offered, a wild bed's own seeds keep clear of its place.
+- **The thing goes back** just where it was, and as it was. A living plant carries on, and a dead one goes on rotting. The rest of the bed isn't wound back. While a living plant is offered, a wild bed's own seeds keep clear of its place, and leave it one of the ten. Yours can still fill the bed.
 - **It's refused,** with a notice that says why, if a root would pass through a stone, or the bed already has 200 stones for a stone or ten living plants for a living one. So is a living plant whose seed would be too close to another's to be sown there. The offer stands for the rest of its time.
 - **The sheet that the pull made stays.** The plant gets another when its life ends, which runs from sowing and leaves out its time out of the bed.
 
@@ -72,6 +72,7 @@ A plant's *pantry* is the water and minerals that it has in hand. A tip's *finds
 13. **The herbarium never loses a kept sheet to make room.** A new sheet pushes out only the oldest loose one, and only if there were 12. Keep saves nothing if it finds 12 kept, and only says "Kept" once the browser has saved the sheet. A saved sheet is only erased after you've said yes. It's only tested that Keep does save when there's room, that kept sheets come back after a reload, that the one erased is the one you were asked about, and that tabs agree.
 14. **What's put back is just what was pulled up, in the same place, and it goes back once at most.** The bed's other plants and stones, and its water and minerals, stay as they were. It's refused only for the reasons under "Putting back", and then nothing in the bed changes. A new bed, or one that's brought back, has nothing to put back. Measuring how close two seeds are, leaving the herbarium alone, and the offer's 20 seconds are only tested.
 15. **Pulling something up and putting it straight back leaves the bed as it was,** apart from the sheet that the pull made. It's never refused, unless two living plants were already too close. That sowing keeps them apart, and that the bed then grows just as it would have, are only tested.
+16. **A wild bed's own sowing never keeps an offered plant from going back,** by filling the bed or by being too close. That it goes on sowing meanwhile, and takes the room once the offer ends, is only tested.
 
 ## What's only tested
 - A plant lays most of its roots where it has found what it lacks, gets round stones, buds again where an old root is watered, earns less beside rivals, reaches thousands of tips in good soil, and stops at a fixed size.
@@ -91,7 +92,7 @@ A plant's *pantry* is the water and minerals that it has in hand. A tip's *finds
 - A sheet's roots are as deep as its ruler says, a stone's outline is its true size, and two sheets of one plant have the same pixels at the same age, even when zoomed.
 - A plant of the greatest size has the same figures, band and pixels after a reload. A file is refused if a byte is changed or it's cut short. A full storage leaves a sheet loose. One that's refused altogether takes the same path, but isn't tested.
 - The bed, its keys and the offer of the last bed all wait while the herbarium is open. That works by keyboard, and nothing hides its figures or slider in five windows from 320 by 568 up.
-- A poppy that's put back dies with the figures that it would have had, and its sheets leave out its time out of the bed. A wild bed's own seeds don't keep a plant from going back by being too close.
+- A poppy that's put back dies with the figures that it would have had, and its sheets leave out its time out of the bed.
 - The offer lasts 20 seconds while the bed is paused or hurried, the pointer is on it or the tab is hidden, and it waits for the herbarium. At 320 by 568 it hides no tool.
 - Which plant's figures are shown. It's proved that some plant's are, while any is alive.
 - The tools, by pointer and by key, pinching, bringing a bed back, and all else that the page shows. site/src/app.tests reads its text, and looks in its picture for soil, supplies, stones, seeds, living and darkened roots, sparks, shoots, flowers, rain and night.

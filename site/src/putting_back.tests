@@ -272,10 +272,24 @@ test "a wild bed that was full keeps room for the plant that's offered, and then
     expect trial.put_back() succeeds
   }
 
+  // By now another has died, so there's room for a seed as well.
   garden.run(1)
+  expect living(garden) == 9 and garden.bed.plants.any(plant => plant.age <= 6)
+  garden.bed.forget_pulled()
+
+  // The next is due when those that are growing begin to go to seed.
+  newest = garden.bed.plants.map(plant => plant.id).max()
+  garden.run(200)
+  expect garden.bed.plants.map(plant => plant.id).max() != newest
+}
+
+test "a wild bed may take the room of a plant that's no longer offered" {
+  set_time_limit(240s)
+  var garden = full_wild_bed_with_barley_pulled_up()
+  garden.run(7)
   garden.bed.forget_pulled()
   garden.run(7)
-  expect garden.bed.plants.any(plant => plant.age <= 7 * 6)
+  expect living(garden) == 10
 }
 
 test "the gardener's own seed can take the room of the plant that's offered" {

@@ -46,9 +46,10 @@ fn Wilderness.sow_if_sparse(edit self, edit bed: Bed, edit rng: Rng) {
 
   places = List.filled_by(12, _ => between(0.1, 0.9, edit rng) * bed.soil.width())
 
-  // The widest gap is often that of a plant that was just pulled up, and may be wanted back.
-  free = places.filter(place => not bed.is_place_of_pulled(place))
+  // A plant that was just pulled up may be wanted back, and has often left the widest gap.
+  free = places.filter(place => not bed.would_keep_pulled_out(place))
   x = free.max_by(place => elbow_room(bed, place)) else return
+  prove not bed.would_keep_pulled_out(x)
   bed.sow(Species.all[@seeds % Species.all.size], x) catch _ { return }
   @seeds += 1
 }

@@ -73,14 +73,21 @@ pub fn Bed.new(take soil: Soil) -> Bed { Bed { soil } }
 
 pub fn Bed.sow(edit self, species: Species, x: F32) {
   claim if fails { identical(self, old self) } else { @plants.size == old @plants.size + 1 }
+  claim if @pulled is some(:plant(plant)) and not (old self).would_keep_pulled_out(x) {
+    @has_no_room_for(plant) == (old self).has_no_room_for(plant)
+  }
 
-  at = vec2(x.clamp(seed_spacing, @soil.width() - seed_spacing), sowing_depth)
+  at = @place_to_sow(x)
   seed = Point.near(at)
   @check_room_to_live(at)
   if @stones.any(stone => stone.covers(seed)) { fail Refusal.stone_in_the_way }
 
   @sown += 1
   @plants.push(Plant(@sown, species, seed))
+}
+
+fn Bed.place_to_sow(self, x: F32) -> Vec2 {
+  vec2(x.clamp(seed_spacing, @soil.width() - seed_spacing), sowing_depth)
 }
 
 // Fails unless the bed can have another living plant, with its seed here.
@@ -90,8 +97,10 @@ fn Bed.check_room_to_live(self, at: Vec2) {
 }
 
 fn is_too_close(plant: Plant, seed: Vec2) -> Bool {
-  plant.is_alive() and (plant.roots.seed.mm() - seed).length() < seed_spacing
+  plant.is_alive() and are_too_close(plant.roots.seed.mm(), seed)
 }
+
+fn are_too_close(seed: Vec2, other: Vec2) -> Bool { (seed - other).length() < seed_spacing }
 
 // Takes a plant out, with all of its roots.
 pub fn Bed.uproot(edit self, index: Size) -> Plant {
@@ -211,8 +220,11 @@ pub spec fn Bed.has_no_room_for(self, plant: Plant) -> Bool {
 pub fn Bed.forget_pulled(edit self) { @pulled = none }
 
 // Whether a seed that was sown here would keep the plant that's been pulled up from going back.
-pub fn Bed.is_place_of_pulled(self, x: F32) -> Bool {
-  @pulled is some(:plant(plant)) and is_too_close(plant, vec2(x, sowing_depth))
+pub fn Bed.would_keep_pulled_out(self, x: F32) -> Bool {
+  some(:plant(plant)) = @pulled else return false
+  is_last_place = @plants.count(other => other.is_alive()) + 1 >= max_living_plants
+  seed = Point.near(@place_to_sow(x))
+  plant.is_alive() and (is_last_place or are_too_close(seed.mm(), plant.roots.seed.mm()))
 }
 
 fn Bed.check_room_to_put_back(self) {
