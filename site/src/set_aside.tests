@@ -1,0 +1,41 @@
+// The offer of a bed that has been set aside, as the page shows it.
+import test_tabs { BrowserTab, css, role, wait }
+import ./tabs { open_empty_bed, plants, use_tool }
+
+with test_tabs
+
+const just_left = "Your bed has been set aside."
+const earlier = "The last bed that you worked in is still set aside."
+
+fn press(tab: BrowserTab, button: Str) {
+  tab.click(role(:button, button))
+  wait(600ms)
+}
+
+test "the notice says whether it's the bed that was just left that's set aside" {
+  set_time_limit(960s)
+  tab = open_empty_bed()
+  expect tab.count(css(".toast")) == 0
+  tab.press("p")
+  use_tool(tab, "Barley", 0, 100)
+  press(tab, "New wild bed")
+  expect tab.is_visible(just_left)
+  press(tab, "Dismiss")
+  tab.click(css(".tag:first-of-type"))
+  press(tab, "New empty bed")
+  expect tab.is_visible(earlier) and not tab.is_visible(just_left)
+
+  tab.press("h")
+  press(tab, "Back to the bed")
+  expect tab.is_visible(earlier)
+  press(tab, "Bring it back")
+  expect plants(tab) == ["Barley, sprouting"] and tab.count(css(".toast")) == 0
+
+  // Bringing one back sets aside a bed that's been worked in, as starting a new one does.
+  for _ in 0..2 { press(tab, "New empty bed") }
+  use_tool(tab, "Poppy", 0, 100)
+  for species in ["Barley", "Poppy"] {
+    press(tab, "Bring it back")
+    expect plants(tab) == ["{species}, sprouting"] and tab.is_visible(just_left)
+  }
+}
