@@ -9,7 +9,7 @@ import ../scene/scene { Scene }
 import ./controls
 import ./pointer
 import ./report { Report }
-import ./session { Offer, Session, explain }
+import ./session { Aside, Offer, Session, explain }
 
 var screen: HTMLCanvasElement? = none
 pub var has_gpu: Bool? = none
@@ -71,7 +71,7 @@ task play {
       if order is :wild_bed | :empty_bed | :bring_back {
         scene = none
         pointer.zoom_out()
-        if session.set_aside is not none { make_offer() }
+        offer_bed(session.aside())
       }
     }
 
@@ -121,24 +121,24 @@ action announce_sheet() {
   }
 }
 
-var is_offering = false
+var offered_bed: Aside? = none
 var offers = 0
 
-fn make_offer() {
-  @is_offering = true
+fn offer_bed(aside: Aside?) {
+  @offered_bed = aside
   @offers += 1
 }
 
 // The offer waits with the bed, and is made afresh when the herbarium closes.
 task offer_last_bed {
-  run while @is_offering and not controls.shows_herbarium
+  run while @offered_bed is some(aside) and not controls.shows_herbarium
   restart on @offers
 
-  if await toasts.show_with_button("Your bed has been set aside.", "Bring it back", duration: 20s) {
+  if await toasts.show_with_button(aside.notice, "Bring it back", duration: 20s) {
     controls.give(:bring_back)
   }
 
-  @is_offering = false
+  @offered_bed = none
 }
 
 var last_pull: Offer? = none

@@ -13,6 +13,12 @@ const offer_seconds = 20.0
 // An offer to put something back. Its `number` tells it from an earlier one of the same name.
 pub data Offer { number: Size, name: Text }
 
+// Which bed is set aside.
+pub table Aside | notice: Str {
+  just_left     | "Your bed has been set aside."
+  earlier       | "The last bed that you worked in is still set aside."
+}
+
 pub type Session {
   pub readonly garden: Garden,
   pub readonly followed: Int? = none,  // The id of the plant that's been singled out.
@@ -51,6 +57,16 @@ pub fn Session.obey(edit self, order: Order) {
   claim if order is :wild_bed | :empty_bed { @garden.bed.pulled is none }
   claim if order is :bring_back and old @set_aside is not none { @garden.bed.pulled is none }
 
+  // After a change of bed, the notice says truly which one is set aside.
+  claim if order is :wild_bed | :empty_bed
+      or (order is :bring_back and old @set_aside is not none) {
+    match @aside() {
+      some(:just_left) => identical(@set_aside, some(old @garden))
+      some(:earlier) => not old @is_tended and identical(@set_aside, old @set_aside)
+      none => @set_aside is none
+    }
+  }
+
   match order {
     :press(tool, uv) => @press(tool, @place_at(uv))
     :drag(uv) => @drag(@place_at(uv))
@@ -70,6 +86,11 @@ pub fn Session.sheet_of(self, id: Int) -> Sheet? {
 }
 
 pub fn Session.take_sheets(edit self) -> List<Sheet> { @garden.bed.take_sheets() }
+
+pub fn Session.aside(self) -> Aside? {
+  if @set_aside is none { return none }
+  :just_left
+}
 
 fn Session.give_way_to(edit self, take next: Session) {
   // A new bed never wipes out the last one that the gardener worked in.
