@@ -14,7 +14,7 @@ A slice of soil behind glass, where rival root systems search for water, nitroge
 - **Lay stones,** or drag a wall. A stone never cuts a root, so it shrinks to fit or is refused, and a wall has a gap there. A press on a stone lays nothing. Where a drag starts on stones or crosses them, even its own, it only closes the gaps along its way, so tracing a wall again adds none.
 - **Pull up** a stone, or the plant whose root or leaf is nearest, within 3 cm. You can put it back.
 - **Look** closer. The wheel zooms, and with the Look tool you can drag and pinch. Press a tag, or Look at a root, to single out that plant and read its accounts.
-- Pause, fast forward, or start again with a wild bed or an empty one. If you'd worked in the last bed, a notice offers it back.
+- Pause, fast forward, or start again with a wild bed or an empty one. The last bed that you worked in is set aside, and a notice offers it back. That says whether it's the one that you've just left.
 - **A double press** on a button that goes away counts once. For half a second, a click or a tap in its place does nothing to what was behind it.
 - With a keyboard, Tab to the bed. The arrows move a ring, which pans at the edges. Enter presses there, or drags while it's held, and +, - and 0 zoom.
 
@@ -73,6 +73,7 @@ A plant's *pantry* is the water and minerals that it has in hand. A tip's *finds
 14. **What's put back is just what was pulled up, in the same place, and it goes back once at most.** The bed's other plants and stones, and its water and minerals, stay as they were. It's refused only for the reasons under "Putting back", and then nothing in the bed changes. A new bed, or one that's brought back, has nothing to put back. Measuring how close two seeds are, leaving the herbarium alone, and the offer's 20 seconds are only tested.
 15. **Pulling something up and putting it straight back leaves the bed as it was,** apart from the sheet that the pull made. It's never refused, unless two living plants were already too close. That sowing keeps them apart, and that the bed then grows just as it would have, are only tested.
 16. **A wild bed's own sowing never keeps an offered plant from going back,** by filling the bed or by being too close. That it goes on sowing meanwhile, and takes the room once the offer ends, is only tested.
+17. **A new bed never wipes out the last one that you worked in, and the notice says truly which is set aside:** the one that you've just left, or an earlier one. What counts as working in a bed, and bringing it back, are only tested.
 
 ## What's only tested
 - A plant lays most of its roots where it has found what it lacks, gets round stones, buds again where an old root is watered, earns less beside rivals, reaches thousands of tips in good soil, and stops at a fixed size.

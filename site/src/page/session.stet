@@ -25,9 +25,10 @@ pub type Session {
   canvas_size: Vec2,
   magnifier: Zoom = Zoom(),
   stroke: Stroke? = none,
-  is_tended: Bool = false,                 // Whether the gardener has used a tool in this garden.
-  pub readonly set_aside: Garden? = none,  // The last one that they tended before it.
-  offer_left: F64 = 0.0,                   // For how many more seconds the last pull can be undone.
+  is_tended: Bool = false,        // Whether the gardener has used a tool in this garden.
+  set_aside: Garden? = none,      // The last one that they tended before it.
+  was_last_tended: Bool = false,  // Whether they'd tended the one just before it.
+  offer_left: F64 = 0.0,          // For how many more seconds the last pull can be undone.
   // This starts between whole numbers, so that jitter in the frames' times doesn't skip steps.
   steps_due: F64 = 0.25,
 }
@@ -89,7 +90,7 @@ pub fn Session.take_sheets(edit self) -> List<Sheet> { @garden.bed.take_sheets()
 
 pub fn Session.aside(self) -> Aside? {
   if @set_aside is none { return none }
-  :just_left
+  if @was_last_tended { :just_left } else { :earlier }
 }
 
 fn Session.give_way_to(edit self, take next: Session) {
@@ -97,6 +98,7 @@ fn Session.give_way_to(edit self, take next: Session) {
   claim identical(@set_aside, if old @is_tended { some(old @garden) } else { old @set_aside })
 
   last = replace(edit self, next)
+  @was_last_tended = last.is_tended
   @set_aside = if last.is_tended { some(last.garden) } else { last.set_aside }
 }
 
