@@ -39,3 +39,24 @@ test "the notice says whether it's the bed that was just left that's set aside" 
     expect plants(tab) == ["{species}, sprouting"] and tab.is_visible(just_left)
   }
 }
+
+fn open_with_two_plants_set_aside() -> BrowserTab {
+  tab = open_empty_bed()
+  tab.press("p")
+  use_tool(tab, "Poppy", -100, 100)
+  use_tool(tab, "Barley", 100, 100)
+  press(tab, "New empty bed")
+  tab
+}
+
+test "a bed that's asked for while the GPU is lost is still offered afterward, and comes back" {
+  set_time_limit(480s)
+  tab = open_with_two_plants_set_aside()
+  tab.lose_gpu(missing_for: 1s)
+  wait(400ms)
+  tab.click("Bring it back")
+  wait(6s)
+  expect plants(tab) == [] and tab.is_visible(just_left)
+  press(tab, "Bring it back")
+  expect plants(tab) == ["Poppy, sprouting", "Barley, sprouting"] and tab.count(css(".toast")) == 0
+}
