@@ -60,3 +60,47 @@ test "a bed that's asked for while the GPU is lost is still offered afterward, a
   press(tab, "Bring it back")
   expect plants(tab) == ["Poppy, sprouting", "Barley, sprouting"] and tab.count(css(".toast")) == 0
 }
+
+// Each of these can keep an order from being carried out, or cut the offer's notice short.
+type Mishap = gpu_lost | pressed_again | long_loss | herbarium | gpu_returning | new_bed
+
+test "whatever goes wrong round a press, the bed is back or is still offered" {
+  set_time_limit(1920s)
+  tab = open_with_two_plants_set_aside()
+  for mishap in Mishap.all {
+    if mishap == :new_bed {
+      tab.click("New empty bed")
+    } else {
+      tab.lose_gpu(missing_for: if mishap == :long_loss { 25s } else { 1s })
+      wait(if mishap == :gpu_returning { 2s } else { 400ms })
+    }
+
+    tab.click("Bring it back")
+    wait(600ms)
+    match mishap {
+      :pressed_again => tab.click("Bring it back")
+      :long_loss => wait(25s)
+      :herbarium => for key in ["h", "escape"] { tab.press(key) }
+      else => {}
+    }
+
+    wait(3s)
+    if plants(tab) == [] { press(tab, "Bring it back") }
+    expect plants(tab) == ["Poppy, sprouting", "Barley, sprouting"]
+    expect tab.count(css(".toast")) == 0
+    press(tab, "New empty bed")
+  }
+}
+
+test "an offer that has waited for the GPU still ends, 20 seconds after the picture returns" {
+  set_time_limit(960s)
+  tab = open_with_two_plants_set_aside()
+  tab.lose_gpu(missing_for: 1s)
+  wait(400ms)
+  tab.click("Bring it back")
+  tab.hover("Pause")  // A notice's time stops under the pointer.
+  wait(21s)
+  expect tab.is_visible(just_left)
+  wait(2s)
+  expect not tab.is_visible(just_left)
+}
