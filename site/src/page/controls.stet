@@ -27,6 +27,7 @@ var orders: List<Order> = []
 
 pub live speed = if @is_paused { 0.0 } else if @is_hurrying { 4.0 } else { 1.0 }
 pub live is_putting_back = @orders.has(:put_back)
+pub live is_bringing_back = @orders.has(:bring_back)
 
 pub fn run(command: Command) {
   if @shows_herbarium { return }

@@ -30,6 +30,7 @@ task find_gpu {
   loop {
     @has_gpu = await gpu.start()
     if @has_gpu == true {
+      @offer_waits_for_gpu = false
       await gpu.lost()
       @has_gpu = none
       @gpus_lost += 1
@@ -124,6 +125,9 @@ action announce_sheet() {
 var offered_bed: Aside? = none
 var offers = 0
 
+// If it's pressed while the GPU is lost, the offer lasts until that's back, and is made afresh.
+var offer_waits_for_gpu = false
+
 fn offer_bed(aside: Aside?) {
   @offered_bed = aside
   @offers += 1
@@ -132,10 +136,14 @@ fn offer_bed(aside: Aside?) {
 // The offer waits with the bed, and is made afresh when the herbarium closes.
 task offer_last_bed {
   run while @offered_bed is some(aside) and not controls.shows_herbarium
-  restart on @offers
+  restart on @offers, @offer_waits_for_gpu
 
-  if await toasts.show_with_button(aside.notice, "Bring it back", duration: 20s) {
+  // Pressing the button takes the toast away, so it's shown again if the order is dropped.
+  duration = if @offer_waits_for_gpu { 0s } else { 20s }
+  while await toasts.show_with_button(aside.notice, "Bring it back", duration: duration) {
     controls.give(:bring_back)
+    await until not controls.is_bringing_back
+    @offer_waits_for_gpu = @has_gpu != true
   }
 
   @offered_bed = none
