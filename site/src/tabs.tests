@@ -6,10 +6,10 @@ import ./specimens { specimen_of }
 
 // The window is small and the frames are few, since a test's GPU is slow. Nothing is drawn until
 // `redraw` asks for it.
-pub fn open_garden() -> BrowserTab {
+pub fn open_garden(width: Int = 400, height: Int = 720) -> BrowserTab {
   tab = open_blank_tab()
   tab.add_gpu()
-  tab.resize(400, 720)
+  tab.resize(width, height)
   tab.set_frame_rate(10)
   tab.set_gpu_drawing(false)
   tab.visit("/")

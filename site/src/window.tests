@@ -1,6 +1,7 @@
 // How the page fits windows of different sizes.
-import test_tabs { BrowserTab, css, wait }
-import ./tabs { let_grow, open_garden, use_tool }
+import test_tabs { BoundingBox, BrowserTab, css, wait }
+import ./specimens { sheet_after }
+import ./tabs { let_grow, open_garden, open_herbarium, use_tool }
 
 with test_tabs
 
@@ -53,5 +54,85 @@ test "in any window, every tag, line and button can be seen, clear of all the ot
     }
 
     for line in ["h2", ".readout p"] { expect not tab.overflows_horizontally(css(line)) }
+  }
+}
+
+const sideways_phones = [(568, 320), (667, 375), (800, 360), (844, 390), (1280, 400)]
+
+// A layout's sums can be out by a fraction of a pixel.
+fn is_within(box: BoundingBox, frame: BoundingBox) -> Bool {
+  -0.5 <= box.x - frame.x <= frame.width - box.width + 0.5
+    and -0.5 <= box.y - frame.y <= frame.height - box.height + 0.5
+}
+
+// It has the longest heading, and was opened on a phone that was held upright.
+fn open_hungry_cornflower() -> BrowserTab {
+  tab = open_garden(width: 375, height: 667)
+  tab.click("New empty bed")
+  wait(200ms)
+  for tool in ["Water", "Nitrogen", "Cornflower"] { use_tool(tab, tool, 0, 30) }
+  let_grow(tab, 11s)
+  tab.press("p")
+  expect tab.has_text(css("h2"), "Cornflower, short of phosphorus")
+  tab
+}
+
+fn expect_bed_to_fit(tab: BrowserTab, width: Int, height: Int) {
+  tab.resize(width, height)
+  wait(200ms)
+  expect tab.bounding_box(css("canvas")).height >= F64(height) * 0.6
+
+  // That's a tag, two lines of figures, three gauges, Make a sheet and the toolbar's 15 buttons.
+  expect tab.bounding_boxes(css(".tag, .readout :is(h2, p), .gauge, .sill button")).size == 22
+  boxes = tab.bounding_boxes(css(".tag, .sill :is(h1, h2, p, .gauge, button)"))
+  for k, box in boxes {
+    expect is_within(box, BoundingBox { x: 0.0, y: 0.0, width: F64(width), height: F64(height) })
+    expect boxes[..k].filter(other => other.overlaps(box)) == []
+  }
+
+  expect not tab.overflows_horizontally(css("h2, .readout p, .sill button"))
+}
+
+test "on a phone that's turned sideways, the bed has 60% of the height, and the sill keeps all" {
+  set_time_limit(960s)
+  tab = open_hungry_cornflower()
+  for (width, height) in sideways_phones { expect_bed_to_fit(tab, width, height) }
+}
+
+// Scrolls down from the top, over the first label. Each line has to show whole at some point.
+fn expect_labels_to_be_readable(tab: BrowserTab, width: Int, height: Int) {
+  tab.resize(width, height)
+  wait(50ms)
+  lines = css(".label :is(h3, .ending, .age, span), .caption .key li")
+  var unread = Set.of(List.filled_by(tab.count(lines), k => k))
+  for turn in [-1000.0, 60.0, 60.0, 60.0, 60.0] {
+    tab.scroll_by(css("article:first-of-type .caption"), 0.0, turn)
+    (frame, captions) = (tab.bounding_box(css(".sheets")), tab.bounding_boxes(css(".caption")))
+    for k, line in tab.bounding_boxes(lines) {
+      if is_within(line, frame) and captions.any(caption => is_within(line, caption)) {
+        unread.swap_remove(k)
+      }
+    }
+
+    if unread.is_empty() { break }
+  }
+
+  expect unread.is_empty() and not tab.overflows_horizontally(css(".sheets, .caption, .label p"))
+  for box in tab.bounding_boxes(css(".sheets, .timeline :is(button, input, li), header button")) {
+    expect is_within(box, BoundingBox { x: 0.0, y: 0.0, width: F64(width), height: F64(height) })
+  }
+}
+
+test "on a phone that's held sideways, all of a sheet's label can be read, and it can be replayed" {
+  set_time_limit(960s)
+  tab = open_herbarium([sheet_after(320)])
+  tab.click(css(".collection .paper"))
+  wait(600ms)
+  for (width, height) in sideways_phones {
+    expect_labels_to_be_readable(tab, width, height)
+    tab.click("Age")
+    expect tab.texts(css(".age")) != ["Age 310.3 s"]
+    for button in ["Play", "Stop"] { tab.click(button) }
+    tab.press_in("Age", "end")
   }
 }
