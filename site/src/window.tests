@@ -1,7 +1,7 @@
 // How the page fits windows of different sizes.
 import test_tabs { BoundingBox, BrowserTab, css, wait }
-import ./specimens { sheet_after }
-import ./tabs { let_grow, open_garden, open_herbarium, use_tool }
+import ./specimens { greatest_sheet, sheet_after }
+import ./tabs { let_grow, open_garden, open_herbarium, press_on_card, use_tool }
 
 with test_tabs
 
@@ -135,4 +135,26 @@ test "on a phone that's held sideways, all of a sheet's label can be read, and i
     for button in ["Play", "Stop"] { tab.click(button) }
     tab.press_in("Age", "end")
   }
+}
+
+// Windows that are wider than they're tall, on both sides of each size where the layout changes.
+fn wide_windows() -> List<(Int, Int)> {
+  heights = [320, 375, 450, 519, 520, 567, 800]
+  [568, 640, 720, 721, 759, 760, 1001, 1221, 1271, 1920]
+    .flat_map(width => heights.map(height => (width, height)))
+    .filter(((width, height)) => width > height)
+}
+
+test "in any wide window, the bed has 60% of the height, and the sill keeps all" {
+  set_time_limit(1920s)
+  tab = open_hungry_cornflower()
+  for (width, height) in wide_windows() { expect_bed_to_fit(tab, width, height) }
+}
+
+test "in any wide window, every line of a label and its key can be read, of one sheet or two" {
+  set_time_limit(1920s)
+  tab = open_herbarium([sheet_after(120), greatest_sheet()])
+  if each(false, true) { press_on_card(tab, 2, "Compare") }
+  tab.click(css(".collection li:first-of-type .paper"))
+  for (width, height) in wide_windows() { expect_labels_to_be_readable(tab, width, height) }
 }
