@@ -135,11 +135,11 @@ canvas:not(:focus) + .ring { display: none; }
   .study:not(.alone) :is(.sugar, .extent) { grid-row: span 3; }
 }
 
-/* One sheet in a wide window has its caption at the side. */
+/* One sheet in a wide window has its caption at the side, which scrolls if the window is short. */
 @media (min-width: 560px) and (min-aspect-ratio: 1) {
   .alone { width: min(100%, 130dvh + 200px); margin-inline: auto; }
   .alone article { grid-template: minmax(0, 1fr) / minmax(0, 1fr) 14em; column-gap: 12px; font-size: clamp(12px, 2dvh, 16px); }
-  .alone .caption { flex-direction: column; align-items: stretch; align-self: end; margin: 0; padding: 0.9em 1em; border: 3px double #7d6d58; font-size: 1em; line-height: 1.4; }
+  .alone .caption { flex-direction: column; align-items: stretch; align-self: end; max-height: 100%; margin: 0; padding: 0.9em 1em; overflow-y: auto; border: 3px double #7d6d58; font-size: 1em; line-height: 1.4; scrollbar-width: thin; }
   .alone h3 { font-size: 1.9em; line-height: 1.2; }
   .alone .label p { margin-bottom: 0.6em; }
 }
@@ -156,7 +156,15 @@ canvas:not(:focus) + .ring { display: none; }
   .readout button span { display: none; }
 }
 
-@media (max-width: 720px) {
+/* A narrow window's sill is a column, unless that would leave the bed under 60% of the height. */
+@media (560px <= width <= 720px) and (height < 520px) {
+  .sill { grid-template-columns: minmax(0, 1fr); row-gap: 4px; padding: 2px 10px 6px; }
+  .sill hgroup, .readout button span { display: none; }
+  .toolbar { column-gap: 6px; }
+  .toolbar button { width: 5.7vw; padding: 0; }
+}
+
+@media (width < 560px), (width <= 720px) and (height >= 520px) {
   .sill { grid-template-columns: minmax(0, 1fr); row-gap: 4px; padding: 2px 10px 10px; text-align: center; }
   .sill h1 { line-height: 22px; }
   .sill p { font-size: min(11.5px, 3.4vw); }
