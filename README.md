@@ -44,6 +44,11 @@ The Herbarium button, or H, opens it. The bed waits meanwhile, and Escape goes b
 - Stones stop only roots, so water and nitrogen seep through a wall.
 - Stones go by a root's middle, so up to 4 mm of a thick root can be drawn behind one.
 - A bed holds ten living plants and 200 stones. A full one that's kept saturated may slow the page.
+- Roots soon take a lifted stone's place in a running bed, and then it can't go back.
+- Each press with Pull up takes something if there's anything in reach, even in a double press.
+- A wall can't start among roots, and may have a gap, with no notice, within about 15 mm of one.
+- Any press with a tool other than Look counts as working in a bed, even one that takes nothing. The exception is one that's refused with a notice.
+- If the browser's graphics crash, the herbarium may need opening again to show its pictures.
 
 ## The rules, and what's proved
 These are proved for every bed that the program can make, apart from what's called only tested. Three gaps are shared:
@@ -90,6 +95,9 @@ A plant's *pantry* is the water and minerals that it has in hand. A tip's *finds
 - A wall that meets no roots is unbroken from one end of its drag to the other, whatever stones were there, while the bed has stones to spare. Making any stroke again adds no stone, and nor does going over a straight wall at any speed, either way, unless two stones there touch by under a tenth of a millimeter.
 - Over five minutes of a wild bed, at any zoom, no tag with words touches another plant's stems as they're drawn. On the page, each tag's string ends at its own seed, just one is marked, and a poppy's follows it through its life.
 - No tag, line or button hides another, in windows from 320 to 1,985 pixels wide.
+- In 64 wide windows from 568 by 320 up, the bed has 60% of the height, every button, gauge and figure is in view, and every line of a label and its key can be scrolled to.
+- By mouse or finger, a second press anywhere in the place of a button that has gone does nothing to the bed, the help or the herbarium. One that's elsewhere, or over half a second later, works.
+- The offer of a bed outlasts a press while the GPU is lost, even for longer than its 20 seconds, and then works.
 - A poppy that's left alone dies with the figures that it had before there was a herbarium, whether or not a sheet is made on the way.
 - A sheet's roots are as deep as its ruler says, a stone's outline is its true size, and two sheets of one plant have the same pixels at the same age, even when zoomed.
 - A plant of the greatest size has the same figures, band and pixels after a reload. A file is refused if a byte is changed or it's cut short. A full storage leaves a sheet loose. One that's refused altogether takes the same path, but isn't tested.
@@ -107,6 +115,6 @@ It's all in site/src.
 - garden.stet makes time pass, and tools.stet is the gardener's hand.
 - herbarium/ has the collection, saves it and draws its sheets. What's on a sheet is in rules/diary.stet and rules/sheet.stet. saved/, at the project's top, records a saved sheet's layout, so run `stet accept` after changing one of its types.
 - scene/ draws the bed. There are no images, since each shape is cut out by a shader.
-- page/ and app.stet have the controls and the frame loop.
+- page/ and app.stet have the controls and the frame loop. A new canvas or dialog has to pass its presses to page/double_press.stet.
 
 The page uses Stet's look, icons, dialog, toasts, tooltips, shortcuts and gestures. Of extra/zoomable it uses the rules and the buttons but not the view, which would enlarge a canvas's pixels and take the drags that the tools need. The session times the offer to put something back, since a toast's own time stops under the pointer. Putting back isn't by extra/undo, which would wind the whole bed back. Two sheets aren't in extra/panes, since they have to stay the same size. Sheets are drawn with a canvas's pen, so kept ones open without a GPU. They're saved as files and not by storage.records, since Keep has to wait for each one's own answer. The tags aren't widgets/floating's panels, since each of those is placed without regard to the others.
