@@ -58,13 +58,16 @@ pub fn Session.obey(edit self, order: Order) {
   claim if order is :wild_bed | :empty_bed { @garden.bed.pulled is none }
   claim if order is :bring_back and old @set_aside is not none { @garden.bed.pulled is none }
 
-  // After a change of bed, the notice says truly which one is set aside.
+  // After a change of bed, the notice says truly which one is set aside, and that's the last that
+  // the gardener worked in.
   claim if order is :wild_bed | :empty_bed
       or (order is :bring_back and old @set_aside is not none) {
     match @aside() {
-      some(:just_left) => identical(@set_aside, some(old @garden))
+      some(:just_left) => old @is_tended and identical(@set_aside, some(old @garden))
       some(:earlier) => not old @is_tended and identical(@set_aside, old @set_aside)
       none => @set_aside is none
+        and not old @is_tended
+        and (order is :bring_back or old @set_aside is none)
     }
   }
 
