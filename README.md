@@ -15,7 +15,7 @@ A slice of soil behind glass, where rival root systems search for water, nitroge
 - **Pull up** a stone, or the plant whose root or leaf is nearest, within 3 cm. You can put it back.
 - **Look** closer. The wheel zooms, and with the Look tool you can drag and pinch. Press a tag, or Look at a root, to single out that plant and read its accounts.
 - Pause, fast forward, or start again with a wild bed or an empty one. The last bed that you worked in is set aside, and a notice offers it back. That says whether it's the one that you've just left. If you ask for it while the browser has lost its GPU, the offer stays, and has its 20 seconds afresh when the picture returns.
-- **A double press** on a button that goes away counts once. For half a second, a click or a tap in its place does nothing to what was behind it.
+- **A double press** on a button that goes away counts once. For half a second, a click or a tap in its place does nothing to what was behind it. A press elsewhere in between ends that for everything but the bed.
 - **Turn a phone sideways.** In any window that's wider than it's tall, from 568 by 320 up, the bed has at least 60% of the height. The title and the tool's hint give way if they must, and a sheet's label and key scroll.
 - With a keyboard, Tab to the bed. The arrows move a ring, which pans at the edges. Enter presses there, or drags while it's held, and +, - and 0 zoom.
 

@@ -165,7 +165,7 @@ test "a button that stays takes every press, however quick" {
   expect tab.attribute(role(:button, "Pause"), "aria-pressed") == "false"
 }
 
-test "a button's place is spared after another button is pressed, and only for half a second" {
+test "the bed is spared though another button is pressed in between, and for half a second only" {
   set_time_limit(480s)
   (tab, hand) = (open_paused_bed(400, 720), each(Hand.mouse, :finger))
   tab.press("h")
@@ -186,7 +186,7 @@ test "a drag that starts in a card's place, just as it opens, doesn't pan the sh
   tab = open_herbarium([sheet_after(20)])
   (x, y) = middle_of(tab.bounding_box(css(".collection .paper")))
   press_at(tab, :mouse, (x, y))
-  tab.click("Zoom in")
+  tab.press_in(css(".plate canvas"), "+")
   for (delay, is_panned) in [(100ms, false), (500ms, true)] {
     wait(delay)
     ticks = tab.bounding_boxes(css(".ruler text"))

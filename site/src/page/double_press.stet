@@ -10,12 +10,21 @@ data Press { button: Element, place: Rect, time: F64 }
 
 var recent: List<Press> = []
 
+// The last of those, unless something else has been pressed since.
+var latest: Press? = none
+
 // Whether the latest press is being ignored. Its click is too, however long it's held.
 var is_ignoring = false
 
-// A canvas hears a press before the page does, so it has to ask this itself.
+// A canvas hears a press before the page does, so it has to ask one of these itself. The bed is
+// behind every button, whatever has been pressed since.
+pub fn is_meant_for_button(event: PointerEvent) -> Bool {
+  @recent.any(press => press.is_repeated_by(event))
+}
+
+// Anything else may have been brought there by a later press, and be just what's aimed at.
 pub fn is_second_half(event: PointerEvent) -> Bool {
-  @recent.any(press => press.is_just_before(event) and press.covers(event) and press.is_gone())
+  @latest is some(press) and press.is_repeated_by(event)
 }
 
 // The page calls this, and so does each dialog, since a pointerdown doesn't leave one.
@@ -26,11 +35,13 @@ pub fn press(event: PointerEvent) {
 
 pub fn lift(event: PointerEvent) {
   if @is_ignoring { return }
+  @latest = none
   button = browser.event_of(event.handle)?.target_element?.closest("button") else return
   box = button.get_bounding_client_rect()
   place = Rect { x: box.x, y: box.y, width: box.width, height: box.height }
   @recent.retain(press => press.is_just_before(event))
   @recent.push(Press { button, place, time: event.time_stamp })
+  @latest = @recent.last()
 }
 
 // These hear each event before any element does. A click that a key makes has a `detail` of 0.
@@ -46,9 +57,9 @@ fn Press.is_just_before(self, event: PointerEvent) -> Bool {
   event.time_stamp - @time <= double_press_ms
 }
 
-fn Press.covers(self, event: PointerEvent) -> Bool {
-  0.0 <= event.client_x - @place.x <= @place.width
+fn Press.is_repeated_by(self, event: PointerEvent) -> Bool {
+  @is_just_before(event)
+    and 0.0 <= event.client_x - @place.x <= @place.width
     and 0.0 <= event.client_y - @place.y <= @place.height
+    and not @button.check_visibility()
 }
-
-fn Press.is_gone(self) -> Bool { not @button.check_visibility() }

@@ -15,7 +15,8 @@ var looking = gestures.Pointers()
 pub var magnifier = Zoom()
 
 pub fn press(event: PointerEvent) {
-  if event.button != 0 or @working is not none or double_press.is_second_half(event) { return }
+  if event.button != 0 or @working is not none { return }
+  if double_press.is_meant_for_button(event) { return }
   if controls.tool == :look {
     @looking.press(event)
   } else {
