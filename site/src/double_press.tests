@@ -1,53 +1,12 @@
 // A second press in the place of a button that the first one took away.
-import test_tabs { BoundingBox, BrowserTab, css, open_tab, role, wait }
+import test_tabs { BrowserTab, css, open_tab, role, wait }
 import ./specimens { sheet_after }
-import ./tabs { cards, open_garden, open_herbarium, plants, press_on_card, use_tool }
+import ./tabs {
+  Hand, cards, middle_of, open_herbarium, open_paused_bed, plants, press_at, press_on_card,
+  press_twice, use_tool,
+}
 
 with test_tabs
-
-type Hand = mouse | finger
-
-fn open_paused_bed(width: Int, height: Int) -> BrowserTab {
-  tab = open_garden()
-  tab.resize(width, height)
-  tab.press("p")
-  tab.click("New empty bed")
-  wait(600ms)
-  tab
-}
-
-// Presses whatever is at a place in the window.
-fn press_at(tab: BrowserTab, hand: Hand, place: (F64, F64)) {
-  dialogs = tab.count(css("dialog"))
-  surface = css(["body", "dialog", "dialog:not(.herbarium)"][dialogs])
-  box = tab.bounding_box(surface)
-  (x, y) = (place.0 - box.x, place.1 - box.y)
-  match hand {
-    :mouse => {
-      tab.point_at(surface, x, y)
-      tab.pointer_down()
-      tab.pointer_up()
-    }
-    :finger => {
-      tab.finger_down(surface, x, y)
-      tab.finger_up()
-    }
-  }
-}
-
-fn middle_of(box: BoundingBox) -> (F64, F64) { (box.x + box.width / 2.0, box.y + box.height / 2.0) }
-
-// Returns where it pressed.
-fn press_twice(tab: BrowserTab, hand: Hand, button: Str) -> (F64, F64) {
-  wait(600ms)
-  place = middle_of(tab.bounding_box(role(:button, button)))
-  for _ in 0..2 {
-    press_at(tab, hand, place)
-    wait(150ms)
-  }
-
-  place
-}
 
 test "a double press on Back to the bed, Bring it back or the help's Close sows nothing" {
   set_time_limit(960s)

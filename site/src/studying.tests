@@ -4,7 +4,7 @@ import test_tabs { BrowserTab, TestColor, css, wait }
 import ./rules/point { Point }
 import ./rules/stone { Stone }
 import ./specimens { greatest_sheet, sheet_after, sheet_of_first, sown_with }
-import ./tabs { cards, open_herbarium, press_on_card }
+import ./tabs { cards, open_herbarium, press_on_card, tab_to }
 
 with test_tabs
 
@@ -246,14 +246,6 @@ test "in any window, nothing hides the figures or the slider, of one sheet or tw
     tab.resize(320, 568)
     expect not tab.overflows_horizontally(css(".collection"))
   }
-}
-
-fn tab_to(tab: BrowserTab, target: Str) {
-  for _ in 0..20 {
-    if not tab.is_focused(target) { tab.press("tab") }
-  }
-
-  expect tab.is_focused(target)
 }
 
 test "the keys alone can compare, replay and discard sheets, and Escape goes back to the bed" {

@@ -1,5 +1,5 @@
 // Helpers for the tests that open the page.
-import test_tabs { BrowserTab, TestColor, css, open_blank_tab, open_tab, role, wait }
+import test_tabs { BoundingBox, BrowserTab, TestColor, css, open_blank_tab, open_tab, role, wait }
 import ./herbarium/saving
 import ./rules/sheet { Sheet }
 import ./specimens { specimen_of }
@@ -63,6 +63,66 @@ pub fn redraw(tab: BrowserTab) {
 pub fn let_grow(tab: BrowserTab, time: Duration) {
   tab.set_gpu_drawing(false)
   wait(time)
+}
+
+pub type Hand = mouse | finger
+
+pub fn open_paused_bed(width: Int, height: Int) -> BrowserTab {
+  tab = open_garden()
+  tab.resize(width, height)
+  tab.press("p")
+  tab.click("New empty bed")
+  wait(600ms)
+  tab
+}
+
+// Presses whatever is at a place in the window.
+pub fn press_at(tab: BrowserTab, hand: Hand, place: (F64, F64)) {
+  dialogs = tab.count(css("dialog"))
+  surface = css(["body", "dialog", "dialog:not(.herbarium)"][dialogs])
+  box = tab.bounding_box(surface)
+  (x, y) = (place.0 - box.x, place.1 - box.y)
+  match hand {
+    :mouse => {
+      tab.point_at(surface, x, y)
+      tab.pointer_down()
+      tab.pointer_up()
+    }
+    :finger => {
+      tab.finger_down(surface, x, y)
+      tab.finger_up()
+    }
+  }
+}
+
+pub fn middle_of(box: BoundingBox) -> (F64, F64) {
+  (box.x + box.width / 2.0, box.y + box.height / 2.0)
+}
+
+// Returns where it pressed.
+pub fn press_twice(tab: BrowserTab, hand: Hand, button: Str) -> (F64, F64) {
+  wait(600ms)
+  place = middle_of(tab.bounding_box(role(:button, button)))
+  for _ in 0..2 {
+    press_at(tab, hand, place)
+    wait(150ms)
+  }
+
+  place
+}
+
+pub fn tab_to(tab: BrowserTab, target: Str) {
+  for _ in 0..20 {
+    if not tab.is_focused(target) { tab.press("tab") }
+  }
+
+  expect tab.is_focused(target)
+}
+
+// A layout's sums can be out by a fraction of a pixel.
+pub fn is_within(box: BoundingBox, frame: BoundingBox) -> Bool {
+  -0.5 <= box.x - frame.x <= frame.width - box.width + 0.5
+    and -0.5 <= box.y - frame.y <= frame.height - box.height + 0.5
 }
 
 // Where a place in the bed is on the canvas. It's given in millimeters from the middle of the

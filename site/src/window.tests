@@ -1,7 +1,7 @@
 // How the page fits windows of different sizes.
 import test_tabs { BoundingBox, BrowserTab, css, wait }
 import ./specimens { greatest_sheet, sheet_after }
-import ./tabs { let_grow, open_garden, open_herbarium, press_on_card, use_tool }
+import ./tabs { is_within, let_grow, open_garden, open_herbarium, press_on_card, use_tool }
 
 with test_tabs
 
@@ -58,12 +58,6 @@ test "in any window, every tag, line and button can be seen, clear of all the ot
 }
 
 const sideways_phones = [(568, 320), (667, 375), (800, 360), (844, 390), (1280, 400)]
-
-// A layout's sums can be out by a fraction of a pixel.
-fn is_within(box: BoundingBox, frame: BoundingBox) -> Bool {
-  -0.5 <= box.x - frame.x <= frame.width - box.width + 0.5
-    and -0.5 <= box.y - frame.y <= frame.height - box.height + 0.5
-}
 
 // It has the longest heading, and was opened on a phone that was held upright.
 fn open_hungry_cornflower() -> BrowserTab {
