@@ -1,6 +1,9 @@
 // Opening, reading and closing the help.
 import test_tabs { BoundingBox, BrowserTab, css, open_tab, role, wait }
-import ./tabs { is_within, open_paused_bed, plants, press_twice, tab_to, use_tool }
+import ./specimens { sheet_after }
+import ./tabs {
+  is_within, open_herbarium, open_paused_bed, plants, press_on_card, press_twice, tab_to, use_tool,
+}
 
 with test_tabs
 
@@ -24,9 +27,9 @@ fn open_help(tab: BrowserTab, opening: Opening) {
   wait(300ms)
 }
 
-// For each match, whether all of it is inside the dialog and the window.
+// For each match, whether all of it is inside the window and every open dialog.
 fn in_view(tab: BrowserTab, target: Str) -> List<Bool> {
-  frames = [tab.bounding_box(css("body")), tab.bounding_box(css("dialog"))]
+  frames = tab.bounding_boxes(css("body, dialog"))
   tab.bounding_boxes(target).map(box => frames.all(frame => is_within(box, frame)))
 }
 
@@ -109,4 +112,69 @@ test "turning the wheel to the help's end, and clicking Close twice, neither zoo
   _ = press_twice(tab, :mouse, "Close")
   expect tab.count(role(:dialog)) == 0
   expect plants(tab) == ["Barley, sprouting"] and tab.bounding_box(css(".tag")) == tag
+}
+
+// From the smallest up, upright and sideways. Only the tallest have room for all of the help.
+fn windows() -> List<(Int, Int)> {
+  [320, 390, 568, 844, 1366]
+    .flat_map(width => [320, 450, 568, 730, 930, 1200].map(height => (width, height)))
+    .filter(((width, height)) => max(width, height) >= 568)
+}
+
+type Scrolling = wheel | swipe | keys
+
+fn scroll_down(tab: BrowserTab, scrolling: Scrolling) {
+  match scrolling {
+    :wheel => tab.scroll_by(css(".help"), 0.0, 120.0)
+    :swipe => {
+      tab.finger_down(css(".help"), 100.0, 200.0)
+      tab.finger_move(css(".help"), 100.0, 70.0)
+      tab.finger_up()
+    }
+    :keys => for _ in 0..3 { tab.press("down") }
+  }
+}
+
+// Each part has to show whole at some point on the way down.
+fn expect_help_to_be_readable(tab: BrowserTab, scrolling: Scrolling) {
+  parts = css(".help :is(h2, p, dt, dd, footer button)")
+  var unread = Set.of(List.filled_by(tab.count(parts), k => k))
+  for _ in 0..12 {
+    for k, is_in_view in in_view(tab, parts) {
+      if is_in_view { unread.swap_remove(k) }
+    }
+
+    if unread.is_empty() { break }
+    scroll_down(tab, scrolling)
+  }
+
+  expect unread.is_empty() and not tab.overflows_horizontally(css(".help"))
+}
+
+test "in any window, the help opens at its beginning, and the wheel, a swipe or keys reach all" {
+  set_time_limit(960s)
+  (opening, scrolling) = each((Opening.click, Scrolling.wheel), (:tap, :swipe), (:key, :keys))
+  tab = open_tab("/")
+  for (width, height) in windows() {
+    tab.resize(width, height)
+    open_help(tab, opening)
+    expect shows_beginning(tab)
+    expect_help_to_be_readable(tab, scrolling)
+    tab.press("escape")
+  }
+}
+
+test "in any window, the page's other dialogs open at their beginnings too" {
+  set_time_limit(960s)
+  tab = open_herbarium(List.filled(12, sheet_after(1)))
+  for (width, height) in windows() {
+    tab.press("escape")
+    tab.resize(width, height)
+    tab.press("h")
+    wait(600ms)
+    expect in_view(tab, css(".herbarium h2, .collection > p")) == [true, true]
+    press_on_card(tab, 12, "Discard")
+    expect in_view(tab, css(".confirm :is(h2, p)")) == [true, true]
+    tab.press("escape")
+  }
 }
