@@ -75,6 +75,7 @@ canvas:not(:focus) + .ring { display: none; }
 .toolbar button[aria-pressed=true] { background: #ffffff1c; box-shadow: inset 0 0 0 1.5px var(--tint, #f4e8d2); }
 .toolbar svg { width: 18px; height: 18px; }
 
+.help h2 { outline: 0; }
 .help p { color: inherit; }
 .help b { color: var(--tint); }
 

@@ -11,7 +11,8 @@ pub view Help(on.close) {
     on.pointerdown={double_press.press(event)}
     on.close={on.close()}
   >
-    <h2>"How to read the bed"</h2>
+    // A dialog scrolls to whatever starts with the focus, which would otherwise be Close.
+    <h2 tabindex="-1" autofocus>"How to read the bed"</h2>
     <p>
       "A plant needs "
       <b class="tint-water">"water"</b> ", "
