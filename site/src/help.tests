@@ -27,10 +27,12 @@ fn open_help(tab: BrowserTab, opening: Opening) {
   wait(300ms)
 }
 
-// For each match, whether all of it is inside the window and every open dialog.
+// For each match, whether all of it is inside the window and each dialog, and under no notice.
 fn in_view(tab: BrowserTab, target: Str) -> List<Bool> {
   frames = tab.bounding_boxes(css("body, dialog"))
-  tab.bounding_boxes(target).map(box => frames.all(frame => is_within(box, frame)))
+  notices = tab.bounding_box(css(".toasts"))
+  tab.bounding_boxes(target)
+    .map(box => frames.all(frame => is_within(box, frame)) and not box.overlaps(notices))
 }
 
 fn shows_beginning(tab: BrowserTab) -> Bool {
@@ -177,4 +179,17 @@ test "in any window, the page's other dialogs open at their beginnings too" {
     expect in_view(tab, css(".confirm :is(h2, p)")) == [true, true]
     tab.press("escape")
   }
+}
+
+test "on a phone, a notice doesn't hide the help's heading, and its button still works" {
+  set_time_limit(480s)
+  tab = open_paused_bed(375, 667)
+  for tool in ["Barley", "Pull up"] { use_tool(tab, tool, 0, 14) }
+  open_help(tab, :tap)
+  expect shows_beginning(tab)
+  tab.tap("Put it back")
+  wait(200ms)
+  expect shows_beginning(tab)
+  tab.press("escape")
+  expect plants(tab) == ["Barley, sprouting"]
 }
