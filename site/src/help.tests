@@ -193,3 +193,40 @@ test "on a phone, a notice doesn't hide the help's heading, and its button still
   tab.press("escape")
   expect plants(tab) == ["Barley, sprouting"]
 }
+
+// The bed's offer is the longest notice. The barley's stays too, since a poppy has its place.
+fn open_bed_with_two_offers() -> BrowserTab {
+  tab = open_paused_bed(400, 720)
+  use_tool(tab, "Barley", 0, 14)
+  for _ in 0..2 {
+    tab.click("New empty bed")
+    wait(200ms)
+  }
+
+  for tool in ["Barley", "Pull up", "Poppy"] { use_tool(tab, tool, 0, 14) }
+  tab
+}
+
+test "no pile of notices hides the help's beginning or its end, and the newest is in view" {
+  set_time_limit(960s)
+  (tab, refusals) = (open_bed_with_two_offers(), each(0, 3))
+  for (width, height) in named_windows[..] + [(1080, 600), (1135, 320), (1136, 320)] {
+    tab.resize(width, height)
+    for _ in 0..refusals { tab.press("z") }
+    wait(100ms)
+    tab.press("?")
+    wait(300ms)
+    notices = tab.bounding_boxes(css(".toast"))
+    expect notices.size == 2 + refusals and is_within(notices[0], tab.bounding_box(css(".toasts")))
+    expect shows_beginning(tab)
+
+    // A notice might spill out of its list. Pointing fails if anything is in the way.
+    for part in [css(".help h2"), css(".help p", showing: "A plant needs")] {
+      tab.point_at(part, tab.bounding_box(part).width - 1.0, 10.0)
+    }
+
+    tab.scroll_by(css(".help"), 0.0, 2000.0)
+    expect shows_end(tab)
+    tab.press("escape")
+  }
+}
