@@ -79,6 +79,12 @@ canvas:not(:focus) + .ring { display: none; }
 .help p { color: inherit; }
 .help b { color: var(--tint); }
 
+/* Here notices would reach the help. A tall pile of them scrolls, to leave room for its beginning. */
+@media (width < 1136px) {
+  .help { top: var(--notices-height); max-height: calc(100% - 34px - var(--notices-height)); }
+  .help .toasts { max-height: calc(100dvh - 190px) !important; overflow-y: auto; }
+}
+
 .herbarium { --margin: clamp(6px, 2vw, 24px); display: flex; flex-direction: column; gap: 0; width: 100vw; max-width: none; height: 100dvh; max-height: none; margin: 0; padding: 0; border: 0; border-radius: 0; background: #21170f; color: #f4e8d2; }
 .herbarium > header { display: flex; flex: none; gap: 8px; align-items: center; justify-content: space-between; margin: 0; padding: 6px var(--margin); }
 .herbarium > * { margin-block: 0; }

@@ -1,12 +1,18 @@
 // How to read the bed.
+import page
 import widgets/dialog
 import widgets/shortcuts
 import ./double_press
 import ./toolbar
 
 pub view Help(on.close) {
+  // Notices lie over any dialog, so where there's no room beside them, the help goes below.
+  var notices_height = 0.0
+  task measure_notices { await page.watch_rect(".toasts", box => @notices_height = box?.height else 0.0) }
+
   <dialog.Dialog
     class="help"
+    style.--notices-height="{@notices_height}px"
     aria-label="How to read the bed"
     on.pointerdown={double_press.press(event)}
     on.close={on.close()}
