@@ -2,7 +2,8 @@
 import test_tabs { BoundingBox, BrowserTab, css, open_tab, role, wait }
 import ./specimens { sheet_after }
 import ./tabs {
-  is_within, open_herbarium, open_paused_bed, plants, press_on_card, press_twice, tab_to, use_tool,
+  Hand, color, is_soil, is_stone, on_canvas, press_at, redraw, is_within, open_herbarium,
+  open_paused_bed, plants, press_on_card, press_twice, tab_to, use_tool,
 }
 
 with test_tabs
@@ -229,4 +230,47 @@ test "no pile of notices hides the help's beginning or its end, and the newest i
     expect shows_end(tab)
     tab.press("escape")
   }
+}
+
+test "a double press beside the help closes it and sows nothing, but a later press sows" {
+  set_time_limit(480s)
+  (tab, hand) = (open_paused_bed(700, 500), each(Hand.mouse, :finger))
+  tab.press("1")
+  open_help(tab, :key)
+  for place in [(60.0, 200.0), (64.0, 197.0)] {
+    press_at(tab, hand, place)
+    wait(150ms)
+  }
+
+  expect tab.count(role(:dialog)) == 0 and plants(tab) == []
+  wait(300ms)
+  press_at(tab, hand, (60.0, 200.0))
+  wait(200ms)
+  expect plants(tab) == ["Poppy, sprouting"]
+
+  // So does one that's elsewhere, however soon.
+  open_help(tab, :key)
+  for place in [(640.0, 200.0), (580.0, 200.0)] {
+    press_at(tab, hand, place)
+    wait(150ms)
+  }
+
+  expect plants(tab) == ["Poppy, sprouting", "Poppy, sprouting"]
+}
+
+test "opening the help ends a drag, so that no wall is laid behind it" {
+  set_time_limit(480s)
+  tab = open_paused_bed(400, 720)
+  tab.press("7")
+  (start, end) = (on_canvas(tab, -200, 200), on_canvas(tab, 200, 200))
+  tab.point_at(css("canvas"), start.0, start.1)
+  tab.pointer_down()
+  open_help(tab, :key)
+  box = tab.bounding_box(css(".help"))
+  tab.point_at(css(".help"), end.0 - box.x, end.1 - box.y)
+  tab.pointer_up()
+  tab.press("escape")
+  redraw(tab)
+  expect is_stone(color(tab, -200, 200))
+  expect [-100, 0, 100].all(x => is_soil(color(tab, x, 200)))
 }
