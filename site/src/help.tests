@@ -274,3 +274,79 @@ test "opening the help ends a drag, so that no wall is laid behind it" {
   expect is_stone(color(tab, -200, 200))
   expect [-100, 0, 100].all(x => is_soil(color(tab, x, 200)))
 }
+
+type Closing = escape | enter_held | close_twice(Hand) | beside_twice(Hand)
+
+const closings: List<Closing> = [
+  :escape, :enter_held, :close_twice(:mouse), :close_twice(:finger), :beside_twice(:mouse),
+  :beside_twice(:finger),
+]
+
+fn close_help(tab: BrowserTab, closing: Closing) {
+  match closing {
+    :escape => tab.press("escape")
+    :enter_held => {
+      tab_to(tab, "Close")
+      tab.key_down("enter")
+      if tab.is_focused(css("canvas")) { tab.key_repeat("enter") }
+      tab.key_up("enter")
+    }
+    :close_twice(hand) => _ = press_twice(tab, hand, "Close")
+    :beside_twice(hand) => for _ in 0..2 {
+      press_at(tab, hand, (40.0, 300.0))
+      wait(150ms)
+    }
+  }
+
+  wait(200ms)
+  expect tab.count(role(:dialog)) == 0
+}
+
+// The view is zoomed in a little, so the barley's tag would move with any pan or zoom.
+fn open_zoomed_barley() -> BrowserTab {
+  tab = open_paused_bed(560, 800)
+  use_tool(tab, "Barley", 100, 100)
+  tab.press_in(css("canvas"), "+")
+  wait(200ms)
+  tab
+}
+
+test "however the help is opened, scrolled and closed, the bed isn't sown, panned or zoomed" {
+  set_time_limit(1920s)
+  (opening, scrolling) = each((Opening.click, Scrolling.wheel), (:tap, :swipe), (:key, :keys))
+  tab = open_zoomed_barley()
+  tab.press("1")
+  tags = tab.bounding_boxes(css(".tag"))
+  for closing in closings {
+    tab.focus(css("canvas"))
+    open_help(tab, opening)
+    for _ in 0..4 { scroll_down(tab, scrolling) }
+    close_help(tab, closing)
+    expect tab.bounding_boxes(css(".tag")) == tags
+  }
+}
+
+test "a mouse or a finger that's down as the help opens does no more, during it or after" {
+  set_time_limit(960s)
+  (tab, hand) = (open_zoomed_barley(), each(Hand.mouse, :finger))
+  tab.press("9")
+  tags = tab.bounding_boxes(css(".tag"))
+  match hand {
+    :mouse => {
+      tab.point_at(css("canvas"), 300.0, 500.0)
+      tab.pointer_down()
+    }
+    :finger => tab.finger_down(css("canvas"), 300.0, 500.0)
+  }
+
+  for (key, surface) in [("?", css(".help")), ("escape", css("canvas"))] {
+    tab.press(key)
+    match hand {
+      :mouse => tab.point_at(surface, 200.0, 400.0)
+      :finger => tab.finger_move(surface, 200.0, 400.0)
+    }
+
+    wait(200ms)
+    expect tab.bounding_boxes(css(".tag")) == tags
+  }
+}
