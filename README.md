@@ -17,7 +17,7 @@ A slice of soil behind glass, where rival root systems search for water, nitroge
 - Pause, fast forward, or start again with a wild bed or an empty one. The last bed that you worked in is set aside, and a notice offers it back. That says whether it's the one that you've just left. If you ask for it while the browser has lost its GPU, the offer stays, and has its 20 seconds afresh when the picture returns.
 - **A double press** on a button that goes away counts once. For half a second, a click or a tap in its place does nothing to what was behind it. A press elsewhere in between ends that for everything but the bed.
 - **Turn a phone sideways.** In any window that's wider than it's tall, from 568 by 320 up, the bed has at least 60% of the height. The title and the tool's hint give way if they must, and a sheet's label and key scroll.
-- **Ask for help** by its button or "?". It always opens at its heading and first paragraph, in any window from 320 by 568 or 568 by 320 up. Where notices would cover it, it goes below them, and they scroll if they'd leave it too little room. The wheel, a swipe or the arrows scroll it, and Tab reaches Close. Escape or a press beside it closes it too, and the tools' keys do nothing meanwhile.
+- **Ask for help** by its button or "?". It always opens at its heading and first paragraph, in any window from 320 by 568 or 568 by 320 up. Where notices would cover it, it goes below them, and they scroll if they'd leave it too little room. The wheel, a swipe or the arrows scroll it, and Tab reaches Close. Escape or a press beside it closes it too, and the tools' keys do nothing meanwhile. Opening it ends any drag.
 - With a keyboard, Tab to the bed. The arrows move a ring, which pans at the edges. Enter presses there, or drags while it's held, and +, - and 0 zoom.
 
 ## Putting back

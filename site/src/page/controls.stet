@@ -42,7 +42,10 @@ pub fn run(command: Command) {
       pointer.let_go()
       @shows_herbarium = true
     }
-    :help => @shows_help = not @shows_help
+    :help => {
+      pointer.let_go()
+      @shows_help = not @shows_help
+    }
   }
 }
 
