@@ -15,7 +15,7 @@ A slice of soil behind glass, where rival root systems search for water, nitroge
 - **Pull up** a stone, or the plant whose root or leaf is nearest, within 3 cm. You can put it back.
 - **Look** closer. The wheel zooms, and with the Look tool you can drag and pinch. Press a tag, or Look at a root, to single out that plant and read its accounts.
 - Pause, fast forward, or start again with a wild bed or an empty one. The last bed that you worked in is set aside, and a notice offers it back. That says whether it's the one that you've just left. If you ask for it while the browser has lost its GPU, the offer stays, and has its 20 seconds afresh when the picture returns.
-- **A double press** on a button that goes away counts once. For half a second, a click or a tap in its place does nothing to what was behind it. A press elsewhere in between ends that for everything but the bed.
+- **A double press** on a button that goes away counts once. For half a second, a click or a tap in its place does nothing to what was behind it. The same goes within 24 pixels of a press beside the help. A press elsewhere in between ends that for everything but the bed.
 - **Turn a phone sideways.** In any window that's wider than it's tall, from 568 by 320 up, the bed has at least 60% of the height. The title and the tool's hint give way if they must, and a sheet's label and key scroll.
 - **Ask for help** by its button or "?". It always opens at its heading and first paragraph, in any window from 320 by 568 or 568 by 320 up. Where notices would cover it, it goes below them, and they scroll if they'd leave it too little room. The wheel, a swipe or the arrows scroll it, and Tab reaches Close. Escape or a press beside it closes it too, and the tools' keys do nothing meanwhile. Opening it ends any drag.
 - With a keyboard, Tab to the bed. The arrows move a ring, which pans at the edges. Enter presses there, or drags while it's held, and +, - and 0 zoom.
@@ -99,6 +99,7 @@ A plant's *pantry* is the water and minerals that it has in hand. A tip's *finds
 - In 64 wide windows from 568 by 320 up, the bed has 60% of the height, every button, gauge and figure is in view, and every line of a label and its key can be scrolled to.
 - In 24 windows from 320 by 568 and 568 by 320 up, each dialog opens at its beginning, and all of the help can be reached by the wheel, a swipe or the keys. In 11 windows, not even five notices hide its beginning or its end.
 - By mouse or finger, a second press anywhere in the place of a button that has gone does nothing to the bed, the help or the herbarium. One that's elsewhere, or over half a second later, works.
+- Opening, scrolling and closing the help never sows, pans or zooms, even with a double press beside it, and a drag goes no further once it's open.
 - The offer of a bed outlasts a press while the GPU is lost, even for longer than its 20 seconds, and then works.
 - A poppy that's left alone dies with the figures that it had before there was a herbarium, whether or not a sheet is made on the way.
 - A sheet's roots are as deep as its ruler says, a stone's outline is its true size, and two sheets of one plant have the same pixels at the same age, even when zoomed.

@@ -5,6 +5,10 @@ import page { Rect }
 
 const double_press_ms = 500.0
 
+// What's beside a dialog counts as a button that closes it, and reaches this many pixels each way
+// from the press.
+const beside_reach = 24.0
+
 // The time is the event's own, since the press may hold the page up before the next is heard.
 data Press { button: Element, place: Rect, time: F64 }
 
@@ -36,11 +40,9 @@ pub fn press(event: PointerEvent) {
 pub fn lift(event: PointerEvent) {
   if @is_ignoring { return }
   @latest = none
-  button = browser.event_of(event.handle)?.target_element?.closest("button") else return
-  box = button.get_bounding_client_rect()
-  place = Rect { x: box.x, y: box.y, width: box.width, height: box.height }
+  pressed = Press.of(event) else return
   @recent.retain(press => press.is_just_before(event))
-  @recent.push(Press { button, place, time: event.time_stamp })
+  @recent.push(pressed)
   @latest = @recent.last()
 }
 
@@ -51,6 +53,20 @@ pub fn stop_ignored_clicks() {
     click => if @is_ignoring and click.detail > 0 { click.stop_propagation() },
     capture: true,
   )
+}
+
+fn Press.of(event: PointerEvent) -> Press? {
+  target = try browser.event_of(event.handle)?.target_element
+  if target.matches("dialog") {
+    (x, y) = (event.client_x - beside_reach, event.client_y - beside_reach)
+    place = Rect { x, y, width: 2.0 * beside_reach, height: 2.0 * beside_reach }
+    return Press { button: target, place, time: event.time_stamp }
+  }
+
+  button = try target.closest("button")
+  box = button.get_bounding_client_rect()
+  place = Rect { x: box.x, y: box.y, width: box.width, height: box.height }
+  Press { button, place, time: event.time_stamp }
 }
 
 fn Press.is_just_before(self, event: PointerEvent) -> Bool {
