@@ -47,6 +47,7 @@ The Herbarium button, or H, opens it. The bed waits meanwhile, and Escape goes b
 - A bed holds ten living plants and 200 stones. A full one that's kept saturated may slow the page.
 - Roots soon take a lifted stone's place in a running bed, and then it can't go back.
 - Each press with Pull up takes something if there's anything in reach, even in a double press.
+- Only clicks and taps make a double press. If closing the help gives the focus back to the bed, another Enter presses there, though a held one doesn't.
 - A wall can't start among roots, and may have a gap, with no notice, within about 15 mm of one.
 - Any press with a tool other than Look counts as working in a bed, even one that takes nothing. The exception is one that's refused with a notice.
 - If the browser's graphics crash, the herbarium may need opening again to show its pictures.

@@ -288,6 +288,8 @@ fn close_help(tab: BrowserTab, closing: Closing) {
     :enter_held => {
       tab_to(tab, "Close")
       tab.key_down("enter")
+
+      // On Help, the repeat would only open it again.
       if tab.is_focused(css("canvas")) { tab.key_repeat("enter") }
       tab.key_up("enter")
     }
@@ -323,6 +325,7 @@ test "however the help is opened, scrolled and closed, the bed isn't sown, panne
     for _ in 0..4 { scroll_down(tab, scrolling) }
     close_help(tab, closing)
     expect tab.bounding_boxes(css(".tag")) == tags
+    expect tab.is_focused(if opening == :key { css("canvas") } else { "Help" })
   }
 }
 

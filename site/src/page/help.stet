@@ -8,7 +8,9 @@ import ./toolbar
 pub view Help(on.close) {
   // Notices lie over any dialog, so where there's no room beside them, the help goes below.
   var notices_height = 0.0
-  task measure_notices { await page.watch_rect(".toasts", box => @notices_height = box?.height else 0.0) }
+  task measure_notices {
+    await page.watch_rect(".toasts", box => @notices_height = box?.height else 0.0)
+  }
 
   <dialog.Dialog
     class="help"
