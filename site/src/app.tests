@@ -1,5 +1,5 @@
 import test_tabs { BrowserTab, TestColor, css, open_tab, role, wait }
-import ./tabs {
+import ./tests/helpers/tabs {
   color, colors, colors_in, colors_near, is_gray, is_leaf, is_living_root, is_soil, is_stone,
   let_grow, on_canvas, open_empty_bed, open_garden, redraw, use_tool,
 }

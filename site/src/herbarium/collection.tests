@@ -1,4 +1,4 @@
-import ../specimens { sheet_after }
+import ../tests/helpers/specimens { sheet_after }
 
 fn ids(collection: Collection) -> List<Text> {
   collection.newest_first().map(specimen => specimen.id)

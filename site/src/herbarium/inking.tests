@@ -1,4 +1,4 @@
-import ../specimens { bury_throughout, sheet_of_first, sown_with }
+import ../tests/helpers/specimens { bury_throughout, sheet_of_first, sown_with }
 
 test "each root is inked by the state that its plant was in on the turn when it was laid" {
   var garden = sown_with(:poppy)

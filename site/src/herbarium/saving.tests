@@ -6,7 +6,7 @@ import ../rules/roots { Segment }
 import ../rules/sheet { Fate }
 import ../rules/species { Species }
 import ../rules/stone { Stone }
-import ../specimens { greatest_sheet, sheet_after, specimen_of }
+import ../tests/helpers/specimens { greatest_sheet, sheet_after, specimen_of }
 
 test "a sheet of the greatest size reads back as it was" {
   set_time_limit(120s)

@@ -1,6 +1,6 @@
 // The herbarium and the bed together.
 import test_tabs { css, open_tab, role, wait }
-import ./tabs {
+import ../helpers/tabs {
   cards, color, is_soil, on_canvas, open_empty_bed, open_garden, press_on_card, redraw, use_tool,
 }
 

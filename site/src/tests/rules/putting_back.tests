@@ -1,16 +1,16 @@
 // What becomes of a bed when something is pulled up and put back. A second is six turns.
 import random
 import shading { Vec2, vec2 }
-import ./garden { Garden }
-import ./rules/bed { Bed, Refusal }
-import ./rules/diary { Accounts }
-import ./rules/plant { Plant }
-import ./rules/soil { Soil }
-import ./rules/species { Species }
-import ./rules/stone { Stone }
-import ./rules/supplies { Supplies }
-import ./specimens { sheet_of_first, sown_with }
-import ./tools { Stroke }
+import ../../garden { Garden }
+import ../../rules/bed { Bed, Refusal }
+import ../../rules/diary { Accounts }
+import ../../rules/plant { Plant }
+import ../../rules/soil { Soil }
+import ../../rules/species { Species }
+import ../../rules/stone { Stone }
+import ../../rules/supplies { Supplies }
+import ../helpers/specimens { sheet_of_first, sown_with }
+import ../../tools { Stroke }
 
 fn pull_up_at(edit garden: Garden, at: Vec2) { _ = Stroke.begin(edit garden, :pull, at) }
 

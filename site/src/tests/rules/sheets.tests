@@ -1,19 +1,19 @@
 // How plants come by their sheets, and what's on them. A second is six turns.
 import random
 import shading { vec2 }
-import ./garden { Garden }
-import ./herbarium/replay
-import ./page/report { Report }
-import ./rules/bed { Bed }
-import ./rules/diary { Accounts, State }
-import ./rules/point { Point }
-import ./rules/sheet { Sheet }
-import ./rules/soil { Soil }
-import ./rules/species { Species }
-import ./rules/stone { Stone }
-import ./rules/supplies { Supplies }
-import ./specimens { bury_throughout, sheet_of_first, sown_with }
-import ./tools { Stroke }
+import ../../garden { Garden }
+import ../../herbarium/replay
+import ../../page/report { Report }
+import ../../rules/bed { Bed }
+import ../../rules/diary { Accounts, State }
+import ../../rules/point { Point }
+import ../../rules/sheet { Sheet }
+import ../../rules/soil { Soil }
+import ../../rules/species { Species }
+import ../../rules/stone { Stone }
+import ../../rules/supplies { Supplies }
+import ../helpers/specimens { bury_throughout, sheet_of_first, sown_with }
+import ../../tools { Stroke }
 
 fn sugar_at(sheet: Sheet, seconds: Size) -> (Int, Int, Int) {
   sugar = sheet.figures_at(seconds * 6).sugar

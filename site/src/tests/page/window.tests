@@ -1,7 +1,7 @@
 // How the page fits windows of different sizes.
 import test_tabs { BoundingBox, BrowserTab, css, wait }
-import ./specimens { greatest_sheet, sheet_after }
-import ./tabs { is_within, let_grow, open_garden, open_herbarium, press_on_card, use_tool }
+import ../helpers/specimens { greatest_sheet, sheet_after }
+import ../helpers/tabs { is_within, let_grow, open_garden, open_herbarium, press_on_card, use_tool }
 
 with test_tabs
 

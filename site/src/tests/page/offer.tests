@@ -1,6 +1,6 @@
 // The offer to put back what was pulled up, as the page shows it.
 import test_tabs { BrowserTab, css, role, wait }
-import ./tabs {
+import ../helpers/tabs {
   cards, color, colors_near, is_living_root, is_soil, open_empty_bed, plants, redraw, use_tool,
 }
 

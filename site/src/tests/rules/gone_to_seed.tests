@@ -1,11 +1,11 @@
 // The last of a plant's life, when it drinks no more and spends what it has left.
 import random
 import shading { vec2 }
-import ./garden { Garden }
-import ./rules/growth
-import ./rules/soil
-import ./rules/species { Species }
-import ./rules/supplies { Supply }
+import ../../garden { Garden }
+import ../../rules/growth
+import ../../rules/soil
+import ../../rules/species { Species }
+import ../../rules/supplies { Supply }
 
 const bed_width = 1830
 const stem = bed_width / 2

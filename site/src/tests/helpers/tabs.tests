@@ -1,7 +1,7 @@
 // Helpers for the tests that open the page.
 import test_tabs { BoundingBox, BrowserTab, TestColor, css, open_blank_tab, open_tab, role, wait }
-import ./herbarium/saving
-import ./rules/sheet { Sheet }
+import ../../herbarium/saving
+import ../../rules/sheet { Sheet }
 import ./specimens { specimen_of }
 
 // The window is small and the frames are few, since a test's GPU is slow. Nothing is drawn until

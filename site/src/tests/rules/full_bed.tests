@@ -1,18 +1,18 @@
 // The most that a gardener can ask of the program: the widest bed, with as many plants and stones
 // as it takes, in soil that's kept saturated.
 import shading { vec2 }
-import ./garden { Garden }
-import ./page/report { Report }
-import ./rules/bed { Refusal }
-import ./rules/plant { Plant }
-import ./rules/soil
-import ./rules/species { Species }
-import ./rules/stone { Stone }
-import ./rules/supplies { Supplies, Supply }
-import ./scene/camera
-import ./scene/root_picture { RootPicture }
-import ./scene/shoot
-import ./weather { Weather }
+import ../../garden { Garden }
+import ../../page/report { Report }
+import ../../rules/bed { Refusal }
+import ../../rules/plant { Plant }
+import ../../rules/soil
+import ../../rules/species { Species }
+import ../../rules/stone { Stone }
+import ../../rules/supplies { Supplies, Supply }
+import ../../scene/camera
+import ../../scene/root_picture { RootPicture }
+import ../../scene/shoot
+import ../../weather { Weather }
 
 fn full_garden() -> Garden {
   var garden = Garden.empty(camera.columns_for(vec2(100_000, 100)), 1)

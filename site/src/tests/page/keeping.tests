@@ -1,8 +1,10 @@
 // Keeping sheets in the browser's storage.
 import test_tabs { BrowserTab, css, open_tab, role, wait }
-import ./herbarium/saving
-import ./specimens { greatest_sheet, sheet_after, specimen_of }
-import ./tabs { cards, open_empty_bed, open_herbarium, press_on_card, reload_herbarium, use_tool }
+import ../../herbarium/saving
+import ../helpers/specimens { greatest_sheet, sheet_after, specimen_of }
+import ../helpers/tabs {
+  cards, open_empty_bed, open_herbarium, press_on_card, reload_herbarium, use_tool,
+}
 
 with test_tabs
 

@@ -1,6 +1,6 @@
 // What the plants' tags say on the page, and where they're drawn.
 import test_tabs { BrowserTab, css, role, wait }
-import ./tabs { cards, let_grow, on_canvas, open_empty_bed, open_garden, use_tool }
+import ../helpers/tabs { cards, let_grow, on_canvas, open_empty_bed, open_garden, use_tool }
 
 with test_tabs
 

@@ -1,12 +1,12 @@
 // Gardens and sheets for the herbarium's tests.
 import shading { vec2 }
-import ./garden { Garden }
-import ./herbarium/collection { Specimen }
-import ./rules/sheet { Sheet }
-import ./rules/soil
-import ./rules/species { Species }
-import ./rules/stone { Stone }
-import ./rules/supplies { Supply }
+import ../../garden { Garden }
+import ../../herbarium/collection { Specimen }
+import ../../rules/sheet { Sheet }
+import ../../rules/soil
+import ../../rules/species { Species }
+import ../../rules/stone { Stone }
+import ../../rules/supplies { Supply }
 
 // An empty bed that's 1,830 mm wide, with one seed 900 mm from its left side.
 pub fn sown_with(species: Species) -> Garden {

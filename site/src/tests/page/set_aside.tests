@@ -1,6 +1,6 @@
 // The offer of a bed that has been set aside, as the page shows it.
 import test_tabs { BrowserTab, css, role, wait }
-import ./tabs { open_empty_bed, plants, use_tool }
+import ../helpers/tabs { open_empty_bed, plants, use_tool }
 
 with test_tabs
 

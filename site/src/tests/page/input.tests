@@ -1,6 +1,6 @@
 // What the page makes of pointers and keys.
 import test_tabs { BrowserTab, css, open_tab, role, wait }
-import ./tabs {
+import ../helpers/tabs {
   color, colors, is_soil, is_stone, on_canvas, open_empty_bed, open_garden, redraw, use_tool,
 }
 

@@ -1,10 +1,10 @@
 // What the herbarium shows of its sheets.
 import shading { vec2 }
 import test_tabs { BrowserTab, TestColor, css, wait }
-import ./rules/point { Point }
-import ./rules/stone { Stone }
-import ./specimens { greatest_sheet, sheet_after, sheet_of_first, sown_with }
-import ./tabs { cards, open_herbarium, press_on_card, tab_to }
+import ../../rules/point { Point }
+import ../../rules/stone { Stone }
+import ../helpers/specimens { greatest_sheet, sheet_after, sheet_of_first, sown_with }
+import ../helpers/tabs { cards, open_herbarium, press_on_card, tab_to }
 
 with test_tabs
 

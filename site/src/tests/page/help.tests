@@ -1,7 +1,7 @@
 // Opening, reading and closing the help.
 import test_tabs { BoundingBox, BrowserTab, css, open_tab, role, wait }
-import ./specimens { sheet_after }
-import ./tabs {
+import ../helpers/specimens { sheet_after }
+import ../helpers/tabs {
   Hand, color, is_soil, is_stone, on_canvas, press_at, redraw, is_within, open_herbarium,
   open_paused_bed, plants, press_on_card, press_twice, tab_to, use_tool,
 }
