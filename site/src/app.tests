@@ -1,8 +1,9 @@
 import test_tabs { BrowserTab, TestColor, css, open_tab, role, wait }
-import ./tests/helpers/tabs {
+import ./tests/helpers/pixels {
   color, colors, colors_in, colors_near, is_gray, is_leaf, is_living_root, is_soil, is_stone,
-  let_grow, on_canvas, open_empty_bed, open_garden, redraw, use_tool,
+  let_grow, redraw,
 }
+import ./tests/helpers/tabs { on_canvas, open_empty_bed, open_garden, use_tool }
 
 with test_tabs
 

@@ -1,7 +1,8 @@
-// Helpers for the tests that open the page.
-import test_tabs { BoundingBox, BrowserTab, TestColor, css, open_blank_tab, open_tab, role, wait }
+// Helpers for opening the page and working it.
+import test_tabs { BrowserTab, css, open_blank_tab, open_tab, role, wait }
 import ../../herbarium/saving
 import ../../rules/sheet { Sheet }
+import ./boxes { middle_of }
 import ./specimens { specimen_of }
 
 // The window is small and the frames are few, since a test's GPU is slow. Nothing is drawn until
@@ -55,16 +56,6 @@ pub fn press_on_card(tab: BrowserTab, card: Int, button: Str) {
   wait(100ms)
 }
 
-pub fn redraw(tab: BrowserTab) {
-  tab.set_gpu_drawing(true)
-  wait(200ms)
-}
-
-pub fn let_grow(tab: BrowserTab, time: Duration) {
-  tab.set_gpu_drawing(false)
-  wait(time)
-}
-
 pub type Hand = mouse | finger
 
 pub fn open_paused_bed(width: Int, height: Int) -> BrowserTab {
@@ -95,10 +86,6 @@ pub fn press_at(tab: BrowserTab, hand: Hand, place: (F64, F64)) {
   }
 }
 
-pub fn middle_of(box: BoundingBox) -> (F64, F64) {
-  (box.x + box.width / 2.0, box.y + box.height / 2.0)
-}
-
 // Returns where it pressed.
 pub fn press_twice(tab: BrowserTab, hand: Hand, button: Str) -> (F64, F64) {
   wait(600ms)
@@ -119,12 +106,6 @@ pub fn tab_to(tab: BrowserTab, target: Str) {
   expect tab.is_focused(target)
 }
 
-// A layout's sums can be out by a fraction of a pixel.
-pub fn is_within(box: BoundingBox, frame: BoundingBox) -> Bool {
-  -0.5 <= box.x - frame.x <= frame.width - box.width + 0.5
-    and -0.5 <= box.y - frame.y <= frame.height - box.height + 0.5
-}
-
 // Where a place in the bed is on the canvas. It's given in millimeters from the middle of the
 // surface. This is worked out apart from the page's camera, so that it checks that too.
 pub fn on_canvas(tab: BrowserTab, x: Int, y: Int) -> (F64, F64) {
@@ -141,42 +122,3 @@ pub fn use_tool(tab: BrowserTab, tool: Str, x: Int, y: Int) {
   tab.pointer_up()
   wait(100ms)
 }
-
-pub fn color(tab: BrowserTab, x: Int, y: Int) -> TestColor {
-  (across, down) = on_canvas(tab, x, y)
-  tab.color_at(css("canvas"), across, down)
-}
-
-// Every pixel along a level line.
-pub fn colors(tab: BrowserTab, left: Int, right: Int, y: Int) -> List<TestColor> {
-  (start, down) = on_canvas(tab, left, y)
-  count = (on_canvas(tab, right, y).0 - start).to_int_clamped(1, 400)
-  List.filled_by(count, k => tab.color_at(css("canvas"), start + F64(k), down))
-}
-
-// A few lines across the square round a place, for finding small things.
-pub fn colors_near(tab: BrowserTab, x: Int, y: Int, reach: Int = 24) -> List<TestColor> {
-  [-3, -2, -1, 0, 1, 2, 3].flat_map(k => colors(tab, x - reach, x + reach, y + k * reach / 3))
-}
-
-// Every pixel of a rectangle, in rows that are `gap` millimeters apart.
-pub fn colors_in(
-  tab: BrowserTab,
-  left: Int,
-  right: Int,
-  top: Int,
-  bottom: Int,
-  gap: Int = 2,
-) -> List<TestColor> {
-  List
-    .filled_by((bottom - top) / gap, k => top + k * gap)
-    .flat_map(y => colors(tab, left, right, y))
-}
-
-pub fn is_soil(seen: TestColor) -> Bool { seen.b < seen.g < seen.r < 95 }
-pub fn is_living_root(seen: TestColor) -> Bool { seen.r > 130 and seen.g > 115 and seen.b > 90 }
-pub fn is_leaf(seen: TestColor) -> Bool { seen.g > seen.r + 10 and seen.b < 100 }
-pub fn is_stone(seen: TestColor) -> Bool { seen.b > 60 and (seen.r - seen.b).abs() < 40 }
-
-// Unlike is_stone, this takes in a stone's shaded side.
-pub fn is_gray(seen: TestColor) -> Bool { seen.b * 100 > seen.r * 78 }

@@ -1,9 +1,10 @@
 // A second press in the place of a button that the first one took away.
 import test_tabs { BrowserTab, css, open_tab, role, wait }
+import ../helpers/boxes { middle_of }
 import ../helpers/specimens { sheet_after }
 import ../helpers/tabs {
-  Hand, cards, middle_of, open_herbarium, open_paused_bed, plants, press_at, press_on_card,
-  press_twice, use_tool,
+  Hand, cards, open_herbarium, open_paused_bed, plants, press_at, press_on_card, press_twice,
+  use_tool,
 }
 
 with test_tabs

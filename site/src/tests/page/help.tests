@@ -1,9 +1,11 @@
 // Opening, reading and closing the help.
-import test_tabs { BoundingBox, BrowserTab, css, open_tab, role, wait }
+import test_tabs { BrowserTab, css, open_tab, role, wait }
+import ../helpers/boxes { is_within }
+import ../helpers/pixels { color, is_soil, is_stone, redraw }
 import ../helpers/specimens { sheet_after }
 import ../helpers/tabs {
-  Hand, color, is_soil, is_stone, on_canvas, press_at, redraw, is_within, open_herbarium,
-  open_paused_bed, plants, press_on_card, press_twice, tab_to, use_tool,
+  Hand, on_canvas, open_herbarium, open_paused_bed, plants, press_at, press_on_card, press_twice,
+  tab_to, use_tool,
 }
 
 with test_tabs

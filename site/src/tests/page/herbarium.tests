@@ -1,8 +1,7 @@
 // The herbarium and the bed together.
 import test_tabs { css, open_tab, role, wait }
-import ../helpers/tabs {
-  cards, color, is_soil, on_canvas, open_empty_bed, open_garden, press_on_card, redraw, use_tool,
-}
+import ../helpers/pixels { color, is_soil, redraw }
+import ../helpers/tabs { cards, on_canvas, open_empty_bed, open_garden, press_on_card, use_tool }
 
 with test_tabs
 

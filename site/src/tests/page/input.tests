@@ -1,8 +1,7 @@
 // What the page makes of pointers and keys.
 import test_tabs { BrowserTab, css, open_tab, role, wait }
-import ../helpers/tabs {
-  color, colors, is_soil, is_stone, on_canvas, open_empty_bed, open_garden, redraw, use_tool,
-}
+import ../helpers/pixels { color, colors, is_soil, is_stone, redraw }
+import ../helpers/tabs { on_canvas, open_empty_bed, open_garden, use_tool }
 
 with test_tabs
 

@@ -1,8 +1,7 @@
 // The offer to put back what was pulled up, as the page shows it.
 import test_tabs { BrowserTab, css, role, wait }
-import ../helpers/tabs {
-  cards, color, colors_near, is_living_root, is_soil, open_empty_bed, plants, redraw, use_tool,
-}
+import ../helpers/pixels { color, colors_near, is_living_root, is_soil, redraw }
+import ../helpers/tabs { cards, open_empty_bed, plants, use_tool }
 
 with test_tabs
 

@@ -3,6 +3,7 @@ import shading { vec2 }
 import test_tabs { BrowserTab, TestColor, css, wait }
 import ../../rules/point { Point }
 import ../../rules/stone { Stone }
+import ../helpers/boxes { expect_in_window_and_apart }
 import ../helpers/specimens { greatest_sheet, sheet_after, sheet_of_first, sown_with }
 import ../helpers/tabs { cards, open_herbarium, press_on_card, tab_to }
 
@@ -229,11 +230,7 @@ test "in any window, nothing hides the figures or the slider, of one sheet or tw
           "dialog header button, .study :is(canvas, .ruler, h3, p, .key li, .band, input), .timeline button"
         )
       )
-      for k, box in boxes {
-        expect 0.0 <= box.x <= F64(width) - box.width and 0.0 <= box.y <= F64(height) - box.height
-        expect boxes[..k].filter(other => other.overlaps(box)) == []
-      }
-
+      expect_in_window_and_apart(boxes, width, height)
       expect not tab.overflows_horizontally(css(".study, .caption, .label p"))
       plates = tab.bounding_boxes(css(".plate canvas"))
       for plate in plates {

@@ -1,6 +1,7 @@
 // What the plants' tags say on the page, and where they're drawn.
-import test_tabs { BrowserTab, css, role, wait }
-import ../helpers/tabs { cards, let_grow, on_canvas, open_empty_bed, open_garden, use_tool }
+import test_tabs { BrowserTab, css, wait }
+import ../helpers/pixels { let_grow }
+import ../helpers/tabs { cards, on_canvas, open_empty_bed, open_garden, use_tool }
 
 with test_tabs
 

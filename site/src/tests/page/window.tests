@@ -1,7 +1,9 @@
 // How the page fits windows of different sizes.
 import test_tabs { BoundingBox, BrowserTab, css, wait }
+import ../helpers/boxes { expect_in_window_and_apart, is_within }
+import ../helpers/pixels { let_grow }
 import ../helpers/specimens { greatest_sheet, sheet_after }
-import ../helpers/tabs { is_within, let_grow, open_garden, open_herbarium, press_on_card, use_tool }
+import ../helpers/tabs { open_garden, open_herbarium, press_on_card, use_tool }
 
 with test_tabs
 
@@ -48,11 +50,7 @@ test "in any window, every tag, line and button can be seen, clear of all the ot
     wait(200ms)
     expect tab.count(css(".tag")) == 10
     boxes = tab.bounding_boxes(css(".tag, .sill :is(h1, h2, p, .gauge, button)"))
-    for k, box in boxes {
-      expect 0.0 <= box.x <= F64(width) - box.width and 0.0 <= box.y <= 500.0 - box.height
-      expect boxes[..k].filter(other => other.overlaps(box)) == []
-    }
-
+    expect_in_window_and_apart(boxes, width, 500)
     for line in ["h2", ".readout p"] { expect not tab.overflows_horizontally(css(line)) }
   }
 }
@@ -79,11 +77,7 @@ fn expect_bed_to_fit(tab: BrowserTab, width: Int, height: Int) {
   // That's a tag, two lines of figures, three gauges, Make a sheet and the toolbar's 15 buttons.
   expect tab.bounding_boxes(css(".tag, .readout :is(h2, p), .gauge, .sill button")).size == 22
   boxes = tab.bounding_boxes(css(".tag, .sill :is(h1, h2, p, .gauge, button)"))
-  for k, box in boxes {
-    expect is_within(box, BoundingBox { x: 0.0, y: 0.0, width: F64(width), height: F64(height) })
-    expect boxes[..k].filter(other => other.overlaps(box)) == []
-  }
-
+  expect_in_window_and_apart(boxes, width, height)
   expect not tab.overflows_horizontally(css("h2, .readout p, .sill button"))
 }
 
