@@ -3,7 +3,7 @@ import ./tests/helpers/pixels {
   color, colors, colors_in, colors_near, is_gray, is_leaf, is_living_root, is_soil, is_stone,
   let_grow, redraw,
 }
-import ./tests/helpers/tabs { on_canvas, open_empty_bed, open_garden, use_tool }
+import ./tests/helpers/tabs { on_canvas, open_empty_bed, open_garden, open_paused_bed, use_tool }
 
 with test_tabs
 
@@ -23,8 +23,7 @@ test "a tool is chosen by its button or its key, and says what it does" {
 
 test "what's buried shows where it was put, in its own color, even while paused" {
   set_time_limit(480s)
-  tab = open_empty_bed()
-  tab.press("p")
+  tab = open_paused_bed()
   use_tool(tab, "Water", -200, 200)
   use_tool(tab, "Nitrogen", 200, 200)
   use_tool(tab, "Phosphorus", -200, 500)
@@ -48,8 +47,7 @@ test "what's buried shows where it was put, in its own color, even while paused"
 // Pulling up goes by the same outline that stops the roots, so it can feel for that one's edge.
 test "a stone's edge in the picture is its real edge" {
   set_time_limit(480s)
-  tab = open_empty_bed()
-  tab.press("p")
+  tab = open_paused_bed()
   stones = [(-150, 200, 1, 0), (150, 200, 0, 1), (-150, 500, -1, 0), (150, 500, 0, -1)]
   for (x, y, _, _) in stones { use_tool(tab, "Stone", x, y) }
   redraw(tab)
@@ -233,8 +231,7 @@ test "a seed shows where it's sown, and then has a green shoot and a spark at it
 
 test "close up, an unbroken root leads from each spark back to the seed" {
   set_time_limit(480s)
-  tab = open_empty_bed()
-  tab.press("p")
+  tab = open_paused_bed()
   use_tool(tab, "Poppy", 0, 100)
   for _ in 0..30 { tab.scroll_by(css("canvas"), 0.0, -100.0) }
   tab.click("Look")

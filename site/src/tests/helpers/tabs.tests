@@ -5,6 +5,8 @@ import ../../rules/sheet { Sheet }
 import ./boxes { middle_of }
 import ./specimens { specimen_of }
 
+const one_frame = 100ms
+
 // The window is small and the frames are few, since a test's GPU is slow. Nothing is drawn until
 // `redraw` asks for it.
 pub fn open_garden(width: Int = 400, height: Int = 720) -> BrowserTab {
@@ -18,10 +20,17 @@ pub fn open_garden(width: Int = 400, height: Int = 720) -> BrowserTab {
   tab
 }
 
-pub fn open_empty_bed() -> BrowserTab {
+// The page opens small whatever the size, since a wide wild bed is slow to grow.
+pub fn open_empty_bed(width: Int = 400, height: Int = 720) -> BrowserTab {
   tab = open_garden()
-  tab.click("New empty bed")
-  wait(100ms)
+  tab.resize(width, height)
+  press(tab, "New empty bed")
+  tab
+}
+
+pub fn open_paused_bed(width: Int = 400, height: Int = 720) -> BrowserTab {
+  tab = open_empty_bed(width: width, height: height)
+  tab.press("p")
   tab
 }
 
@@ -43,6 +52,18 @@ pub fn reload_herbarium(tab: BrowserTab) {
   wait(500ms)
 }
 
+// Clicks a button, and waits for the frame that acts on it, or for longer.
+pub fn press(tab: BrowserTab, button: Str, then: Duration = one_frame) {
+  tab.click(role(:button, button))
+  wait(then)
+}
+
+// The same for keys, which have spaces between them.
+pub fn press_keys(tab: BrowserTab, keys: Str, then: Duration = one_frame) {
+  for key in keys.split(' ') { tab.press(key) }
+  wait(then)
+}
+
 // What the tags say, from left to right.
 pub fn plants(tab: BrowserTab) -> List<Text> {
   List.filled_by(tab.count(css(".tag")), k => tab.name_of(css(".tag:nth-of-type({k + 1})")))
@@ -53,19 +74,10 @@ pub fn cards(tab: BrowserTab) -> List<Text> { tab.texts(css(".collection .paper"
 // Presses a button on one of the collection's cards, which count from 1.
 pub fn press_on_card(tab: BrowserTab, card: Int, button: Str) {
   tab.click(css(".collection li:nth-of-type({card}) button", text: button))
-  wait(100ms)
+  wait(one_frame)
 }
 
 pub type Hand = mouse | finger
-
-pub fn open_paused_bed(width: Int, height: Int) -> BrowserTab {
-  tab = open_garden()
-  tab.resize(width, height)
-  tab.press("p")
-  tab.click("New empty bed")
-  wait(600ms)
-  tab
-}
 
 // Presses whatever is at a place in the window.
 pub fn press_at(tab: BrowserTab, hand: Hand, place: (F64, F64)) {
@@ -120,5 +132,9 @@ pub fn use_tool(tab: BrowserTab, tool: Str, x: Int, y: Int) {
   tab.point_at(css("canvas"), across, down)
   tab.pointer_down()
   tab.pointer_up()
-  wait(100ms)
+  wait(one_frame)
+}
+
+pub fn sow_and_pull_up(tab: BrowserTab, species: Str, x: Int) {
+  for tool in [species, "Pull up"] { use_tool(tab, tool, x, 14) }
 }

@@ -3,15 +3,15 @@ import test_tabs { BrowserTab, css, open_tab, role, wait }
 import ../helpers/boxes { middle_of }
 import ../helpers/specimens { sheet_after }
 import ../helpers/tabs {
-  Hand, cards, open_herbarium, open_paused_bed, plants, press_at, press_on_card, press_twice,
-  use_tool,
+  Hand, cards, open_herbarium, open_paused_bed, plants, press, press_at, press_keys, press_on_card,
+  press_twice, sow_and_pull_up, use_tool,
 }
 
 with test_tabs
 
 test "a double press on Back to the bed, Bring it back or the help's Close sows nothing" {
   set_time_limit(960s)
-  (tab, hand) = (open_paused_bed(1280, 720), each(Hand.mouse, :finger))
+  (tab, hand) = (open_paused_bed(width: 1280, height: 720), each(Hand.mouse, :finger))
   use_tool(tab, "Poppy", 0, 100)
   tab.press("h")
   _ = press_twice(tab, hand, "Back to the bed")
@@ -29,8 +29,8 @@ test "a double press on Back to the bed, Bring it back or the help's Close sows 
 
 test "a double press on Put it back sows nothing, but a press that's later or elsewhere does" {
   set_time_limit(960s)
-  (tab, hand) = (open_paused_bed(1280, 720), each(Hand.mouse, :finger))
-  for tool in ["Barley", "Pull up"] { use_tool(tab, tool, 0, 14) }
+  (tab, hand) = (open_paused_bed(width: 1280, height: 720), each(Hand.mouse, :finger))
+  sow_and_pull_up(tab, "Barley", 0)
   tab.click("Poppy")
   place = press_twice(tab, hand, "Put it back")
   expect plants(tab) == ["Barley, sprouting"]
@@ -40,8 +40,7 @@ test "a double press on Put it back sows nothing, but a press that's later or el
   expect plants(tab) == ["Barley, sprouting", "Poppy, sprouting"]
 
   use_tool(tab, "Pull up", 0, 14)
-  tab.click("Poppy")
-  wait(600ms)
+  press(tab, "Poppy", then: 600ms)
   for spot in [place, (100.0, 300.0)] {
     press_at(tab, hand, spot)
     wait(150ms)
@@ -70,7 +69,7 @@ fn expect_place_spared(tab: BrowserTab, hand: Hand, button: Str) {
 
 test "for half a second, no press in the place of any button that's gone works the bed" {
   set_time_limit(1920s)
-  (tab, hand) = (open_paused_bed(900, 600), each(Hand.mouse, :finger))
+  (tab, hand) = (open_paused_bed(width: 900, height: 600), each(Hand.mouse, :finger))
   use_tool(tab, "Barley", 0, 100)
   tab.press("p")
   wait(2s)
@@ -127,15 +126,13 @@ test "a button that stays takes every press, however quick" {
 
 test "the bed is spared though another button is pressed in between, and for half a second only" {
   set_time_limit(480s)
-  (tab, hand) = (open_paused_bed(400, 720), each(Hand.mouse, :finger))
+  (tab, hand) = (open_paused_bed(), each(Hand.mouse, :finger))
   tab.press("h")
   place = middle_of(tab.bounding_box("Back to the bed"))
   press_at(tab, hand, place)
-  tab.click("Barley")
-  wait(480ms)
+  press(tab, "Barley", then: 480ms)
   press_at(tab, hand, place)
-  tab.press("1")
-  wait(40ms)
+  press_keys(tab, "1", then: 40ms)
   press_at(tab, hand, place)
   wait(200ms)
   expect plants(tab) == ["Poppy, sprouting"]

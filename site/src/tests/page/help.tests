@@ -4,8 +4,8 @@ import ../helpers/boxes { is_within }
 import ../helpers/pixels { color, is_soil, is_stone, redraw }
 import ../helpers/specimens { sheet_after }
 import ../helpers/tabs {
-  Hand, on_canvas, open_herbarium, open_paused_bed, plants, press_at, press_on_card, press_twice,
-  tab_to, use_tool,
+  Hand, on_canvas, open_herbarium, open_paused_bed, plants, press, press_at, press_keys,
+  press_on_card, press_twice, sow_and_pull_up, tab_to, use_tool,
 }
 
 with test_tabs
@@ -78,8 +78,7 @@ test "the keys alone can open, read and close the help, and the tools' keys wait
   set_time_limit(480s)
   tab = open_page(1366, 650)
   tab_to(tab, "Help")
-  tab.press("enter")
-  wait(300ms)
+  press_keys(tab, "enter", then: 300ms)
   expect shows_beginning(tab)
   tab.press("1")
   for _ in 0..10 { tab.press("down") }
@@ -88,8 +87,7 @@ test "the keys alone can open, read and close the help, and the tools' keys wait
   tab.press("enter")
   expect tab.count(role(:dialog)) == 0 and tab.is_focused("Help")
 
-  tab.press("enter")
-  wait(300ms)
+  press_keys(tab, "enter", then: 300ms)
   expect shows_beginning(tab)
   tab.press("escape")
   expect tab.count(role(:dialog)) == 0 and tab.is_focused("Help")
@@ -105,7 +103,7 @@ test "a large window shows all of the help at once" {
 
 test "turning the wheel to the help's end, and clicking Close twice, neither zooms nor sows" {
   set_time_limit(480s)
-  tab = open_paused_bed(1280, 720)
+  tab = open_paused_bed(width: 1280, height: 720)
 
   // Its tag would move if the bed were zoomed.
   use_tool(tab, "Barley", -600, 100)
@@ -175,8 +173,7 @@ test "in any window, the page's other dialogs open at their beginnings too" {
   for (width, height) in windows() {
     tab.press("escape")
     tab.resize(width, height)
-    tab.press("h")
-    wait(600ms)
+    press_keys(tab, "h", then: 600ms)
     expect in_view(tab, css(".herbarium h2, .collection > p")) == [true, true]
     press_on_card(tab, 12, "Discard")
     expect in_view(tab, css(".confirm :is(h2, p)")) == [true, true]
@@ -186,8 +183,8 @@ test "in any window, the page's other dialogs open at their beginnings too" {
 
 test "on a phone, a notice doesn't hide the help's heading, and its button still works" {
   set_time_limit(480s)
-  tab = open_paused_bed(375, 667)
-  for tool in ["Barley", "Pull up"] { use_tool(tab, tool, 0, 14) }
+  tab = open_paused_bed(width: 375, height: 667)
+  sow_and_pull_up(tab, "Barley", 0)
   open_help(tab, :tap)
   expect shows_beginning(tab)
   tab.tap("Put it back")
@@ -199,12 +196,9 @@ test "on a phone, a notice doesn't hide the help's heading, and its button still
 
 // The bed's offer is the longest notice. The barley's stays too, since a poppy has its place.
 fn open_bed_with_two_offers() -> BrowserTab {
-  tab = open_paused_bed(400, 720)
+  tab = open_paused_bed()
   use_tool(tab, "Barley", 0, 14)
-  for _ in 0..2 {
-    tab.click("New empty bed")
-    wait(200ms)
-  }
+  for _ in 0..2 { press(tab, "New empty bed") }
 
   for tool in ["Barley", "Pull up", "Poppy"] { use_tool(tab, tool, 0, 14) }
   tab
@@ -217,8 +211,7 @@ test "no pile of notices hides the help's beginning or its end, and the newest i
     tab.resize(width, height)
     for _ in 0..refusals { tab.press("z") }
     wait(100ms)
-    tab.press("?")
-    wait(300ms)
+    press_keys(tab, "?", then: 300ms)
     notices = tab.bounding_boxes(css(".toast"))
     expect notices.size == 2 + refusals and is_within(notices[0], tab.bounding_box(css(".toasts")))
     expect shows_beginning(tab)
@@ -236,7 +229,7 @@ test "no pile of notices hides the help's beginning or its end, and the newest i
 
 test "a double press beside the help closes it and sows nothing, but a later press sows" {
   set_time_limit(480s)
-  (tab, hand) = (open_paused_bed(700, 500), each(Hand.mouse, :finger))
+  (tab, hand) = (open_paused_bed(width: 700, height: 500), each(Hand.mouse, :finger))
   tab.press("1")
   open_help(tab, :key)
   for place in [(60.0, 200.0), (64.0, 197.0)] {
@@ -262,7 +255,7 @@ test "a double press beside the help closes it and sows nothing, but a later pre
 
 test "opening the help ends a drag, so that no wall is laid behind it" {
   set_time_limit(480s)
-  tab = open_paused_bed(400, 720)
+  tab = open_paused_bed()
   tab.press("7")
   (start, end) = (on_canvas(tab, -200, 200), on_canvas(tab, 200, 200))
   tab.point_at(css("canvas"), start.0, start.1)
@@ -308,7 +301,7 @@ fn close_help(tab: BrowserTab, closing: Closing) {
 
 // The view is zoomed in a little, so the barley's tag would move with any pan or zoom.
 fn open_zoomed_barley() -> BrowserTab {
-  tab = open_paused_bed(560, 800)
+  tab = open_paused_bed(width: 560, height: 800)
   use_tool(tab, "Barley", 100, 100)
   tab.press_in(css("canvas"), "+")
   wait(200ms)

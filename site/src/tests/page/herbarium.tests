@@ -1,7 +1,10 @@
 // The herbarium and the bed together.
 import test_tabs { css, open_tab, role, wait }
 import ../helpers/pixels { color, is_soil, redraw }
-import ../helpers/tabs { cards, on_canvas, open_empty_bed, open_garden, press_on_card, use_tool }
+import ../helpers/tabs {
+  cards, on_canvas, open_empty_bed, open_garden, open_paused_bed, press, press_keys, press_on_card,
+  use_tool,
+}
 
 with test_tabs
 
@@ -18,11 +21,9 @@ test "the button or H opens the herbarium, which says how sheets are made, and E
 
 test "sheets are made by hand and by pulling up, and new beds neither make nor remove any" {
   set_time_limit(960s)
-  tab = open_empty_bed()
-  tab.press("p")
+  tab = open_paused_bed()
   use_tool(tab, "Poppy", 0, 100)
-  tab.click("Make a sheet")
-  wait(100ms)
+  press(tab, "Make a sheet")
   expect tab.is_visible("It has no root to put on a sheet.")
   use_tool(tab, "Pull up", 0, 14)
 
@@ -37,8 +38,7 @@ test "sheets are made by hand and by pulling up, and new beds neither make nor r
   use_tool(tab, "Cornflower", 0, 100)
   tab.press("p")
   wait(2s)
-  tab.click("New wild bed")
-  wait(100ms)
+  press(tab, "New wild bed")
 
   // The offer of the last bed waits too.
   tab.press("h")
@@ -46,8 +46,7 @@ test "sheets are made by hand and by pulling up, and new beds neither make nor r
   expect tab.count(role(:button, "Bring it back")) == 0
   wait(25s)
   tab.press("escape")
-  tab.click("Bring it back")
-  wait(100ms)
+  press(tab, "Bring it back")
   expect tab.has_text(css("h2"), "Cornflower")
   tab.press("h")
   press_on_card(tab, 1, "Discard")
@@ -73,11 +72,9 @@ test "while the herbarium is open the bed waits, and then goes on as it was" {
   }
 
   // The figures above were last drawn before it opened, so see that it hasn't grown unseen.
-  tab.press("p")
-  wait(200ms)
+  press_keys(tab, "p", then: 200ms)
   expect (tab.texts(css(".readout")), tab.bounding_boxes(css(".tag"))) == (figures, tags)
-  tab.press("p")
-  wait(500ms)
+  press_keys(tab, "p", then: 500ms)
   expect tab.texts(css(".readout")) != figures
 }
 
@@ -88,8 +85,7 @@ test "opening the herbarium ends a drag that's under way" {
   (start, end) = (on_canvas(tab, -200, 300), on_canvas(tab, 200, 300))
   tab.point_at(css("canvas"), start.0, start.1)
   tab.pointer_down()
-  tab.press("h")
-  wait(200ms)
+  press_keys(tab, "h", then: 200ms)
   tab.press("escape")
   tab.point_at(css("canvas"), end.0, end.1)
   tab.pointer_up()

@@ -1,7 +1,9 @@
 // What the page makes of pointers and keys.
 import test_tabs { BrowserTab, css, open_tab, role, wait }
 import ../helpers/pixels { color, colors, is_soil, is_stone, redraw }
-import ../helpers/tabs { on_canvas, open_empty_bed, open_garden, use_tool }
+import ../helpers/tabs {
+  on_canvas, open_empty_bed, open_garden, open_paused_bed, press, press_keys, use_tool,
+}
 
 with test_tabs
 
@@ -61,30 +63,23 @@ test "any key that's held does just what it does when it's tapped" {
 
 test "a slip from Fast forward onto the next button doesn't lose the gardener's bed" {
   set_time_limit(480s)
-  tab = open_empty_bed()
-  tab.press("p")
+  tab = open_paused_bed()
   use_tool(tab, "Barley", 0, 100)
-  tab.click("New wild bed")
-  wait(200ms)
-  tab.click("Bring it back")
-  wait(200ms)
+  press(tab, "New wild bed")
+  press(tab, "Bring it back")
   expect tab.texts(css("h2")) == ["Barley, sprouting 6 tips"]
 }
 
 test "whatever the gardener made can be brought back, after any number of new beds" {
   set_time_limit(480s)
-  tab = open_empty_bed()
-  tab.press("p")
+  tab = open_paused_bed()
   expect tab.count(role(:button, "Bring it back")) == 0
   for k, tool in ["Poppy", "Water", "Stone"] {
     use_tool(tab, tool, 0, 14)
     redraw(tab)
     picture = colors(tab, -60, 60, 14)
     tab.set_gpu_drawing(false)
-    for button in ["New empty bed", "New empty bed", "New wild bed"][..=k] {
-      tab.click(button)
-      wait(100ms)
-    }
+    for button in ["New empty bed", "New empty bed", "New wild bed"][..=k] { press(tab, button) }
 
     tab.click("Bring it back")
     redraw(tab)
@@ -103,8 +98,7 @@ test "a seed can be sown with only a keyboard" {
   }
 
   expect tab.is_focused(css("canvas"))
-  tab.press("enter")
-  wait(200ms)
+  press_keys(tab, "enter")
   expect tab.has_text(css("h2"), "Barley, sprouting")
 }
 
@@ -112,25 +106,20 @@ fn press_times(tab: BrowserTab, key: Str, times: Int) {
   for _ in 0..times { tab.press(key) }
 }
 
-fn press_each(tab: BrowserTab, keys: Str) {
-  for key in keys.split(' ') { tab.press(key) }
-  wait(200ms)
-}
-
 // The ring starts 200 mm down the middle of the bed, and an arrow moves it 20 mm up or down.
 test "keys can do all that a pointer can: press, drag, single out, zoom and pan" {
   set_time_limit(1920s)
   tab = open_empty_bed()
   tab.focus(css("canvas"))
-  press_each(tab, "p 1 enter left left left 2 enter")
+  press_keys(tab, "p 1 enter left left left 2 enter")
   press_times(tab, "up", 9)
-  press_each(tab, "9 enter")
+  press_keys(tab, "9 enter")
   expect tab.has_text(css("h2"), "Barley")
-  press_each(tab, "8 enter right right right")
+  press_keys(tab, "8 enter right right right")
   expect tab.has_text(css("h2"), "Poppy")
 
   press_times(tab, "down", 9)
-  press_each(tab, "4 enter 7")
+  press_keys(tab, "4 enter 7")
   press_times(tab, "down", 8)
   tab.key_down("enter")
   press_times(tab, "down", 7)
@@ -180,7 +169,7 @@ test "a pinch zooms in on the place between the fingers, as far as they've sprea
   use_tool(tab, "Poppy", -200, 100)
   expect not tab.is_visible(css(".ring"))
   wait(11s)
-  press_each(tab, "p 9")
+  press_keys(tab, "p 9")
   before = tab.bounding_boxes(css(".tag"))[0]
   (x, y) = on_canvas(tab, 0, 14)
   for (finger, side) in [(1, -1.0), (2, 1.0)] {

@@ -3,7 +3,8 @@ import test_tabs { BrowserTab, css, open_tab, role, wait }
 import ../../herbarium/saving
 import ../helpers/specimens { greatest_sheet, sheet_after, specimen_of }
 import ../helpers/tabs {
-  cards, open_empty_bed, open_herbarium, press_on_card, reload_herbarium, use_tool,
+  cards, open_empty_bed, open_herbarium, press, press_keys, press_on_card, reload_herbarium,
+  use_tool,
 }
 
 with test_tabs
@@ -18,13 +19,9 @@ fn open_seedling() -> BrowserTab {
 
 // The bed goes on between them, so each is of a different age.
 fn make_sheets(tab: BrowserTab, count: Int) {
-  for _ in 0..count {
-    tab.click("Make a sheet")
-    wait(200ms)
-  }
+  for _ in 0..count { press(tab, "Make a sheet", then: 200ms) }
 
-  tab.click("Open it")
-  wait(100ms)
+  press(tab, "Open it")
 }
 
 fn kept_count(tab: BrowserTab) -> Int { tab.count(css("button", text: "Kept")) }
@@ -51,8 +48,7 @@ test "twelve kept sheets outlast thirteen more and a reload, until one is discar
   reload_herbarium(tab)
   expect cards(tab) == kept
   press_on_card(tab, 1, "Discard")
-  tab.click("Discard it")
-  wait(100ms)
+  press(tab, "Discard it")
   reload_herbarium(tab)
   expect cards(tab) == kept[1..]
 }
@@ -78,8 +74,7 @@ test "discarding a kept sheet asks first, and Escape only answers that question"
   tab = open_herbarium([sheet_after(2)])
   press_on_card(tab, 1, "Discard")
   expect tab.is_visible("Discard this kept sheet?")
-  tab.press("escape")
-  wait(100ms)
+  press_keys(tab, "escape")
   expect cards(tab) == ["Poppy Still living at 2 s"] and tab.stored_file("sheets/0") is not none
 }
 
@@ -93,8 +88,7 @@ test "a damaged sheet is left out with a notice, and the others open" {
   tab.reload()
   wait(300ms)
   expect tab.has_text(css(".toast"), notice)
-  tab.press("h")
-  wait(100ms)
+  press_keys(tab, "h")
   expect tab.count(css(".toast")) == 1 and tab.has_text(css(".collection"), notice)
   expect cards(tab) == ["Poppy Still living at 3 s", "Poppy Still living at 1 s"]
 }

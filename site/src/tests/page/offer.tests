@@ -1,31 +1,13 @@
 // The offer to put back what was pulled up, as the page shows it.
 import test_tabs { BrowserTab, css, role, wait }
 import ../helpers/pixels { color, colors_near, is_living_root, is_soil, redraw }
-import ../helpers/tabs { cards, open_empty_bed, plants, use_tool }
+import ../helpers/tabs {
+  cards, open_paused_bed, plants, press, press_keys, sow_and_pull_up, use_tool,
+}
 
 with test_tabs
 
-fn open_paused_bed() -> BrowserTab {
-  tab = open_empty_bed()
-  tab.press("p")
-  tab
-}
-
-fn sow_and_pull_up(tab: BrowserTab, species: Str, x: Int) {
-  for tool in [species, "Pull up"] { use_tool(tab, tool, x, 14) }
-}
-
 fn is_offered(tab: BrowserTab) -> Bool { tab.is_visible(role(:button, "Put it back")) }
-
-fn press_z(tab: BrowserTab) {
-  tab.press("z")
-  wait(100ms)
-}
-
-fn press_offer(tab: BrowserTab) {
-  tab.click(role(:button, "Put it back"))
-  wait(100ms)
-}
 
 test "a plant that's put back has its tag, figures and roots again, and its sheet stays" {
   set_time_limit(960s)
@@ -38,7 +20,7 @@ test "a plant that's put back has its tag, figures and roots again, and its shee
   use_tool(tab, "Pull up", 0, 14)
   expect tab.is_visible("You pulled up the poppy.") and plants(tab) == []
 
-  press_offer(tab)
+  press(tab, "Put it back")
   expect (tab.texts(css(".readout")), plants(tab)) == (figures, tags) and not is_offered(tab)
   redraw(tab)
   expect colors_near(tab, 0, 60).any(is_living_root)
@@ -56,7 +38,7 @@ test "Z puts a stone back just as it was, once, after a press that took nothing"
   tab.set_gpu_drawing(false)
   for x in [0, 200] { use_tool(tab, "Pull up", x, 300) }
   expect tab.is_visible("You pulled up a stone.")
-  for _ in 0..2 { press_z(tab) }
+  for _ in 0..2 { press_keys(tab, "z") }
   redraw(tab)
   expect colors_near(tab, 0, 300, reach: 60) == picture and tab.count(css(".toast")) == 0
 
@@ -71,15 +53,14 @@ test "only the last pull is offered, and not after a new bed, even once the old 
   sow_and_pull_up(tab, "Poppy", -200)
   sow_and_pull_up(tab, "Barley", 200)
   expect tab.count(css(".toast")) == 1 and tab.is_visible("You pulled up the barley.")
-  for _ in 0..2 { press_z(tab) }
+  for _ in 0..2 { press_keys(tab, "z") }
   expect plants(tab) == ["Barley, sprouting"]
 
   use_tool(tab, "Pull up", 200, 14)
   for button in ["New empty bed", "Bring it back"] {
-    tab.click(button)
-    wait(200ms)
+    press(tab, button, then: 200ms)
     expect not is_offered(tab)
-    press_z(tab)
+    press_keys(tab, "z")
     expect plants(tab) == []
   }
 }
@@ -100,7 +81,7 @@ test "the offer lasts 20 seconds by the clock, whatever goes on meanwhile" {
     expect is_offered(tab)
     wait(600ms)
     expect not is_offered(tab)
-    press_z(tab)
+    press_keys(tab, "z")
     expect plants(tab) == []
   }
 }
@@ -114,12 +95,11 @@ test "the offer waits while the herbarium is open, and then has the time that it
     tab.press("h")
     wait(if is_in_time { 1m } else { 1s })
     expect not is_offered(tab)
-    press_z(tab)
-    tab.press("escape")
-    wait(200ms)
+    press_keys(tab, "z")
+    press_keys(tab, "escape", then: 200ms)
     expect is_offered(tab) and plants(tab) == []
     wait(delay - 200ms)
-    press_z(tab)
+    press_keys(tab, "z")
     expect plants(tab).size == if is_in_time { 1 } else { 0 }
   }
 }
@@ -130,7 +110,7 @@ test "a full bed says so, keeps its ten plants, and still offers the one that's 
   for k in 0..9 { use_tool(tab, "Barley", k * 60 - 300, 100) }
   sow_and_pull_up(tab, "Poppy", 240)
   use_tool(tab, "Cornflower", 320, 100)
-  press_offer(tab)
+  press(tab, "Put it back")
   expect tab.is_visible("The bed is full, so it can't go back.") and is_offered(tab)
   expect plants(tab) == List<Text>.filled(9, "Barley, sprouting") + ["Cornflower, sprouting"]
 }
@@ -140,12 +120,11 @@ test "Z still works once the notice has been dismissed, and the next pull has a 
   tab = open_paused_bed()
   for x in [-200, 0] {
     sow_and_pull_up(tab, "Poppy", x)
-    tab.click("Dismiss")
-    wait(200ms)
+    press(tab, "Dismiss", then: 200ms)
     expect not is_offered(tab)
   }
 
-  press_z(tab)
+  press_keys(tab, "z")
   expect plants(tab) == ["Poppy, sprouting"]
 }
 
@@ -155,10 +134,10 @@ test "an offer that's pressed while the GPU is lost is still there afterward" {
   sow_and_pull_up(tab, "Poppy", 0)
   tab.lose_gpu(missing_for: 1s)
   wait(500ms)
-  press_offer(tab)
+  press(tab, "Put it back")
   wait(5s)
   expect plants(tab) == []
-  press_offer(tab)
+  press(tab, "Put it back")
   expect plants(tab) == ["Poppy, sprouting"]
 }
 
@@ -178,6 +157,6 @@ test "on a small phone, the offer can be read and pressed, and hides no tool" {
   }
 
   expect not tab.overflows_horizontally(css(".toast", showing: "cornflower"))
-  press_offer(tab)
+  press(tab, "Put it back")
   expect plants(tab) == ["Cornflower, sprouting"]
 }

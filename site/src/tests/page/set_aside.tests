@@ -1,16 +1,11 @@
 // The offer of a bed that has been set aside, as the page shows it.
-import test_tabs { BrowserTab, css, role, wait }
-import ../helpers/tabs { open_empty_bed, plants, use_tool }
+import test_tabs { BrowserTab, css, wait }
+import ../helpers/tabs { open_empty_bed, open_paused_bed, plants, press, use_tool }
 
 with test_tabs
 
 const just_left = "Your bed has been set aside."
 const earlier = "The last bed that you worked in is still set aside."
-
-fn press(tab: BrowserTab, button: Str) {
-  tab.click(role(:button, button))
-  wait(600ms)
-}
 
 test "the notice says whether it's the bed that was just left that's set aside" {
   set_time_limit(960s)
@@ -20,29 +15,28 @@ test "the notice says whether it's the bed that was just left that's set aside" 
   use_tool(tab, "Barley", 0, 100)
   press(tab, "New wild bed")
   expect tab.is_visible(just_left)
-  press(tab, "Dismiss")
+  press(tab, "Dismiss", then: 600ms)
   tab.click(css(".tag:first-of-type"))
   press(tab, "New empty bed")
   expect tab.is_visible(earlier) and not tab.is_visible(just_left)
 
   tab.press("h")
-  press(tab, "Back to the bed")
+  press(tab, "Back to the bed", then: 600ms)
   expect tab.is_visible(earlier)
-  press(tab, "Bring it back")
+  press(tab, "Bring it back", then: 600ms)
   expect plants(tab) == ["Barley, sprouting"] and tab.count(css(".toast")) == 0
 
   // Bringing one back sets aside a bed that's been worked in, as starting a new one does.
   for _ in 0..2 { press(tab, "New empty bed") }
   use_tool(tab, "Poppy", 0, 100)
   for species in ["Barley", "Poppy"] {
-    press(tab, "Bring it back")
+    press(tab, "Bring it back", then: 600ms)
     expect plants(tab) == ["{species}, sprouting"] and tab.is_visible(just_left)
   }
 }
 
 fn open_with_two_plants_set_aside() -> BrowserTab {
-  tab = open_empty_bed()
-  tab.press("p")
+  tab = open_paused_bed()
   use_tool(tab, "Poppy", -100, 100)
   use_tool(tab, "Barley", 100, 100)
   press(tab, "New empty bed")
@@ -57,7 +51,7 @@ test "a bed that's asked for while the GPU is lost is still offered afterward, a
   tab.click("Bring it back")
   wait(6s)
   expect plants(tab) == [] and tab.is_visible(just_left)
-  press(tab, "Bring it back")
+  press(tab, "Bring it back", then: 600ms)
   expect plants(tab) == ["Poppy, sprouting", "Barley, sprouting"] and tab.count(css(".toast")) == 0
 }
 
@@ -75,8 +69,7 @@ test "whatever goes wrong round a press, the bed is back or is still offered" {
       wait(if mishap == :gpu_returning { 2s } else { 400ms })
     }
 
-    tab.click("Bring it back")
-    wait(600ms)
+    press(tab, "Bring it back", then: 600ms)
     match mishap {
       :pressed_again => tab.click("Bring it back")
       :long_loss => wait(25s)
@@ -85,7 +78,7 @@ test "whatever goes wrong round a press, the bed is back or is still offered" {
     }
 
     wait(3s)
-    if plants(tab) == [] { press(tab, "Bring it back") }
+    if plants(tab) == [] { press(tab, "Bring it back", then: 600ms) }
     expect plants(tab) == ["Poppy, sprouting", "Barley, sprouting"]
     expect tab.count(css(".toast")) == 0
     press(tab, "New empty bed")

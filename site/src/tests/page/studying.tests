@@ -5,7 +5,7 @@ import ../../rules/point { Point }
 import ../../rules/stone { Stone }
 import ../helpers/boxes { expect_in_window_and_apart }
 import ../helpers/specimens { greatest_sheet, sheet_after, sheet_of_first, sown_with }
-import ../helpers/tabs { cards, open_herbarium, press_on_card, tab_to }
+import ../helpers/tabs { cards, open_herbarium, press_keys, press_on_card, tab_to }
 
 with test_tabs
 
@@ -261,8 +261,7 @@ test "the keys alone can compare, replay and discard sheets, and Escape goes bac
   tab_to(tab, css("li:first-of-type button", text: "Discard"))
   tab.press("enter")
   tab_to(tab, "Discard it")
-  tab.press("enter")
-  wait(100ms)
+  press_keys(tab, "enter")
   expect cards(tab) == ["Poppy Still living at 5 s"]
 
   // The button that had the focus has gone, and the bed's keys still do nothing.

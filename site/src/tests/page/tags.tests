@@ -1,22 +1,15 @@
 // What the plants' tags say on the page, and where they're drawn.
 import test_tabs { BrowserTab, css, wait }
 import ../helpers/pixels { let_grow }
-import ../helpers/tabs { cards, on_canvas, open_empty_bed, open_garden, use_tool }
+import ../helpers/tabs {
+  cards, on_canvas, open_empty_bed, open_paused_bed, press, press_keys, use_tool,
+}
 
 with test_tabs
 
-fn open_large_empty_bed() -> BrowserTab {
-  tab = open_garden()
-  tab.resize(1280, 720)
-  wait(200ms)
-  tab.click("New empty bed")
-  wait(200ms)
-  tab
-}
-
 test "a tag's words don't lie across the stem of a younger neighbor" {
   set_time_limit(480s)
-  tab = open_large_empty_bed()
+  tab = open_empty_bed(width: 1280, height: 720)
   use_tool(tab, "Cornflower", 0, 100)
   let_grow(tab, 11s)
   use_tool(tab, "Barley", 120, 100)
@@ -26,8 +19,7 @@ test "a tag's words don't lie across the stem of a younger neighbor" {
 
 test "six barleys in a row each have a tag at once, and the one whose figures show is marked" {
   set_time_limit(480s)
-  tab = open_large_empty_bed()
-  tab.press("p")
+  tab = open_paused_bed(width: 1280, height: 720)
   for k in 0..6 { use_tool(tab, "Barley", k * 75, 100) }
   expect tab.count(css(".tag")) == 6
   for k in 0..6 { expect_tied(tab, k, k * 75) }
@@ -37,8 +29,7 @@ test "six barleys in a row each have a tag at once, and the one whose figures sh
   for tool in ["Water", "Nitrogen", "Phosphorus"] { use_tool(tab, tool, 225, 60) }
   tab.press("p")
   let_grow(tab, 3s)
-  tab.press("p")
-  wait(200ms)
+  press_keys(tab, "p")
   of_first = tab.texts(css(".readout"))
   tab.click(css(".tag:nth-of-type(4)"))
   wait(200ms)
@@ -77,7 +68,7 @@ fn expect_tied(tab: BrowserTab, k: Int, x: Int) {
 
 test "a poppy's tag says that it's sprouting, what it needs, and that it's gone to seed, and then goes" {
   set_time_limit(1920s)
-  tab = open_large_empty_bed()
+  tab = open_empty_bed(width: 1280, height: 720)
   use_tool(tab, "Poppy", 0, 100)
   expect_tied(tab, 0, 0)
   expect (tab.bounding_box(css(".tag")).x - 16.0 - on_canvas(tab, 0, 0).0).abs() < 2.0
@@ -94,16 +85,14 @@ test "a poppy's tag says that it's sprouting, what it needs, and that it's gone 
 
 test "a poppy that has gone to seed shows its figures unasked, so that its sheet can be made" {
   set_time_limit(1920s)
-  tab = open_empty_bed()
-  tab.press("p")
+  tab = open_paused_bed()
   use_tool(tab, "Poppy", 0, 100)
   tab.press("f")
   wait(65s)
   tab.press("p")
   expect tab.has_text(css("h2"), "Poppy, gone to seed") and marked(tab) == [0]
   expect tab.attribute(css(".tag"), "aria-pressed") == "false"
-  tab.click("Make a sheet")
-  wait(100ms)
+  press(tab, "Make a sheet")
   tab.press("h")
   expect cards(tab) == ["Poppy Still living at 260 s"]
 }

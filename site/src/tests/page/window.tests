@@ -3,22 +3,15 @@ import test_tabs { BoundingBox, BrowserTab, css, wait }
 import ../helpers/boxes { expect_in_window_and_apart, is_within }
 import ../helpers/pixels { let_grow }
 import ../helpers/specimens { greatest_sheet, sheet_after }
-import ../helpers/tabs { open_garden, open_herbarium, press_on_card, use_tool }
+import ../helpers/tabs {
+  open_empty_bed, open_garden, open_herbarium, press, press_on_card, use_tool,
+}
 
 with test_tabs
 
-fn open_wide_empty_bed() -> BrowserTab {
-  tab = open_garden()
-  tab.resize(760, 500)
-  wait(200ms)
-  tab.click("New empty bed")
-  wait(200ms)
-  tab
-}
-
 test "a tag isn't hidden by its neighbor's, or by the side of a middling window" {
   set_time_limit(480s)
-  tab = open_wide_empty_bed()
+  tab = open_empty_bed(width: 760, height: 500)
   for x in [0, 60, 680] { use_tool(tab, "Poppy", x, 100) }
   let_grow(tab, 11s)
   tags = tab.bounding_boxes(css(".tag"))
@@ -36,7 +29,7 @@ test "on a small phone, a plant's figures don't run over the buttons" {
 
 test "in any window, every tag, line and button can be seen, clear of all the others" {
   set_time_limit(1920s)
-  tab = open_wide_empty_bed()
+  tab = open_empty_bed(width: 760, height: 500)
 
   // Some are as close as they can be sown, at each edge and in the middle, and some stand alone.
   // The first has all that it needs but phosphorus, which makes its figures the longest.
@@ -60,8 +53,7 @@ const sideways_phones = [(568, 320), (667, 375), (800, 360), (844, 390), (1280, 
 // It has the longest heading, and was opened on a phone that was held upright.
 fn open_hungry_cornflower() -> BrowserTab {
   tab = open_garden(width: 375, height: 667)
-  tab.click("New empty bed")
-  wait(200ms)
+  press(tab, "New empty bed")
   for tool in ["Water", "Nitrogen", "Cornflower"] { use_tool(tab, tool, 0, 30) }
   let_grow(tab, 11s)
   tab.press("p")
