@@ -1,12 +1,11 @@
+import ../tests/helpers/gardening { give_turns, try_to_bury, try_to_sow }
 import ./supplies { Supplies }
 
 fn fertile_bed() -> Bed { Bed(Soil(60, Supplies.of_each(100_000))) }
 
 fn run(edit bed: Bed, turns: Int) {
   var rng = random.new(1)
-  for _ in 0..turns {
-    for index in 0..bed.plants.size { bed.grow(index, edit rng) }
-  }
+  give_turns(edit bed, turns, edit rng)
 }
 
 test "a stone can't be buried on roots until their plant is pulled up" {
@@ -58,10 +57,8 @@ test "whatever the gardener does, the sugar adds up and the roots stay out of th
   var bed = Bed(Soil(26, Supplies.of_each(30_000)))
   for event in events {
     match event {
-      :sow(species, x) => bed.sow(species, F32(x)) catch _ { continue }
-      :stone(x, y, shape) => bed.bury_stone(Stone.new(vec2(F32(x), F32(y)), 25, shape)) catch _ {
-        continue
-      }
+      :sow(species, x) => try_to_sow(edit bed, species, x)
+      :stone(x, y, shape) => try_to_bury(edit bed, x, y, shape)
       :wait(turns) => run(edit bed, turns / 8)
     }
   }

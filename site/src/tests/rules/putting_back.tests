@@ -1,6 +1,6 @@
 // What becomes of a bed when something is pulled up and put back. A second is six turns.
 import random
-import shading { Vec2, vec2 }
+import shading { vec2 }
 import ../../garden { Garden }
 import ../../rules/bed { Bed, Refusal }
 import ../../rules/diary { Accounts }
@@ -9,16 +9,11 @@ import ../../rules/soil { Soil }
 import ../../rules/species { Species }
 import ../../rules/stone { Stone }
 import ../../rules/supplies { Supplies }
-import ../helpers/specimens { sheet_of_first, sown_with }
 import ../../tools { Stroke }
-
-fn pull_up_at(edit garden: Garden, at: Vec2) { _ = Stroke.begin(edit garden, :pull, at) }
+import ../helpers/gardening { give_turns, pull_up_at, run_until_dead, try_to_bury, try_to_sow }
+import ../helpers/specimens { sheet_of_first, sown_with }
 
 fn figures(sugar: Accounts) -> (Int, Int, Int) { (sugar.earned, sugar.stored, sugar.in_roots) }
-
-fn run_until_dead(edit garden: Garden) {
-  while garden.bed.plants[0].is_alive() { garden.step() }
-}
 
 fn expect_refused(edit bed: Bed, why: Refusal) {
   before = copy bed
@@ -30,7 +25,7 @@ fn expect_refused(edit bed: Bed, why: Refusal) {
 test "a poppy that's put straight back lives out its life, and has two sheets" {
   var garden = sown_with(:poppy)
   garden.run(60)
-  pull_up_at(edit garden, vec2(900, 14))
+  pull_up_at(edit garden, 900)
   expect garden.bed.plants.is_empty()
   garden.bed.put_back()
   expect figures(garden.bed.plants[0].accounts()) == (4111, 408, 3703)
@@ -45,7 +40,7 @@ test "a poppy that's put straight back lives out its life, and has two sheets" {
 test "a plant's life leaves out its time out of the bed" {
   var garden = sown_with(:poppy)
   garden.run(60)
-  pull_up_at(edit garden, vec2(900, 14))
+  pull_up_at(edit garden, 900)
   garden.run(10)
   garden.bed.put_back()
   expect figures(garden.bed.plants[0].accounts()) == (4111, 408, 3703)
@@ -61,7 +56,7 @@ test "a dead plant goes back dead, gets no further sheet, and rots away for good
   garden.run(10)
   expect garden.bed.take_sheets().size == 1
   before = copy garden.bed.plants
-  pull_up_at(edit garden, vec2(900, 14))
+  pull_up_at(edit garden, 900)
   expect garden.bed.plants.is_empty()
   garden.bed.put_back()
   expect garden.bed.plants == before
@@ -75,7 +70,7 @@ test "a plant that rots away doesn't take the place of what was pulled up" {
   var garden = sown_with(:poppy)
   run_until_dead(edit garden)
   for x in [200, 400, 600] { garden.bed.sow(:barley, F32(x)) }
-  pull_up_at(edit garden, vec2(400, 14))
+  pull_up_at(edit garden, 400)
   while garden.bed.plants[0].id == 1 { garden.step() }
   garden.bed.put_back()
   expect garden.bed.plants.map(plant => plant.id) == [2, 3, 4]
@@ -85,8 +80,8 @@ test "a stone goes back once, under those that lay on it, even after a press tha
   var garden = Garden.empty(183, 1)
   for x in [900, 950] { garden.bed.bury_stone(Stone.new(vec2(F32(x), 300), 45, 1)) }
   stones = copy garden.bed.stones
-  pull_up_at(edit garden, vec2(890, 300))
-  pull_up_at(edit garden, vec2(200, 300))
+  pull_up_at(edit garden, 890, y: 300)
+  pull_up_at(edit garden, 200, y: 300)
   expect garden.bed.stones == stones[1..]
   for _ in 0..2 {
     garden.bed.put_back()
@@ -122,7 +117,7 @@ test "a plant can't go back through a stone, or onto a new seed" {
 test "a stone can't go back onto roots, or into a bed that has 200" {
   var garden = sown_with(:barley)
   garden.bed.bury_stone(Stone.new(vec2(900, 80), 45, 1))
-  pull_up_at(edit garden, vec2(900, 80))
+  pull_up_at(edit garden, 900, y: 80)
   var stony = copy garden.bed
   for k in 0..200 { stony.bury_stone(Stone.new(vec2(100, 600), 20, u16(k))) }
   expect_refused(edit stony, :too_many_stones)
@@ -162,7 +157,7 @@ test "a wild bed grows just as it would have, when things are put straight back"
   }
 
   for stone in alone.bed.stones {
-    pull_up_at(edit garden, stone.center.mm())
+    pull_up_at(edit garden, stone.center.mm().x, y: stone.center.mm().y)
     expect garden.bed.stones.size == alone.bed.stones.size - 1
     garden.bed.put_back()
   }
@@ -207,8 +202,8 @@ test "whatever the gardener does, the last thing that was pulled up goes back, a
   for event in events {
     (plants, stones) = (copy bed.plants, copy bed.stones)
     match event {
-      :sow(species, x) => bed.sow(species, F32(x)) catch _ { continue }
-      :stone(x, y) => bed.bury_stone(Stone.new(vec2(F32(x), F32(y)), 25, x)) catch _ { continue }
+      :sow(species, x) => try_to_sow(edit bed, species, x)
+      :stone(x, y) => try_to_bury(edit bed, x, y, x)
       :pull(k) => if plants.get(k % 3) is some(plant) {
         bed.pull_plant(k % 3)
         (plants_out, stones_out) = ([plant], [])
@@ -217,9 +212,7 @@ test "whatever the gardener does, the last thing that was pulled up goes back, a
         gone = stones.filter(one => stones.count(s => s == one) > bed.stones.count(s => s == one))
         (plants_out, stones_out) = ([], gone[..1])
       }
-      :wait(turns) => for _ in 0..turns / 8 {
-        for index in 0..bed.plants.size { bed.grow(index, edit rng) }
-      }
+      :wait(turns) => give_turns(edit bed, turns / 8, edit rng)
       :put_back => {
         _ = bed.take_sheets()
         var has_gone_back = true
@@ -257,7 +250,7 @@ fn full_wild_bed_with_barley_pulled_up() -> Garden {
   var garden = Garden.wild(240, 1)
   garden.run(204)
   expect living(garden) == 10
-  pull_up_at(edit garden, vec2(1597, 14))
+  pull_up_at(edit garden, 1597)
   expect garden.bed.pulled is some(:plant(plant)) and plant.species == :barley and plant.is_alive()
   garden
 }

@@ -12,8 +12,8 @@ import ../../rules/soil { Soil }
 import ../../rules/species { Species }
 import ../../rules/stone { Stone }
 import ../../rules/supplies { Supplies }
+import ../helpers/gardening { pull_up_at, run_until_dead, try_to_bury, try_to_sow }
 import ../helpers/specimens { bury_throughout, sheet_of_first, sown_with }
-import ../../tools { Stroke }
 
 fn sugar_at(sheet: Sheet, seconds: Size) -> (Int, Int, Int) {
   sugar = sheet.figures_at(seconds * 6).sugar
@@ -25,11 +25,9 @@ fn only_sheet(edit garden: Garden) -> Sheet {
   sheet
 }
 
-fn pull_up_at(edit garden: Garden, x: F32) { _ = Stroke.begin(edit garden, :pull, vec2(x, 14)) }
-
 test "a poppy that's left alone gets one sheet when it dies, which outlasts its roots" {
   var garden = sown_with(:poppy)
-  while garden.bed.plants[0].is_alive() { garden.step() }
+  run_until_dead(edit garden)
   roots = copy garden.bed.plants[0].roots
   garden.run(100)
   expect garden.bed.plants.is_empty()
@@ -87,7 +85,7 @@ test "a seed that's pulled up gets no sheet, and a dead plant gets no second one
   expect garden.bed.plants.is_empty() and garden.bed.take_sheets().is_empty()
 
   garden.bed.sow(:barley, 900)
-  while garden.bed.plants[0].is_alive() { garden.step() }
+  run_until_dead(edit garden)
   garden.run(5)
   by_hand = sheet_of_first(garden)
   pull_up_at(edit garden, 900)
@@ -131,8 +129,8 @@ test "whatever the gardener does, a sheet has just what its plant had at each ag
   var lives = Map<Int, List<Glimpse>>(), due = List<(Sheet, List<Glimpse>)>()
   for event in events {
     match event {
-      :sow(species, x) => bed.sow(species, F32(x)) catch _ { continue }
-      :stone(x, y) => bed.bury_stone(Stone.new(vec2(F32(x), F32(y)), 25, x)) catch _ { continue }
+      :sow(species, x) => try_to_sow(edit bed, species, x)
+      :stone(x, y) => try_to_bury(edit bed, x, y, x)
       :lift(k) => if bed.stones.get(k % 3) is some(rock) { _ = bed.lift_stone(rock.center.mm()) }
       :pull(k) => if bed.plants.get(k % 3) is some(plant) {
         (id, is_due) = (plant.id, plant.is_alive() and not plant.roots.segments.is_empty())
