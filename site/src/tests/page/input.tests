@@ -1,9 +1,7 @@
 // What the page makes of pointers and keys.
 import test_tabs { BrowserTab, css, open_tab, role, wait }
 import ../helpers/pixels { color, colors, is_soil, is_stone, redraw }
-import ../helpers/tabs {
-  on_canvas, open_empty_bed, open_garden, open_paused_bed, press, press_keys, use_tool,
-}
+import ../helpers/tabs { on_canvas, open_empty_bed, open_garden, press_keys, use_tool }
 
 with test_tabs
 
@@ -58,34 +56,6 @@ test "any key that's held does just what it does when it's tapped" {
     if key == "h" {
       for tab in [tapped, held] { tab.press("escape") }
     }
-  }
-}
-
-test "a slip from Fast forward onto the next button doesn't lose the gardener's bed" {
-  set_time_limit(480s)
-  tab = open_paused_bed()
-  use_tool(tab, "Barley", 0, 100)
-  press(tab, "New wild bed")
-  press(tab, "Bring it back")
-  expect tab.texts(css("h2")) == ["Barley, sprouting 6 tips"]
-}
-
-test "whatever the gardener made can be brought back, after any number of new beds" {
-  set_time_limit(480s)
-  tab = open_paused_bed()
-  expect tab.count(role(:button, "Bring it back")) == 0
-  for k, tool in ["Poppy", "Water", "Stone"] {
-    use_tool(tab, tool, 0, 14)
-    redraw(tab)
-    picture = colors(tab, -60, 60, 14)
-    tab.set_gpu_drawing(false)
-    for button in ["New empty bed", "New empty bed", "New wild bed"][..=k] { press(tab, button) }
-
-    tab.click("Bring it back")
-    redraw(tab)
-    expect colors(tab, -60, 60, 14) == picture
-    tab.set_gpu_drawing(false)
-    tab.click("New empty bed")
   }
 }
 

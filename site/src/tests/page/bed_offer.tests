@@ -1,11 +1,40 @@
 // The offer of a bed that has been set aside, as the page shows it.
-import test_tabs { BrowserTab, css, wait }
+import test_tabs { BrowserTab, css, role, wait }
+import ../helpers/pixels { colors, redraw }
 import ../helpers/tabs { open_empty_bed, open_paused_bed, plants, press, use_tool }
 
 with test_tabs
 
 const just_left = "Your bed has been set aside."
 const earlier = "The last bed that you worked in is still set aside."
+
+test "a slip from Fast forward onto the next button doesn't lose the gardener's bed" {
+  set_time_limit(480s)
+  tab = open_paused_bed()
+  use_tool(tab, "Barley", 0, 100)
+  press(tab, "New wild bed")
+  press(tab, "Bring it back")
+  expect tab.texts(css("h2")) == ["Barley, sprouting 6 tips"]
+}
+
+test "whatever the gardener made can be brought back, after any number of new beds" {
+  set_time_limit(480s)
+  tab = open_paused_bed()
+  expect tab.count(role(:button, "Bring it back")) == 0
+  for k, tool in ["Poppy", "Water", "Stone"] {
+    use_tool(tab, tool, 0, 14)
+    redraw(tab)
+    picture = colors(tab, -60, 60, 14)
+    tab.set_gpu_drawing(false)
+    for button in ["New empty bed", "New empty bed", "New wild bed"][..=k] { press(tab, button) }
+
+    tab.click("Bring it back")
+    redraw(tab)
+    expect colors(tab, -60, 60, 14) == picture
+    tab.set_gpu_drawing(false)
+    tab.click("New empty bed")
+  }
+}
 
 test "the notice says whether it's the bed that was just left that's set aside" {
   set_time_limit(960s)
