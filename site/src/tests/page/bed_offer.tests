@@ -1,7 +1,9 @@
 // The offer of a bed that has been set aside, as the page shows it.
 import test_tabs { BrowserTab, css, role, wait }
 import ../helpers/pixels { colors, redraw }
-import ../helpers/tabs { open_empty_bed, open_paused_bed, plants, press, use_tool }
+import ../helpers/tabs {
+  open_empty_bed, open_garden, open_paused_bed, plants, press, press_at, press_keys, use_tool,
+}
 
 with test_tabs
 
@@ -62,6 +64,21 @@ test "the notice says whether it's the bed that was just left that's set aside" 
     press(tab, "Bring it back", then: 600ms)
     expect plants(tab) == ["{species}, sprouting"] and tab.is_visible(just_left)
   }
+}
+
+test "a press that's refused doesn't count as working in a bed" {
+  set_time_limit(480s)
+  tab = open_garden()
+  press_keys(tab, "p 1")
+  string = tab.bounding_boxes(css(".strings line"))[0]
+  press_at(tab, :mouse, (string.x, string.y + string.height))
+  wait(100ms)
+  expect tab.is_visible("That's too close to another plant.")
+  press(tab, "New empty bed")
+  expect tab.count(role(:button, "Bring it back")) == 0
+
+  for tool in ["Stone", "Poppy"] { use_tool(tab, tool, 0, 0) }
+  expect tab.is_visible("A seed can't be sown in a stone.") and plants(tab) == []
 }
 
 fn open_with_two_plants_set_aside() -> BrowserTab {

@@ -92,3 +92,26 @@ test "opening the herbarium ends a drag that's under way" {
   redraw(tab)
   expect not is_soil(color(tab, -200, 300)) and is_soil(color(tab, 0, 300))
 }
+
+test "a poppy that's singled out keeps its figures when it dies, and another sheet can be made" {
+  set_time_limit(1920s)
+  tab = open_paused_bed()
+  use_tool(tab, "Poppy", 0, 14)
+  tab.click(css(".tag"))
+  tab.press("f")
+  while tab.count(css(".tag")) > 0 { wait(2s) }
+  tab.press("p")
+  expect tab.texts(css("h2")) == ["Poppy, dead 0 tips"]
+
+  press(tab, "Make a sheet", then: 3.9s)
+  expect tab.is_visible("The sheet is in the herbarium.")
+  wait(400ms)
+  expect tab.count(css(".toast")) == 0
+  press_keys(tab, "h")
+  [by_hand, at_death] = cards(tab) else panic("there aren't two sheets")
+  expect by_hand == at_death and at_death.starts_with("Poppy Died at")
+
+  tab.press("escape")
+  use_tool(tab, "Look", -250, -280)
+  expect tab.is_visible("Nothing is growing. Sow a seed.")
+}

@@ -115,6 +115,26 @@ test "a full bed says so, keeps its ten plants, and still offers the one that's 
   expect plants(tab) == List<Text>.filled(9, "Barley, sprouting") + ["Cornflower, sprouting"]
 }
 
+test "a full bed is the first reason that's given, then a close plant, and then a stone" {
+  set_time_limit(960s)
+  tab = open_paused_bed()
+  use_tool(tab, "Poppy", 0, 14)
+  press_keys(tab, "f", then: 5s)
+  tab.press("p")
+  use_tool(tab, "Pull up", 0, 14)
+  for x in [-60, 0, 60] { use_tool(tab, "Stone", x, 110) }
+  press_keys(tab, "z")
+  expect tab.is_visible("A stone is in the way, so it can't go back.")
+
+  use_tool(tab, "Barley", 10, 400)
+  press_keys(tab, "z")
+  expect tab.is_visible("Another plant is too close, so it can't go back.")
+
+  for x in [-300, -240, -180, -120, -60, 70, 130, 190, 250] { use_tool(tab, "Barley", x, 400) }
+  press_keys(tab, "z")
+  expect tab.is_visible("The bed is full, so it can't go back.")
+}
+
 test "Z still works once the notice has been dismissed, and the next pull has a new one" {
   set_time_limit(480s)
   tab = open_paused_bed()

@@ -96,3 +96,22 @@ test "a poppy that has gone to seed shows its figures unasked, so that its sheet
   tab.press("h")
   expect cards(tab) == ["Poppy Still living at 260 s"]
 }
+
+test "three barleys that each lack another supply say so, in that supply's color" {
+  set_time_limit(960s)
+  tab = open_paused_bed(width: 1280, height: 720)
+  supplies = ["Water", "Nitrogen", "Phosphorus"]
+  for k, lacking in supplies {
+    use_tool(tab, "Barley", k * 600 - 600, 14)
+    for tool in supplies {
+      if tool != lacking { use_tool(tab, tool, k * 600 - 600, 30) }
+    }
+  }
+
+  press_keys(tab, "f", then: 3s)
+  expect tab.texts(css(".tag")) == ["needs water", "needs nitrogen", "needs phosphorus"]
+  for supply in ["water", "nitrogen", "phosphorus"] {
+    expect tab.texts(css(".tag.tint-{supply}")) == ["needs {supply}"]
+    expect tab.count(css(".strings line.tint-{supply}")) == 1
+  }
+}
