@@ -8,6 +8,7 @@ import ./herbarium/cabinet
 import ./herbarium/herbarium { Herbarium }
 import ./page/controls
 import ./page/double_press
+import ./page/gpu_watch
 import ./page/help { Help }
 import ./page/keyboard
 import ./page/play
@@ -60,7 +61,7 @@ view Page() {
         style.top="{F64(keyboard.ring.y) * 100.0}%"
       ></div>
       <Tags/>
-      if play.has_gpu == false { <p class="notice">"This page needs WebGPU."</p> }
+      if gpu_watch.has_gpu == false { <p class="notice">"This page needs WebGPU."</p> }
     </div>
     <div class="sill">
       <hgroup><h1>"Roots Behind Glass"</h1><p>{toolbar.hint(controls.tool)}</p></hgroup>

@@ -26,8 +26,6 @@ pub var shows_herbarium = false
 var orders: List<Order> = []
 
 pub live speed = if @is_paused { 0.0 } else if @is_hurrying { 4.0 } else { 1.0 }
-pub live is_putting_back = @orders.has(:put_back)
-pub live is_bringing_back = @orders.has(:bring_back)
 
 pub fn run(command: Command) {
   if @shows_herbarium { return }
@@ -62,6 +60,8 @@ pub fn is_on(command: Command) -> Bool? {
 }
 
 pub fn give(order: Order) { @orders.push(order) }
+
+pub fn is_waiting(order: Order) -> Bool { @orders.has(order) }
 
 pub fn take_orders() -> List<Order> { replace(edit @orders, []) }
 

@@ -8,16 +8,14 @@ import ../scene/camera
 import ../tools { Stroke, Tool }
 import ./controls { Order }
 
-const offer_seconds = 20.0
+const pull_offer_seconds = 20.0
 
-// An offer to put something back. Its `number` tells it from an earlier one of the same name.
-pub data Offer { number: Size, name: Text }
+// An offer to give something back. Its `number` tells it from an earlier one with the same notice.
+pub data Offer { number: Size, notice: Text, button: Text, order: Order }
 
-// Which bed is set aside.
-pub table Aside | notice: Str {
-  just_left     | "Your bed has been set aside."
-  earlier       | "The last bed that you worked in is still set aside."
-}
+// The last garden that the gardener tended before this one. Others that they only watched may have
+// come in between.
+data Aside { garden: Garden, was_just_left: Bool }
 
 pub type Session {
   pub readonly garden: Garden,
@@ -25,10 +23,10 @@ pub type Session {
   canvas_size: Vec2,
   magnifier: Zoom = Zoom(),
   stroke: Stroke? = none,
-  is_tended: Bool = false,        // Whether the gardener has used a tool in this garden.
-  set_aside: Garden? = none,      // The last one that they tended before it.
-  was_last_tended: Bool = false,  // Whether they'd tended the one just before it.
-  offer_left: F64 = 0.0,          // For how many more seconds the last pull can be undone.
+  is_tended: Bool = false,  // Whether the gardener has used a tool in this garden.
+  aside: Aside? = none,
+  bed_changes: Size = 0,
+  pull_offer_left: F64 = 0.0,  // For how many more seconds the last pull can be undone.
   // This starts between whole numbers, so that jitter in the frames' times doesn't skip steps.
   steps_due: F64 = 0.25,
 }
@@ -54,20 +52,17 @@ pub fn Session.camera(self) -> Camera2d {
 fn Session.place_at(self, uv: Vec2) -> Vec2 { @camera().top_left + uv * @camera().size }
 
 pub fn Session.obey(edit self, order: Order) {
-  // An offer never outlasts a change of bed.
+  // The offer of a pull never outlasts a change of bed.
   claim if order is :wild_bed | :empty_bed { @garden.bed.pulled is none }
-  claim if order is :bring_back and old @set_aside is not none { @garden.bed.pulled is none }
+  claim if order is :bring_back and old @aside is not none { @garden.bed.pulled is none }
 
   // After a change of bed, the notice says truly which one is set aside, and that's the last that
   // the gardener worked in.
-  claim if order is :wild_bed | :empty_bed
-      or (order is :bring_back and old @set_aside is not none) {
-    match @aside() {
-      some(:just_left) => old @is_tended and identical(@set_aside, some(old @garden))
-      some(:earlier) => not old @is_tended and identical(@set_aside, old @set_aside)
-      none => @set_aside is none
-        and not old @is_tended
-        and (order is :bring_back or old @set_aside is none)
+  claim if order is :wild_bed | :empty_bed or (order is :bring_back and old @aside is not none) {
+    match @aside {
+      some(aside) => aside.was_just_left == old @is_tended
+        and identical(some(aside.garden), (old self).last_tended())
+      none => not old @is_tended and (order is :bring_back or old @aside is none)
     }
   }
 
@@ -91,24 +86,42 @@ pub fn Session.sheet_of(self, id: Int) -> Sheet? {
 
 pub fn Session.take_sheets(edit self) -> List<Sheet> { @garden.bed.take_sheets() }
 
-pub fn Session.aside(self) -> Aside? {
-  if @set_aside is none { return none }
-  if @was_last_tended { :just_left } else { :earlier }
+spec fn Session.last_tended(self) -> Garden? {
+  if @is_tended { @garden } else { @aside?.garden }
 }
 
 fn Session.give_way_to(edit self, take next: Session) {
   // A new bed never wipes out the last one that the gardener worked in.
-  claim identical(@set_aside, if old @is_tended { some(old @garden) } else { old @set_aside })
+  claim identical(@aside?.garden, (old self).last_tended())
 
-  last = replace(edit self, next)
-  @was_last_tended = last.is_tended
-  @set_aside = if last.is_tended { some(last.garden) } else { last.set_aside }
+  @bed_changes += 1
+  last = replace(edit self, Session { ..next, bed_changes: @bed_changes })
+  @aside = if last.is_tended {
+    Aside { garden: last.garden, was_just_left: true }
+  } else if last.aside is some(earlier) {
+    Aside { ..earlier, was_just_left: false }
+  } else {
+    none
+  }
 }
 
 fn Session.bring_back(edit self) {
-  var garden = @set_aside.take() else return
-  garden.bed.forget_pulled()
-  @give_way_to(Session { garden, canvas_size: @canvas_size, is_tended: true })
+  var aside = @aside.take() else return
+  aside.garden.bed.forget_pulled()
+  @give_way_to(Session { garden: take aside.garden, canvas_size: @canvas_size, is_tended: true })
+}
+
+pub fn Session.bed_offer(self) -> Offer? {
+  claim (result is none) == (@aside is none)
+  claim (result?.notice == "Your bed has been set aside.") == (@aside?.was_just_left == true)
+
+  notice = if (try @aside).was_just_left {
+    "Your bed has been set aside."
+  } else {
+    "The last bed that you worked in is still set aside."
+  }
+
+  Offer { number: @bed_changes, notice, button: "Bring it back", order: :bring_back }
 }
 
 fn Session.press(edit self, tool: Tool, at: Vec2) {
@@ -116,10 +129,10 @@ fn Session.press(edit self, tool: Tool, at: Vec2) {
   pulls = @garden.bed.pulls
   @stroke = Stroke.begin(edit @garden, tool, at)
   @is_tended = true
-  if @garden.bed.pulls != pulls { @offer_left = offer_seconds }
+  if @garden.bed.pulls != pulls { @pull_offer_left = pull_offer_seconds }
 }
 
-pub fn Session.offer(self) -> Offer? {
+pub fn Session.pull_offer(self) -> Offer? {
   pulled = try @garden.bed.pulled
   name = match pulled {
     :plant(plant) if plant.is_alive() => "the {plant.species.name}"
@@ -127,12 +140,13 @@ pub fn Session.offer(self) -> Offer? {
     :stone(_, _) => "a stone"
   }
 
-  Offer { number: @garden.bed.pulls, name }
+  notice = "You pulled up {name}."
+  Offer { number: @garden.bed.pulls, notice, button: "Put it back", order: :put_back }
 }
 
-pub fn Session.run_down_offer(edit self, seconds: F64) {
-  @offer_left -= seconds
-  if @offer_left <= 0.0 { @garden.bed.forget_pulled() }
+pub fn Session.run_down_pull_offer(edit self, seconds: F64) {
+  @pull_offer_left -= seconds
+  if @pull_offer_left <= 0.0 { @garden.bed.forget_pulled() }
 }
 
 // After a refusal the offer stands, since a plant that's in the way may yet die.

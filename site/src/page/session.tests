@@ -63,44 +63,44 @@ fn session_with_poppy_pulled_up() -> Session {
 
 test "only the last thing that was pulled up is offered, and only until it's back" {
   var session = session_with_poppy_pulled_up()
-  expect session.offer()?.name == "the poppy"
+  expect session.pull_offer()?.notice == "You pulled up the poppy."
   use_tool(edit session, :sow(:barley), 600, 14)
   use_tool(edit session, :pull, 600, 14)
-  expect session.offer()?.name == "the barley"
+  expect session.pull_offer()?.notice == "You pulled up the barley."
   for _ in 0..2 {
     session.obey(:put_back)
-    expect species_in(session) == ["barley"] and session.offer() is none
+    expect species_in(session) == ["barley"] and session.pull_offer() is none
   }
 }
 
 test "an offer lasts 20 seconds from the pull, whatever else is pressed or grows meanwhile" {
   var session = session_with_poppy_pulled_up()
-  session.run_down_offer(15.0)
+  session.run_down_pull_offer(15.0)
   use_tool(edit session, :stone, 600, 300)
   use_tool(edit session, :pull, 600, 300)
-  session.run_down_offer(19.5)
+  session.run_down_pull_offer(19.5)
   session.advance(19.5, 4.0)
   use_tool(edit session, :pull, 100, 600)
   use_tool(edit session, :bury(:water), 100, 600)
-  expect session.offer()?.name == "a stone"
+  expect session.pull_offer()?.notice == "You pulled up a stone."
 
-  session.run_down_offer(0.5)
+  session.run_down_pull_offer(0.5)
   session.obey(:put_back)
-  expect session.offer() is none and session.garden.bed.stones.is_empty()
+  expect session.pull_offer() is none and session.garden.bed.stones.is_empty()
 }
 
 test "an offer ends with its bed, even one that's brought back" {
   var session = session_with_poppy_pulled_up()
   session.obey(each(Order.empty_bed, :wild_bed))
-  expect session.offer() is none
+  expect session.pull_offer() is none
   use_tool(edit session, :stone, 600, 690)
   use_tool(edit session, :pull, 600, 690)
-  expect session.offer() is not none
+  expect session.pull_offer() is not none
   for _ in 0..2 {
     session.obey(:bring_back)
     before = copy session.garden.bed
     session.obey(:put_back)
-    expect session.offer() is none and session.garden.bed == before
+    expect session.pull_offer() is none and session.garden.bed == before
   }
 }
 
@@ -112,7 +112,7 @@ test "a plant that's refused can still go back once its neighbor has died, and i
   session.obey(:put_back)
   expect species_in(session) == ["poppy", "barley"]
   use_tool(edit session, :pull, 310, 200)
-  expect session.offer()?.name == "the dead barley"
+  expect session.pull_offer()?.notice == "You pulled up the dead barley."
 }
 
 test "a stone that's put back in the middle of a drag doesn't change the wall" {
