@@ -2,15 +2,15 @@
 import browser
 import graphics
 import shading { Camera2d, Vec2, vec2 }
-import widgets/toasts
-import ../herbarium/cabinet
 import ../scene/scene { Scene }
-import ./controls
+import ./controls { Order }
+import ./filing
 import ./gpu_watch
 import ./offers
 import ./pointer
+import ./refusals
 import ./report { Report }
-import ./session { Session, explain }
+import ./session { Session }
 
 var screen: HTMLCanvasElement? = none
 
@@ -46,24 +46,14 @@ task play {
     if gpu_watch.has_gpu != true { continue }
 
     session.aim(fit_to_display(canvas), pointer.magnifier)
-    for order in controls.take_orders() {
-      session.obey(order) catch refusal { toasts.show(explain(refusal, order), duration: 3s) }
-      offers.update(session)
-      file_sheets(edit session)
-      if order is :make_sheet(id) { make_sheet(session, id) }
-      if order is :wild_bed | :empty_bed | :bring_back {
-        scene = none
-        pointer.zoom_out()
-      }
-    }
-
+    for order in controls.take_orders() { carry_out(order, edit session, edit scene) }
     if controls.shows_herbarium {
-      announce_sheet.stop()  // It would lie over the sheets.
+      filing.withdraw_notice()  // It would lie over the sheets.
       continue
     }
 
     session.advance(seconds, controls.speed)
-    file_sheets(edit session)
+    filing.file_quietly(session.take_sheets())
     @reports = session.garden.bed.plants.map(Report.of)
     (@followed, @seen) = (session.followed, session.camera())
     @size = vec2(F32(canvas.client_width), F32(canvas.client_height))
@@ -75,31 +65,21 @@ task play {
   }
 }
 
-// The bed's first picture doesn't wait for these. Reading them any sooner also makes the dice in a
-// page test vary from run to run.
-task read_kept_sheets {
-  await until gpu_watch.has_gpu == false or not @reports.is_empty()
-  cabinet.run(:read_files)
-}
-
-fn file_sheets(edit session: Session) {
-  for sheet in take session.take_sheets() { cabinet.file(sheet) }
-}
-
-fn make_sheet(session: Session, id: Int) {
-  if session.sheet_of(id) is some(sheet) {
-    cabinet.file(sheet)
-    announce_sheet()
-  } else {
-    toasts.show("It has no root to put on a sheet.", duration: 3s)
+fn carry_out(order: Order, edit session: Session, edit scene: Scene?) {
+  outcome = session.obey(order) catch refusal {
+    refusals.tell(refusal, order)
+    :done
   }
-}
 
-action announce_sheet() {
-  restart if running
-
-  if await toasts.show_with_button("The sheet is in the herbarium.", "Open it", duration: 4s) {
-    controls.run(:herbarium)
+  offers.update(session)
+  filing.file_quietly(session.take_sheets())
+  match take outcome {
+    :done => {}
+    :made_sheet(sheet) => filing.file_with_notice(sheet)
+    :changed_bed => {
+      scene = none
+      pointer.zoom_out()
+    }
   }
 }
 

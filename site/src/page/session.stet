@@ -2,7 +2,6 @@
 import shading { Camera2d, Vec2 }
 import extra/zoomable/zoom { Zoom }
 import ../garden { Garden, steps_a_second }
-import ../rules/bed { Refusal }
 import ../rules/sheet { Sheet }
 import ../scene/camera
 import ../tools { Stroke, Tool }
@@ -51,7 +50,13 @@ pub fn Session.camera(self) -> Camera2d {
 
 fn Session.place_at(self, uv: Vec2) -> Vec2 { @camera().top_left + uv * @camera().size }
 
-pub fn Session.obey(edit self, order: Order) {
+// What the page has to follow up after an order. A plant with no root makes no sheet.
+pub type Outcome = done | made_sheet(Sheet?) | changed_bed
+
+pub fn Session.obey(edit self, order: Order) -> ignorable Outcome {
+  // Making a sheet by hand leaves the bed alone.
+  claim if order is :make_sheet(_) { identical(self, old self) }
+
   // The offer of a pull never outlasts a change of bed.
   claim if order is :wild_bed | :empty_bed { @garden.bed.pulled is none }
   claim if order is :bring_back and old @aside is not none { @garden.bed.pulled is none }
@@ -72,15 +77,17 @@ pub fn Session.obey(edit self, order: Order) {
     :release => @stroke = none
     :inspect(uv) => @inspect(@place_at(uv))
     :follow(id) => @followed = if @followed == id { none } else { id }
-    :make_sheet(_) => {}  // That only reads the garden, by `sheet_of`.
+    :make_sheet(id) => return :made_sheet(@sheet_of(id))
     :wild_bed => @give_way_to(Session.wild(@canvas_size))
     :empty_bed => @give_way_to(Session.empty(@canvas_size))
     :bring_back => @bring_back()
     :put_back => @put_back()
   }
+
+  if order is :wild_bed | :empty_bed | :bring_back { :changed_bed } else { :done }
 }
 
-pub fn Session.sheet_of(self, id: Int) -> Sheet? {
+fn Session.sheet_of(self, id: Int) -> Sheet? {
   @garden.bed.sheet_of(try @garden.bed.plants.find_where(plant => plant.id == id))
 }
 
@@ -177,17 +184,4 @@ pub fn Session.advance(edit self, seconds: F64, speed: F64) {
   }
 
   if not @garden.bed.plants.any(plant => @followed == plant.id) { @followed = none }
-}
-
-pub table explain(refusal: Refusal, order: Order) -> Str {
-  :too_many_plants  | :put_back => "The bed is full, so it can't go back."
-  :plant_in_the_way | :put_back => "Another plant is too close, so it can't go back."
-  :stone_in_the_way | :put_back => "A stone is in the way, so it can't go back."
-  :too_many_stones  | :put_back => "The bed can't hold any more stones, so it can't go back."
-  :roots_in_the_way | :put_back => "Roots are in the way, so it can't go back."
-  :too_many_plants  | _         => "The bed is full. Pull up a plant to make room."
-  :plant_in_the_way | _         => "That's too close to another plant."
-  :stone_in_the_way | _         => "A seed can't be sown in a stone."
-  :too_many_stones  | _         => "The bed can't hold any more stones."
-  :roots_in_the_way | _         => "Roots are in the way. Try bare soil."
 }

@@ -1,4 +1,5 @@
 import shading { vec2 }
+import ../rules/bed { Refusal }
 import ../rules/point { Point }
 import ../rules/stone { Stone }
 
