@@ -175,7 +175,7 @@ fn fit_stone(edit bed: Bed, at: Vec2) {
 }
 
 fn stone_to_fit(bed: Bed, at: Vec2) -> Stone? {
-  sizes_for(at).first_where(stone => bed.has_room_for(stone))
+  sizes_for(at).first_where(stone => not bed.would_cut_a_root(stone))
 }
 
 fn pull_up(edit garden: Garden, at: Vec2) {

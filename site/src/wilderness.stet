@@ -23,8 +23,8 @@ pub fn Wilderness.new(edit rng: Rng) -> Wilderness {
 pub fn Wilderness.tend(edit self, edit bed: Bed, turn: Int, edit rng: Rng) {
   // A plant that could go back before still can.
   claim identical(bed.pulled, old bed.pulled)
-  claim if bed.pulled is some(:plant(plant)) and bed.has_no_room_for(plant) {
-    (old bed).has_no_room_for(plant)
+  claim if bed.pulled is some(:plant(plant)) and bed.blocks_return_of(plant) {
+    (old bed).blocks_return_of(plant)
   }
 
   if turn % turns_between_seeds == 1 {
@@ -47,9 +47,9 @@ fn Wilderness.sow_if_sparse(edit self, edit bed: Bed, edit rng: Rng) {
   places = List.filled_by(12, _ => between(0.1, 0.9, edit rng) * bed.soil.width())
 
   // A plant that was just pulled up may be wanted back, and has often left the widest gap.
-  free = places.filter(place => not bed.would_keep_pulled_out(place))
+  free = places.filter(place => not bed.sowing_would_block_return(place))
   x = free.max_by(place => elbow_room(bed, place)) else return
-  prove not bed.would_keep_pulled_out(x)
+  prove not bed.sowing_would_block_return(x)
   bed.sow(Species.all[@seeds % Species.all.size], x) catch _ { return }
   @seeds += 1
 }
