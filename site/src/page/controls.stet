@@ -1,6 +1,6 @@
 // What the gardener has chosen, and what they've asked for since the last frame.
 import shading { Vec2 }
-import ../tools { Tool }
+import ../tools/stroke { Tool }
 import ./pointer
 
 pub type Command = choose(Tool) | pause | hurry | wild_bed | empty_bed | put_back | herbarium | help

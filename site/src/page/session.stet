@@ -4,7 +4,8 @@ import extra/zoomable/zoom { Zoom }
 import ../garden { Garden, steps_a_second }
 import ../rules/sheet { Sheet }
 import ../scene/camera
-import ../tools { Stroke, Tool }
+import ../tools/picking
+import ../tools/stroke { Stroke, Tool }
 import ./controls { Order }
 
 const pull_offer_seconds = 20.0
@@ -81,7 +82,7 @@ pub fn Session.obey(edit self, order: Order) -> ignorable Outcome {
     :wild_bed => @give_way_to(Session.wild(@canvas_size))
     :empty_bed => @give_way_to(Session.empty(@canvas_size))
     :bring_back => @bring_back()
-    :put_back => @put_back()
+    :put_back => @garden.bed.put_back()  // After a refusal the offer stands.
   }
 
   if order is :wild_bed | :empty_bed | :bring_back { :changed_bed } else { :done }
@@ -156,15 +157,8 @@ pub fn Session.run_down_pull_offer(edit self, seconds: F64) {
   if @pull_offer_left <= 0.0 { @garden.bed.forget_pulled() }
 }
 
-// After a refusal the offer stands, since a plant that's in the way may yet die.
-fn Session.put_back(edit self) {
-  is_stone = @garden.bed.pulled is some(:stone(_, _))
-  @garden.bed.put_back()
-  if is_stone and edit @stroke is some(stroke) { stroke.allow_for_older_stone() }
-}
-
 fn Session.inspect(edit self, at: Vec2) {
-  @followed = tools.plant_near(@garden, at).map(index => @garden.bed.plants[index].id)
+  @followed = picking.plant_near(@garden, at).map(index => @garden.bed.plants[index].id)
 }
 
 // A refusal ends the stroke, so the gardener only hears it once.

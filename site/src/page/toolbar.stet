@@ -1,7 +1,7 @@
 // The buttons along the sill, and their keys. Z's button is in a notice.
 import icons { Icon }
 import widgets/shortcuts
-import ../tools { Tool }
+import ../tools/stroke { Tool }
 import ./controls { Command }
 
 table Button | label: Str      | keys: Str | icon: icons.Drawing | command: Command {

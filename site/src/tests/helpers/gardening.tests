@@ -5,7 +5,7 @@ import ../../garden { Garden }
 import ../../rules/bed { Bed }
 import ../../rules/species { Species }
 import ../../rules/stone { Stone }
-import ../../tools { Stroke }
+import ../../tools/stroke { Stroke }
 
 // Presses with Pull up, at a seed's depth unless it's given another.
 pub fn pull_up_at(edit garden: Garden, x: F32, y: F32 = 14) {

@@ -9,7 +9,7 @@ import ../../rules/soil { Soil }
 import ../../rules/species { Species }
 import ../../rules/stone { Stone }
 import ../../rules/supplies { Supplies }
-import ../../tools { Stroke }
+import ../../tools/stroke { Stroke }
 import ../helpers/gardening { give_turns, pull_up_at, run_until_dead, try_to_bury, try_to_sow }
 import ../helpers/specimens { sheet_of_first, sown_with }
 

@@ -1,11 +1,9 @@
-// What the Stone tool does where there are stones already.
-import random { Rng }
-import shading { Vec2, vec2 }
-import ./garden { Garden }
-import ./layout { between }
-import ./rules/point { Point }
-import ./rules/stone { Stone }
-import ./tools { Stroke }
+import random as dice { Rng }
+import shading { vec2 }
+import ../garden { Garden }
+import ../layout { between }
+import ../rules/species { Species }
+import ./stroke { Stroke }
 
 // Presses at the first place, and moves straight to each of the others in this many steps.
 fn drag(edit garden: Garden, path: [Vec2], moves: Int) {
@@ -17,6 +15,81 @@ fn drag(edit garden: Garden, path: [Vec2], moves: Int) {
   }
 }
 
+test "no root gets through a wall that's dragged across the bed" {
+  var garden = Garden.empty(44, 1)
+  var stroke = Stroke.begin(edit garden, :stone, vec2(0, 150))
+  stroke.drag(edit garden.bed, vec2(440, 150))
+  garden.bed.sow(each(Species.all), 220)
+  garden.run(90)
+  segments = garden.bed.plants[0].roots.segments
+  expect segments.size > 2000 and segments.all(segment => segment.to.mm().y < 150)
+}
+
+test "no root gets round the end of a wall that's dragged past the side of the bed" {
+  var garden = Garden.empty(44, 1)
+  var stroke = Stroke.begin(edit garden, :stone, vec2(-10, 84))
+  stroke.drag(edit garden.bed, vec2(450, 84))
+  garden.bed.sow(:barley, 410)
+  garden.run(60)
+  expect garden.bed.plants[0].roots.segments.count(segment => segment.to.mm().y > 130) == 0
+}
+
+// Whether one of the places that divide this line into millimeters passes the test.
+fn is_somewhere_on(from: Vec2, to: Vec2, passes: fn(Point) -> Bool) -> Bool {
+  count = (to - from).length().to_int_clamped(1, 1000)
+  any k in 0..=count { passes(Point.near(from.mix(to, F32(k) / F32(count)))) }
+}
+
+test "a wall that's dragged from any edge of the bed to any other is unbroken, and meets both" {
+  set_time_limit(120s)
+  corners = [vec2(0, 0), vec2(900, 0), vec2(900, 700), vec2(0, 700), vec2(0, 0)]
+  var rng = dice.new(1)
+  for _ in 0..20_000 {
+    var garden = Garden.empty(90, 1)
+    edges = List.filled_by(2, _ => rng.below(4))
+    ends = edges.map(k => corners[k].mix(corners[k + 1], between(0, 1, edit rng)))
+    bend = vec2(between(0, 900, edit rng), between(0, 700, edit rng))
+    moves = 1 + rng.below(100)
+    var stroke = Stroke.begin(edit garden, :stone, ends[0])
+    for k in 1..=moves {
+      along = F32(k) / F32(moves)
+      stroke.drag(edit garden.bed, ends[0].mix(bend, along).mix(ends[1], along))
+    }
+
+    wall = garden.bed.stones
+    expect ends.all(end => wall.any(stone => stone.covers(Point.near(end))))
+
+    // A drag that turns back can run onto its own stones, and go on from any of them.
+    if (bend + ends[1] - ends[0] * 2).dot(ends[1] - bend) < 0 {
+      expect are_all_joined(wall)
+    } else {
+      for k in 1..wall.size { expect overlap(wall[k - 1], wall[k]) }
+    }
+  }
+}
+
+fn overlap(one: Stone, other: Stone) -> Bool {
+  is_somewhere_on(one.center.mm(), other.center.mm(), at => one.covers(at) and other.covers(at))
+}
+
+fn are_all_joined(stones: [Stone]) -> Bool {
+  var joined: List<Stone> = stones[..1], rest: List<Stone> = stones[1..]
+  while rest.find_where(stone => joined.reversed().any(other => overlap(stone, other))) is some(k) {
+    joined.push(rest.remove(k))
+  }
+
+  rest.is_empty()
+}
+
+test "a stone shrinks to fit beside a root, and is refused on top of one" {
+  var garden = Garden.empty(44, 1)
+  garden.bed.sow(:poppy, 200)
+  expect Stroke.begin(edit garden, :stone, vec2(200, 14)) fails Refusal.roots_in_the_way
+  _ = Stroke.begin(edit garden, :stone, vec2(216, 20))
+  expect garden.bed.stones.size == 1 and garden.bed.stones[0].radius() < 30
+}
+
+// The rest are about what the tool does where there are stones already.
 test "five presses on one spot lay one stone, which one press pulls up" {
   var garden = Garden.empty(183, 1)
   apart: F32 = each(0, 1)
@@ -100,7 +173,7 @@ fn stony_garden(edit rng: Rng) -> Garden {
 
 test "any stroke that's made again adds nothing, whatever stones and roots it meets" (seed: u32) {
   set_time_limit(120s)
-  var rng = random.new(seed), garden = stony_garden(edit rng)
+  var rng = dice.new(seed), garden = stony_garden(edit rng)
   if rng.chance(0.3) {
     garden.bed.sow(:barley, 220) catch _ { return }
     garden.run(rng.below(8))
@@ -138,7 +211,7 @@ test "going over these straight walls adds nothing at all" {
 
 // Returns the bed's stones after one drag, and those that later ones have added.
 fn go_over_a_straight_wall(seed: Int) -> (List<Stone>, List<Stone>) {
-  var rng = random.new(seed), garden = stony_garden(edit rng)
+  var rng = dice.new(seed), garden = stony_garden(edit rng)
   (start, end) = (somewhere(edit rng), somewhere(edit rng))
   moves = 1 + rng.below(100)
   var in_one_stroke = copy garden
@@ -171,7 +244,7 @@ fn has_way_down(stones: [Stone]) -> Bool {
 
 test "a wall from side to side leaves no way down, whatever stones were there" (seed: u32) {
   set_time_limit(120s)
-  var rng = random.new(seed), garden = stony_garden(edit rng)
+  var rng = dice.new(seed), garden = stony_garden(edit rng)
   var path = List.filled_by(2 + rng.below(3), _ => somewhere(edit rng))
   (path[0].x, path[path.size - 1].x) = (0, 440)
   drag(edit garden, path, 1 + rng.below(each(3, 100)))
@@ -179,7 +252,7 @@ test "a wall from side to side leaves no way down, whatever stones were there" (
 }
 
 test "a straight wall has no crack along its middle, whatever stones were there" (seed: u32) {
-  var rng = random.new(seed), garden = stony_garden(edit rng)
+  var rng = dice.new(seed), garden = stony_garden(edit rng)
   (start, end) = (somewhere(edit rng), somewhere(edit rng))
   drag(edit garden, [start, end], 1 + rng.below(each(3, 100)))
   for k in 0..=2000 {

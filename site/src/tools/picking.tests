@@ -1,17 +1,56 @@
-// What a press picks has to be what the gardener sees there, so these tests ask the shaders.
 import random
-import shading { Vec2, vec2, white }
-import ./garden { Garden }
-import ./layout { between }
-import ./rules/species { Species }
-import ./rules/supplies { Supply }
-import ./scene/part { Part }
-import ./scene/quads { is_on }
-import ./scene/shoot
-import ./scene/strand { Strand, Style }
-import ./scene/survey
-import ./tools { plant_near }
+import shading { vec2, white }
+import ../layout { between }
+import ../rules/species { Species }
+import ../rules/supplies { Supply }
+import ../scene/part { Part }
+import ../scene/quads { is_on }
+import ../scene/strand { Strand, Style }
 
+fn two_plants() -> Garden {
+  var garden = Garden.empty(100, 1)
+  garden.bed.sow(:poppy, 200)
+  garden.bed.sow(:barley, 800)
+  garden.run(20)
+  garden
+}
+
+test "a plant is pulled up by its shoot or by a root, and bare soil gives nothing" {
+  var garden = two_plants()
+  pull_up(edit garden, vec2(500, 650))
+  expect garden.bed.plants.size == 2
+  on_barley = each(vec2(830, -80), garden.bed.plants[1].roots.segments[300].to.mm())
+  pull_up(edit garden, on_barley)
+  expect garden.bed.plants.map(plant => plant.species) == [:poppy]
+}
+
+// A grown cornflower, and a poppy seed that has just been sown under its leaves.
+fn cornflower_and_seed() -> Garden {
+  var garden = Garden.empty(60, 1)
+  for supply in Supply.all { garden.bed.soil.bury(supply, vec2(300, 20), 300, 200_000) }
+  garden.bed.sow(:cornflower, 300)
+  garden.run(40)
+  garden.bed.sow(:poppy, 340)
+  garden
+}
+
+test "pulling a root that runs along the surface, or a leaf, takes its plant and not the next" {
+  var garden = cornflower_and_seed()
+  shallow = garden.bed.plants[0].roots.segments
+      .map(segment => segment.to.mm())
+      .first_where(at => at.x > 370 and at.y < 14)
+    else panic("no shallow root")
+  pull_up(edit garden, each(shallow, vec2(335, -90)))
+  expect garden.bed.plants.map(plant => plant.species) == [:poppy]
+}
+
+test "a press on the empty sky pulls nothing up" {
+  var garden = two_plants()
+  pull_up(edit garden, vec2(280, -290))
+  expect garden.bed.plants.size == 2
+}
+
+// What a press picks has to be what the gardener sees there, so the next test asks the shaders.
 data Likeness { parts: List<Part>, strands: List<Strand> }
 
 // Whether any of the plant is drawn in a pixel at this place. The shaders widen a shape by up to a
