@@ -1,33 +1,20 @@
 // A tag on each living plant that says how it's doing, and the figures for one of them.
 import icons { Icon }
+import ../rules/diary { State }
 import ../rules/supplies { Supply }
 import ./controls
 import ./play
-import ./report { Report, Stage, percent_of }
+import ./report { Report, percent_of }
 import ./tagging
 
-table icon_of(stage: Stage) -> icons.Drawing {
-  :sprouting             => icons.sprout
-  :short_of(:water)      => icons.droplet
-  :short_of(:nitrogen)   => icons.sparkle
-  :short_of(:phosphorus) => icons.gem
-  :gone_to_seed or :dead => icons.bean
-}
+data Look { icon: icons.Drawing, words: Str, tint: Literal }
 
-table words_for(stage: Stage) -> Str {
-  :sprouting             => "sprouting"
-  :short_of(:water)      => "needs water"
-  :short_of(:nitrogen)   => "needs nitrogen"
-  :short_of(:phosphorus) => "needs phosphorus"
-  :gone_to_seed or :dead => "gone to seed"
-}
-
-table tint_of(stage: Stage) -> Literal {
-  :sprouting             => "tint-sprout"
-  :short_of(:water)      => "tint-water"
-  :short_of(:nitrogen)   => "tint-nitrogen"
-  :short_of(:phosphorus) => "tint-phosphorus"
-  :gone_to_seed or :dead => "tint-straw"
+table look_of(state: State) -> Look {
+  :sprouting    => Look { icon: icons.sprout, words: "sprouting", tint: "tint-sprout" }
+  :water        => Look { icon: icons.droplet, words: "needs water", tint: "tint-water" }
+  :nitrogen     => Look { icon: icons.sparkle, words: "needs nitrogen", tint: "tint-nitrogen" }
+  :phosphorus   => Look { icon: icons.gem, words: "needs phosphorus", tint: "tint-phosphorus" }
+  :gone_to_seed => Look { icon: icons.bean, words: "gone to seed", tint: "tint-straw" }
 }
 
 live shown = report.to_show(play.reports, play.followed)
@@ -38,12 +25,13 @@ pub view Tags() {
   <svg class="strings" aria-hidden="true">
     for tag in tags key tag.plant.id {
       (x, y) = tag.knot()
-      <line class={tint_of(tag.plant.stage)} x1={tag.x} y1={tag.y} x2={x} y2={y}/>
+      <line class={look_of(tag.state).tint} x1={tag.x} y1={tag.y} x2={x} y2={y}/>
     }
   </svg>
   for tag in tags key tag.plant.id {
+    look = look_of(tag.state)
     <button
-      class="tag {tint_of(tag.plant.stage)}"
+      class="tag {look.tint}"
       style.left="{tag.slot.left}px"
       style.top="{tag.top()}px"
       style.width="{tag.slot.width()}px"
@@ -53,8 +41,8 @@ pub view Tags() {
       aria-pressed={play.followed == tag.plant.id}
       on.click={controls.give(:follow(tag.plant.id))}
     >
-      <Icon name={icon_of(tag.plant.stage)}/>
-      if tag.slot.has_words { <span>{words_for(tag.plant.stage)}</span> }
+      <Icon name={look.icon}/>
+      if tag.slot.has_words { <span>{look.words}</span> }
     </button>
   }
 }
@@ -87,7 +75,7 @@ view Figures(plant: Report) {
         aria-label="Supply of {supply.name}"
         aria-valuenow={percent}
       >
-        <Icon name={icon_of(:short_of(supply))}/>
+        <Icon name={look_of(diary.short_of(supply)).icon}/>
         <div><div style.width="{percent}%"></div></div>
       </div>
     }

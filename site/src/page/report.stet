@@ -1,18 +1,16 @@
 // What the page says about a plant.
 import shading { Vec2 }
-import ../rules/diary { Accounts }
+import ../rules/diary { Accounts, State }
 import ../rules/growth
 import ../rules/plant { Plant, segment_cost }
 import ../rules/species { Species }
 import ../rules/supplies { Supplies, Supply }
 
-pub type Stage = sprouting | short_of(Supply) | gone_to_seed | dead
-
 pub data Report {
   key id: Int,
   species: Species,
   seed: Vec2,
-  stage: Stage,
+  state: State?,  // A dead plant has none.
   pantry: Supplies,
   tips: Int,
   sugar: Accounts,
@@ -25,51 +23,37 @@ pub fn Report.of(plant: Plant) -> Report {
   claim result.sugar.in_roots == plant.roots.segments.size
 
   // A plant is never said to be short of something when it has less of something else.
-  claim if result.stage is :short_of(lacking) {
-    every other: Supply { plant.pantry.amount(lacking) <= plant.pantry.amount(other) }
-  }
+  spec least = min(plant.pantry.water, min(plant.pantry.nitrogen, plant.pantry.phosphorus))
+  claim if result.state == :water { plant.pantry.water == least }
+  claim if result.state == :nitrogen { plant.pantry.nitrogen == least }
+  claim if result.state == :phosphorus { plant.pantry.phosphorus == least }
 
   Report {
     id: plant.id,
     species: plant.species,
     seed: plant.roots.seed.mm(),
-    stage: stage_of(plant),
+    state: if plant.is_alive() { growth.state_of(plant) } else { none },
     pantry: plant.pantry,
     tips: plant.tips.size,
     sugar: plant.accounts(),
   }
 }
 
-fn stage_of(plant: Plant) -> Stage {
-  if not plant.is_alive() { return :dead }
-  match growth.state_of(plant) {
-    :sprouting => :sprouting
-    :water => :short_of(:water)
-    :nitrogen => :short_of(:nitrogen)
-    :phosphorus => :short_of(:phosphorus)
-    :gone_to_seed => :gone_to_seed
-  }
-}
-
-fn Report.is_growing(self) -> Bool { @stage is :sprouting | :short_of(_) }
+pub fn Report.is_alive(self) -> Bool { @state is not none }
 
 // The plant whose figures are shown is the one that's being followed, or else the oldest that's
 // still growing, or else the oldest that's alive.
 pub fn to_show(plants: [Report], followed: Int?) -> Report? {
-  claim (result is none) == plants.all(plant => plant.stage == :dead and followed != plant.id)
+  claim (result is none) == plants.all(plant => plant.state is none and followed != plant.id)
 
   plants.first_where(plant => followed == plant.id)
-    else plants.first_where(plant => plant.is_growing())
-    else plants.first_where(plant => plant.stage == :gone_to_seed)
+    else plants.first_where(plant => plant.is_alive() and plant.state != :gone_to_seed)
+    else plants.first_where(plant => plant.is_alive())
 }
 
 pub fn Report.summary(self) -> Text {
-  match @stage {
-    :sprouting => "{@species.title}, sprouting"
-    :short_of(supply) => "{@species.title}, short of {supply.name}"
-    :gone_to_seed => "{@species.title}, gone to seed"
-    :dead => "{@species.title}, dead"
-  }
+  state = @state else return "{@species.title}, dead"
+  "{@species.title}, {state.title.lower_ascii()}"
 }
 
 // How much there is of a supply, beside the most plentiful one.

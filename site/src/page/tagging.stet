@@ -1,5 +1,6 @@
 // Which plants have tags, and where those go on the canvas.
 import shading { Camera2d, Vec2 }
+import ../rules/diary { State }
 import ./report { Report }
 import ./tag_row { Pixels, Slot, Stem, to_pixels }
 
@@ -12,7 +13,7 @@ const rise = 30
 const stem_radius: F32 = 2
 
 // `x` and `y` are where the plant's seed is on the canvas.
-pub data Tag { plant: Report, x: Pixels, y: Pixels, slot: Slot }
+pub data Tag { plant: Report, state: State, x: Pixels, y: Pixels, slot: Slot }
 
 pub fn Tag.top(self) -> Int { max(@y - rise, 0) }
 
@@ -33,7 +34,7 @@ pub fn tags_of(plants: [Report], seen: Camera2d, canvas: Vec2) -> List<Tag> {
 
   claim tag_row.are_all_seen(result.map(tag => tag.slot), to_pixels(canvas.x))
 
-  // Words never cover the foot of another plant's stem, whatever that plant's stage.
+  // Words never cover the foot of another plant's stem, living or dead.
   claim every tag in result {
     every plant in plants {
       if tag.slot.has_words and plant.id != tag.plant.id {
@@ -53,6 +54,7 @@ pub fn tags_of(plants: [Report], seen: Camera2d, canvas: Vec2) -> List<Tag> {
   slots = tag_row.arrange(stems, all, clearance, to_pixels(canvas.x))
   List.filled_by(tagged.size, k => Tag {
     plant: tagged[k],
+    state: state_on_tag(tagged[k]),
     x: stems[k].x,
     y: to_pixels(on_canvas(tagged[k], seen, canvas).y),
     slot: slots[k],
@@ -61,7 +63,13 @@ pub fn tags_of(plants: [Report], seen: Camera2d, canvas: Vec2) -> List<Tag> {
 
 fn has_tag(plant: Report, seen: Camera2d, canvas: Vec2) -> Bool {
   at = on_canvas(plant, seen, canvas)
-  plant.stage != :dead and 0 <= at.x <= canvas.x and 0 <= at.y <= canvas.y
+  plant.is_alive() and 0 <= at.x <= canvas.x and 0 <= at.y <= canvas.y
+}
+
+fn state_on_tag(plant: Report) -> State {
+  proved require plant.is_alive()
+
+  plant.state else panic("a dead plant has no tag")
 }
 
 fn on_canvas(plant: Report, seen: Camera2d, canvas: Vec2) -> Vec2 {

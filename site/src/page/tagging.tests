@@ -7,7 +7,6 @@ import ../rules/plant { Plant }
 import ../rules/point { Point }
 import ../scene/camera
 import ../scene/shoot
-import ./report { Stage }
 
 // The canvas of a window that's 1280 by 720.
 const desktop = vec2(1280, 607)
@@ -65,13 +64,13 @@ test "in five minutes of a wild bed, no words lie across another plant's stem, a
 }
 
 test "a living plant has a tag while its seed is in view, and all of that tag is in view" (
-  stages: List<Stage>,
+  states: List<State?>,
   seed: u32,
 ) {
   var rng = random.new(seed)
-  plants = List.filled_by(min(stages.size, 10), id => Report {
+  plants = List.filled_by(min(states.size, 10), id => Report {
     ..Report.of(Plant(id, :poppy, Point.near(vec2(between(24, 1800, edit rng), 14)))),
-    stage: stages[id],
+    state: states[id],
   })
 
   // One pixel is one millimeter, and the seeds may be anywhere from above the canvas to below it.
@@ -86,8 +85,9 @@ test "a living plant has a tag while its seed is in view, and all of that tag is
     at = plant.seed - seen.top_left
     is_in_view = 0 <= at.x <= canvas.x and 0 <= at.y <= 100
     own = tags.filter(tag => tag.plant.id == plant.id)
-    expect own.size == if is_in_view and plant.stage != :dead { 1 } else { 0 }
+    expect own.size == if is_in_view and plant.state is not none { 1 } else { 0 }
     for tag in own {
+      expect plant.state == tag.state
       expect (vec2(F32(tag.x), F32(tag.y)) - at).length() < 1
       expect 0 <= tag.top() <= 100 - tag_height
       expect 0 <= tag.slot.left <= to_pixels(canvas.x) - tag.slot.width()

@@ -1,5 +1,6 @@
 // What a plant had at each age, so that its life can be gone over again.
 import bytes { Bytes }
+import ./supplies { Supply }
 
 // What a living plant is going through.
 pub table State | title: Str {
@@ -8,6 +9,12 @@ pub table State | title: Str {
   nitrogen      | "Short of nitrogen"
   phosphorus    | "Short of phosphorus"
   gone_to_seed  | "Gone to seed"
+}
+
+pub table short_of(supply: Supply) -> State {
+  :water      => :water
+  :nitrogen   => :nitrogen
+  :phosphorus => :phosphorus
 }
 
 // Sugar is shown in drops, and one drop pays for one segment of root.

@@ -13,6 +13,10 @@ import ./tip { Rank, Tip, max_vigor }
 
 part fairness
 
+// A plant is called sprouting for this many turns. That only decides its tag and its ink, and its
+// seed goes on feeding it for longer, until `seed_turns`.
+const sprouting_turns = 60
+
 // At this size, or at the end of its lifespan, a plant goes to seed. Its tips then only taste the
 // soil, so they soon starve.
 pub const full_size = 36_000
@@ -34,12 +38,7 @@ pub fn has_gone_to_seed(plant: Plant) -> Bool {
 // On the turn when it dies, this is the state that it died in.
 pub fn state_of(plant: Plant) -> State {
   if has_gone_to_seed(plant) { return :gone_to_seed }
-  if plant.age < 60 { return :sprouting }
-  match plant.pantry.scarcest() {
-    :water => :water
-    :nitrogen => :nitrogen
-    :phosphorus => :phosphorus
-  }
+  if plant.age < sprouting_turns { :sprouting } else { diary.short_of(plant.pantry.scarcest()) }
 }
 
 // How far a dead plant has rotted, from 0.0 to 1.0, when nothing is left.
