@@ -33,7 +33,7 @@ fn run_shortcut(event: KeyEvent) {
 view Page() {
   <main
     class="dark"
-    on.mount={double_press.stop_ignored_clicks()}
+    on.mount={double_press.watch()}
     on.pointerdown={double_press.press(event)}
     on.pointerup={double_press.lift(event)}
     on.keydown={run_shortcut(event)}

@@ -3,7 +3,6 @@ import browser
 import icons { Icon }
 import shading { vec2 }
 import storage
-import widgets/dialog
 import ../page/double_press
 import ./cabinet
 import ./collection { Specimen, most_kept, most_loose }
@@ -41,12 +40,7 @@ pub view Herbarium(on.close) {
     @opened = []
   }
 
-  <dialog.Dialog
-    class="herbarium"
-    aria-label="Herbarium"
-    on.pointerdown={double_press.press(event)}
-    on.close={on.close()}
-  >
+  <double_press.Dialog class="herbarium" aria-label="Herbarium" on.close={on.close()}>
     <header>
       <h2 class.sr-only={not @studied.is_empty()}>"Herbarium"</h2>
       if not @studied.is_empty() {
@@ -79,7 +73,7 @@ pub view Herbarium(on.close) {
         "Choose a sheet to lay beside that {first.sheet.species.name}."
       }
     </p>
-  </dialog.Dialog>
+  </double_press.Dialog>
 }
 
 view Notes() {

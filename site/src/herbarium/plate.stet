@@ -62,7 +62,7 @@ pub view Plate(specimen: Specimen, age: Size, bounds: Bounds, edit magnifier: Zo
       tabindex="0"
       aria-label="The plant's roots. The arrows pan, and +, - and 0 zoom."
       on.mount={watch(element)}
-      on.pointerdown={if not double_press.is_second_half(event) { @pointers.press(event) }}
+      on.pointerdown={if not double_press.is_repeat(event) { @pointers.press(event) }}
       on.pointermove={if @pointers.move(event) is some(motion) { follow(motion) }}
       on.pointerup={@pointers.lift(event)}
       on.pointercancel={@pointers.cancel(event)}

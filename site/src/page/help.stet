@@ -1,6 +1,5 @@
 // How to read the bed.
 import page
-import widgets/dialog
 import widgets/shortcuts
 import ./double_press
 import ./toolbar
@@ -12,11 +11,10 @@ pub view Help(on.close) {
     await page.watch_rect(".toasts", box => @notices_height = box?.height else 0.0)
   }
 
-  <dialog.Dialog
+  <double_press.Dialog
     class="help"
     style.--notices-height="{@notices_height}px"
     aria-label="How to read the bed"
-    on.pointerdown={double_press.press(event)}
     on.close={on.close()}
   >
     // A dialog scrolls to whatever starts with the focus, which would otherwise be Close.
@@ -43,5 +41,5 @@ pub view Help(on.close) {
     </p>
     <shortcuts.Sheet commands={toolbar.commands}/>
     <footer><button class="primary" on.click={on.close()}>"Close"</button></footer>
-  </dialog.Dialog>
+  </double_press.Dialog>
 }

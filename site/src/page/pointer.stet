@@ -16,7 +16,7 @@ pub var magnifier = Zoom()
 
 pub fn press(event: PointerEvent) {
   if event.button != 0 or @working is not none { return }
-  if double_press.is_meant_for_button(event) { return }
+  if double_press.is_repeat(event) { return }
   if controls.tool == :look {
     @looking.press(event)
   } else {
